@@ -1,0 +1,3 @@
+# strand
+
+String values for scripts, and a small machine that joins, cuts, searches and compares them.
