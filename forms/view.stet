@@ -1,0 +1,28 @@
+// The sliced form: a range of a buffer that other strings may share.
+
+// A view keeps its whole buffer alive, so the buffer may be at most this many times its size.
+const max_waste = 4
+
+pub type View { buffer: Frozen<Text>, start: Size, end: Size } where start <= end <= buffer.size
+
+// Returns a view of all of `buffer`.
+pub fn View.of(take buffer: Frozen<Text>) -> View { View { start: 0, end: buffer.size, buffer } }
+
+pub fn View.size(self) -> Size { @end - @start }
+
+pub fn View.str(self) -> Str { @buffer[@start..@end] }
+
+// Returns the buffer, if the view covers all of it.
+pub fn View.whole_buffer(self) -> Frozen<Text>? {
+  if @size() == @buffer.size { @buffer } else { none }
+}
+
+// Borrows a large part of the buffer, and copies a tiny one. The part is measured against the
+// buffer and not against this view, or a chain of slices could shrink to nothing and still hold it.
+pub fn View.slice(self, start: Size, end: Size) -> View {
+  require start <= end <= @size()
+
+  if (end - start) * max_waste < @buffer.size { return View.of(Frozen.of(copy @str()[start..end])) }
+
+  View { buffer: @buffer, start: @start + start, end: @start + end }
+}
