@@ -1,0 +1,104 @@
+// The body of a rope: a balanced (AVL) tree whose leaves are views. Trees share their branches, so
+// a join or a slice only builds new ones along its edges.
+
+import ./view { View }
+
+pub type Tree = leaf(View) | branch(Frozen<Branch>)
+
+// A tree of 2^48 leaves is under 70 levels high, so recursion over one is always shallow.
+pub type Branch { left: Tree, right: Tree, size: Size, height: Size }
+
+// Text that lies together in memory, and the offset at which it starts.
+pub data Chunk { start: Size, text: Str }
+
+pub fn Tree.size(self) -> Size {
+  match self {
+    :leaf(part) => part.size()
+    :branch(branch) => branch.size
+  }
+}
+
+fn Tree.height(self) -> Size {
+  match self {
+    :leaf(_) => 0
+    :branch(branch) => branch.height
+  }
+}
+
+// Joins two trees, in time that's proportional to the difference in their heights.
+pub fn join(take left: Tree, take right: Tree) -> Tree {
+  if left.height() > right.height() + 1 {
+    (outer, inner) = children(left)
+    return balance(outer, join(inner, right))
+  }
+
+  if right.height() > left.height() + 1 {
+    (inner, outer) = children(right)
+    return balance(join(left, inner), outer)
+  }
+
+  pair(left, right)
+}
+
+// Joins two trees whose heights differ by at most 2.
+fn balance(take left: Tree, take right: Tree) -> Tree {
+  if left.height() > right.height() + 1 {
+    (outer, inner) = children(left)
+    if outer.height() >= inner.height() { return pair(outer, pair(inner, right)) }
+    (first, second) = children(inner)
+    return pair(pair(outer, first), pair(second, right))
+  }
+
+  if right.height() > left.height() + 1 {
+    (inner, outer) = children(right)
+    if outer.height() >= inner.height() { return pair(pair(left, inner), outer) }
+    (first, second) = children(inner)
+    return pair(pair(left, first), pair(second, outer))
+  }
+
+  pair(left, right)
+}
+
+// Joins two trees whose heights differ by at most 1.
+fn pair(take left: Tree, take right: Tree) -> Tree {
+  size = left.size() + right.size()
+  height = max(left.height(), right.height()) + 1
+  :branch(Frozen.of(Branch { left, right, size, height }))
+}
+
+fn children(take tree: Tree) -> (Tree, Tree) {
+  :branch(shared) = take tree else panic("a tree that's higher than another isn't a leaf")
+  Branch { left, right, .. } = shared.into_owned()
+  (left, right)
+}
+
+// Returns the part from `start` up to `end`. Only the leaves at its two ends are ever copied.
+pub fn Tree.slice(self, start: Size, end: Size) -> Tree {
+  require start < end <= @size()
+
+  if end - start == @size() { return self }
+  match self {
+    :leaf(part) => :leaf(part.slice(start, end))
+    :branch(branch) => {
+      middle = branch.left.size()
+      if end <= middle { return branch.left.slice(start, end) }
+      if start >= middle { return branch.right.slice(start - middle, end - middle) }
+      join(branch.left.slice(start, middle), branch.right.slice(0, end - middle))
+    }
+  }
+}
+
+// Returns the leaf that holds the byte at offset `at`.
+pub fn Tree.chunk_at(self, at: Size) -> Chunk {
+  require at < @size()
+
+  match self {
+    :leaf(part) => Chunk { start: 0, text: part.str() }
+    :branch(branch) => {
+      middle = branch.left.size()
+      if at < middle { return branch.left.chunk_at(at) }
+      chunk = branch.right.chunk_at(at - middle)
+      Chunk { start: middle + chunk.start, text: chunk.text }
+    }
+  }
+}
