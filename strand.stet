@@ -3,19 +3,24 @@
 
 pub module
 
+import ./forms/rope { Rope, end_capacity }
 import ./forms/short { Short }
 import ./forms/view { View }
 
-// How a string is stored just now.
-pub type Form = inline | flat | slice
+// The most bytes that a Text can hold. A rope shares its parts, so 48 doublings would pass this.
+pub const max_size = 1 << 48
 
-type Storage = inline(Short) | flat(Frozen<Text>) | slice(View)
+// How a string is stored just now.
+pub type Form = inline | flat | slice | rope
+
+// A rope is always longer than `end_capacity`, so any piece that fits in an end has flat text.
+type Storage = inline(Short) | flat(Frozen<Text>) | slice(View) | rope(Frozen<Rope>)
 
 // A string value. Copying one takes constant time, and the copies never affect each other.
 pub type Strand { storage: Storage }
 
 // Why an operation was refused. A refused operation changes nothing.
-pub type Refusal = out_of_range(Int) | inside_character(Int) | ends_before_start
+pub type Refusal = out_of_range(Int) | inside_character(Int) | ends_before_start | too_long(Int)
 
 Refusal is Shown {
   fn text(self) -> LogLine {
@@ -23,6 +28,7 @@ Refusal is Shown {
       :out_of_range(at) => "offset {at} is outside the string"
       :inside_character(at) => "offset {at} is inside a character"
       :ends_before_start => "the range ends before it starts"
+      :too_long(limit) => "the string would be longer than {limit} bytes"
     }
   }
 }
@@ -32,6 +38,13 @@ pub fn Strand.new(text: Str = "") -> Strand {
   if text.size <= short.capacity { return Strand { storage: :inline(Short.of(text)) } }
   Strand { storage: :flat(Frozen.of(copy text)) }
 }
+
+fn Strand.of_text(take text: Text) -> Strand {
+  if text.size <= short.capacity { return Strand(text) }
+  Strand { storage: :flat(Frozen.of(text)) }
+}
+
+fn Strand.of_rope(take joined: Rope) -> Strand { Strand { storage: :rope(Frozen.of(joined)) } }
 
 fn Strand.of_view(take part: View) -> Strand {
   if part.whole_buffer() is some(buffer) { return Strand { storage: :flat(buffer) } }
@@ -43,6 +56,7 @@ pub fn Strand.form(self) -> Form {
     :inline(_) => :inline
     :flat(_) => :flat
     :slice(_) => :slice
+    :rope(_) => :rope
   }
 }
 
@@ -52,6 +66,7 @@ pub fn Strand.size(self) -> Size {
     :inline(small) => small.bytes().size
     :flat(buffer) => buffer.size
     :slice(part) => part.size()
+    :rope(joined) => joined.size()
   }
 }
 
@@ -61,6 +76,17 @@ pub fn Strand.text(self) -> Text {
     :inline(small) => small.str()
     :flat(buffer) => buffer.value
     :slice(part) => part.str()
+    :rope(joined) => joined.text(0, joined.size())
+  }
+}
+
+// Borrows the characters, or returns none if the string is a rope.
+pub fn Strand.flat_text(self) -> Str? {
+  match @storage {
+    :inline(small) => small.str()
+    :flat(buffer) => buffer.value
+    :slice(part) => part.str()
+    :rope(_) => none
   }
 }
 
@@ -72,6 +98,10 @@ fn Strand.run_at(self, at: Size) -> [u8] {
     :inline(small) => small.bytes()[at..]
     :flat(buffer) => buffer.bytes[at..]
     :slice(part) => part.str().bytes[at..]
+    :rope(joined) => {
+      chunk = joined.chunk_at(at)
+      chunk.text.bytes[at - chunk.start..]
+    }
   }
 }
 
@@ -101,6 +131,7 @@ pub fn Strand.slice(self, start: Int, end: Int) -> Strand fails Refusal {
     :inline(small) => Strand(small.str()[first..last])
     :flat(buffer) => slice_view(View.of(buffer), first, last)
     :slice(part) => slice_view(part, first, last)
+    :rope(joined) => slice_rope(joined, first, last)
   }
 }
 
@@ -109,9 +140,81 @@ fn slice_view(parent: View, start: Size, end: Size) -> Strand {
   Strand.of_view(parent.slice(start, end))
 }
 
+fn slice_rope(parent: Rope, start: Size, end: Size) -> Strand {
+  if end - start <= 2 * end_capacity { return Strand.of_text(parent.text(start, end)) }
+  Strand.of_rope(parent.slice(start, end))
+}
+
 // Returns the character that starts at offset `at`. The next one starts at `at + c.utf8_size()`.
 pub fn Strand.char_at(self, at: Int) -> Char fails Refusal {
   if not 0 <= at < @size() { fail :out_of_range(at) }
   (character, _) = @run_at(at).decode_char(0) else fail :inside_character(at)
   character
+}
+
+// Returns this string followed by `piece`.
+pub fn Strand.join(take self, take piece: Strand) -> Strand fails Refusal {
+  @append(piece)
+  self
+}
+
+// Adds `piece` to the end of this string. Copies that were made earlier don't change.
+pub fn Strand.append(edit self, take piece: Strand) fails Refusal {
+  if @size() + piece.size() > max_size { fail :too_long(max_size) }
+  @attach(piece)
+}
+
+// Adds `piece` to the start of this string. Copies that were made earlier don't change.
+pub fn Strand.prepend(edit self, take piece: Strand) fails Refusal {
+  if @size() + piece.size() > max_size { fail :too_long(max_size) }
+  rest = replace(edit self, piece)
+  @attach(rest)
+}
+
+fn Strand.attach(edit self, take piece: Strand) {
+  if piece.size() == 0 { return }
+  if piece.small_text() is some(text) { return @append_small(text) }
+
+  front = replace(edit self, piece)
+  if front.size() == 0 { return }
+  if front.small_text() is some(text) { return @edit_rope(joined => joined.prepend(text)) }
+
+  back = replace(edit self, Strand())
+  self = Strand.of_rope(rope.join(front.into_rope(), back.into_rope()))
+}
+
+// Returns the text of a string that's small enough to be copied when it's joined to another.
+fn Strand.small_text(self) -> Str? {
+  if @size() <= end_capacity { @flat_text() } else { none }
+}
+
+// Only a small buffer is edited, since that copies all of it if someone else holds it too.
+fn Strand.append_small(edit self, piece: Str) {
+  require piece.size <= end_capacity
+
+  size = @size() + piece.size
+  if size > end_capacity { return @edit_rope(joined => joined.append(piece)) }
+
+  match edit @storage {
+    :inline(small) if size <= short.capacity => small.append(piece)
+    :flat(buffer) => buffer.edit_value(text => text.add(piece))
+    else => self = Strand.of_text(@text() + piece)
+  }
+}
+
+fn Strand.edit_rope(edit self, change: nonblocking fn(edit Rope)) {
+  if edit @storage is :rope(joined) { return joined.edit_value(change) }
+
+  var joined = replace(edit self, Strand()).into_rope()
+  change(edit joined)
+  self = Strand.of_rope(joined)
+}
+
+fn Strand.into_rope(take self) -> Rope {
+  match take @storage {
+    :inline(small) => Rope.of(View.of(Frozen.of(copy small.str())))
+    :flat(buffer) => Rope.of(View.of(buffer))
+    :slice(part) => Rope.of(part)
+    :rope(joined) => joined.into_owned()
+  }
 }

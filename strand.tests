@@ -64,3 +64,61 @@ test "a chain of slices lets go of the first parent" {
   expect quarter.form() == :slice
   expect quarter.slice(1, 1000).form() == :flat
 }
+
+// These sizes are on both sides of each one at which the form changes.
+const edge_sizes = [0, 1, 15, 29, 30, 31, 482, 511, 512, 513, 1024, 1025, 3000]
+
+// Returns text that doesn't repeat, so that a misplaced part shows.
+fn counting(size: Int, from: Int = 0) -> Text {
+  var text = "", number = from
+  while text.size < size {
+    text.add("{number},")
+    number += 1
+  }
+
+  text[..size]
+}
+
+test "a join of any two sizes has both texts, and leaves its parts alone" {
+  front_text = counting(each(edge_sizes))
+  back_text = counting(each(edge_sizes), from: 7000)
+  front = Strand(front_text)
+  back = Strand(back_text)
+  var prepended = copy back
+  prepended.prepend(front)
+  expect front.join(back).text() == front_text + back_text
+  expect prepended.text() == front_text + back_text
+  expect front.text() == front_text and back.text() == back_text
+}
+
+test "a growing string goes from inline to flat to a rope" {
+  var string = Strand(), changes = List<(Int, Form)>()
+  for _ in 0..2000 {
+    before = string.form()
+    string.append(Strand("x"))
+    if string.form() != before { changes.push((string.size(), string.form())) }
+  }
+
+  expect changes == [(31, Form.flat), (513, Form.rope)]
+}
+
+test "every earlier version survives appends and prepends" {
+  var string = Strand(), text = "", versions = List<(Strand, Text)>()
+  for n in 0..800 {
+    string.append(Strand("{n}é"))
+    string.prepend(Strand("€{n}"))
+    text = "€{n}{text}{n}é"
+    versions.push((string, text))
+  }
+
+  expect versions.all(((version, expected)) => version.text() == expected)
+}
+
+test "a join that's too long for any Text is refused, and changes nothing" {
+  var string = Strand("ab")
+  for _ in 0..47 { string.append(string) }
+  expect string.append(Strand("c")) fails :too_long(max_size)
+  expect string.prepend(string) fails :too_long(max_size)
+  expect string.size() == 1 << 48
+  expect string.slice(string.size() - 3, string.size()).text() == "bab"
+}

@@ -18,3 +18,10 @@ pub fn Short.bytes(self) -> [u8] { @buffer[..@size] }
 pub fn Short.str(self) -> Str {
   @bytes().utf8() else panic("a Short is made of whole strings")
 }
+
+pub fn Short.append(edit self, piece: [u8]) {
+  require @size + piece.size <= capacity
+
+  @buffer[@size..@size + piece.size].copy_from(piece)
+  @size += u8(piece.size)
+}

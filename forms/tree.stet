@@ -11,6 +11,8 @@ pub type Branch { left: Tree, right: Tree, size: Size, height: Size }
 // Text that lies together in memory, and the offset at which it starts.
 pub data Chunk { start: Size, text: Str }
 
+pub fn Chunk.end(self) -> Size { @start + @text.size }
+
 pub fn Tree.size(self) -> Size {
   match self {
     :leaf(part) => part.size()
