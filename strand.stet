@@ -80,7 +80,7 @@ pub fn Strand.text(self) -> Text {
   }
 }
 
-// Borrows the characters, or returns none if the string is a rope.
+// Borrows the characters, or returns none if the string is a rope. It never is after `flatten`.
 pub fn Strand.flat_text(self) -> Str? {
   match @storage {
     :inline(small) => small.str()
@@ -88,6 +88,22 @@ pub fn Strand.flat_text(self) -> Str? {
     :slice(part) => part.str()
     :rope(_) => none
   }
+}
+
+// Turns a rope into flat bytes. If the rope grew from a flat string that nobody else holds, that
+// one's buffer is extended, so a loop that appends and flattens still takes linear time.
+pub fn Strand.flatten(edit self) {
+  :rope(joined) = @storage else return
+  buffer = joined.leading_buffer() else {
+    self = Strand.of_text(@text())
+    return
+  }
+
+  rest = joined.text(buffer.size, joined.size())
+  self = Strand()  // The rope has to let go of the buffer first, or that would be copied.
+  var text = buffer.into_owned()
+  text.add(rest)
+  self = Strand.of_text(text)
 }
 
 // Returns the bytes that lie together in memory from offset `at` on. There's always at least one.

@@ -122,3 +122,28 @@ test "a join that's too long for any Text is refused, and changes nothing" {
   expect string.size() == 1 << 48
   expect string.slice(string.size() - 3, string.size()).text() == "bab"
 }
+
+test "flattening keeps the text, and leaves the rope's parts and copies alone" {
+  front_text = counting(each(edge_sizes))
+  back_text = counting(each(edge_sizes), from: 7000)
+  front = Strand(front_text)
+  var string = front.join(Strand(back_text))
+  earlier = copy string
+  string.flatten()
+  expect string.flat_text() == front_text + back_text
+  expect front.text() == front_text and earlier.text() == front_text + back_text
+}
+
+test "a loop that appends and flattens extends one buffer" {
+  var string = Strand("x".repeat(1_000_000))
+  allocated = sim.bytes_allocated(() => {
+    for _ in 0..1000 {
+      string.append(Strand("y"))
+      string.flatten()
+    }
+  })
+
+  // The buffer doubles once. A copy on each pass would come to a thousand million bytes.
+  expect allocated < 3_000_000
+  expect string.flat_text() == "x".repeat(1_000_000) + "y".repeat(1000)
+}

@@ -93,3 +93,10 @@ pub fn Rope.slice(self, start: Size, end: Size) -> Rope {
     tail: @text(body_end, end),
   }
 }
+
+// Returns the buffer that the rope starts with, if that makes up at least half of it.
+pub fn Rope.leading_buffer(self) -> Frozen<Text>? {
+  if not @head.is_empty() { return none }
+  buffer = try @body.first_leaf().whole_buffer()
+  if 2 * buffer.size >= @size() { buffer } else { none }
+}

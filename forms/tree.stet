@@ -104,3 +104,10 @@ pub fn Tree.chunk_at(self, at: Size) -> Chunk {
     }
   }
 }
+
+pub fn Tree.first_leaf(self) -> View {
+  match self {
+    :leaf(part) => part
+    :branch(branch) => branch.left.first_leaf()
+  }
+}
