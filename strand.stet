@@ -3,6 +3,8 @@
 
 pub module
 
+import xxh
+
 import ./forms/rope { Rope, end_capacity }
 import ./forms/short { Short }
 import ./forms/view { View }
@@ -233,4 +235,50 @@ fn Strand.into_rope(take self) -> Rope {
     :slice(part) => Rope.of(part)
     :rope(joined) => joined.into_owned()
   }
+}
+
+// Returns -1, 0 or 1 as this string sorts before, with or after `other`, by code points.
+pub fn Strand.compare(self, other: Strand) -> Int {
+  shared_size = min(@size(), other.size())
+  var at = 0
+  while at < shared_size {
+    decreases shared_size - at
+
+    ours = @run_at(at)
+    theirs = other.run_at(at)
+    same = ours.common_prefix(theirs).size
+
+    // UTF-8 sorts by its bytes as it does by its code points.
+    if same < min(ours.size, theirs.size) {
+      return if ours[same] < theirs[same] { -1 } else { 1 }
+    }
+
+    at += same
+  }
+
+  (@size() - other.size()).sign()
+}
+
+pub Strand is Equal {
+  fn equals(self, other: Self) -> Bool { @size() == other.size() and @compare(other) == 0 }
+}
+
+Strand is Shown {
+  fn text(self) -> Text { Strand.text(self) }
+}
+
+// Returns the XXH64 hash of the bytes. It's not for use against an attacker.
+pub fn Strand.hash(self, seed: u64 = 0) -> u64 {
+  if @flat_text() is some(text) { return xxh.xxh64(text, seed) }
+
+  var hasher = xxh.Xxh64.new(seed), at = 0
+  while at < @size() {
+    decreases @size() - at
+
+    run = @run_at(at)
+    hasher.add(run)
+    at += run.size
+  }
+
+  hasher.digest()
 }

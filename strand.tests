@@ -1,4 +1,5 @@
 import sim
+import xxh
 
 test "a string gives back the text that it was made from" (text: Text, times: u8) {
   repeated = text.repeat(times)
@@ -146,4 +147,43 @@ test "a loop that appends and flattens extends one buffer" {
   // The buffer doubles once. A copy on each pass would come to a thousand million bytes.
   expect allocated < 3_000_000
   expect string.flat_text() == "x".repeat(1_000_000) + "y".repeat(1000)
+}
+
+// Returns the same text in each form that it can take, and in ropes with different seams.
+fn in_every_form(text: Str) -> List<Strand> {
+  padded = Strand("<<{text}>>").slice(2, text.size + 2)
+  front = text.first_bytes(text.size / 3)
+  var appended = Strand(), prepended = Strand()
+  for character in text.chars { appended.append(Strand("{character}")) }
+  for character in reverse text.char_list() { prepended.prepend(Strand("{character}")) }
+  [Strand(text), padded, Strand(front).join(Strand(text[front.size..])), appended, prepended]
+}
+
+test "the same characters compare, hash and print alike in every form" {
+  text = "é" + counting(each(edge_sizes)) + "😀"
+  forms = in_every_form(text)
+  if text.size > 1000 {
+    expect forms.map(it => it.form()) == [Form.flat, :slice, :rope, :rope, :rope]
+  }
+
+  for one in forms {
+    expect one.hash() == xxh.xxh64(text, 0) and one.hash(7) == xxh.xxh64(text, 7)
+    expect "{one}" == text
+    expect forms.all(other => one == other and one.compare(other) == 0)
+  }
+}
+
+test "the first difference decides the order, in every form" {
+  start = counting(each(0, 29, 511, 512, 1500))
+  rest = counting(700)
+
+  // In UTF-16, the last pair would sort the other way.
+  (low, high) = each(("", "\0"), ("a{rest}z", "b{rest}"), ("z{rest}", "é"), ("\u{ffff}", "😀"))
+  highs = in_every_form(start + high)
+  for lower in in_every_form(start + low) {
+    for higher in highs {
+      expect lower.compare(higher) == -1 and higher.compare(lower) == 1
+      expect lower != higher and lower.hash() != higher.hash()
+    }
+  }
 }
