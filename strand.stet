@@ -282,3 +282,46 @@ pub fn Strand.hash(self, seed: u64 = 0) -> u64 {
 
   hasher.digest()
 }
+
+// Returns the first offset, from `start` on, at which `needle` occurs. A rope is searched where it
+// lies, so the time depends on how far the search goes and not on the size of the string.
+pub fn Strand.find(self, needle: Strand, start: Int = 0) -> Size? fails Refusal {
+  first = @check_offset(start)
+  if needle.size() > @size() - first { return none }
+  if needle.size() == 0 { return first }
+  if needle.flat_text() is some(text) { return @find_bytes(text, first) }
+  @find_bytes(needle.text(), first)
+}
+
+// Searches spans that overlap by one byte less than the needle, so that no match is missed. Each
+// but the last is at least twice as long as the needle, which keeps the total work linear.
+fn Strand.find_bytes(self, needle: [u8], start: Size) -> Size? {
+  require needle.size > 0
+
+  var at = start, seam = List<u8>()
+  while at + needle.size <= @size() {
+    decreases @size() - at
+
+    least = min(2 * needle.size, @size() - at)
+    run = @run_at(at)
+    if run.size < least { @copy_bytes(at, at + least, edit seam) }
+    span: [u8] = if run.size < least { seam } else { run }
+    if span.find_bytes(needle) is some(offset) { return at + offset }
+    at += span.size - needle.size + 1
+  }
+
+  none
+}
+
+// Sets `out` to the bytes from `start` up to `end`, which needn't be whole characters.
+fn Strand.copy_bytes(self, start: Size, end: Size, edit out: List<u8>) {
+  require start <= end <= @size()
+
+  out.clear()
+  while start + out.size < end {
+    decreases end - out.size
+
+    at = start + out.size
+    out.extend(@run_at(at).first_items(end - at))
+  }
+}

@@ -187,3 +187,43 @@ test "the first difference decides the order, in every form" {
     }
   }
 }
+
+test "a match is found wherever it lies, even across seams" {
+  text = counting(1600)
+  size = each(1, 2, 9, 300, 700)
+  for haystack in in_every_form(text) {
+    for at in 0..=text.size - size by if size < 10 { 1 } else { 37 } {
+      needle = text[at..at + size]
+      expect haystack.find(Strand(needle)) == text.find_bytes(needle)
+      expect haystack.find(Strand(needle), at) == at
+    }
+  }
+}
+
+test "a needle can have any form, and a near miss isn't a match" {
+  needle = "a".repeat(600) + "é"
+  text = "a".repeat(1500) + "è" + needle
+  for haystack in in_every_form(text) {
+    for sought in in_every_form(needle) {
+      expect haystack.find(sought) == 1502
+      expect haystack.find(sought, 1503) is none
+    }
+  }
+}
+
+test "a search starts at a boundary, where it finds an empty needle" {
+  string = Strand("aé")
+  expect string.find(Strand()) == 0 and string.find(Strand(), 3) == 3
+  expect string.find(Strand("aéa")) is none
+  expect string.find(Strand(), 2) fails :inside_character(2)
+  expect string.find(Strand(), 4) fails :out_of_range(4)
+  expect string.find(Strand(), -1) fails :out_of_range(-1)
+}
+
+test "a search only reads as far as it has to" {
+  var string = Strand("ab")
+  for _ in 0..40 { string.append(string) }
+  end = string.size()
+  string.append(Strand("c"))
+  expect string.find(Strand("ba")) == 1 and string.find(Strand("bc"), end - 5000) == end - 1
+}
