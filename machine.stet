@@ -1,0 +1,127 @@
+// A small register machine for string instructions. Its program is built by calls: ask for
+// registers, emit instructions that name them, and run.
+
+pub module
+
+import ./strand { Refusal, Strand }
+
+// A register belongs to the machine that made it. Nothing checks that, so in another machine it
+// names some other register, or panics.
+pub type StringRegister { index: Size }
+pub type NumberRegister { index: Size }
+
+// An instruction's result goes to its first register, which may also be one of its operands.
+pub type Instruction =
+  | copy_string(StringRegister, StringRegister)
+  | join(StringRegister, StringRegister, StringRegister)                 // to, front, back
+  | cut(StringRegister, StringRegister, NumberRegister, NumberRegister)  // to, string, start, end
+  | char_at(StringRegister, StringRegister, NumberRegister)              // to, string, offset
+  | decimal(StringRegister, NumberRegister)                              // The number's digits.
+  | flatten(StringRegister)
+  | size(NumberRegister, StringRegister)
+  // to, string, needle, start. The result is -1 if there's no match.
+  | find(NumberRegister, StringRegister, StringRegister, NumberRegister)
+  | compare(NumberRegister, StringRegister, StringRegister)  // -1, 0 or 1
+  | hash(NumberRegister, StringRegister)  // The hash's 64 bits, so it may be negative.
+  | copy_number(NumberRegister, NumberRegister)
+  | add(NumberRegister, NumberRegister, NumberRegister)
+  | subtract(NumberRegister, NumberRegister, NumberRegister)
+
+pub type Reason = refused(Refusal) | overflow
+
+// An instruction couldn't be carried out. `position` counts instructions from 0, as they were
+// emitted.
+pub data Fault { position: Size, reason: Reason }
+
+Fault is Shown {
+  fn text(self) -> LogLine {
+    match @reason {
+      :refused(refusal) => "instruction {@position}: {refusal}"
+      :overflow => "instruction {@position}: the result doesn't fit in an Int"
+    }
+  }
+}
+
+type Registers { strings: List<Strand> = [], numbers: List<Int> = [], max_size: Size }
+
+pub type Machine { registers: Registers, code: List<Instruction> = [], position: Size = 0 }
+
+// No join may make a string of over `max_size` bytes. A few dozen joins can describe more text than
+// there's memory to flatten, so set it if you don't trust the script.
+pub fn Machine.new(max_size: Size = strand.max_size) -> Machine {
+  Machine { registers: Registers { max_size } }
+}
+
+pub fn Machine.new_string(edit self, text: Str = "") -> StringRegister {
+  @registers.strings.push(Strand(text))
+  StringRegister { index: @registers.strings.size - 1 }
+}
+
+pub fn Machine.new_number(edit self, value: Int = 0) -> NumberRegister {
+  @registers.numbers.push(value)
+  NumberRegister { index: @registers.numbers.size - 1 }
+}
+
+// Returns what a register holds, to read or to assign.
+pub fn Machine.string(self, register: StringRegister) -> edit Strand { @registers.string(register) }
+pub fn Machine.number(self, register: NumberRegister) -> edit Int { @registers.number(register) }
+
+fn Registers.string(self, register: StringRegister) -> edit Strand { @strings[register.index] }
+fn Registers.number(self, register: NumberRegister) -> edit Int { @numbers[register.index] }
+
+// Adds an instruction to the end of the program.
+pub fn Machine.emit(edit self, instruction: Instruction) { @code.push(instruction) }
+
+// Runs from where the machine last stopped to the end of the program. After a fault it stays at
+// that instruction, which has changed nothing.
+pub fn Machine.run(edit self) fails Fault {
+  while @position < @code.size {
+    @registers.execute(@code[@position]) catch e {
+      reason: Reason = match e {
+        Refusal(refusal) => :refused(refusal)
+        Reason(other) => other
+      }
+
+      fail Fault { position: @position, reason }
+    }
+
+    @position += 1
+  }
+}
+
+// Goes back to the first instruction. The registers keep their values.
+pub fn Machine.rewind(edit self) { @position = 0 }
+
+fn Registers.execute(edit self, instruction: Instruction) {
+  match instruction {
+    :copy_string(to, from) => @string(to) = @string(from)
+    :join(to, front, back) => @join(to, front, back)
+    :cut(to, from, start, end) => @string(to) = @string(from).slice(@number(start), @number(end))
+    :char_at(to, from, at) => @string(to) = Strand("{@string(from).char_at(@number(at))}")
+    :decimal(to, from) => @string(to) = Strand("{@number(from)}")
+    :flatten(string) => @string(string).flatten()
+    :size(to, from) => @number(to) = @string(from).size()
+    :find(to, from, needle, start) => {
+      @number(to) = @string(from).find(@string(needle), @number(start)) else -1
+    }
+    :compare(to, a, b) => @number(to) = @string(a).compare(@string(b))
+    :hash(to, from) => @number(to) = Int.wrap(@string(from).hash())
+    :copy_number(to, from) => @number(to) = @number(from)
+    :add(to, a, b) => @number(to) = @number(a).checked_add(@number(b)) else fail Reason.overflow
+    :subtract(to, a, b) =>
+      @number(to) = @number(a).checked_sub(@number(b)) else fail Reason.overflow
+  }
+}
+
+// If the result replaces an operand, that one grows in place and its ends aren't copied.
+fn Registers.join(edit self, to: StringRegister, front: StringRegister, back: StringRegister) {
+  if @string(front).size() + @string(back).size() > @max_size { fail Refusal.too_long(@max_size) }
+
+  if to == front {
+    @string(to).append(@string(back))
+  } else if to == back {
+    @string(to).prepend(@string(front))
+  } else {
+    @string(to) = @string(front).join(@string(back))
+  }
+}

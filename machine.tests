@@ -1,0 +1,108 @@
+import xxh
+
+test "a join may put its result in any register, and changes only that one" {
+  texts = ["a", "é", "€"].map(text => text.repeat(each(1, 40, 600)))
+  (to, front, back) = (each(0..3), each(0..3), each(0..3))
+  var machine = Machine.new()
+  registers = texts.map(text => machine.new_string(text))
+  machine.emit(:join(registers[to], registers[front], registers[back]))
+  machine.run()
+  for index, register in registers {
+    expected = if index == to { texts[front] + texts[back] } else { texts[index] }
+    expect machine.string(register).text() == expected
+  }
+}
+
+test "instructions search, cut and measure" {
+  var machine = Machine.new()
+  line = machine.new_string("café=crème")
+  (sign, key, letter) = (machine.new_string("="), machine.new_string(), machine.new_string())
+  (zero, at, size) = (machine.new_number(), machine.new_number(), machine.new_number())
+  missing = machine.new_number()
+  machine.emit(:find(at, line, sign, zero))
+  machine.emit(:cut(key, line, zero, at))
+  machine.emit(:size(size, line))
+  machine.emit(:char_at(letter, line, machine.new_number(3)))
+  machine.emit(:find(missing, line, key, at))
+  machine.run()
+  expect [key, letter].map(it => machine.string(it).text()) == ["café", "é"]
+  expect [at, size, missing].map(it => machine.number(it)) == [5, 12, -1]
+}
+
+test "a flattened copy compares and hashes like its rope" {
+  half = "ab".repeat(300)
+  var machine = Machine.new()
+  (part, joined, flat) = (machine.new_string(half), machine.new_string(), machine.new_string())
+  results = List.filled_by(5, _ => machine.new_number(9))
+  machine.emit(:join(joined, part, part))
+  machine.emit(:copy_string(flat, joined))
+  machine.emit(:flatten(flat))
+  machine.emit(:compare(results[0], part, joined))
+  machine.emit(:compare(results[1], flat, joined))
+  machine.emit(:compare(results[2], flat, part))
+  machine.emit(:hash(results[3], joined))
+  machine.emit(:hash(results[4], flat))
+  machine.run()
+  hash = Int.wrap(xxh.xxh64(half + half, 0))
+  expect results.map(it => machine.number(it)) == [-1, 0, 1, hash, hash]
+  expect machine.string(joined).form() == :rope and machine.string(flat).form() == :flat
+}
+
+test "numbers are added, subtracted, copied and written out" {
+  var machine = Machine.new()
+  (a, b, c) = (machine.new_number(5), machine.new_number(12), machine.new_number())
+  digits = machine.new_string()
+  machine.emit(:copy_number(c, a))
+  machine.emit(:add(b, a, b))
+  machine.emit(:subtract(a, a, b))
+  machine.emit(:decimal(digits, a))
+  machine.run()
+  expect [a, b, c].map(it => machine.number(it)) == [-12, 17, 5]
+  expect machine.string(digits).text() == "-12"
+}
+
+test "a fault names its instruction, and changes no register" {
+  var machine = Machine.new(max_size: 5)
+  word = machine.new_string("aé")
+  (one, two) = (machine.new_number(1), machine.new_number(2))
+  (most, least) = (machine.new_number(Int.max_value()), machine.new_number(Int.min_value()))
+  cases: List<(Instruction, Reason)> = [
+    (:join(word, word, word), :refused(:too_long(5))),
+    (:cut(word, word, one, two), :refused(:inside_character(2))),
+    (:char_at(word, word, two), :refused(:inside_character(2))),
+    (:find(one, word, word, most), :refused(:out_of_range(Int.max_value()))),
+    (:add(one, most, one), :overflow),
+    (:subtract(one, least, one), :overflow),
+  ]
+
+  (instruction, reason) = cases[each(0..6)]
+  before = copy machine.registers
+  machine.emit(:flatten(word))
+  machine.emit(instruction)
+  expect machine.run() fails Fault { position: 1, reason }
+  expect machine.registers == before
+}
+
+test "a run resumes where it stopped, until it's rewound" {
+  var machine = Machine.new(max_size: 4)
+  (text, piece) = (machine.new_string(), machine.new_string("a"))
+  machine.emit(:join(text, text, piece))
+  machine.run()
+  machine.string(piece) = Strand("toolong")
+  machine.emit(:join(text, text, piece))
+  message = {
+    machine.run()
+    ""
+  } catch fault {
+    "{fault}"
+  }
+
+  expect message == "instruction 1: the string would be longer than 4 bytes"
+
+  machine.string(piece) = Strand("b")
+  machine.run()
+  expect machine.string(text).text() == "ab"
+  machine.rewind()
+  machine.run()
+  expect machine.string(text).text() == "abbb"
+}
