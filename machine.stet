@@ -5,10 +5,11 @@ pub module
 
 import ./strand { Refusal, Strand }
 
-// A register belongs to the machine that made it. Nothing checks that, so in another machine it
-// names some other register, or panics.
+// A register or a label belongs to the machine that made it. Nothing checks that, so in another
+// machine it names some other one, or panics.
 pub type StringRegister { index: Size }
 pub type NumberRegister { index: Size }
+pub type Label { index: Size }
 
 // An instruction's result goes to its first register, which may also be one of its operands.
 pub type Instruction =
@@ -26,8 +27,11 @@ pub type Instruction =
   | copy_number(NumberRegister, NumberRegister)
   | add(NumberRegister, NumberRegister, NumberRegister)
   | subtract(NumberRegister, NumberRegister, NumberRegister)
+  | jump(Label)
+  | jump_if_equal(NumberRegister, NumberRegister, Label)
+  | jump_if_less(NumberRegister, NumberRegister, Label)
 
-pub type Reason = refused(Refusal) | overflow
+pub type Reason = refused(Refusal) | overflow | label_not_placed
 
 // An instruction couldn't be carried out. `position` counts instructions from 0, as they were
 // emitted.
@@ -38,13 +42,21 @@ Fault is Shown {
     match @reason {
       :refused(refusal) => "instruction {@position}: {refusal}"
       :overflow => "instruction {@position}: the result doesn't fit in an Int"
+      :label_not_placed => "instruction {@position}: its label hasn't been placed"
     }
   }
 }
 
 type Registers { strings: List<Strand> = [], numbers: List<Int> = [], max_size: Size }
 
-pub type Machine { registers: Registers, code: List<Instruction> = [], position: Size = 0 }
+pub type Machine {
+  registers: Registers,
+  code: List<Instruction> = [],
+  label_positions: List<Size?> = [],
+  position: Size = 0,
+}
+
+pub type Progress = finished | paused
 
 // No join may make a string of over `max_size` bytes. A few dozen joins can describe more text than
 // there's memory to flatten, so set it if you don't trust the script.
@@ -72,27 +84,56 @@ fn Registers.number(self, register: NumberRegister) -> edit Int { @numbers[regis
 // Adds an instruction to the end of the program.
 pub fn Machine.emit(edit self, instruction: Instruction) { @code.push(instruction) }
 
+// Returns a label, which jumps may name before it's placed.
+pub fn Machine.new_label(edit self) -> Label {
+  @label_positions.push(none)
+  Label { index: @label_positions.size - 1 }
+}
+
+// Makes `label` stand for the next instruction that's emitted. A label is placed only once.
+pub fn Machine.place(edit self, label: Label) {
+  require @label_positions[label.index] is none
+
+  @label_positions[label.index] = @code.size
+}
+
 // Runs from where the machine last stopped to the end of the program. After a fault it stays at
 // that instruction, which has changed nothing.
 pub fn Machine.run(edit self) fails Fault {
-  while @position < @code.size {
-    @registers.execute(@code[@position]) catch e {
-      reason: Reason = match e {
-        Refusal(refusal) => :refused(refusal)
-        Reason(other) => other
-      }
+  while @position < @code.size { @step() }
+}
 
-      fail Fault { position: @position, reason }
+// Like `run`, but pauses after `steps` instructions, so that a script can't loop forever.
+pub fn Machine.run_for(edit self, steps: Size) -> Progress fails Fault {
+  for _ in 0..steps {
+    if @position == @code.size { break }
+    @step()
+  }
+
+  if @position == @code.size { :finished } else { :paused }
+}
+
+inline fn Machine.step(edit self) fails Fault {
+  jump = @registers.execute(@code[@position]) catch e {
+    match e {
+      Refusal(refusal) => fail @fault(:refused(refusal))
+      Reason(reason) => fail @fault(reason)
     }
+  }
 
-    @position += 1
+  @position = match jump {
+    some(label) => @label_positions[label.index] else fail @fault(:label_not_placed)
+    none => @position + 1
   }
 }
+
+fn Machine.fault(self, reason: Reason) -> Fault { Fault { position: @position, reason } }
 
 // Goes back to the first instruction. The registers keep their values.
 pub fn Machine.rewind(edit self) { @position = 0 }
 
-fn Registers.execute(edit self, instruction: Instruction) {
+// Returns the label to go on from, if the instruction jumps.
+inline fn Registers.execute(edit self, instruction: Instruction) -> Label? {
   match instruction {
     :copy_string(to, from) => @string(to) = @string(from)
     :join(to, front, back) => @join(to, front, back)
@@ -110,7 +151,12 @@ fn Registers.execute(edit self, instruction: Instruction) {
     :add(to, a, b) => @number(to) = @number(a).checked_add(@number(b)) else fail Reason.overflow
     :subtract(to, a, b) =>
       @number(to) = @number(a).checked_sub(@number(b)) else fail Reason.overflow
+    :jump(label) => return label
+    :jump_if_equal(a, b, label) => if @number(a) == @number(b) { return label }
+    :jump_if_less(a, b, label) => if @number(a) < @number(b) { return label }
   }
+
+  none
 }
 
 // If the result replaces an operand, that one grows in place and its ends aren't copied.

@@ -73,9 +73,10 @@ test "a fault names its instruction, and changes no register" {
     (:find(one, word, word, most), :refused(:out_of_range(Int.max_value()))),
     (:add(one, most, one), :overflow),
     (:subtract(one, least, one), :overflow),
+    (:jump(machine.new_label()), :label_not_placed),
   ]
 
-  (instruction, reason) = cases[each(0..6)]
+  (instruction, reason) = cases[each(0..7)]
   before = copy machine.registers
   machine.emit(:flatten(word))
   machine.emit(instruction)
@@ -105,4 +106,35 @@ test "a run resumes where it stopped, until it's rewound" {
   machine.rewind()
   machine.run()
   expect machine.string(text).text() == "abbb"
+}
+
+test "a loop reverses a string, one character at a time" (text: Text) {
+  var machine = Machine.new()
+  (input, output, letter) = (machine.new_string(text), machine.new_string(), machine.new_string())
+  (at, size, width) = (machine.new_number(), machine.new_number(), machine.new_number())
+  (again, done) = (machine.new_label(), machine.new_label())
+  machine.emit(:size(size, input))
+  machine.place(again)
+  machine.emit(:jump_if_equal(at, size, done))
+  machine.emit(:char_at(letter, input, at))
+  machine.emit(:join(output, letter, output))
+  machine.emit(:size(width, letter))
+  machine.emit(:add(at, at, width))
+  machine.emit(:jump(again))
+  machine.place(done)
+  machine.run()
+  expect machine.string(output).text() == Text.from_chars(text.char_list().reversed())
+}
+
+test "a run pauses when its steps are used up, and goes on from there" {
+  var machine = Machine.new()
+  (count, one, limit) = (machine.new_number(), machine.new_number(1), machine.new_number(10))
+  again = machine.new_label()
+  machine.place(again)
+  machine.emit(:add(count, count, one))
+  machine.emit(:jump_if_less(count, limit, again))
+  expect machine.run_for(0) == :paused and machine.number(count) == 0
+  expect machine.run_for(7) == :paused and machine.number(count) == 4
+  expect machine.run_for(12) == :paused and machine.number(count) == 10
+  expect machine.run_for(each(1, 100)) == :finished and machine.number(count) == 10
 }
