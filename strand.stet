@@ -172,37 +172,46 @@ pub fn Strand.char_at(self, at: Int) -> Char fails Refusal {
 
 // Returns this string followed by `piece`.
 pub fn Strand.join(take self, take piece: Strand) -> Strand fails Refusal {
-  @append(piece)
-  self
+  @check_room(piece)
+  concatenate(self, piece)
 }
 
 // Adds `piece` to the end of this string. Copies that were made earlier don't change.
-pub fn Strand.append(edit self, take piece: Strand) fails Refusal {
-  if @size() + piece.size() > max_size { fail :too_long(max_size) }
-  @attach(piece)
+pub fn Strand.append(edit self, piece: Strand) fails Refusal {
+  @check_room(piece)
+  if piece.small_text() is some(text) { return @append_small(text) }
+  self = concatenate(self, piece)
 }
 
 // Adds `piece` to the start of this string. Copies that were made earlier don't change.
-pub fn Strand.prepend(edit self, take piece: Strand) fails Refusal {
-  if @size() + piece.size() > max_size { fail :too_long(max_size) }
-  rest = replace(edit self, piece)
-  @attach(rest)
+pub fn Strand.prepend(edit self, piece: Strand) fails Refusal {
+  @check_room(piece)
+  if piece.small_text() is some(text) { return @prepend_small(text) }
+  self = concatenate(piece, self)
 }
 
-fn Strand.attach(edit self, take piece: Strand) {
-  if piece.size() == 0 { return }
-  if piece.small_text() is some(text) { return @append_small(text) }
+fn Strand.check_room(self, piece: Strand) fails Refusal {
+  if @size() + piece.size() > max_size { fail :too_long(max_size) }
+}
 
-  front = replace(edit self, piece)
-  if front.size() == 0 { return }
-  if front.small_text() is some(text) { return @edit_rope(joined => joined.prepend(text)) }
+fn concatenate(take front: Strand, take back: Strand) -> Strand {
+  if front.size() == 0 { return back }
 
-  back = replace(edit self, Strand())
-  self = Strand.of_rope(rope.join(front.into_rope(), back.into_rope()))
+  if back.small_text() is some(text) {
+    front.append_small(text)
+    return front
+  }
+
+  if front.small_text() is some(text) {
+    back.prepend_small(text)
+    return back
+  }
+
+  Strand.of_rope(rope.join(front.into_rope(), back.into_rope()))
 }
 
 // Returns the text of a string that's small enough to be copied when it's joined to another.
-fn Strand.small_text(self) -> Str? {
+inline fn Strand.small_text(self) -> Str? {
   if @size() <= end_capacity { @flat_text() } else { none }
 }
 
@@ -210,6 +219,7 @@ fn Strand.small_text(self) -> Str? {
 fn Strand.append_small(edit self, piece: Str) {
   require piece.size <= end_capacity
 
+  if piece.is_empty() { return }
   size = @size() + piece.size
   if size > end_capacity { return @edit_rope(joined => joined.append(piece)) }
 
@@ -220,7 +230,15 @@ fn Strand.append_small(edit self, piece: Str) {
   }
 }
 
-fn Strand.edit_rope(edit self, change: nonblocking fn(edit Rope)) {
+fn Strand.prepend_small(edit self, piece: Str) {
+  require piece.size <= end_capacity
+
+  if piece.is_empty() { return }
+  if @size() + piece.size > end_capacity { return @edit_rope(joined => joined.prepend(piece)) }
+  self = Strand.of_text(piece + @text())
+}
+
+inline fn Strand.edit_rope(edit self, change: nonblocking fn(edit Rope)) {
   if edit @storage is :rope(joined) { return joined.edit_value(change) }
 
   var joined = replace(edit self, Strand()).into_rope()
