@@ -4,9 +4,18 @@
 const max_waste = 4
 
 pub type View { buffer: Frozen<Text>, start: Size, end: Size } where start <= end <= buffer.size
+  // No view keeps more than four times its own text alive, or has half of a character.
+  claim @buffer.size <= 4 * (@end - @start)
+  claim @buffer.is_boundary(@start) and @buffer.is_boundary(@end)
+
+pub spec fn View.content(self) -> [u8] { @buffer.bytes[@start..@end] }
 
 // Returns a view of all of `buffer`.
-pub fn View.of(take buffer: Frozen<Text>) -> View { View { start: 0, end: buffer.size, buffer } }
+pub fn View.of(take buffer: Frozen<Text>) -> View {
+  claim result.content() == (old buffer).bytes
+
+  View { start: 0, end: buffer.size, buffer }
+}
 
 pub fn View.size(self) -> Size { @end - @start }
 
@@ -21,6 +30,8 @@ pub fn View.whole_buffer(self) -> Frozen<Text>? {
 // buffer and not against this view, or a chain of slices could shrink to nothing and still hold it.
 pub fn View.slice(self, start: Size, end: Size) -> View {
   require start <= end <= @size()
+  require @str().is_boundary(start) and @str().is_boundary(end)
+  claim result.content() == @content()[start..end]
 
   if (end - start) * max_waste < @buffer.size { return View.of(Frozen.of(copy @str()[start..end])) }
 
