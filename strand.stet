@@ -21,6 +21,16 @@ type Storage = inline(Short) | flat(Frozen<Text>) | slice(View) | rope(Frozen<Ro
 // A string value. Copying one takes constant time, and the copies never affect each other.
 pub type Strand { storage: Storage }
 
+// The string's bytes. The claims below are written in terms of these, so they hold in every form.
+pub spec fn Strand.content(self) -> [u8] {
+  match @storage {
+    :inline(small) => small.bytes()
+    :flat(buffer) => buffer.bytes
+    :slice(part) => part.content()
+    :rope(joined) => joined.content()
+  }
+}
+
 // Why an operation was refused. A refused operation changes nothing.
 pub type Refusal = out_of_range(Int) | inside_character(Int) | ends_before_start | too_long(Int)
 
@@ -37,6 +47,8 @@ Refusal is Shown {
 
 // Copies `text` into a new string.
 pub fn Strand.new(text: Str = "") -> Strand {
+  claim result.content() == text.bytes
+
   if text.size <= short.capacity { return Strand { storage: :inline(Short.of(text)) } }
   Strand { storage: :flat(Frozen.of(copy text)) }
 }
@@ -64,6 +76,8 @@ pub fn Strand.form(self) -> Form {
 
 // Returns the size in bytes, in constant time.
 pub fn Strand.size(self) -> Size {
+  claim result == @content().size
+
   match @storage {
     :inline(small) => small.bytes().size
     :flat(buffer) => buffer.size
@@ -74,6 +88,8 @@ pub fn Strand.size(self) -> Size {
 
 // Returns a copy of the characters.
 pub fn Strand.text(self) -> Text {
+  claim result.bytes == @content()
+
   match @storage {
     :inline(small) => small.str()
     :flat(buffer) => buffer.value
@@ -84,6 +100,9 @@ pub fn Strand.text(self) -> Text {
 
 // Borrows the characters, or returns none if the string is a rope. It never is after `flatten`.
 pub fn Strand.flat_text(self) -> Str? {
+  claim (result is none) == (@form() == :rope)
+  claim if result is some(text) { text.bytes == @content() }
+
   match @storage {
     :inline(small) => small.str()
     :flat(buffer) => buffer.value
@@ -95,6 +114,8 @@ pub fn Strand.flat_text(self) -> Str? {
 // Turns a rope into flat bytes. If the rope grew from a flat string that nobody else holds, that
 // one's buffer is extended, so a loop that appends and flattens still takes linear time.
 pub fn Strand.flatten(edit self) {
+  claim @content() == (old self).content() and @form() != :rope
+
   :rope(joined) = @storage else return
   buffer = joined.leading_buffer() else {
     self = Strand.of_text(@text())
@@ -111,6 +132,7 @@ pub fn Strand.flatten(edit self) {
 // Returns the bytes that lie together in memory from offset `at` on. There's always at least one.
 fn Strand.run_at(self, at: Size) -> [u8] {
   require at < @size()
+  claim 0 < result.size <= @size() - at and result == @content()[at..at + result.size]
 
   match @storage {
     :inline(small) => small.bytes()[at..]
@@ -125,6 +147,8 @@ fn Strand.run_at(self, at: Size) -> [u8] {
 
 // Returns true if a character starts at `at`, or the string ends there.
 pub fn Strand.is_boundary(self, at: Int) -> Bool {
+  claim result == @content().is_boundary(at)
+
   if not 0 <= at < @size() { return at == @size() }
   not is_continuation(@run_at(at)[0])
 }
@@ -141,6 +165,9 @@ fn Strand.check_offset(self, at: Int) -> Size fails Refusal {
 // Returns the characters from offset `start` up to `end`. A large part borrows this string's
 // memory, and a tiny one is copied.
 pub fn Strand.slice(self, start: Int, end: Int) -> Strand fails Refusal {
+  claim succeeds == (start <= end and @content().is_boundary(start) and @content().is_boundary(end))
+  claim if succeeds { result.content() == @content()[start..end] }
+
   first = @check_offset(start)
   last = @check_offset(end)
   if last < first { fail :ends_before_start }
@@ -172,12 +199,22 @@ pub fn Strand.char_at(self, at: Int) -> Char fails Refusal {
 
 // Returns this string followed by `piece`.
 pub fn Strand.join(take self, take piece: Strand) -> Strand fails Refusal {
+  spec whole = (old self).content() + (old piece).content()
+
+  claim fails == (whole.size > max_size)
+  claim if succeeds { result.content() == whole }
+
   @check_room(piece)
   concatenate(self, piece)
 }
 
 // Adds `piece` to the end of this string. Copies that were made earlier don't change.
 pub fn Strand.append(edit self, piece: Strand) fails Refusal {
+  spec whole = (old self).content() + piece.content()
+
+  claim fails == (whole.size > max_size)
+  claim @content() == if succeeds { whole } else { (old self).content() }
+
   @check_room(piece)
   if piece.small_text() is some(text) { return @append_small(text) }
   self = concatenate(self, piece)
@@ -185,6 +222,11 @@ pub fn Strand.append(edit self, piece: Strand) fails Refusal {
 
 // Adds `piece` to the start of this string. Copies that were made earlier don't change.
 pub fn Strand.prepend(edit self, piece: Strand) fails Refusal {
+  spec whole = piece.content() + (old self).content()
+
+  claim fails == (whole.size > max_size)
+  claim @content() == if succeeds { whole } else { (old self).content() }
+
   @check_room(piece)
   if piece.small_text() is some(text) { return @prepend_small(text) }
   self = concatenate(piece, self)
@@ -195,6 +237,8 @@ fn Strand.check_room(self, piece: Strand) fails Refusal {
 }
 
 fn concatenate(take front: Strand, take back: Strand) -> Strand {
+  claim result.content() == (old front).content() + (old back).content()
+
   if front.size() == 0 { return back }
 
   if back.small_text() is some(text) {
@@ -218,6 +262,7 @@ inline fn Strand.small_text(self) -> Str? {
 // Only a small buffer is edited, since that copies all of it if someone else holds it too.
 fn Strand.append_small(edit self, piece: Str) {
   require piece.size <= end_capacity
+  claim @content() == (old self).content() + piece.bytes
 
   if piece.is_empty() { return }
   size = @size() + piece.size
@@ -232,6 +277,7 @@ fn Strand.append_small(edit self, piece: Str) {
 
 fn Strand.prepend_small(edit self, piece: Str) {
   require piece.size <= end_capacity
+  claim @content() == piece.bytes + (old self).content()
 
   if piece.is_empty() { return }
   if @size() + piece.size > end_capacity { return @edit_rope(joined => joined.prepend(piece)) }
@@ -247,6 +293,8 @@ inline fn Strand.edit_rope(edit self, change: nonblocking fn(edit Rope)) {
 }
 
 fn Strand.into_rope(take self) -> Rope {
+  claim result.content() == (old self).content()
+
   match take @storage {
     :inline(small) => Rope.of(View.of(Frozen.of(copy small.str())))
     :flat(buffer) => Rope.of(View.of(buffer))

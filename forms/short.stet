@@ -7,6 +7,7 @@ pub type Short { size: u8, buffer: [u8; capacity] } where size <= capacity
 
 pub fn Short.of(text: Str) -> Short {
   require text.size <= capacity
+  claim result.bytes() == text.bytes
 
   var buffer = [u8(0); capacity]
   buffer[..text.size].copy_from(text.bytes)
@@ -21,6 +22,7 @@ pub fn Short.str(self) -> Str {
 
 pub fn Short.append(edit self, piece: [u8]) {
   require @size + piece.size <= capacity
+  claim @bytes() == (old self).bytes() + piece
 
   @buffer[@size..@size + piece.size].copy_from(piece)
   @size += u8(piece.size)
