@@ -305,9 +305,13 @@ fn Strand.into_rope(take self) -> Rope {
 
 // Returns -1, 0 or 1 as this string sorts before, with or after `other`, by code points.
 pub fn Strand.compare(self, other: Strand) -> Int {
+  claim (result == 0) == (@content() == other.content())
+  claim result == 0 or result == if @content().less(other.content()) { -1 } else { 1 }
+
   shared_size = min(@size(), other.size())
   var at = 0
   while at < shared_size {
+    invariant 0 <= at <= shared_size and @content()[..at] == other.content()[..at]
     decreases shared_size - at
 
     ours = @run_at(at)
@@ -322,11 +326,16 @@ pub fn Strand.compare(self, other: Strand) -> Int {
     at += same
   }
 
+  proof less_past(@content(), other.content(), at)
   (@size() - other.size()).sign()
 }
 
 pub Strand is Equal {
-  fn equals(self, other: Self) -> Bool { @size() == other.size() and @compare(other) == 0 }
+  fn equals(self, other: Self) -> Bool {
+    claim result == (@content() == other.content())
+
+    @size() == other.size() and @compare(other) == 0
+  }
 }
 
 Strand is Shown {
@@ -352,6 +361,9 @@ pub fn Strand.hash(self, seed: u64 = 0) -> u64 {
 // Returns the first offset, from `start` on, at which `needle` occurs. A rope is searched where it
 // lies, so the time depends on how far the search goes and not on the size of the string.
 pub fn Strand.find(self, needle: Strand, start: Int = 0) -> Size? fails Refusal {
+  claim succeeds == @content().is_boundary(start)
+  claim if succeeds { is_first_match(result, @content(), needle.content(), start) }
+
   first = @check_offset(start)
   if needle.size() > @size() - first { return none }
   if needle.size() == 0 { return first }
@@ -359,13 +371,27 @@ pub fn Strand.find(self, needle: Strand, start: Int = 0) -> Size? fails Refusal 
   @find_bytes(needle.text(), first)
 }
 
+pub spec fn is_first_match(found: Size?, text: [u8], needle: [u8], start: Int) -> Bool {
+  match found {
+    some(at) => start <= at and appears_at(text, needle, at) and is_absent(text, needle, start, at)
+    none => is_absent(text, needle, start, text.size + 1)
+  }
+}
+
+// Whether no match begins at an offset from `start` up to `end`.
+pub spec fn is_absent(text: [u8], needle: [u8], start: Int, end: Int) -> Bool {
+  every at in start..end { not appears_at(text, needle, at) }
+}
+
 // Searches spans that overlap by one byte less than the needle, so that no match is missed. Each
 // but the last is at least twice as long as the needle, which keeps the total work linear.
 fn Strand.find_bytes(self, needle: [u8], start: Size) -> Size? {
   require needle.size > 0
+  claim is_first_match(result, @content(), needle, start)
 
   var at = start, seam = List<u8>()
   while at + needle.size <= @size() {
+    invariant start <= at and is_absent(@content(), needle, start, at)
     decreases @size() - at
 
     least = min(2 * needle.size, @size() - at)
@@ -382,9 +408,11 @@ fn Strand.find_bytes(self, needle: [u8], start: Size) -> Size? {
 // Sets `out` to the bytes from `start` up to `end`, which needn't be whole characters.
 fn Strand.copy_bytes(self, start: Size, end: Size, edit out: List<u8>) {
   require start <= end <= @size()
+  claim out == @content()[start..end]
 
   out.clear()
   while start + out.size < end {
+    invariant start + out.size <= end and out == @content()[start..start + out.size]
     decreases end - out.size
 
     at = start + out.size
