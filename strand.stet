@@ -23,6 +23,9 @@ pub type Strand { storage: Storage }
 
 // The string's bytes. The claims below are written in terms of these, so they hold in every form.
 pub spec fn Strand.content(self) -> [u8] {
+  // No string, however it was made, holds half of a character.
+  claim is_utf8(result)
+
   match @storage {
     :inline(small) => small.bytes()
     :flat(buffer) => buffer.bytes

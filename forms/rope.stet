@@ -10,7 +10,14 @@ pub const end_capacity = 512
 pub type Rope { head: Text, body: Tree, tail: Text }
   claim @head.size <= end_capacity and @tail.size <= end_capacity
 
-pub spec fn Rope.content(self) -> [u8] { @head.bytes + @body.content() + @tail.bytes }
+pub spec fn Rope.content(self) -> [u8] {
+  claim is_utf8(result) by {
+    utf8_join(@head.bytes, @body.content())
+    utf8_join(@head.bytes + @body.content(), @tail.bytes)
+  }
+
+  @head.bytes + @body.content() + @tail.bytes
+}
 
 pub fn Rope.of(take part: View) -> Rope { Rope { head: "", body: :leaf(part), tail: "" } }
 

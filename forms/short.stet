@@ -4,6 +4,7 @@
 pub const capacity = 30
 
 pub type Short { size: u8, buffer: [u8; capacity] } where size <= capacity
+  claim is_utf8(@buffer[..@size])
 
 pub fn Short.of(text: Str) -> Short {
   require text.size <= capacity
@@ -20,10 +21,10 @@ pub fn Short.str(self) -> Str {
   @bytes().utf8() else panic("a Short is made of whole strings")
 }
 
-pub fn Short.append(edit self, piece: [u8]) {
+pub fn Short.append(edit self, piece: Str) {
   require @size + piece.size <= capacity
-  claim @bytes() == (old self).bytes() + piece
+  claim @bytes() == (old self).bytes() + piece.bytes
 
-  @buffer[@size..@size + piece.size].copy_from(piece)
+  @buffer[@size..@size + piece.size].copy_from(piece.bytes)
   @size += u8(piece.size)
 }

@@ -14,6 +14,7 @@ pub type Branch { left: Tree, right: Tree, size: Size, height: Size }
 // The bytes of all the leaves, in order.
 pub spec fn Tree.content(self) -> [u8] {
   claim result.size == @size()
+  claim is_utf8(result)
 
   match self {
     :leaf(part) => part.content()
@@ -41,12 +42,12 @@ fn Tree.height(self) -> Size {
 }
 
 // Joins two trees, in time that's proportional to the difference in their heights.
+// allow(deep-input): each call goes down one level of a balanced tree
 pub fn join(take left: Tree, take right: Tree) -> Tree {
   claim result.content() == (old left).content() + (old right).content()
   claim 0 <= result.height() - max((old left).height(), (old right).height()) <= 1
   claim terminates
 
-  // allow(deep-input): each call goes down one level of a balanced tree
   if left.height() > right.height() + 1 {
     (outer, inner) = children(left)
     return balance(outer, join(inner, right))
