@@ -132,8 +132,27 @@ fn Machine.fault(self, reason: Reason) -> Fault { Fault { position: @position, r
 // Goes back to the first instruction. The registers keep their values.
 pub fn Machine.rewind(edit self) { @position = 0 }
 
+// Whether `instruction` puts its result in the string register with this index.
+spec fn writes_string(instruction: Instruction, index: Int) -> Bool {
+  match instruction {
+    :copy_string(to, _) | :join(to, _, _) | :cut(to, _, _, _) => to.index == index
+    :char_at(to, _, _) | :decimal(to, _) => to.index == index
+    else => false
+  }
+}
+
 // Returns the label to go on from, if the instruction jumps.
 inline fn Registers.execute(edit self, instruction: Instruction) -> Label? {
+  // No instruction changes a string that another register holds, and a fault changes none at all.
+  claim @strings.size == old @strings.size
+  claim every index, before in old @strings {
+    if fails or not writes_string(instruction, index) {
+      @strings[index].content() == before.content()
+    }
+  }
+
+  claim if fails { @numbers == old @numbers }
+
   match instruction {
     :copy_string(to, from) => @string(to) = @string(from)
     :join(to, front, back) => @join(to, front, back)
@@ -161,6 +180,10 @@ inline fn Registers.execute(edit self, instruction: Instruction) -> Label? {
 
 // If the result replaces an operand, that one grows in place and its ends aren't copied.
 fn Registers.join(edit self, to: StringRegister, front: StringRegister, back: StringRegister) {
+  claim if succeeds {
+    @string(to).content() == (old self).string(front).content() + (old self).string(back).content()
+  }
+
   if @string(front).size() + @string(back).size() > @max_size { fail Refusal.too_long(@max_size) }
 
   if to == front {
