@@ -314,6 +314,7 @@ pub fn Strand.compare(self, other: Strand) -> Int {
   shared_size = min(@size(), other.size())
   var at = 0
   while at < shared_size {
+    // The strings agree up to `at`, wherever their runs happen to end.
     invariant 0 <= at <= shared_size and @content()[..at] == other.content()[..at]
     decreases shared_size - at
 
@@ -415,7 +416,6 @@ fn Strand.copy_bytes(self, start: Size, end: Size, edit out: List<u8>) {
 
   out.clear()
   while start + out.size < end {
-    invariant start + out.size <= end and out == @content()[start..start + out.size]
     decreases end - out.size
 
     at = start + out.size

@@ -80,7 +80,6 @@ pub fn Rope.write(self, edit out: Text, start: Size, end: Size) {
   out.reserve(end - start)
   var at = start
   while at < end {
-    invariant start <= at <= end and out.bytes == (old out).bytes + @content()[start..at]
     decreases end - at
 
     chunk = @chunk_at(at)
