@@ -138,3 +138,12 @@ test "a run pauses when its steps are used up, and goes on from there" {
   expect machine.run_for(12) == :paused and machine.number(count) == 10
   expect machine.run_for(each(1, 100)) == :finished and machine.number(count) == 10
 }
+
+fn message_for(reason: Reason) -> Text { "{Fault { position: 4, reason }}" }
+
+test message_for {
+  :refused(:out_of_range(-1))  => "instruction 4: offset -1 is outside the string"
+  :refused(:ends_before_start) => "instruction 4: the range ends before it starts"
+  :overflow                    => "instruction 4: the result doesn't fit in an Int"
+  :label_not_placed            => "instruction 4: its label hasn't been placed"
+}
