@@ -3,6 +3,7 @@
 ## Open questions about the spec
 - Do positions count bytes or characters? They count bytes of UTF-8, so finding one never needs a scan. A position inside a character is refused, and never rounded.
 - What is a character? A Unicode code point. A cut may fall between a letter and its combining accent, and nothing is normalized.
+- What does "programmed by calls" mean? The host builds a program by calling `emit` and `place`. There's no assembler, and no saved bytecode format.
 - What is a tiny slice? One that's less than a quarter of the buffer that it would borrow from.
 
 ## Rules that must always hold
@@ -11,4 +12,12 @@
 3. Nothing that I do changes a string that someone else holds.
 4. No character is ever cut in half.
 5. A tiny slice never keeps a huge parent alive.
-6. A million appends take roughly linear time, even if I keep or read the string along the way.
+6. A million appends take roughly linear time, even if I keep copies of the string or search its end along the way.
+
+## Other rules
+- An empty needle is found at the offset where the search starts.
+- A slice's start is checked first, then its end, and then their order.
+- After a fault, the machine stays at the instruction that failed, so the next run tries it again.
+- A jump to a label that hasn't been placed is a fault only when it's taken.
+- Arithmetic that overflows an Int is a fault. The `hash` instruction gives the hash's 64 bits, so its result may be negative.
+- A machine's `max_size` only limits its joins, and not the strings that the host puts in its registers.
