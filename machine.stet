@@ -152,6 +152,9 @@ inline fn Registers.execute(edit self, instruction: Instruction) -> Label? {
   }
 
   claim if fails { @numbers == old @numbers }
+  claim if succeeds and instruction is :join(to, front, back) {
+    @string(to).content() == (old self).string(front).content() + (old self).string(back).content()
+  }
 
   match instruction {
     :copy_string(to, from) => @string(to) = @string(from)
@@ -180,10 +183,6 @@ inline fn Registers.execute(edit self, instruction: Instruction) -> Label? {
 
 // If the result replaces an operand, that one grows in place and its ends aren't copied.
 fn Registers.join(edit self, to: StringRegister, front: StringRegister, back: StringRegister) {
-  claim if succeeds {
-    @string(to).content() == (old self).string(front).content() + (old self).string(back).content()
-  }
-
   if @string(front).size() + @string(back).size() > @max_size { fail Refusal.too_long(@max_size) }
 
   if to == front {
