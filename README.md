@@ -84,7 +84,7 @@ bench/main.stet prints these, for pieces of 8 bytes. They're from a noisy machin
 | Append, and keep a copy of the string | 70 to 115 ms |
 | Insert a byte at a random place in a megabyte | 3 to 4 s |
 
-`flatten` extends the buffer that the rope grew from. It has to copy the whole string after a prepend, or if a copy or a slice still holds that buffer, and Stet always copies it in a server's request or a pool task. So a loop that flattens at every step is quadratic in those cases. No other call needs a flat string.
+`flatten` extends the buffer that the rope grew from. It has to copy the whole string after a prepend or a cut, or if a copy or a slice still holds that buffer, and Stet always copies it in a server's request or a pool task. So a loop that flattens at every step is quadratic in those cases. No other call needs a flat string.
 
 ## What's proved
 These hold for every call that returns, in every form.
