@@ -144,15 +144,15 @@ spec fn writes_string(instruction: Instruction, index: Int) -> Bool {
 // Returns the label to go on from, if the instruction jumps.
 inline fn Registers.execute(edit self, instruction: Instruction) -> Label? {
   // No instruction changes a string that another register holds, and a fault changes none at all.
-  claim @strings.size == old @strings.size
-  claim every index, before in old @strings {
+  tested claim @strings.size == old @strings.size
+  tested claim every index, before in old @strings {
     if fails or not writes_string(instruction, index) {
       @strings[index].content() == before.content()
     }
   }
 
-  claim if fails { @numbers == old @numbers }
-  claim if succeeds and instruction is :join(to, front, back) {
+  tested claim if fails { @numbers == old @numbers }
+  tested claim if succeeds and instruction is :join(to, front, back) {
     @string(to).content() == (old self).string(front).content() + (old self).string(back).content()
   }
 

@@ -24,7 +24,7 @@ pub type Strand { storage: Storage }
 // The string's bytes. The claims below are written in terms of these, so they hold in every form.
 pub spec fn Strand.content(self) -> [u8] {
   // No string, however it was made, holds half of a character.
-  claim is_utf8(result)
+  tested claim is_utf8(result)
 
   match @storage {
     :inline(small) => small.bytes()
@@ -50,7 +50,7 @@ Refusal is Shown {
 
 // Copies `text` into a new string.
 pub fn Strand.new(text: Str = "") -> Strand {
-  claim result.content() == text.bytes
+  tested claim result.content() == text.bytes
 
   if text.size <= short.capacity { return Strand { storage: :inline(Short.of(text)) } }
   Strand { storage: :flat(Frozen.of(copy text)) }
@@ -79,7 +79,7 @@ pub fn Strand.form(self) -> Form {
 
 // Returns the size in bytes, in constant time.
 pub fn Strand.size(self) -> Size {
-  claim result == @content().size
+  tested claim result == @content().size
 
   match @storage {
     :inline(small) => small.bytes().size
@@ -91,7 +91,7 @@ pub fn Strand.size(self) -> Size {
 
 // Returns a copy of the characters.
 pub fn Strand.text(self) -> Text {
-  claim result.bytes == @content()
+  tested claim result.bytes == @content()
 
   match @storage {
     :inline(small) => small.str()
@@ -103,8 +103,8 @@ pub fn Strand.text(self) -> Text {
 
 // Borrows the characters, or returns none if the string is a rope. It never is after `flatten`.
 pub fn Strand.flat_text(self) -> Str? {
-  claim (result is none) == (@form() == :rope)
-  claim if result is some(text) { text.bytes == @content() }
+  tested claim (result is none) == (@form() == :rope)
+  tested claim if result is some(text) { text.bytes == @content() }
 
   match @storage {
     :inline(small) => small.str()
@@ -117,7 +117,7 @@ pub fn Strand.flat_text(self) -> Str? {
 // Turns a rope into flat bytes. If the rope grew from a flat string that nobody else holds, that
 // one's buffer is extended, so a loop that appends and flattens still takes linear time.
 pub fn Strand.flatten(edit self) {
-  claim @content() == (old self).content() and @form() != :rope
+  tested claim @content() == (old self).content() and @form() != :rope
 
   :rope(joined) = @storage else return
   buffer = joined.leading_buffer() else {
@@ -135,7 +135,7 @@ pub fn Strand.flatten(edit self) {
 // Returns the bytes that lie together in memory from offset `at` on. There's always at least one.
 fn Strand.run_at(self, at: Size) -> [u8] {
   require at < @size()
-  claim 0 < result.size <= @size() - at and result == @content()[at..at + result.size]
+  tested claim 0 < result.size <= @size() - at and result == @content()[at..at + result.size]
 
   match @storage {
     :inline(small) => small.bytes()[at..]
@@ -150,7 +150,7 @@ fn Strand.run_at(self, at: Size) -> [u8] {
 
 // Returns true if a character starts at `at`, or the string ends there.
 pub fn Strand.is_boundary(self, at: Int) -> Bool {
-  claim result == @content().is_boundary(at)
+  tested claim result == @content().is_boundary(at)
 
   if not 0 <= at < @size() { return at == @size() }
   not is_continuation(@run_at(at)[0])
@@ -168,8 +168,8 @@ fn Strand.check_offset(self, at: Int) -> Size fails Refusal {
 // Returns the characters from offset `start` up to `end`. A large part borrows this string's
 // memory, and a tiny one is copied.
 pub fn Strand.slice(self, start: Int, end: Int) -> Strand fails Refusal {
-  claim succeeds == (start <= end and @content().is_boundary(start) and @content().is_boundary(end))
-  claim if succeeds { result.content() == @content()[start..end] }
+  tested claim succeeds == (start <= end and @content().is_boundary(start) and @content().is_boundary(end))
+  tested claim if succeeds { result.content() == @content()[start..end] }
 
   first = @check_offset(start)
   last = @check_offset(end)
@@ -204,8 +204,8 @@ pub fn Strand.char_at(self, at: Int) -> Char fails Refusal {
 pub fn Strand.join(take self, take piece: Strand) -> Strand fails Refusal {
   spec whole = (old self).content() + (old piece).content()
 
-  claim fails == (whole.size > max_size)
-  claim if succeeds { result.content() == whole }
+  tested claim fails == (whole.size > max_size)
+  tested claim if succeeds { result.content() == whole }
 
   @check_room(piece)
   concatenate(self, piece)
@@ -215,8 +215,8 @@ pub fn Strand.join(take self, take piece: Strand) -> Strand fails Refusal {
 pub fn Strand.append(edit self, piece: Strand) fails Refusal {
   spec whole = (old self).content() + piece.content()
 
-  claim fails == (whole.size > max_size)
-  claim @content() == if succeeds { whole } else { (old self).content() }
+  tested claim fails == (whole.size > max_size)
+  tested claim @content() == if succeeds { whole } else { (old self).content() }
 
   @check_room(piece)
   if piece.small_text() is some(text) { return @append_small(text) }
@@ -227,8 +227,8 @@ pub fn Strand.append(edit self, piece: Strand) fails Refusal {
 pub fn Strand.prepend(edit self, piece: Strand) fails Refusal {
   spec whole = piece.content() + (old self).content()
 
-  claim fails == (whole.size > max_size)
-  claim @content() == if succeeds { whole } else { (old self).content() }
+  tested claim fails == (whole.size > max_size)
+  tested claim @content() == if succeeds { whole } else { (old self).content() }
 
   @check_room(piece)
   if piece.small_text() is some(text) { return @prepend_small(text) }
@@ -240,7 +240,7 @@ fn Strand.check_room(self, piece: Strand) fails Refusal {
 }
 
 fn concatenate(take front: Strand, take back: Strand) -> Strand {
-  claim result.content() == (old front).content() + (old back).content()
+  tested claim result.content() == (old front).content() + (old back).content()
 
   if front.size() == 0 { return back }
 
@@ -265,7 +265,7 @@ inline fn Strand.small_text(self) -> Str? {
 // Only a small buffer is edited, since that copies all of it if someone else holds it too.
 fn Strand.append_small(edit self, piece: Str) {
   require piece.size <= end_capacity
-  claim @content() == (old self).content() + piece.bytes
+  tested claim @content() == (old self).content() + piece.bytes
 
   if piece.is_empty() { return }
   size = @size() + piece.size
@@ -280,7 +280,7 @@ fn Strand.append_small(edit self, piece: Str) {
 
 fn Strand.prepend_small(edit self, piece: Str) {
   require piece.size <= end_capacity
-  claim @content() == piece.bytes + (old self).content()
+  tested claim @content() == piece.bytes + (old self).content()
 
   if piece.is_empty() { return }
   if @size() + piece.size > end_capacity { return @edit_rope(joined => joined.prepend(piece)) }
@@ -296,7 +296,7 @@ inline fn Strand.edit_rope(edit self, change: nonblocking fn(edit Rope)) {
 }
 
 fn Strand.into_rope(take self) -> Rope {
-  claim result.content() == (old self).content()
+  tested claim result.content() == (old self).content()
 
   match take @storage {
     :inline(small) => Rope.of(View.of(Frozen.of(copy small.str())))
@@ -308,8 +308,8 @@ fn Strand.into_rope(take self) -> Rope {
 
 // Returns -1, 0 or 1 as this string sorts before, with or after `other`, by code points.
 pub fn Strand.compare(self, other: Strand) -> Int {
-  claim (result == 0) == (@content() == other.content())
-  claim result == 0 or result == if @content().less(other.content()) { -1 } else { 1 }
+  tested claim (result == 0) == (@content() == other.content())
+  tested claim result == 0 or result == if @content().less(other.content()) { -1 } else { 1 }
 
   shared_size = min(@size(), other.size())
   var at = 0
@@ -336,7 +336,7 @@ pub fn Strand.compare(self, other: Strand) -> Int {
 
 pub Strand is Equal {
   fn equals(self, other: Self) -> Bool {
-    claim result == (@content() == other.content())
+    tested claim result == (@content() == other.content())
 
     @size() == other.size() and @compare(other) == 0
   }
@@ -365,8 +365,8 @@ pub fn Strand.hash(self, seed: u64 = 0) -> u64 {
 // Returns the first offset, from `start` on, at which `needle` occurs. A rope is searched where it
 // lies, so the time depends on how far the search goes and not on the size of the string.
 pub fn Strand.find(self, needle: Strand, start: Int = 0) -> Size? fails Refusal {
-  claim succeeds == @content().is_boundary(start)
-  claim if succeeds { is_first_match(result, @content(), needle.content(), start) }
+  tested claim succeeds == @content().is_boundary(start)
+  tested claim if succeeds { is_first_match(result, @content(), needle.content(), start) }
 
   first = @check_offset(start)
   if needle.size() > @size() - first { return none }
@@ -391,7 +391,7 @@ pub spec fn is_absent(text: [u8], needle: [u8], start: Int, end: Int) -> Bool {
 // but the last is at least twice as long as the needle, which keeps the total work linear.
 fn Strand.find_bytes(self, needle: [u8], start: Size) -> Size? {
   require needle.size > 0
-  claim is_first_match(result, @content(), needle, start)
+  tested claim is_first_match(result, @content(), needle, start)
 
   var at = start, seam = List<u8>()
   while at + needle.size <= @size() {
@@ -412,7 +412,7 @@ fn Strand.find_bytes(self, needle: [u8], start: Size) -> Size? {
 // Sets `out` to the bytes from `start` up to `end`, which needn't be whole characters.
 fn Strand.copy_bytes(self, start: Size, end: Size, edit out: List<u8>) {
   require start <= end <= @size()
-  claim out == @content()[start..end]
+  tested claim out == @content()[start..end]
 
   out.clear()
   while start + out.size < end {

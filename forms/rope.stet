@@ -8,10 +8,10 @@ import ./view { View }
 pub const end_capacity = 512
 
 pub type Rope { head: Text, body: Tree, tail: Text }
-  claim @head.size <= end_capacity and @tail.size <= end_capacity
+  tested claim @head.size <= end_capacity and @tail.size <= end_capacity
 
 pub spec fn Rope.content(self) -> [u8] {
-  claim is_utf8(result) by {
+  tested claim is_utf8(result) by {
     utf8_join(@head.bytes, @body.content())
     utf8_join(@head.bytes + @body.content(), @tail.bytes)
   }
@@ -25,7 +25,7 @@ pub fn Rope.size(self) -> Size { @head.size + @body.size() + @tail.size }
 
 pub fn Rope.append(edit self, piece: Str) {
   require piece.size <= end_capacity
-  claim @content() == (old self).content() + piece.bytes
+  tested claim @content() == (old self).content() + piece.bytes
 
   if @tail.size + piece.size > end_capacity {
     @body = tree.join(@body, leaf_of(@tail))
@@ -37,7 +37,7 @@ pub fn Rope.append(edit self, piece: Str) {
 
 pub fn Rope.prepend(edit self, piece: Str) {
   require piece.size <= end_capacity
-  claim @content() == piece.bytes + (old self).content()
+  tested claim @content() == piece.bytes + (old self).content()
 
   if @head.size + piece.size > end_capacity {
     @body = tree.join(leaf_of(@head), @body)
@@ -49,7 +49,7 @@ pub fn Rope.prepend(edit self, piece: Str) {
 
 // The two ends that meet become one leaf.
 pub fn join(take front: Rope, take back: Rope) -> Rope {
-  claim result.content() == (old front).content() + (old back).content()
+  tested claim result.content() == (old front).content() + (old back).content()
 
   seam = front.tail + back.head
   before = if seam.is_empty() { front.body } else { tree.join(front.body, leaf_of(seam)) }
@@ -62,8 +62,8 @@ fn leaf_of(text: Str) -> Tree { :leaf(View.of(Frozen.of(copy text))) }
 // Returns the end or the leaf that holds the byte at offset `at`.
 pub fn Rope.chunk_at(self, at: Size) -> Chunk {
   require at < @size()
-  claim result.start <= at < result.start + result.text.size <= @size()
-  claim result.text.bytes == @content()[result.start..result.start + result.text.size]
+  tested claim result.start <= at < result.start + result.text.size <= @size()
+  tested claim result.text.bytes == @content()[result.start..result.start + result.text.size]
 
   if at < @head.size { return Chunk { start: 0, text: @head } }
   tail_start = @head.size + @body.size()
@@ -75,7 +75,7 @@ pub fn Rope.chunk_at(self, at: Size) -> Chunk {
 // Adds the text from `start` up to `end` to `out`.
 pub fn Rope.write(self, edit out: Text, start: Size, end: Size) {
   require start <= end <= @size()
-  claim out.bytes == (old out).bytes + @content()[start..end]
+  tested claim out.bytes == (old out).bytes + @content()[start..end]
 
   out.reserve(end - start)
   var at = start
@@ -91,7 +91,7 @@ pub fn Rope.write(self, edit out: Text, start: Size, end: Size) {
 
 pub fn Rope.text(self, start: Size, end: Size) -> Text {
   require start <= end <= @size()
-  claim result.bytes == @content()[start..end]
+  tested claim result.bytes == @content()[start..end]
 
   var out = ""
   @write(edit out, start, end)
@@ -102,7 +102,7 @@ pub fn Rope.text(self, start: Size, end: Size) -> Text {
 // which a later join merges with its neighbor. Otherwise edits would wear the leaves down to bytes.
 pub fn Rope.slice(self, start: Size, end: Size) -> Rope {
   require start + 2 * end_capacity < end <= @size()
-  claim result.content() == @content()[start..end]
+  tested claim result.content() == @content()[start..end]
 
   first_end = @chunk_at(start).end()
   last_start = @chunk_at(end - 1).start
@@ -117,7 +117,7 @@ pub fn Rope.slice(self, start: Size, end: Size) -> Rope {
 
 // Returns the buffer that the rope starts with, if that makes up at least half of it.
 pub fn Rope.leading_buffer(self) -> Frozen<Text>? {
-  claim if result is some(buffer) {
+  tested claim if result is some(buffer) {
     buffer.size <= @size() and buffer.bytes == @content()[..buffer.size]
   }
 

@@ -4,11 +4,11 @@
 pub const capacity = 30
 
 pub type Short { size: u8, buffer: [u8; capacity] } where size <= capacity
-  claim is_utf8(@buffer[..@size])
+  tested claim is_utf8(@buffer[..@size])
 
 pub fn Short.of(text: Str) -> Short {
   require text.size <= capacity
-  claim result.bytes() == text.bytes
+  tested claim result.bytes() == text.bytes
 
   var buffer = [u8(0); capacity]
   buffer[..text.size].copy_from(text.bytes)
@@ -23,7 +23,7 @@ pub fn Short.str(self) -> Str {
 
 pub fn Short.append(edit self, piece: Str) {
   require @size + piece.size <= capacity
-  claim @bytes() == (old self).bytes() + piece.bytes
+  tested claim @bytes() == (old self).bytes() + piece.bytes
 
   @buffer[@size..@size + piece.size].copy_from(piece.bytes)
   @size += u8(piece.size)

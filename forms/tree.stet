@@ -7,14 +7,14 @@ pub type Tree = leaf(View) | branch(Frozen<Branch>)
 
 // A tree of 2^48 leaves is under 70 levels high, so recursion over one is always shallow.
 pub type Branch { left: Tree, right: Tree, size: Size, height: Size }
-  claim @size == @left.size() + @right.size()
-  claim @height == max(@left.height(), @right.height()) + 1
-  claim -1 <= @left.height() - @right.height() <= 1
+  tested claim @size == @left.size() + @right.size()
+  tested claim @height == max(@left.height(), @right.height()) + 1
+  tested claim -1 <= @left.height() - @right.height() <= 1
 
 // The bytes of all the leaves, in order.
 pub spec fn Tree.content(self) -> [u8] {
-  claim result.size == @size()
-  claim is_utf8(result)
+  tested claim result.size == @size()
+  tested claim is_utf8(result)
 
   match self {
     :leaf(part) => part.content()
@@ -44,8 +44,8 @@ fn Tree.height(self) -> Size {
 // Joins two trees, in time that's proportional to the difference in their heights.
 // allow(deep-input): each call goes down one level of a balanced tree
 pub fn join(take left: Tree, take right: Tree) -> Tree {
-  claim result.content() == (old left).content() + (old right).content()
-  claim 0 <= result.height() - max((old left).height(), (old right).height()) <= 1
+  tested claim result.content() == (old left).content() + (old right).content()
+  tested claim 0 <= result.height() - max((old left).height(), (old right).height()) <= 1
   claim terminates
 
   if left.height() > right.height() + 1 {
@@ -64,7 +64,7 @@ pub fn join(take left: Tree, take right: Tree) -> Tree {
 // Joins two trees whose heights differ by at most 2.
 fn balance(take left: Tree, take right: Tree) -> Tree {
   proved require -2 <= left.height() - right.height() <= 2
-  claim result.content() == (old left).content() + (old right).content()
+  tested claim result.content() == (old left).content() + (old right).content()
 
   if left.height() > right.height() + 1 {
     (outer, inner) = children(left)
@@ -86,7 +86,7 @@ fn balance(take left: Tree, take right: Tree) -> Tree {
 // Joins two trees whose heights differ by at most 1.
 fn pair(take left: Tree, take right: Tree) -> Tree {
   proved require -1 <= left.height() - right.height() <= 1
-  claim result.content() == (old left).content() + (old right).content()
+  tested claim result.content() == (old left).content() + (old right).content()
 
   size = left.size() + right.size()
   height = max(left.height(), right.height()) + 1
@@ -102,7 +102,7 @@ fn children(take tree: Tree) -> (Tree, Tree) {
 // Returns the part from `start` up to `end`. Only the leaves at its two ends are ever copied.
 pub fn Tree.slice(self, start: Size, end: Size) -> Tree {
   require start < end <= @size()
-  claim result.content() == @content()[start..end]
+  tested claim result.content() == @content()[start..end]
 
   if end - start == @size() { return self }
   match self {
@@ -119,8 +119,8 @@ pub fn Tree.slice(self, start: Size, end: Size) -> Tree {
 // Returns the leaf that holds the byte at offset `at`.
 pub fn Tree.chunk_at(self, at: Size) -> Chunk {
   require at < @size()
-  claim result.start <= at < result.start + result.text.size <= @size()
-  claim result.text.bytes == @content()[result.start..result.start + result.text.size]
+  tested claim result.start <= at < result.start + result.text.size <= @size()
+  tested claim result.text.bytes == @content()[result.start..result.start + result.text.size]
 
   match self {
     :leaf(part) => Chunk { start: 0, text: part.str() }
@@ -134,7 +134,7 @@ pub fn Tree.chunk_at(self, at: Size) -> Chunk {
 }
 
 pub fn Tree.first_leaf(self) -> View {
-  claim result.size() <= @size() and result.content() == @content()[..result.size()]
+  tested claim result.size() <= @size() and result.content() == @content()[..result.size()]
 
   match self {
     :leaf(part) => part
