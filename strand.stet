@@ -141,10 +141,7 @@ fn Strand.run_at(self, at: Size) -> [u8] {
     :inline(small) => small.bytes()[at..]
     :flat(buffer) => buffer.bytes[at..]
     :slice(part) => part.str().bytes[at..]
-    :rope(joined) => {
-      chunk = joined.chunk_at(at)
-      chunk.text.bytes[at - chunk.start..]
-    }
+    :rope(joined) => joined.run_at(at)
   }
 }
 
@@ -168,7 +165,8 @@ fn Strand.check_offset(self, at: Int) -> Size fails Refusal {
 // Returns the characters from offset `start` up to `end`. A large part borrows this string's
 // memory, and a tiny one is copied.
 pub fn Strand.slice(self, start: Int, end: Int) -> Strand fails Refusal {
-  tested claim succeeds == (start <= end and @content().is_boundary(start) and @content().is_boundary(end))
+  tested claim succeeds
+    == (start <= end and @content().is_boundary(start) and @content().is_boundary(end))
   tested claim if succeeds { result.content() == @content()[start..end] }
 
   first = @check_offset(start)

@@ -1,7 +1,7 @@
 // The joined form: a tree with a small buffer at each end. Pieces collect in those buffers, so most
 // appends and prepends don't touch the tree, and one to a shared rope only copies the two ends.
 
-import ./tree { Chunk, Tree }
+import ./tree { Tree }
 import ./view { View }
 
 // The most that an end holds. A larger one makes fewer leaves, but costs more to copy.
@@ -9,6 +9,7 @@ pub const end_capacity = 512
 
 pub type Rope { head: Text, body: Tree, tail: Text }
   tested claim @head.size <= end_capacity and @tail.size <= end_capacity
+  tested claim @body.is_balanced()
 
 pub spec fn Rope.content(self) -> [u8] {
   tested claim is_utf8(result) by {
@@ -28,7 +29,7 @@ pub fn Rope.append(edit self, piece: Str) {
   tested claim @content() == (old self).content() + piece.bytes
 
   if @tail.size + piece.size > end_capacity {
-    @body = tree.join(@body, leaf_of(@tail))
+    @body = @body.extended(@body.size(), @tail)
     @tail.clear()
   }
 
@@ -40,7 +41,7 @@ pub fn Rope.prepend(edit self, piece: Str) {
   tested claim @content() == piece.bytes + (old self).content()
 
   if @head.size + piece.size > end_capacity {
-    @body = tree.join(leaf_of(@head), @body)
+    @body = tree.splice(:empty, 0, @head, @body, 0)
     @head.clear()
   }
 
@@ -51,25 +52,24 @@ pub fn Rope.prepend(edit self, piece: Str) {
 pub fn join(take front: Rope, take back: Rope) -> Rope {
   tested claim result.content() == (old front).content() + (old back).content()
 
-  seam = front.tail + back.head
-  before = if seam.is_empty() { front.body } else { tree.join(front.body, leaf_of(seam)) }
-  Rope { head: front.head, body: tree.join(before, back.body), tail: back.tail }
+  body = tree.splice(front.body, front.body.size(), front.tail + back.head, back.body, 0)
+  Rope { head: front.head, body, tail: back.tail }
 }
 
-// The text is copied, so that a leaf never holds an end's spare room.
-fn leaf_of(text: Str) -> Tree { :leaf(View.of(Frozen.of(copy text))) }
-
-// Returns the end or the leaf that holds the byte at offset `at`.
-pub fn Rope.chunk_at(self, at: Size) -> Chunk {
+// Returns the bytes that lie together in memory from offset `at` on.
+pub fn Rope.run_at(self, at: Size) -> [u8] {
   require at < @size()
-  tested claim result.start <= at < result.start + result.text.size <= @size()
-  tested claim result.text.bytes == @content()[result.start..result.start + result.text.size]
+  tested claim 0 < result.size <= @size() - at and result == @content()[at..at + result.size]
 
-  if at < @head.size { return Chunk { start: 0, text: @head } }
+  if at < @head.size { return @head.bytes[at..] }
   tail_start = @head.size + @body.size()
-  if at >= tail_start { return Chunk { start: tail_start, text: @tail } }
-  chunk = @body.chunk_at(at - @head.size)
-  Chunk { start: @head.size + chunk.start, text: chunk.text }
+  if at >= tail_start { return @tail.bytes[at - tail_start..] }
+  @body.run_at(at - @head.size)
+}
+
+// Returns the part of a range that lies in the `size` bytes from `offset` on, counting from there.
+fn overlap(start: Size, end: Size, offset: Size, size: Size) -> (Size, Size) {
+  (min(max(start - offset, 0), size), min(max(end - offset, 0), size))
 }
 
 // Adds the text from `start` up to `end` to `out`.
@@ -78,15 +78,12 @@ pub fn Rope.write(self, edit out: Text, start: Size, end: Size) {
   tested claim out.bytes == (old out).bytes + @content()[start..end]
 
   out.reserve(end - start)
-  var at = start
-  while at < end {
-    decreases end - at
-
-    chunk = @chunk_at(at)
-    stop = min(chunk.end(), end)
-    out.add(chunk.text[at - chunk.start..stop - chunk.start])
-    at = stop
-  }
+  (head_start, head_end) = overlap(start, end, 0, @head.size)
+  (body_start, body_end) = overlap(start, end, @head.size, @body.size())
+  (tail_start, tail_end) = overlap(start, end, @head.size + @body.size(), @tail.size)
+  out.add(@head[head_start..head_end])
+  @body.write(edit out, body_start, body_end)
+  out.add(@tail[tail_start..tail_end])
 }
 
 pub fn Rope.text(self, start: Size, end: Size) -> Text {
@@ -98,20 +95,17 @@ pub fn Rope.text(self, start: Size, end: Size) -> Text {
   out
 }
 
-// Returns a part that's too long to fit in two ends. A short chunk at either edge becomes an end,
-// which a later join merges with its neighbor. Otherwise edits would wear the leaves down to bytes.
 pub fn Rope.slice(self, start: Size, end: Size) -> Rope {
-  require start + 2 * end_capacity < end <= @size()
+  require start <= end <= @size()
   tested claim result.content() == @content()[start..end]
 
-  first_end = @chunk_at(start).end()
-  last_start = @chunk_at(end - 1).start
-  body_start = if first_end - start <= end_capacity { first_end } else { start }
-  body_end = if end - last_start <= end_capacity { last_start } else { end }
+  (head_start, head_end) = overlap(start, end, 0, @head.size)
+  (body_start, body_end) = overlap(start, end, @head.size, @body.size())
+  (tail_start, tail_end) = overlap(start, end, @head.size + @body.size(), @tail.size)
   Rope {
-    head: @text(start, body_start),
-    body: @body.slice(body_start - @head.size, body_end - @head.size),
-    tail: @text(body_end, end),
+    head: @head[head_start..head_end],
+    body: @body.slice(body_start, body_end),
+    tail: @tail[tail_start..tail_end],
   }
 }
 
@@ -122,6 +116,6 @@ pub fn Rope.leading_buffer(self) -> Frozen<Text>? {
   }
 
   if not @head.is_empty() { return none }
-  buffer = try @body.first_leaf().whole_buffer()
+  buffer = try @body.leading_buffer()
   if 2 * buffer.size >= @size() { buffer } else { none }
 }

@@ -2,33 +2,73 @@ import random
 
 fn leaf(text: Str) -> Tree { :leaf(View.of(Frozen.of(copy text))) }
 
+fn joined(front: Tree, back: Tree) -> Tree { splice(front, front.size(), "", back, 0) }
+
 // Returns the tree's text, and checks each branch's balance and totals on the way.
 fn checked_text(tree: Tree) -> Text {
   match tree {
+    :empty => ""
     :leaf(part) => part.str()
     :branch(branch) => {
-      text = checked_text(branch.left) + checked_text(branch.right)
+      var text = ""
+      for child in branch.children {
+        start = text.size
+        text.add(checked_text(child.tree))
+        expect child.start == start < child.end == text.size
+          and child.tree.height() == branch.height - 1
+      }
+
       expect branch.size == text.size
-      expect branch.height == max(branch.left.height(), branch.right.height()) + 1
-      expect (branch.left.height() - branch.right.height()).abs() <= 1
+      expect branch.held == branch.children.sum(child => child.tree.held())
+      expect 2 <= branch.children.size <= Width.wide.most_children
       text
     }
   }
 }
 
-test "joins and slices keep a tree balanced, and its text in order" (seed: u64) {
-  var rng = random.new(seed), trees = [(leaf("start"), copy "start")].list()
+// Returns a tree with leaves of every size and as few as two children in a branch, which splices
+// only leave after a long time.
+fn random_tree(edit rng: random.Rng, height: Size) -> Tree {
+  if height == 0 {
+    return leaf("<{rng.below(1000)}>".repeat([1, 1, 1, 60, 250, 500][rng.below(6)]))
+  }
+
+  var row = Row {}, parent = Row {}
+  for _ in 0..[2, 2, 2, 3, 3, if height < 3 { 16 } else { 2 }][rng.below(6)] {
+    row.push(random_tree(edit rng, height - 1))
+  }
+
+  parent.add_branch(row, height)
+  parent.pop()
+}
+
+// Returns any offset, or one near an end or near the end of a leaf.
+fn random_offset(edit rng: random.Rng, tree: Tree) -> Size {
+  at = [0, tree.size(), rng.below(tree.size() + 1), rng.below(tree.size() + 1)][rng.below(4)]
+  near = if at < tree.size() and rng.below(2) == 0 { at + tree.run_at(at).size } else { at }
+  min(max(near + rng.below(5) - 2, 0), tree.size())
+}
+
+test "splices and slices keep a tree balanced, and its text in order" (seed: u64) {
+  set_time_limit(120s)
+  var rng = random.new(seed), trees = List<(Tree, Text)>()
+  for height in 0..5 {
+    tree = random_tree(edit rng, height)
+    trees.push((tree, checked_text(tree)))
+  }
+
   for step in 0..60 {
-    (tree, text) = copy trees[trees.size - 1 - rng.below(min(trees.size, 3))]
+    (tree, text) = copy trees[rng.below(trees.size)]
     (other, other_text) = copy trees[rng.below(trees.size)]
-    start = rng.below(text.size)
-    end = start + 1 + rng.below(text.size - start)
-    next = match if text.size > 500 { 0 } else { rng.below(5) } {
+    (one, two) = (random_offset(edit rng, tree), random_offset(edit rng, tree))
+    (start, end) = (min(one, two), max(one, two))
+    from = random_offset(edit rng, other)
+    middle = "({step})".repeat([0, 1, 400][rng.below(3)])
+    next = match if text.size > 100_000 { 0 } else { rng.below(4) } {
       0 => (tree.slice(start, end), copy text[start..end])
-      1 => (join(tree, other), text + other_text)
-      2 => (join(other, tree), other_text + text)
-      3 => (join(leaf("<{step}>"), tree), "<{step}>" + text)
-      else => (join(tree, leaf("<{step}>")), text + "<{step}>")
+      1 => (splice(tree, end, middle, other, from), text[..end] + middle + other_text[from..])
+      2 => (splice(tree, start, middle, tree, end), text[..start] + middle + text[end..])
+      else => (tree.extended(end, middle), text[..end] + middle)
     }
 
     trees.push(next)
@@ -38,17 +78,25 @@ test "joins and slices keep a tree balanced, and its text in order" (seed: u64) 
 }
 
 test "a tree that grows at one end stays shallow" {
-  at_front = each(false, true)
-  var tree = leaf("x")
+  set_time_limit(120s)
+  (growth, height) = each(("at the front", 3), ("at the back", 3), ("by text", 2))
+  text = "x".repeat(leaf_capacity)
+  var tree = leaf(text)
   for _ in 1..1024 {
-    tree = if at_front { join(leaf("x"), tree) } else { join(tree, leaf("x")) }
+    tree = match growth {
+      "at the front" => joined(leaf(text), tree)
+      "at the back" => joined(tree, leaf(text))
+      else => tree.extended(tree.size(), text)
+    }
   }
 
-  expect tree.height() == 10
+  expect tree.height() == height and checked_text(tree).size == 1024 * leaf_capacity
 }
 
 test "each offset is found in its own leaf" {
-  tree = join(join(leaf("ab"), leaf("c")), join(leaf("def"), leaf("g")))
-  found = List.filled_by(7, at => "{tree.chunk_at(at).start}{tree.chunk_at(at).text}")
-  expect found.join(" ") == "0ab 0ab 2c 3def 3def 3def 6g"
+  var row = Row {}, parent = Row {}
+  for text in ["ab", "c", "def", "g"] { row.push(leaf(text)) }
+  parent.add_branch(row, 1)
+  tree = parent.pop()
+  expect List.filled_by(7, at => tree.run_at(at).utf8_lossy()).join(" ") == "ab b c def ef f g"
 }

@@ -21,6 +21,11 @@ pub fn View.size(self) -> Size { @end - @start }
 
 pub fn View.str(self) -> Str { @buffer[@start..@end] }
 
+pub fn View.bytes_from(self, at: Size) -> [u8] { @buffer.bytes[@start + at..@end] }
+
+// The size of the buffer that the view keeps alive.
+pub fn View.held(self) -> Size { @buffer.size }
+
 // Returns the buffer, if the view covers all of it.
 pub fn View.whole_buffer(self) -> Frozen<Text>? {
   if @size() == @buffer.size { @buffer } else { none }
