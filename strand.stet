@@ -5,8 +5,8 @@ pub module
 
 import xxh
 
-import ./forms/rope { Rope, end_capacity }
-import ./forms/short { Short }
+import ./forms/rope { Rope, piece_capacity }
+import ./forms/short { Short, is_continuation }
 import ./forms/view { View }
 
 // The most bytes that a Text can hold. A rope shares its parts, so 48 doublings would pass this.
@@ -15,8 +15,11 @@ pub const max_size = 1 << 48
 // How a string is stored just now.
 pub type Form = inline | flat | slice | rope
 
-// A rope is always longer than `end_capacity`, so any piece that fits in an end has flat text.
-type Storage = inline(Short) | flat(Frozen<Text>) | slice(View) | rope(Frozen<Rope>)
+// With its size and the tag of its form, this fills the 96 bytes that a rope needs anyway.
+const inline_capacity = 94
+
+// A rope is always longer than `piece_capacity`, so any piece that's copied to one has flat text.
+type Storage = inline(Short<inline_capacity>) | flat(Frozen<Text>) | slice(View) | rope(Rope)
 
 // A string value. Copying one takes constant time, and the copies never affect each other.
 pub type Strand { storage: Storage }
@@ -52,16 +55,16 @@ Refusal is Shown {
 pub fn Strand.new(text: Str = "") -> Strand {
   tested claim result.content() == text.bytes
 
-  if text.size <= short.capacity { return Strand { storage: :inline(Short.of(text)) } }
+  if text.size <= inline_capacity { return Strand { storage: :inline(Short.of(text)) } }
   Strand { storage: :flat(Frozen.of(copy text)) }
 }
 
 fn Strand.of_text(take text: Text) -> Strand {
-  if text.size <= short.capacity { return Strand(text) }
+  if text.size <= inline_capacity { return Strand(text) }
   Strand { storage: :flat(Frozen.of(text)) }
 }
 
-fn Strand.of_rope(take joined: Rope) -> Strand { Strand { storage: :rope(Frozen.of(joined)) } }
+fn Strand.of_rope(take joined: Rope) -> Strand { Strand { storage: :rope(joined) } }
 
 fn Strand.of_view(take part: View) -> Strand {
   if part.whole_buffer() is some(buffer) { return Strand { storage: :flat(buffer) } }
@@ -153,9 +156,6 @@ pub fn Strand.is_boundary(self, at: Int) -> Bool {
   not is_continuation(@run_at(at)[0])
 }
 
-// Whether this is one of the bytes that follow the first of a character.
-fn is_continuation(byte: u8) -> Bool { 0x80 <= byte < 0xc0 }
-
 fn Strand.check_offset(self, at: Int) -> Size fails Refusal {
   if not 0 <= at <= @size() { fail :out_of_range(at) }
   if not @is_boundary(at) { fail :inside_character(at) }
@@ -182,12 +182,12 @@ pub fn Strand.slice(self, start: Int, end: Int) -> Strand fails Refusal {
 }
 
 fn slice_view(parent: View, start: Size, end: Size) -> Strand {
-  if end - start <= short.capacity { return Strand(parent.str()[start..end]) }
+  if end - start <= inline_capacity { return Strand(parent.str()[start..end]) }
   Strand.of_view(parent.slice(start, end))
 }
 
 fn slice_rope(parent: Rope, start: Size, end: Size) -> Strand {
-  if end - start <= 2 * end_capacity { return Strand.of_text(parent.text(start, end)) }
+  if end - start <= 2 * piece_capacity { return Strand.of_text(parent.text(start, end)) }
   Strand.of_rope(parent.slice(start, end))
 }
 
@@ -199,26 +199,52 @@ pub fn Strand.char_at(self, at: Int) -> Char fails Refusal {
 }
 
 // Returns this string followed by `piece`.
-pub fn Strand.join(take self, take piece: Strand) -> Strand fails Refusal {
+pub inline fn Strand.join(take self, take piece: Strand) -> Strand fails Refusal {
   spec whole = (old self).content() + (old piece).content()
 
   tested claim fails == (whole.size > max_size)
   tested claim if succeeds { result.content() == whole }
 
-  @check_room(piece)
-  concatenate(self, piece)
+  @append(piece)
+  self
 }
 
 // Adds `piece` to the end of this string. Copies that were made earlier don't change.
-pub fn Strand.append(edit self, piece: Strand) fails Refusal {
+pub inline fn Strand.append(edit self, piece: Strand) fails Refusal {
   spec whole = (old self).content() + piece.content()
 
   tested claim fails == (whole.size > max_size)
   tested claim @content() == if succeeds { whole } else { (old self).content() }
 
+  if not @append_block(piece, max_size) { @append_any(piece) }
+}
+
+// Appends a piece of a few bytes inside this value, if there's room and the result can't be longer
+// than `limit`. Returns whether it did.
+internal inline fn Strand.append_block(edit self, piece: Strand, limit: Size) -> Bool {
+  :inline(small) = piece.storage else return false
+  if edit @storage is :rope(joined) { return joined.append_block(small, limit) }
+  if edit @storage is :inline(own) { return inline_capacity <= limit and own.append_block(small) }
+  false
+}
+
+fn Strand.append_any(edit self, piece: Strand) fails Refusal {
   @check_room(piece)
+  if piece.storage is :inline(small) {
+    if edit @storage is :rope(joined) { return joined.append_short(small) }
+    if edit @storage is :inline(own) and own.length() + small.length() <= inline_capacity {
+      return own.append(small)
+    }
+  }
+
   if piece.small_text() is some(text) { return @append_small(text) }
-  self = concatenate(self, piece)
+  if @small_text() is some(text) {
+    var whole = copy piece
+    whole.prepend_small(text)
+    self = whole
+  } else {
+    self = concatenate(self, piece)
+  }
 }
 
 // Adds `piece` to the start of this string. Copies that were made earlier don't change.
@@ -230,77 +256,65 @@ pub fn Strand.prepend(edit self, piece: Strand) fails Refusal {
 
   @check_room(piece)
   if piece.small_text() is some(text) { return @prepend_small(text) }
-  self = concatenate(piece, self)
+  self = piece.join(self)
 }
 
 fn Strand.check_room(self, piece: Strand) fails Refusal {
   if @size() + piece.size() > max_size { fail :too_long(max_size) }
 }
 
-fn concatenate(take front: Strand, take back: Strand) -> Strand {
-  tested claim result.content() == (old front).content() + (old back).content()
+// Joins two strings that are too large to be copied.
+fn concatenate(front: Strand, back: Strand) -> Strand {
+  tested claim result.content() == front.content() + back.content()
 
-  if front.size() == 0 { return back }
-
-  if back.small_text() is some(text) {
-    front.append_small(text)
-    return front
+  if front.storage is :rope(first) and back.storage is :rope(last) {
+    return Strand.of_rope(rope.join(first, last))
   }
 
-  if front.small_text() is some(text) {
-    back.prepend_small(text)
-    return back
-  }
-
-  Strand.of_rope(rope.join(front.into_rope(), back.into_rope()))
+  Strand.of_rope(rope.join(front.to_rope(), back.to_rope()))
 }
 
 // Returns the text of a string that's small enough to be copied when it's joined to another.
 inline fn Strand.small_text(self) -> Str? {
-  if @size() <= end_capacity { @flat_text() } else { none }
+  if @size() <= piece_capacity { @flat_text() } else { none }
 }
 
 // Only a small buffer is edited, since that copies all of it if someone else holds it too.
 fn Strand.append_small(edit self, piece: Str) {
-  require piece.size <= end_capacity
+  require piece.size <= piece_capacity
   tested claim @content() == (old self).content() + piece.bytes
 
   if piece.is_empty() { return }
-  size = @size() + piece.size
-  if size > end_capacity { return @edit_rope(joined => joined.append(piece)) }
-
-  match edit @storage {
-    :inline(small) if size <= short.capacity => small.append(piece)
-    :flat(buffer) => buffer.edit_value(text => text.add(piece))
-    else => self = Strand.of_text(@text() + piece)
-  }
+  if @size() + piece.size > piece_capacity { return @edit_rope(joined => joined.append(piece)) }
+  if edit @storage is :flat(buffer) { return buffer.edit_value(text => text.add(piece)) }
+  self = Strand.of_text(@text() + piece)
 }
 
 fn Strand.prepend_small(edit self, piece: Str) {
-  require piece.size <= end_capacity
+  require piece.size <= piece_capacity
   tested claim @content() == piece.bytes + (old self).content()
 
   if piece.is_empty() { return }
-  if @size() + piece.size > end_capacity { return @edit_rope(joined => joined.prepend(piece)) }
+  if @size() + piece.size > piece_capacity { return @edit_rope(joined => joined.prepend(piece)) }
   self = Strand.of_text(piece + @text())
 }
 
 inline fn Strand.edit_rope(edit self, change: nonblocking fn(edit Rope)) {
-  if edit @storage is :rope(joined) { return joined.edit_value(change) }
+  if edit @storage is :rope(joined) { return change(edit joined) }
 
-  var joined = replace(edit self, Strand()).into_rope()
+  var joined = @to_rope()
   change(edit joined)
   self = Strand.of_rope(joined)
 }
 
-fn Strand.into_rope(take self) -> Rope {
-  tested claim result.content() == (old self).content()
+fn Strand.to_rope(self) -> Rope {
+  tested claim result.content() == @content()
 
-  match take @storage {
+  match @storage {
     :inline(small) => Rope.of(View.of(Frozen.of(copy small.str())))
     :flat(buffer) => Rope.of(View.of(buffer))
     :slice(part) => Rope.of(part)
-    :rope(joined) => joined.into_owned()
+    :rope(joined) => joined
   }
 }
 

@@ -7,8 +7,8 @@ test "a string gives back the text that it was made from" (text: Text, times: u8
   expect string.text() == repeated and string.size() == repeated.size
 }
 
-test "up to 30 bytes live inside the value" {
-  longest = "é".repeat(15)
+test "up to 94 bytes live inside the value" {
+  longest = "é".repeat(47)
   var string = Strand()
   expect sim.bytes_allocated(() => { string = Strand(longest) }) == 0
   expect string.form() == :inline
@@ -59,6 +59,23 @@ test "a quarter of a string is borrowed, and anything less is copied" {
   expect parent.slice(500, 530).form() == :inline
 }
 
+test "a quarter of a rope is borrowed, and anything less lets go of the rest" {
+  var parent = Strand()
+  for n in 0..20 { parent.append(Strand(counting(2000, from: n))) }
+  var part = Strand()
+  expect sim.bytes_allocated(() => { part = parent.slice(5000, 15_000) }) == 0
+  expect sim.bytes_allocated(() => { part = part.slice(0, 9999) }) > 0
+  expect part.text() == parent.text()[5000..14_999]
+}
+
+test "appending to a copy, and cutting off what was appended, allocate nothing" {
+  (before, comma) = (Strand(counting(3000)).join(Strand("é")), Strand(","))
+  var after = Strand()
+  expect sim.bytes_allocated(() => { after = before.join(comma).slice(0, 3002) }) == 0
+  expect after == before
+  expect before.slice(0, 3001) fails :inside_character(3001)
+}
+
 test "a chain of slices lets go of the first parent" {
   half = Strand("x".repeat(4000)).slice(0, 2000)
   quarter = half.slice(1000, 2000)
@@ -67,7 +84,9 @@ test "a chain of slices lets go of the first parent" {
 }
 
 // These sizes are on both sides of each one at which the form changes.
-const edge_sizes = [0, 1, 15, 29, 30, 31, 482, 511, 512, 513, 1024, 1025, 3000]
+const edge_sizes = [
+  0, 1, 15, 16, 17, 29, 30, 31, 63, 64, 94, 95, 482, 511, 512, 513, 1024, 1025, 3000,
+]
 
 // Returns text that doesn't repeat, so that a misplaced part shows.
 fn counting(size: Int, from: Int = 0) -> Text {
@@ -100,7 +119,7 @@ test "a growing string goes from inline to flat to a rope" {
     if string.form() != before { changes.push((string.size(), string.form())) }
   }
 
-  expect changes == [(31, Form.flat), (513, Form.rope)]
+  expect changes == [(95, Form.flat), (513, Form.rope)]
 }
 
 test "every earlier version survives appends and prepends" {

@@ -17,7 +17,7 @@ fn use_values() {
   page.flatten()
   show("flattened", page)
   show("half of it", page.slice(0, page.size() / 2))
-  show("a tiny part", page.slice(0, 64))
+  show("a tiny part", page.slice(0, 128))
 
   _ = greeting.slice(0, 3) catch refusal {
     Console.print("cutting ü in half: {refusal}")

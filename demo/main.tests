@@ -10,7 +10,7 @@ test "the demo shows each form, and its script makes a million appends" {
     "page: 16000 bytes, rope",
     "flattened: 16000 bytes, flat",
     "half of it: 8000 bytes, slice",
-    "a tiny part: 64 bytes, flat",
+    "a tiny part: 128 bytes, flat",
     "cutting ü in half: offset 3 is inside a character",
     "the script's text: 6888890 bytes, rope",
     "it ends with [999998 999999 ]",

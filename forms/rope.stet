@@ -1,89 +1,189 @@
-// The joined form: a tree with a small buffer at each end. Pieces collect in those buffers, so most
-// appends and prepends don't touch the tree, and one to a shared rope only copies the two ends.
+// The joined form: a range of a body that copies share, followed by a tail that's inside the value.
+// Most appends only write to the tail, so it makes no difference whether the body is shared. Most
+// slices only narrow the range.
 
+import ./short { Short }
 import ./tree { Tree }
-import ./view { View }
+import ./view { View, max_waste }
 
-// The most that an end holds. A larger one makes fewer leaves, but costs more to copy.
-pub const end_capacity = 512
+// The largest piece that's copied when it's joined to a rope, and the most that a head holds.
+pub const piece_capacity = 512
 
-pub type Rope { head: Text, body: Tree, tail: Text }
-  tested claim @head.size <= end_capacity and @tail.size <= end_capacity
-  tested claim @body.is_balanced()
+pub const tail_capacity = 63
 
-pub spec fn Rope.content(self) -> [u8] {
-  tested claim is_utf8(result) by {
-    utf8_join(@head.bytes, @body.content())
-    utf8_join(@head.bytes + @body.content(), @tail.bytes)
+// A full tail moves to the body's recent text, and that becomes a leaf when it reaches this size.
+const recent_capacity = 2048
+
+// Prepended pieces collect in `head`, and appended ones in `recent`, so few of them touch the tree.
+type Body { head: Text, tree: Tree, recent: List<u8>, recent_start: Size }
+  tested claim @head.size <= piece_capacity and @recent.size <= recent_capacity
+  tested claim @recent_start == @head.size + @tree.size()
+  tested claim is_utf8(@recent) and @tree.is_balanced()
+
+spec fn Body.content(self) -> [u8] { @head.bytes + @tree.content() + @recent }
+
+fn Body.size(self) -> Size { @recent_start + @recent.size }
+
+// The size of the text that the body keeps alive.
+fn Body.held(self) -> Size { @head.size + @tree.held() + @recent.size }
+
+// Where a range of a body lies in each of its three parts.
+type Parts { head: Str, tree_start: Size, tree_end: Size, recent: [u8] }
+
+inline fn Body.parts(self, start: Size, end: Size) -> Parts {
+  (head_size, recent_start) = (@head.size, @recent_start)
+  Parts {
+    head: @head[min(start, head_size)..min(end, head_size)],
+    tree_start: min(max(start, head_size), recent_start) - head_size,
+    tree_end: min(max(end, head_size), recent_start) - head_size,
+    recent: @recent[max(start - recent_start, 0)..max(end - recent_start, 0)],
   }
-
-  @head.bytes + @body.content() + @tail.bytes
 }
 
-pub fn Rope.of(take part: View) -> Rope { Rope { head: "", body: :leaf(part), tail: "" } }
+fn as_text(bytes: [u8]) -> Str {
+  bytes.utf8() else panic("a rope is only cut between characters")
+}
 
-pub fn Rope.size(self) -> Size { @head.size + @body.size() + @tail.size }
+// The rope has `shared_size` bytes of the body, from `start` on.
+pub type Rope { body: Frozen<Body>, start: Size, shared_size: Size, tail: Short<tail_capacity> }
+  tested claim @start + @shared_size <= @body.size()
+  tested claim @body.content().is_boundary(@start)
+    and @body.content().is_boundary(@start + @shared_size)
 
-pub fn Rope.append(edit self, piece: Str) {
-  require piece.size <= end_capacity
-  tested claim @content() == (old self).content() + piece.bytes
+  // No rope keeps more than four times its own text alive.
+  tested claim @body.held() <= 4 * @shared_size
 
-  if @tail.size + piece.size > end_capacity {
-    @body = @body.extended(@body.size(), @tail)
-    @tail.clear()
+pub spec fn Rope.content(self) -> [u8] {
+  tested claim is_utf8(result)
+
+  @body.content()[@start..@start + @shared_size] + @tail.bytes()
+}
+
+inline fn Rope.new(take body: Body, take tail: Short<tail_capacity>) -> Rope {
+  Rope { start: 0, shared_size: body.size(), body: Frozen.of(body), tail }
+}
+
+pub fn Rope.of(take part: View) -> Rope {
+  size = part.size()
+  tree: Tree = if size == 0 { :empty } else { :leaf(part) }
+  Rope(Body { head: "", tree, recent: [], recent_start: size }, Short.empty())
+}
+
+pub fn Rope.size(self) -> Size { @shared_size + @tail.length() }
+
+inline fn Rope.parts(self) -> Parts { @body.parts(@start, @start + @shared_size) }
+
+// Appends a piece of at most one block, if the tail has room for it. Returns whether it did.
+pub inline fn Rope.append_block<other>(edit self, piece: Short<other>, max_size: Size) -> Bool {
+  @shared_size <= max_size - tail_capacity and @tail.append_block(piece)
+}
+
+pub inline fn Rope.append_short<other>(edit self, piece: Short<other>) {
+  tested claim @content() == (old self).content() + piece.bytes()
+
+  if piece.length() > tail_capacity { return @settle(piece.str()) }
+  if not @tail.has_room_for_block() or @tail.length() + piece.length() > tail_capacity {
+    @settle("")
   }
 
-  @tail.add(piece)
+  if not @tail.append_block(piece) { @tail.append(piece) }
+}
+
+pub fn Rope.append(edit self, piece: Str) {
+  require piece.size <= piece_capacity
+  tested claim @content() == (old self).content() + piece.bytes
+
+  if piece.size > tail_capacity { return @settle(piece) }
+  @append_short(Short<tail_capacity>.of(piece))
+}
+
+// Moves the tail and then `piece` to a new body. The old one is usually shared, so it isn't edited.
+fn Rope.settle(edit self, piece: Str) {
+  require piece.size <= piece_capacity
+  tested claim @content() == (old self).content() + piece.bytes and @tail.length() == 0
+
+  if @start > 0 or @shared_size < @body.recent_start { self = @without_slack() }
+  kept = @body.recent[..@shared_size - @body.recent_start]
+  more = @tail.length() + piece.size
+  fits = kept.size + more <= recent_capacity
+  tree = if fits { copy @body.tree } else { @body.tree.extended(as_text(kept)) }
+
+  var recent = List<u8>()
+  recent.reserve_exact(if fits { kept.size + more } else { more })
+  if fits { recent.extend(kept) }
+  recent.extend(@tail.bytes())
+  recent.extend(piece)
+  body = Body { recent_start: @body.head.size + tree.size(), head: @body.head, tree, recent }
+  @body = Frozen.of(body)
+  @shared_size += more
+  @tail.clear()
 }
 
 pub fn Rope.prepend(edit self, piece: Str) {
-  require piece.size <= end_capacity
+  require piece.size <= piece_capacity
   tested claim @content() == piece.bytes + (old self).content()
 
-  if @head.size + piece.size > end_capacity {
-    @body = tree.splice(:empty, 0, @head, @body, 0)
-    @head.clear()
-  }
+  if @shared_size < @body.size() { self = @without_slack() }
+  @body.edit_value(body => {
+    if body.head.size + piece.size > piece_capacity {
+      body.tree = tree.splice(:empty, 0, body.head, body.tree, 0)
+      body.head.clear()
+    }
 
-  @head.insert(0, piece)
+    body.head.insert(0, piece)
+    body.recent_start += piece.size
+  })
+
+  @shared_size += piece.size
 }
 
-// The two ends that meet become one leaf.
-pub fn join(take front: Rope, take back: Rope) -> Rope {
-  tested claim result.content() == (old front).content() + (old back).content()
+// Returns the same text, in a body that has nothing else.
+fn Rope.without_slack(self) -> Rope {
+  tested claim result.content() == @content() and result.shared_size == result.body.size()
 
-  body = tree.splice(front.body, front.body.size(), front.tail + back.head, back.body, 0)
-  Rope { head: front.head, body, tail: back.tail }
+  @body.cut(@start, @start + @shared_size, @tail)
+}
+
+fn Body.cut(self, start: Size, end: Size, take tail: Short<tail_capacity>) -> Rope {
+  parts = @parts(start, end)
+  tree = @tree.slice(parts.tree_start, parts.tree_end)
+  recent_start = parts.head.size + tree.size()
+  Rope(Body { head: parts.head, tree, recent: parts.recent, recent_start }, tail)
+}
+
+// The two ranges are cut out and joined by one splice, so an edit only copies one path of a tree.
+// allow(deep-input): it calls itself at most once for each side
+pub fn join(front: Rope, back: Rope) -> Rope {
+  tested claim result.content() == front.content() + back.content()
+
+  (first, last) = (front.parts(), back.parts())
+  if first.tree_start > 0 { return join(front.without_slack(), back) }
+  if last.tree_end < back.body.tree.size() { return join(front, back.without_slack()) }
+
+  joined = if first.recent.is_empty() and last.head.is_empty() {
+    tree.splice(front.body.tree, first.tree_end, front.tail.str(), back.body.tree, last.tree_start)
+  } else {
+    middle = concat([first.recent, front.tail.bytes(), last.head])
+    tree.splice(front.body.tree, first.tree_end, as_text(middle), back.body.tree, last.tree_start)
+  }
+
+  recent_start = first.head.size + joined.size()
+  Rope(Body { head: first.head, tree: joined, recent: last.recent, recent_start }, back.tail)
 }
 
 // Returns the bytes that lie together in memory from offset `at` on.
-pub fn Rope.run_at(self, at: Size) -> [u8] {
+pub inline fn Rope.run_at(self, at: Size) -> [u8] {
   require at < @size()
   tested claim 0 < result.size <= @size() - at and result == @content()[at..at + result.size]
 
+  if at >= @shared_size { return @tail.bytes()[at - @shared_size..] }
+  @body.run_at(@start + at).first_items(@shared_size - at)
+}
+
+inline fn Body.run_at(self, at: Size) -> [u8] {
+  if at >= @recent_start { return @recent[at - @recent_start..] }
   if at < @head.size { return @head.bytes[at..] }
-  tail_start = @head.size + @body.size()
-  if at >= tail_start { return @tail.bytes[at - tail_start..] }
-  @body.run_at(at - @head.size)
-}
-
-// Returns the part of a range that lies in the `size` bytes from `offset` on, counting from there.
-fn overlap(start: Size, end: Size, offset: Size, size: Size) -> (Size, Size) {
-  (min(max(start - offset, 0), size), min(max(end - offset, 0), size))
-}
-
-// Adds the text from `start` up to `end` to `out`.
-pub fn Rope.write(self, edit out: Text, start: Size, end: Size) {
-  require start <= end <= @size()
-  tested claim out.bytes == (old out).bytes + @content()[start..end]
-
-  out.reserve(end - start)
-  (head_start, head_end) = overlap(start, end, 0, @head.size)
-  (body_start, body_end) = overlap(start, end, @head.size, @body.size())
-  (tail_start, tail_end) = overlap(start, end, @head.size + @body.size(), @tail.size)
-  out.add(@head[head_start..head_end])
-  @body.write(edit out, body_start, body_end)
-  out.add(@tail[tail_start..tail_end])
+  @tree.run_at(at - @head.size)
 }
 
 pub fn Rope.text(self, start: Size, end: Size) -> Text {
@@ -91,22 +191,50 @@ pub fn Rope.text(self, start: Size, end: Size) -> Text {
   tested claim result.bytes == @content()[start..end]
 
   var out = ""
+  out.reserve(end - start)
   @write(edit out, start, end)
   out
 }
 
-pub fn Rope.slice(self, start: Size, end: Size) -> Rope {
+// Adds the text from `start` up to `end` to `out`.
+pub fn Rope.write(self, edit out: Text, start: Size, end: Size) {
   require start <= end <= @size()
+  tested claim out.bytes == (old out).bytes + @content()[start..end]
+
+  if start < @shared_size {
+    parts = @body.parts(@start + start, @start + min(end, @shared_size))
+    out.add(parts.head)
+    @body.tree.write(edit out, parts.tree_start, parts.tree_end)
+    out.add(as_text(parts.recent))
+  }
+
+  if end > @shared_size {
+    out.add(as_text(@tail.bytes()[max(start - @shared_size, 0)..end - @shared_size]))
+  }
+}
+
+// Returns a part that's longer than a tail. It shares the whole body if it's at least a quarter of
+// what that holds, and otherwise gets its own.
+pub inline fn Rope.slice(self, start: Size, end: Size) -> Rope {
+  require start + tail_capacity < end <= @size()
   tested claim result.content() == @content()[start..end]
 
-  (head_start, head_end) = overlap(start, end, 0, @head.size)
-  (body_start, body_end) = overlap(start, end, @head.size, @body.size())
-  (tail_start, tail_end) = overlap(start, end, @head.size + @body.size(), @tail.size)
-  Rope {
-    head: @head[head_start..head_end],
-    body: @body.slice(body_start, body_end),
-    tail: @tail[tail_start..tail_end],
+  var tail = copy @tail
+  if not tail.truncate(max(end - @shared_size, 0)) {
+    panic("a rope is only cut between characters")
   }
+
+  shared_size = min(end, @shared_size) - start
+  if shared_size * max_waste < @body.held() {
+    return @body.cut(@start + start, @start + start + shared_size, tail)
+  }
+
+  Rope { body: @body, start: @start + start, shared_size, tail }
+}
+
+// Cuts the rope off at `end`, if that's between two characters of the tail. Returns whether it did.
+pub inline fn Rope.truncate_tail(edit self, end: Size) -> Bool {
+  @tail.truncate(end - @shared_size)
 }
 
 // Returns the buffer that the rope starts with, if that makes up at least half of it.
@@ -115,7 +243,7 @@ pub fn Rope.leading_buffer(self) -> Frozen<Text>? {
     buffer.size <= @size() and buffer.bytes == @content()[..buffer.size]
   }
 
-  if not @head.is_empty() { return none }
-  buffer = try @body.leading_buffer()
-  if 2 * buffer.size >= @size() { buffer } else { none }
+  if @start > 0 or not @body.head.is_empty() { return none }
+  buffer = try @body.tree.leading_buffer()
+  if buffer.size <= @shared_size and 2 * buffer.size >= @size() { buffer } else { none }
 }

@@ -165,13 +165,12 @@ pub fn Tree.slice(self, start: Size, end: Size) -> Tree {
   if start == 0 { front } else { splice(:empty, 0, "", front, start) }
 }
 
-// Returns this tree up to `end`, followed by `text`.
-pub fn Tree.extended(self, end: Size, text: Str) -> Tree {
-  require end <= @size()
-  tested claim result.content() == @content()[..end] + text.bytes
+// Returns this tree followed by `text`.
+pub fn Tree.extended(self, text: Str) -> Tree {
+  tested claim result.content() == @content() + text.bytes
 
   nothing = Tree.empty
-  build(Seam { front: self, end, middle: text, back: nothing, start: 0 }, :wide)
+  build(Seam { front: self, end: @size(), middle: text, back: nothing, start: 0 }, :wide)
 }
 
 // Returns `front` up to `end`, then `middle`, and then `back` from `start` on.
@@ -235,7 +234,6 @@ fn Row.pop(edit self) -> Tree {
 }
 
 // Adds the seam's text as trees of this height. If it adds only one, that may be thin.
-// allow(deep-input): each call goes down one level of a balanced tree
 fn Row.add_seam(edit self, seam: Seam, height: Size, width: Width) {
   if height == 0 { return @add_leaves(seam) }
 

@@ -68,7 +68,7 @@ test "splices and slices keep a tree balanced, and its text in order" (seed: u64
       0 => (tree.slice(start, end), copy text[start..end])
       1 => (splice(tree, end, middle, other, from), text[..end] + middle + other_text[from..])
       2 => (splice(tree, start, middle, tree, end), text[..start] + middle + text[end..])
-      else => (tree.extended(end, middle), text[..end] + middle)
+      else => (tree.extended(middle), text + middle)
     }
 
     trees.push(next)
@@ -86,7 +86,7 @@ test "a tree that grows at one end stays shallow" {
     tree = match growth {
       "at the front" => joined(leaf(text), tree)
       "at the back" => joined(tree, leaf(text))
-      else => tree.extended(tree.size(), text)
+      else => tree.extended(text)
     }
   }
 

@@ -1,7 +1,7 @@
 // The sliced form: a range of a buffer that other strings may share.
 
 // A view keeps its whole buffer alive, so the buffer may be at most this many times its size.
-const max_waste = 4
+pub const max_waste = 4
 
 pub type View { buffer: Frozen<Text>, start: Size, end: Size } where start <= end <= buffer.size
   // No view keeps more than four times its own text alive, or has half of a character.

@@ -11,8 +11,14 @@ data Variable { string: Strand, text: Text }
 const characters = ["a", "a", "b", "\0", "é", "è", "€", "😀"]
 
 // Most sizes are near one at which the form changes.
+const sizes = [0, 0, 0, 10, 25, 42, 58, 88, 250, 505, 1020, 2040, 4000]
+
 fn random_text(edit rng: random.Rng) -> Text {
-  size = [0, 0, 25, 250, 505, 1020, 4000][rng.below(7)] + rng.below(10)
+  text_of_size(edit rng, sizes[rng.below(sizes.size)] + rng.below(10))
+}
+
+// Returns at least `size` bytes, and up to three more.
+fn text_of_size(edit rng: random.Rng, size: Int) -> Text {
   var text = ""
   while text.size < size { text.add(characters[rng.below(characters.size)]) }
   text
@@ -32,7 +38,7 @@ fn random_boundary(edit rng: random.Rng, text: Str) -> Int {
 }
 
 fn change(edit rng: random.Rng, edit target: Variable, other: Variable) {
-  match if target.text.size > 30_000 { 0 } else { rng.below(9) } {
+  match if target.text.size > 30_000 { 0 } else { rng.below(11) } {
     0 | 1 => {
       one = random_boundary(edit rng, other.text)
       two = random_boundary(edit rng, other.text)
@@ -59,7 +65,19 @@ fn change(edit rng: random.Rng, edit target: Variable, other: Variable) {
       target.string = target.string.slice(0, at).join(Strand(piece)).join(after)
       target.text.insert(at, piece)
     }
-    7 => target.string.flatten()
+    7 | 8 => {
+      // A row of small pieces, whose end is then cut off.
+      for _ in 0..rng.below(60) {
+        piece = text_of_size(edit rng, rng.below(20))
+        target.string.append(Strand(piece))
+        target.text.add(piece)
+      }
+
+      end = target.text.first_bytes(max(target.text.size - rng.below(70), 0)).size
+      target.string = target.string.slice(0, end)
+      target.text.truncate(end)
+    }
+    9 => target.string.flatten()
     else => target = other
   }
 }
