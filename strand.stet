@@ -3,6 +3,7 @@
 
 pub module
 
+import masks
 import xxh
 
 import ./forms/rope { Rope, piece_capacity }
@@ -17,6 +18,9 @@ pub type Form = inline | flat | slice | rope
 
 // With its size and the tag of its form, this fills the 96 bytes that a rope needs anyway.
 const inline_capacity = 94
+
+// A slice of a rope is flat if it has at most this many bytes.
+const largest_copied_slice = 2 * piece_capacity
 
 // A rope is always longer than `piece_capacity`, so any piece that's copied to one has flat text.
 type Storage = inline(Short<inline_capacity>) | flat(Frozen<Text>) | slice(View) | rope(Rope)
@@ -52,7 +56,7 @@ Refusal is Shown {
 }
 
 // Copies `text` into a new string.
-pub fn Strand.new(text: Str = "") -> Strand {
+pub inline fn Strand.new(text: Str = "") -> Strand {
   tested claim result.content() == text.bytes
 
   if text.size <= inline_capacity { return Strand { storage: :inline(Short.of(text)) } }
@@ -81,11 +85,11 @@ pub fn Strand.form(self) -> Form {
 }
 
 // Returns the size in bytes, in constant time.
-pub fn Strand.size(self) -> Size {
+pub inline fn Strand.size(self) -> Size {
   tested claim result == @content().size
 
   match @storage {
-    :inline(small) => small.bytes().size
+    :inline(small) => small.length()
     :flat(buffer) => buffer.size
     :slice(part) => part.size()
     :rope(joined) => joined.size()
@@ -136,7 +140,7 @@ pub fn Strand.flatten(edit self) {
 }
 
 // Returns the bytes that lie together in memory from offset `at` on. There's always at least one.
-fn Strand.run_at(self, at: Size) -> [u8] {
+inline fn Strand.run_at(self, at: Size) -> [u8] {
   require at < @size()
   tested claim 0 < result.size <= @size() - at and result == @content()[at..at + result.size]
 
@@ -164,10 +168,31 @@ fn Strand.check_offset(self, at: Int) -> Size fails Refusal {
 
 // Returns the characters from offset `start` up to `end`. A large part borrows this string's
 // memory, and a tiny one is copied.
-pub fn Strand.slice(self, start: Int, end: Int) -> Strand fails Refusal {
+pub inline fn Strand.slice(self, start: Int, end: Int) -> Strand fails Refusal {
   tested claim succeeds
     == (start <= end and @content().is_boundary(start) and @content().is_boundary(end))
   tested claim if succeeds { result.content() == @content()[start..end] }
+
+  if @storage is :inline(small) and small.slice(start, end) is some(part) {
+    return Strand { storage: :inline(part) }
+  }
+
+  if @storage is :rope(joined)
+      and start == 0
+      and end > largest_copied_slice
+      and joined.can_end_in_tail(end) {
+    var shorter = copy joined
+    shorter.end_in_tail(end)
+    return Strand.of_rope(shorter)
+  }
+
+  @slice_any(start, end)
+}
+
+fn Strand.slice_any(self, start: Int, end: Int) -> Strand fails Refusal {
+  if @storage is :rope(joined) and joined.short_slice<inline_capacity>(start, end) is some(part) {
+    return Strand { storage: :inline(part) }
+  }
 
   first = @check_offset(start)
   last = @check_offset(end)
@@ -187,14 +212,16 @@ fn slice_view(parent: View, start: Size, end: Size) -> Strand {
 }
 
 fn slice_rope(parent: Rope, start: Size, end: Size) -> Strand {
-  if end - start <= 2 * piece_capacity { return Strand.of_text(parent.text(start, end)) }
+  if end - start <= largest_copied_slice { return Strand.of_text(parent.text(start, end)) }
   Strand.of_rope(parent.slice(start, end))
 }
 
 // Returns the character that starts at offset `at`. The next one starts at `at + c.utf8_size()`.
-pub fn Strand.char_at(self, at: Int) -> Char fails Refusal {
+pub inline fn Strand.char_at(self, at: Int) -> Char fails Refusal {
   if not 0 <= at < @size() { fail :out_of_range(at) }
-  (character, _) = @run_at(at).decode_char(0) else fail :inside_character(at)
+  run = @run_at(at)
+  if run[0] < 0x80 { return Char(run[0]) }
+  (character, _) = run.decode_char(0) else fail :inside_character(at)
   character
 }
 
@@ -319,10 +346,15 @@ fn Strand.to_rope(self) -> Rope {
 }
 
 // Returns -1, 0 or 1 as this string sorts before, with or after `other`, by code points.
-pub fn Strand.compare(self, other: Strand) -> Int {
+pub inline fn Strand.compare(self, other: Strand) -> Int {
   tested claim (result == 0) == (@content() == other.content())
   tested claim result == 0 or result == if @content().less(other.content()) { -1 } else { 1 }
 
+  if @storage is :inline(ours) and other.storage is :inline(theirs) { return ours.compare(theirs) }
+  @compare_runs(other)
+}
+
+fn Strand.compare_runs(self, other: Strand) -> Int {
   shared_size = min(@size(), other.size())
   var at = 0
   while at < shared_size {
@@ -347,10 +379,11 @@ pub fn Strand.compare(self, other: Strand) -> Int {
 }
 
 pub Strand is Equal {
-  fn equals(self, other: Self) -> Bool {
+  inline fn equals(self, other: Self) -> Bool {
     tested claim result == (@content() == other.content())
 
-    @size() == other.size() and @compare(other) == 0
+    if @storage is :inline(ours) and other.storage is :inline(theirs) { return ours.equals(theirs) }
+    @size() == other.size() and @compare_runs(other) == 0
   }
 }
 
@@ -360,6 +393,7 @@ Strand is Shown {
 
 // Returns the XXH64 hash of the bytes. It's not for use against an attacker.
 pub fn Strand.hash(self, seed: u64 = 0) -> u64 {
+  if @storage is :inline(small) { return xxh.xxh64(small.bytes(), seed) }
   if @flat_text() is some(text) { return xxh.xxh64(text, seed) }
 
   var hasher = xxh.Xxh64.new(seed), at = 0
@@ -376,15 +410,54 @@ pub fn Strand.hash(self, seed: u64 = 0) -> u64 {
 
 // Returns the first offset, from `start` on, at which `needle` occurs. A rope is searched where it
 // lies, so the time depends on how far the search goes and not on the size of the string.
-pub fn Strand.find(self, needle: Strand, start: Int = 0) -> Size? fails Refusal {
+pub inline fn Strand.find(self, needle: Strand, start: Int = 0) -> Size? fails Refusal {
   tested claim succeeds == @content().is_boundary(start)
   tested claim if succeeds { is_first_match(result, @content(), needle.content(), start) }
+
+  if @storage is :inline(small) and needle.only_byte() is some(byte) and small.is_boundary(start) {
+    return small.find(byte, start)
+  }
+
+  @find_any(needle, start)
+}
+
+inline fn Strand.only_byte(self) -> u8? {
+  if @storage is :inline(small) and small.bytes() is [byte] { byte } else { none }
+}
+
+fn Strand.find_any(self, needle: Strand, start: Int) -> Size? fails Refusal {
+  if needle.only_byte() is some(byte) and 0 <= start < @size() { return @find_byte(byte, start) }
 
   first = @check_offset(start)
   if needle.size() > @size() - first { return none }
   if needle.size() == 0 { return first }
+  if needle.storage is :inline(small) { return @find_bytes(small.bytes(), first) }
   if needle.flat_text() is some(text) { return @find_bytes(text, first) }
   @find_bytes(needle.text(), first)
+}
+
+inline fn Strand.find_byte(self, byte: u8, start: Size) -> Size? fails Refusal {
+  var at = start
+  while at < @size() {
+    decreases @size() - at
+
+    run = @run_at(at)
+    if at == start and is_continuation(run[0]) { fail :inside_character(start) }
+    if first_index(run, byte) is some(offset) { return at + offset }
+    at += run.size
+  }
+
+  none
+}
+
+// Most matches are within a line of text, and that much is searched with no branch to mispredict.
+inline fn first_index(run: [u8], byte: u8) -> Int? {
+  tested claim result == run.find(byte)
+
+  if run.size < 64 { return run.find(byte) }
+  matches = masks.bitmask_x64(lane => run[lane] == byte)
+  if matches != 0 { return matches.trailing_zeros() }
+  64 + (try run[64..].find(byte))
 }
 
 pub spec fn is_first_match(found: Size?, text: [u8], needle: [u8], start: Int) -> Bool {

@@ -246,3 +246,36 @@ test "a search only reads as far as it has to" {
   string.append(Strand("c"))
   expect string.find(Strand("ba")) == 1 and string.find(Strand("bc"), end - 5000) == end - 1
 }
+
+// The bytes that follow a short slice in its parent may be left in its buffer, and mustn't count.
+test "short slices are cut, searched, compared and hashed by their own bytes alone" {
+  text = "ab,é,{"a".repeat(38)},€{"a".repeat(36)},b😀,ab"
+  (before, after) = each(("", ""), (counting(3000), counting(3000)))
+  parent = Strand(before).join(Strand(text)).join(Strand(after))
+  (comma, key) = (Strand(","), "a".repeat(each(1, 16, 17)))
+  for start in 0..=text.size {
+    for end in start..=text.size {
+      part = parent.slice(before.size + start, before.size + end) catch _ {
+        expect text.slice(start, end) is none
+        continue
+      }
+
+      expected = text[start..end]
+      expect part.text() == expected and part.hash(3) == xxh.xxh64(expected, 3)
+      expect part.find(comma) == expected.bytes.find(',')
+      expect (part == Strand(key)) == (expected == key)
+      expect part.compare(Strand(key)) == Int(expected > key) - Int(expected < key)
+    }
+  }
+}
+
+test "one byte is found from any start, however far away it is" {
+  text = "é".repeat(each(1, 46, 200, 1500)) + ",x"
+  for haystack in in_every_form(text) {
+    for start in 0..text.size - 2 by 2 {
+      expect haystack.find(Strand(","), start) == text.size - 2
+      expect haystack.find(Strand("y"), start) is none
+      expect haystack.find(Strand(","), start + 1) fails :inside_character(start + 1)
+    }
+  }
+}

@@ -116,7 +116,7 @@ fn Rope.settle(edit self, piece: Str) {
   body = Body { recent_start: @body.head.size + tree.size(), head: @body.head, tree, recent }
   @body = Frozen.of(body)
   @shared_size += more
-  @tail.clear()
+  @tail.truncate(0)
 }
 
 pub fn Rope.prepend(edit self, piece: Str) {
@@ -141,6 +141,7 @@ pub fn Rope.prepend(edit self, piece: Str) {
 fn Rope.without_slack(self) -> Rope {
   tested claim result.content() == @content() and result.shared_size == result.body.size()
 
+  if @shared_size == @body.size() { return self }
   @body.cut(@start, @start + @shared_size, @tail)
 }
 
@@ -152,14 +153,23 @@ fn Body.cut(self, start: Size, end: Size, take tail: Short<tail_capacity>) -> Ro
 }
 
 // The two ranges are cut out and joined by one splice, so an edit only copies one path of a tree.
-// allow(deep-input): it calls itself at most once for each side
 pub fn join(front: Rope, back: Rope) -> Rope {
   tested claim result.content() == front.content() + back.content()
 
-  (first, last) = (front.parts(), back.parts())
-  if first.tree_start > 0 { return join(front.without_slack(), back) }
-  if last.tree_end < back.body.tree.size() { return join(front, back.without_slack()) }
+  // A splice can't also cut the start of its front, or the end of its back.
+  if front.start <= front.body.head.size
+      and back.start + back.shared_size >= back.body.recent_start {
+    return splice(front, back)
+  }
 
+  splice(front.without_slack(), back.without_slack())
+}
+
+fn splice(front: Rope, back: Rope) -> Rope {
+  require front.start <= front.body.head.size
+  require back.start + back.shared_size >= back.body.recent_start
+
+  (first, last) = (front.parts(), back.parts())
   joined = if first.recent.is_empty() and last.head.is_empty() {
     tree.splice(front.body.tree, first.tree_end, front.tail.str(), back.body.tree, last.tree_start)
   } else {
@@ -184,6 +194,20 @@ inline fn Body.run_at(self, at: Size) -> [u8] {
   if at >= @recent_start { return @recent[at - @recent_start..] }
   if at < @head.size { return @head.bytes[at..] }
   @tree.run_at(at - @head.size)
+}
+
+// Returns a part that fits in a Short. It's none if the range isn't one of whole characters, and
+// also if it isn't well inside a leaf.
+pub inline fn Rope.short_slice<capacity>(self, start: Int, end: Int) -> Short<capacity>? {
+  tested claim if result is some(part) { part.bytes() == @content()[start..end] }
+
+  if not (0 <= start <= end < @shared_size and end - start <= capacity) { return none }
+  at = @start + start
+  if not @body.head.size <= at < @body.recent_start { return none }
+  (leaf, offset) = @body.tree.leaf_at(at - @body.head.size)
+  text = try leaf.text_from(offset)
+  if text.size <= capacity { return none }
+  Short.start_of(text, end - start)
 }
 
 pub fn Rope.text(self, start: Size, end: Size) -> Text {
@@ -220,10 +244,7 @@ pub inline fn Rope.slice(self, start: Size, end: Size) -> Rope {
   tested claim result.content() == @content()[start..end]
 
   var tail = copy @tail
-  if not tail.truncate(max(end - @shared_size, 0)) {
-    panic("a rope is only cut between characters")
-  }
-
+  tail.truncate(max(end - @shared_size, 0))
   shared_size = min(end, @shared_size) - start
   if shared_size * max_waste < @body.held() {
     return @body.cut(@start + start, @start + start + shared_size, tail)
@@ -232,8 +253,15 @@ pub inline fn Rope.slice(self, start: Size, end: Size) -> Rope {
   Rope { body: @body, start: @start + start, shared_size, tail }
 }
 
-// Cuts the rope off at `end`, if that's between two characters of the tail. Returns whether it did.
-pub inline fn Rope.truncate_tail(edit self, end: Size) -> Bool {
+// Whether `end` is between two characters of the tail, or at either end of it.
+pub inline fn Rope.can_end_in_tail(self, end: Int) -> Bool {
+  end >= @shared_size and @tail.is_boundary(end - @shared_size)
+}
+
+pub inline fn Rope.end_in_tail(edit self, end: Int) {
+  require @can_end_in_tail(end)
+  tested claim @content() == (old self).content()[..end]
+
   @tail.truncate(end - @shared_size)
 }
 

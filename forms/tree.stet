@@ -99,10 +99,11 @@ inline fn Branch.index_at(self, at: Size) -> Int {
   }
 }
 
-// Returns the bytes from offset `at` to the end of their leaf.
-pub inline fn Tree.run_at(self, at: Size) -> [u8] {
+// Returns the leaf that holds the byte at offset `at`, and that byte's offset in it.
+pub inline fn Tree.leaf_at(self, at: Size) -> (read View, Size) {
   require at < @size()
-  tested claim 0 < result.size <= @size() - at and result == @content()[at..at + result.size]
+  tested claim result.1 < result.0.size() and result.1 <= at
+  tested claim result.0.content() == @content()[at - result.1..at - result.1 + result.0.size()]
 
   var tree: read Tree = self, offset = at
   while tree is :branch(branch) {
@@ -111,7 +112,13 @@ pub inline fn Tree.run_at(self, at: Size) -> [u8] {
     tree = child.tree
   }
 
-  tree.view().bytes_from(offset)
+  (tree.view(), offset)
+}
+
+// Returns the bytes from offset `at` to the end of their leaf.
+pub inline fn Tree.run_at(self, at: Size) -> [u8] {
+  (leaf, offset) = @leaf_at(at)
+  leaf.bytes_from(offset)
 }
 
 // Adds the text from `start` up to `end` to `out`.
@@ -235,6 +242,8 @@ fn Row.pop(edit self) -> Tree {
 
 // Adds the seam's text as trees of this height. If it adds only one, that may be thin.
 fn Row.add_seam(edit self, seam: Seam, height: Size, width: Width) {
+  claim terminates
+
   if height == 0 { return @add_leaves(seam) }
 
   // Each side that's as high as this has children to keep, and one that the seam goes on through.
@@ -262,6 +271,8 @@ fn Row.add_seam(edit self, seam: Seam, height: Size, width: Width) {
   // A thin tree is spliced onto a neighbor. If it has none, this one is thin and the caller does
   // it.
   while row.children.size == seam_index + 1 and row.children[seam_index].tree.is_thin() {
+    decreases seam_index + after.size
+
     if seam_index > 0 {
       (thin, neighbor) = (row.pop(), row.pop())
       seam_index -= 1

@@ -23,6 +23,9 @@ pub fn View.str(self) -> Str { @buffer[@start..@end] }
 
 pub fn View.bytes_from(self, at: Size) -> [u8] { @buffer.bytes[@start + at..@end] }
 
+// Returns the text from `at` on, or none if a character doesn't start there.
+pub inline fn View.text_from(self, at: Size) -> Str? { @buffer.slice(@start + at, @end) }
+
 // The size of the buffer that the view keeps alive.
 pub fn View.held(self) -> Size { @buffer.size }
 
