@@ -3,13 +3,14 @@
 
 pub module
 
+import ./quick { Op }
 import ./strand { Refusal, Strand }
 
 // A register or a label belongs to the machine that made it. Nothing checks that, so in another
 // machine it names some other one, or panics.
-pub type StringRegister { index: Size }
-pub type NumberRegister { index: Size }
-pub type Label { index: Size }
+pub type StringRegister { internal index: Size }
+pub type NumberRegister { internal index: Size }
+pub type Label { internal index: Size }
 
 // An instruction's result goes to its first register, which may also be one of its operands.
 pub type Instruction =
@@ -47,11 +48,12 @@ Fault is Shown {
   }
 }
 
-type Registers { strings: List<Strand> = [], numbers: List<Int> = [], max_size: Size }
+internal data Registers { strings: List<Strand> = [], numbers: List<Int> = [], max_size: Size }
 
 pub type Machine {
   registers: Registers,
   code: List<Instruction> = [],
+  ops: List<Op> = [],  // One for each instruction.
   label_positions: List<Size?> = [],
   position: Size = 0,
 }
@@ -82,7 +84,10 @@ fn Registers.string(self, register: StringRegister) -> edit Strand { @strings[re
 fn Registers.number(self, register: NumberRegister) -> edit Int { @numbers[register.index] }
 
 // Adds an instruction to the end of the program.
-pub fn Machine.emit(edit self, instruction: Instruction) { @code.push(instruction) }
+pub fn Machine.emit(edit self, instruction: Instruction) {
+  @code.push(instruction)
+  @ops.push(:unprepared)
+}
 
 // Returns a label, which jumps may name before it's placed.
 pub fn Machine.new_label(edit self) -> Label {
@@ -100,20 +105,32 @@ pub fn Machine.place(edit self, label: Label) {
 // Runs from where the machine last stopped to the end of the program. After a fault it stays at
 // that instruction, which has changed nothing.
 pub fn Machine.run(edit self) fails Fault {
-  while @position < @code.size { @step() }
+  loop {
+    @position = quick.run(@ops, @position, edit @registers)
+    if @position == @code.size { return }
+    @step()
+  }
 }
 
 // Like `run`, but pauses after `steps` instructions, so that a script can't loop forever.
 pub fn Machine.run_for(edit self, steps: Size) -> Progress fails Fault {
-  for _ in 0..steps {
-    if @position == @code.size { break }
+  var left: Int = steps
+  loop {
+    @position = quick.run_for(@ops, @position, edit @registers, edit left)
+    if @position == @code.size or left == 0 { break }
     @step()
+    left -= 1
   }
 
   if @position == @code.size { :finished } else { :paused }
 }
 
-inline fn Machine.step(edit self) fails Fault {
+// Runs one instruction the plain way, and prepares it so that the fast loop can run it next time.
+fn Machine.step(edit self) fails Fault {
+  if @ops[@position] is :unprepared {
+    @ops[@position] = quick.prepare(@code[@position..], @label_positions)
+  }
+
   jump = @registers.execute(@code[@position]) catch e {
     match e {
       Refusal(refusal) => fail @fault(:refused(refusal))

@@ -7,7 +7,7 @@ import masks
 import xxh
 
 import ./forms/rope { Rope, piece_capacity }
-import ./forms/short { Short, is_continuation }
+import ./forms/short { Block, Short, is_continuation }
 import ./forms/view { View }
 
 // The most bytes that a Text can hold. A rope shares its parts, so 48 doublings would pass this.
@@ -140,7 +140,7 @@ pub fn Strand.flatten(edit self) {
 }
 
 // Returns the bytes that lie together in memory from offset `at` on. There's always at least one.
-inline fn Strand.run_at(self, at: Size) -> [u8] {
+internal inline fn Strand.run_at(self, at: Size) -> [u8] {
   require at < @size()
   tested claim 0 < result.size <= @size() - at and result == @content()[at..at + result.size]
 
@@ -189,7 +189,7 @@ pub inline fn Strand.slice(self, start: Int, end: Int) -> Strand fails Refusal {
   @slice_any(start, end)
 }
 
-fn Strand.slice_any(self, start: Int, end: Int) -> Strand fails Refusal {
+internal fn Strand.slice_any(self, start: Int, end: Int) -> Strand fails Refusal {
   if @storage is :rope(joined) and joined.short_slice<inline_capacity>(start, end) is some(part) {
     return Strand { storage: :inline(part) }
   }
@@ -243,16 +243,8 @@ pub inline fn Strand.append(edit self, piece: Strand) fails Refusal {
   tested claim fails == (whole.size > max_size)
   tested claim @content() == if succeeds { whole } else { (old self).content() }
 
-  if not @append_block(piece, max_size) { @append_any(piece) }
-}
-
-// Appends a piece of a few bytes inside this value, if there's room and the result can't be longer
-// than `limit`. Returns whether it did.
-internal inline fn Strand.append_block(edit self, piece: Strand, limit: Size) -> Bool {
-  :inline(small) = piece.storage else return false
-  if edit @storage is :rope(joined) { return joined.append_block(small, limit) }
-  if edit @storage is :inline(own) { return inline_capacity <= limit and own.append_block(small) }
-  false
+  if piece.block() is some(text) and @append_block(text, max_size) { return }
+  @append_any(piece)
 }
 
 fn Strand.append_any(edit self, piece: Strand) fails Refusal {
@@ -506,4 +498,54 @@ fn Strand.copy_bytes(self, start: Size, end: Size, edit out: List<u8>) {
     at = start + out.size
     out.extend(@run_at(at).first_items(end - at))
   }
+}
+
+// The rest are shortcuts, for the cases that need no allocation and no call. Each returns none or
+// false, and changes nothing, if it doesn't apply.
+
+internal inline fn Strand.block(self) -> Block? {
+  if @storage is :inline(small) { small.block() } else { none }
+}
+
+internal inline fn Strand.set_block(edit self, text: Block) -> Bool {
+  if edit @storage is :inline(small) {
+    small.set(text)
+    return true
+  }
+
+  false
+}
+
+// It doesn't apply if the result might be longer than `limit`.
+internal inline fn Strand.append_block(edit self, piece: Block, limit: Size) -> Bool {
+  if edit @storage is :rope(joined) { return joined.append_block(piece, limit) }
+  if edit @storage is :inline(small) {
+    return inline_capacity <= limit and small.append_block(piece)
+  }
+
+  false
+}
+
+internal inline fn Strand.block_slice(self, start: Int, end: Int) -> Block? {
+  if @storage is :inline(small) { small.block_slice(start, end) } else { none }
+}
+
+internal inline fn Strand.quick_truncate(edit self, end: Int) -> Bool {
+  if edit @storage is :rope(joined) and end > largest_copied_slice and joined.can_end_in_tail(end) {
+    joined.end_in_tail(end)
+    return true
+  }
+
+  false
+}
+
+// It doesn't apply if the result would be longer than `limit`. This one may allocate.
+internal inline fn Strand.append_to_rope(edit self, piece: Strand, limit: Size) -> Bool {
+  :inline(small) = piece.storage else return false
+  if edit @storage is :rope(joined) and joined.size() + small.length() <= limit {
+    joined.append_short(small)
+    return true
+  }
+
+  false
 }

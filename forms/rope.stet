@@ -2,7 +2,7 @@
 // Most appends only write to the tail, so it makes no difference whether the body is shared. Most
 // slices only narrow the range.
 
-import ./short { Short }
+import ./short { Block, Short, block_size }
 import ./tree { Tree }
 import ./view { View, max_waste }
 
@@ -73,20 +73,18 @@ pub fn Rope.size(self) -> Size { @shared_size + @tail.length() }
 
 inline fn Rope.parts(self) -> Parts { @body.parts(@start, @start + @shared_size) }
 
-// Appends a piece of at most one block, if the tail has room for it. Returns whether it did.
-pub inline fn Rope.append_block<other>(edit self, piece: Short<other>, max_size: Size) -> Bool {
-  @shared_size <= max_size - tail_capacity and @tail.append_block(piece)
+// Appends `piece`, if the tail has room for it and can't pass `limit`. Returns whether it did.
+pub inline fn Rope.append_block(edit self, piece: Block, limit: Size) -> Bool {
+  @shared_size <= limit - tail_capacity and @tail.append_block(piece)
 }
 
 pub inline fn Rope.append_short<other>(edit self, piece: Short<other>) {
   tested claim @content() == (old self).content() + piece.bytes()
 
   if piece.length() > tail_capacity { return @settle(piece.str()) }
-  if not @tail.has_room_for_block() or @tail.length() + piece.length() > tail_capacity {
-    @settle("")
-  }
-
-  if not @tail.append_block(piece) { @tail.append(piece) }
+  if @tail.length() + max(piece.length(), block_size) > tail_capacity { @settle("") }
+  if piece.block() is some(text) and @tail.append_block(text) { return }
+  @tail.append(piece)
 }
 
 pub fn Rope.append(edit self, piece: Str) {

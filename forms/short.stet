@@ -2,8 +2,47 @@
 
 import masks
 
-// Copying this many bytes takes two moves, and no branch depends on how many of them matter.
-pub const block = 16
+pub const block_size = 16
+
+// A string of up to 16 bytes, which fits in the processor's registers. Moving one takes the same
+// instructions whatever its size, so there's no branch to mispredict. The words are little-endian.
+pub type Block { low: u64, high: u64, size: Int where 0 <= it <= block_size }
+  tested claim is_utf8(concat([@low.le_bytes(), @high.le_bytes()])[..@size])
+
+pub spec fn Block.bytes(self) -> [u8] { concat([@low.le_bytes(), @high.le_bytes()])[..@size] }
+
+pub inline fn Block.of_char(character: Char) -> Block {
+  tested claim result.bytes() == Text.from_chars([character]).bytes
+
+  code = u64(Int(character))
+  if code < 0x80 { return Block { low: code, high: 0, size: 1 } }
+
+  // These are the groups of six bits, from the highest, which each get the mark of a continuation.
+  groups = (code >> 18) | ((code >> 12 & 63) << 8) | ((code >> 6 & 63) << 16) | ((code & 63) << 24)
+  match character.utf8_size() {
+    2 => Block { low: (groups >> 16) | 0x80c0, high: 0, size: 2 }
+    3 => Block { low: (groups >> 8) | 0x80_80e0, high: 0, size: 3 }
+    else => Block { low: groups | 0x8080_80f0, high: 0, size: 4 }
+  }
+}
+
+// Returns the digits of a number from 0 to 99,999,999, or none for any other.
+pub inline fn Block.of_number(number: Int) -> Block? {
+  tested claim (result is none) == not 0 <= number < 100_000_000
+  tested claim if result is some(digits) { digits.bytes() == "{number}".bytes }
+
+  if not 0 <= number < 100_000_000 { return none }
+
+  // Each step splits all of the word's groups of digits in half, with a multiplication that
+  // divides.
+  fours = u64(number / 10_000) | (u64(number % 10_000) << 32)
+  hundreds = ((fours * 10_486) >> 20) & 0x7f_0000_007f
+  twos = hundreds | ((fours - hundreds * 100) << 16)
+  tens = ((twos * 103) >> 10) & 0x000f_000f_000f_000f
+  ones = tens | ((twos - tens * 10) << 8)
+  zeros = (ones | (1 << 56)).trailing_zeros() >> 3
+  Block { low: (ones | 0x3030_3030_3030_3030) >> (8 * zeros), high: 0, size: 8 - zeros }
+}
 
 // The bytes after the first `size` mean nothing, and are often what a block copy left there.
 pub type Short<capacity> { buffer: [u8; capacity], size: u8 } where size <= capacity
@@ -56,19 +95,43 @@ pub inline fn Short.append<capacity, other>(edit self, piece: Short<other>) {
   @size += piece.size
 }
 
-pub fn Short.has_room_for_block(self) -> Bool { @size <= capacity - block }
+// Appends `piece`, if there's room for a whole block. Returns whether it did.
+pub inline fn Short.append_block(edit self, piece: Block) -> Bool {
+  tested claim @bytes() == (old self).bytes() + if result { piece.bytes() } else { [] }
 
-// Appends a piece of at most one block, if there's room for a whole one. Returns whether it did.
-pub inline fn Short.append_block<capacity, other>(edit self, piece: Short<other>) -> Bool {
-  tested claim @bytes()
-    == if result { (old self).bytes() + piece.bytes() } else { (old self).bytes() }
-
-  (at, more) = (@size, piece.size)
-  if more > block or not @has_room_for_block() { return false }
-  @buffer.store_le64(at, piece.buffer.load_le64(0))
-  @buffer.store_le64(at + 8, piece.buffer.load_le64(8))
-  @size = at + more
+  at = Int(@size)
+  if at > capacity - block_size { return false }
+  @buffer.store_le64(at, piece.low)
+  @buffer.store_le64(at + 8, piece.high)
+  @size = u8(at + piece.size)
   true
+}
+
+pub inline fn Short.set(edit self, text: Block) {
+  tested claim @bytes() == text.bytes()
+
+  @buffer.store_le64(0, text.low)
+  @buffer.store_le64(8, text.high)
+  @size = u8(text.size)
+}
+
+// Returns the whole string, if it fits in a block.
+pub inline fn Short.block(self) -> Block? {
+  tested claim if result is some(text) { text.bytes() == @bytes() }
+
+  if @size > block_size { return none }
+  Block { low: @buffer.load_le64(0), high: @buffer.load_le64(8), size: @size }
+}
+
+// Returns the part from `start` up to `end`. It's none if that isn't a range of whole characters,
+// and also if it can't be read as one block.
+pub inline fn Short.block_slice(self, start: Int, end: Int) -> Block? {
+  tested claim if result is some(part) { part.bytes() == @bytes()[start..end] }
+
+  if not (0 <= start <= end <= @size and end - start <= block_size) { return none }
+  if start >= capacity - block_size or is_continuation(@buffer[start]) { return none }
+  if is_continuation(@buffer[end]) and end < @size { return none }
+  Block { low: @buffer.load_le64(start), high: @buffer.load_le64(start + 8), size: end - start }
 }
 
 pub inline fn Short.truncate(edit self, end: Int) {
@@ -81,7 +144,8 @@ pub inline fn Short.truncate(edit self, end: Int) {
 pub inline fn Short.is_boundary(self, at: Int) -> Bool {
   tested claim result == @bytes().is_boundary(at)
 
-  if 0 <= at < @size { not is_continuation(@buffer[at]) } else { at == @size }
+  if not 0 <= at <= @size { return false }
+  at == capacity or not is_continuation(@buffer[at]) or at == @size
 }
 
 // Returns the part from `start` up to `end`, or none if that isn't a range of whole characters.
@@ -91,8 +155,8 @@ pub inline fn Short.slice(self, start: Int, end: Int) -> Short<capacity>? {
 
   if not (start <= end and @is_boundary(start) and @is_boundary(end)) { return none }
   var part = Short { buffer: [u8(0); capacity], size: u8(end - start) }
-  if end - start <= 2 * block and start <= capacity - 2 * block {
-    part.buffer[..2 * block].copy_from(@buffer[start..start + 2 * block])
+  if end - start <= 2 * block_size and start <= capacity - 2 * block_size {
+    part.buffer[..2 * block_size].copy_from(@buffer[start..start + 2 * block_size])
   } else {
     part.buffer[..end - start].copy_from(@buffer[start..end])
   }
@@ -116,17 +180,16 @@ pub inline fn Short.find(self, byte: u8, start: Size) -> Size? {
   }
 }
 
-// Returns how many bytes of their first blocks agree, counting those that mean nothing.
+// Returns how many of their first eight bytes agree, counting those that mean nothing.
 inline fn Short.agreement(self, other: Short<capacity>) -> Int {
-  same = masks.bitmask_x16(lane => @buffer[lane] == other.buffer[lane])
-  (~u32(same)).trailing_zeros()
+  (@buffer.load_le64(0) ^ other.buffer.load_le64(0)).trailing_zeros() >> 3
 }
 
 pub inline fn Short.equals(self, other: Short<capacity>) -> Bool {
   tested claim result == (@bytes() == other.bytes())
 
   agreement = @agreement(other)
-  if agreement < block { return (@size == other.size) & (agreement >= @size) }
+  if agreement < 8 { return (@size == other.size) & (agreement >= @size) }
   @bytes() == other.bytes()
 }
 
@@ -135,11 +198,26 @@ pub inline fn Short.compare(self, other: Short<capacity>) -> Int {
   tested claim (result == 0) == (@bytes() == other.bytes())
   tested claim result == 0 or result == if @bytes().less(other.bytes()) { -1 } else { 1 }
 
+  if @quick_compare(other) is some(order) { return order }
   shared_size = Int(min(@size, other.size))
-  var same = @agreement(other)
-  if same == block { same = @bytes().common_prefix(other.bytes()).size }
+  var same = 0
+  while same < shared_size {
+    // The last window starts early, so that it stays inside the buffer.
+    window = min(same, capacity - 16)
+    matches = masks.bitmask_x16(lane => @buffer[window + lane] == other.buffer[window + lane])
+    same = window + (~u32(matches)).trailing_zeros()
+    if same < window + 16 { break }
+  }
+
   if same >= shared_size { return (Int(@size) - Int(other.size)).sign() }
   2 * Int(@buffer[same] > other.buffer[same]) - 1
+}
+
+// Like `compare`, but returns none unless the first bytes differ.
+pub inline fn Short.quick_compare(self, other: Short<capacity>) -> Int? {
+  (ours, theirs) = (@buffer[0], other.buffer[0])
+  if ours == theirs or @size == 0 or other.size == 0 { return none }
+  2 * Int(ours > theirs) - 1
 }
 
 // Whether this is one of the bytes that follow the first of a character.

@@ -241,6 +241,7 @@ fn Row.pop(edit self) -> Tree {
 }
 
 // Adds the seam's text as trees of this height. If it adds only one, that may be thin.
+// allow(deep-input): each call goes down one level of a balanced tree
 fn Row.add_seam(edit self, seam: Seam, height: Size, width: Width) {
   claim terminates
 
