@@ -156,11 +156,12 @@ internal inline fn Strand.run_at(self, at: Size) -> [u8] {
 pub fn Strand.is_boundary(self, at: Int) -> Bool {
   tested claim result == @content().is_boundary(at)
 
-  if not 0 <= at < @size() { return at == @size() }
+  if not 0 < at < @size() { return at == 0 or at == @size() }
   not is_continuation(@run_at(at)[0])
 }
 
-fn Strand.check_offset(self, at: Int) -> Size fails Refusal {
+inline fn Strand.check_offset(self, at: Int) -> Size fails Refusal {
+  if at == 0 or at == @size() { return at }
   if not 0 <= at <= @size() { fail :out_of_range(at) }
   if not @is_boundary(at) { fail :inside_character(at) }
   at

@@ -15,7 +15,7 @@ pub const tail_capacity = 63
 const recent_capacity = 2048
 
 // Prepended pieces collect in `head`, and appended ones in `recent`, so few of them touch the tree.
-type Body { head: Text, tree: Tree, recent: List<u8>, recent_start: Size }
+type Body { head: Text, tree: Frozen<Tree>, recent: List<u8>, recent_start: Size }
   tested claim @head.size <= piece_capacity and @recent.size <= recent_capacity
   tested claim @recent_start == @head.size + @tree.size()
   tested claim is_utf8(@recent) and @tree.is_balanced()
@@ -25,7 +25,7 @@ spec fn Body.content(self) -> [u8] { @head.bytes + @tree.content() + @recent }
 fn Body.size(self) -> Size { @recent_start + @recent.size }
 
 // The size of the text that the body keeps alive.
-fn Body.held(self) -> Size { @head.size + @tree.held() + @recent.size }
+fn Body.held(self) -> Size { @size() + @tree.waste() }
 
 // Where a range of a body lies in each of its three parts.
 type Parts { head: Str, tree_start: Size, tree_end: Size, recent: [u8] }
@@ -65,8 +65,10 @@ inline fn Rope.new(take body: Body, take tail: Short<tail_capacity>) -> Rope {
 
 pub fn Rope.of(take part: View) -> Rope {
   size = part.size()
-  tree: Tree = if size == 0 { :empty } else { :leaf(part) }
-  Rope(Body { head: "", tree, recent: [], recent_start: size }, Short.empty())
+  Rope(
+    Body { head: "", tree: Frozen.of(Tree.borrowed(part)), recent: [], recent_start: size },
+    Short.empty(),
+  )
 }
 
 pub fn Rope.size(self) -> Size { @shared_size + @tail.length() }
@@ -104,14 +106,20 @@ fn Rope.settle(edit self, piece: Str) {
   kept = @body.recent[..@shared_size - @body.recent_start]
   more = @tail.length() + piece.size
   fits = kept.size + more <= recent_capacity
-  tree = if fits { copy @body.tree } else { @body.tree.extended(as_text(kept)) }
+  grown = if fits { copy @body.tree } else { tree.extend(@body.tree, as_text(kept)) }
 
   var recent = List<u8>()
   recent.reserve_exact(if fits { kept.size + more } else { more })
   if fits { recent.extend(kept) }
   recent.extend(@tail.bytes())
   recent.extend(piece)
-  body = Body { recent_start: @body.head.size + tree.size(), head: @body.head, tree, recent }
+  body = Body {
+    recent_start: @body.head.size + grown.size(),
+    head: @body.head,
+    tree: grown,
+    recent,
+  }
+
   @body = Frozen.of(body)
   @shared_size += more
   @tail.truncate(0)
@@ -124,7 +132,7 @@ pub fn Rope.prepend(edit self, piece: Str) {
   if @shared_size < @body.size() { self = @without_slack() }
   @body.edit_value(body => {
     if body.head.size + piece.size > piece_capacity {
-      body.tree = tree.splice(:empty, 0, body.head, body.tree, 0)
+      body.tree = tree.splice(body.tree, 0, body.head, body.tree, 0)
       body.head.clear()
     }
 
@@ -145,9 +153,9 @@ fn Rope.without_slack(self) -> Rope {
 
 fn Body.cut(self, start: Size, end: Size, take tail: Short<tail_capacity>) -> Rope {
   parts = @parts(start, end)
-  tree = @tree.slice(parts.tree_start, parts.tree_end)
-  recent_start = parts.head.size + tree.size()
-  Rope(Body { head: parts.head, tree, recent: parts.recent, recent_start }, tail)
+  part = tree.slice(@tree, parts.tree_start, parts.tree_end)
+  recent_start = parts.head.size + part.size()
+  Rope(Body { head: parts.head, tree: part, recent: parts.recent, recent_start }, tail)
 }
 
 // The two ranges are cut out and joined by one splice, so an edit only copies one path of a tree.
@@ -188,10 +196,11 @@ pub inline fn Rope.run_at(self, at: Size) -> [u8] {
   @body.run_at(@start + at).first_items(@shared_size - at)
 }
 
-inline fn Body.run_at(self, at: Size) -> [u8] {
+inline fn Body.run_at(self, at: Int) -> [u8] {
   if at >= @recent_start { return @recent[at - @recent_start..] }
   if at < @head.size { return @head.bytes[at..] }
-  @tree.run_at(at - @head.size)
+  (leaf, offset) = tree.leaf_at(@tree, at - @head.size)
+  leaf.bytes[offset..]
 }
 
 // Returns a part that fits in a Short. It's none if the range isn't one of whole characters, and
@@ -202,8 +211,8 @@ pub inline fn Rope.short_slice<capacity>(self, start: Int, end: Int) -> Short<ca
   if not (0 <= start <= end < @shared_size and end - start <= capacity) { return none }
   at = @start + start
   if not @body.head.size <= at < @body.recent_start { return none }
-  (leaf, offset) = @body.tree.leaf_at(at - @body.head.size)
-  text = try leaf.text_from(offset)
+  (leaf, offset) = tree.leaf_at(@body.tree, at - @body.head.size)
+  text = try leaf.slice(offset, leaf.size)
   if text.size <= capacity { return none }
   Short.start_of(text, end - start)
 }

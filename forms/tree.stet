@@ -1,4 +1,4 @@
-// The body of a rope: a wide tree whose leaves are views, all at the same depth. Trees share their
+// The bulk of a rope: a wide tree whose leaves are all at the same depth. Trees share their
 // branches, and every change is a splice, which only builds new ones along its seam.
 
 import ./view { View }
@@ -17,10 +17,11 @@ table Width | most_children: Size {
   wide      | 128
 }
 
-pub type Tree = empty | leaf(View) | branch(Frozen<Branch>)
+// A leaf either owns a small text, or borrows from a flat string.
+pub type Tree = owned(Text) | borrowed(View) | branch(Branch)
 
-// A tree, and the range of its parent's text that it holds.
-type Child { start: Size, end: Size, tree: Tree }
+// A tree, and the range of its parent's text that it holds. Only a pointer is copied to share it.
+type Child { start: Int, end: Int, tree: Frozen<Tree> }
   tested claim @end - @start == @tree.size() > 0
 
 // Each branch of a finished tree has at least two children, so a tree of 2^48 bytes is at most 48
@@ -29,11 +30,11 @@ pub type Branch {
   children: List<Child>,
   size: Size,
   height: Size,
-  held: Size,
+  waste: Size,
   children_per_byte: u64,  // A fraction of 2^64.
 }
   tested claim @size > 0 and covers(@children, @size)
-  tested claim @held == @children.sum(child => child.tree.held())
+  tested claim @waste == @children.sum(child => child.tree.waste())
   tested claim @children_per_byte == u64.max_value() / u64(@size) * u64(@children.size)
 
 // Whether the children's ranges follow each other from 0 up to `size`.
@@ -57,26 +58,26 @@ pub spec fn Tree.content(self) -> [u8] {
   tested claim is_utf8(result)
 
   match self {
-    :empty => []
-    :leaf(part) => part.content()
+    :owned(text) => text.bytes
+    :borrowed(part) => part.content()
     :branch(branch) => branch.children.flat_map(child => copy child.tree.content())
   }
 }
 
-pub fn Tree.size(self) -> Size {
+pub inline fn Tree.size(self) -> Size {
   match self {
-    :empty => 0
-    :leaf(part) => part.size()
+    :owned(text) => text.size
+    :borrowed(part) => part.size()
     :branch(branch) => branch.size
   }
 }
 
-// The size of all the buffers that the leaves keep alive. One that several share counts each time.
-pub fn Tree.held(self) -> Size {
+// How much text the leaves keep alive besides their own. A buffer counts for each that borrows it.
+pub fn Tree.waste(self) -> Size {
   match self {
-    :empty => 0
-    :leaf(part) => part.held()
-    :branch(branch) => branch.held
+    :owned(_) => 0
+    :borrowed(part) => part.waste()
+    :branch(branch) => branch.waste
   }
 }
 
@@ -84,41 +85,40 @@ fn Tree.height(self) -> Size {
   if self is :branch(branch) { branch.height } else { 0 }
 }
 
-fn Tree.view(self) -> read View {
-  :leaf(part) = self else panic("every path down a tree ends at a leaf")
-  part
+inline fn Tree.leaf_text(self) -> Str {
+  match self {
+    :owned(text) => text
+    :borrowed(part) => part.str()
+    :branch(_) => panic("the leaves of a tree are all at the same depth")
+  }
 }
 
 // Returns the index of the child that holds the byte at offset `at`. Children tend to be about the
 // same size, so the first guess is usually right.
-inline fn Branch.index_at(self, at: Size) -> Int {
-  var index = Int.wrap(u64(at).mul_high(@children_per_byte))
+inline fn Branch.index_at(self, at: Int) -> Int {
+  var index = Int.wrap(u64.wrap(at).mul_high(@children_per_byte))
   loop {
     child = @children[index]
     if at < child.start { index -= 1 } else if at >= child.end { index += 1 } else { return index }
   }
 }
 
-// Returns the leaf that holds the byte at offset `at`, and that byte's offset in it.
-pub inline fn Tree.leaf_at(self, at: Size) -> (read View, Size) {
-  require at < @size()
-  tested claim result.1 < result.0.size() and result.1 <= at
-  tested claim result.0.content() == @content()[at - result.1..at - result.1 + result.0.size()]
-
-  var tree: read Tree = self, offset = at
-  while tree is :branch(branch) {
-    child = branch.children[branch.index_at(offset)]
-    offset -= child.start
-    tree = child.tree
+// Returns the text of the leaf that holds the byte at offset `at`, and that byte's offset in it. It
+// panics if there's no such byte.
+pub inline fn leaf_at(tree: Frozen<Tree>, at: Int) -> (Str, Int) {
+  tested claim if 0 <= at < tree.size() { 0 <= result.1 < result.0.size and result.1 <= at }
+  tested claim if 0 <= at < tree.size() {
+    result.0.bytes == tree.content()[at - result.1..at - result.1 + result.0.size]
   }
 
-  (tree.view(), offset)
-}
+  var node: read Frozen<Tree> = tree, offset = at
+  while node.value is :branch(branch) {
+    child = branch.children[branch.index_at(offset)]
+    offset -= child.start
+    node = child.tree
+  }
 
-// Returns the bytes from offset `at` to the end of their leaf.
-pub inline fn Tree.run_at(self, at: Size) -> [u8] {
-  (leaf, offset) = @leaf_at(at)
-  leaf.bytes_from(offset)
+  (node.leaf_text(), offset)
 }
 
 // Adds the text from `start` up to `end` to `out`.
@@ -127,61 +127,59 @@ pub fn Tree.write(self, edit out: Text, start: Size, end: Size) {
   tested claim out.bytes == (old out).bytes + @content()[start..end]
 
   if start == end { return }
-  match self {
-    :empty => {}
-    :leaf(part) => out.add(part.str()[start..end])
-    :branch(branch) => {
-      for child in branch.children[branch.index_at(start)..] {
-        if child.start >= end { break }
-        child.tree.write(edit out, max(start - child.start, 0), min(end, child.end) - child.start)
-      }
-    }
+  :branch(branch) = self else return out.add(@leaf_text()[start..end])
+  for child in branch.children[branch.index_at(start)..] {
+    if child.start >= end { break }
+    child.tree.write(edit out, max(start - child.start, 0), min(end, child.end) - child.start)
   }
 }
 
-// Returns the buffer of the first leaf, if the leaf covers all of it.
+// Returns the buffer of the first leaf, if the leaf borrows all of it.
 pub fn Tree.leading_buffer(self) -> Frozen<Text>? {
   tested claim if result is some(buffer) {
     buffer.size <= @size() and buffer.bytes == @content()[..buffer.size]
   }
 
   match self {
-    :empty => none
-    :leaf(part) => part.whole_buffer()
+    :owned(_) => none
+    :borrowed(part) => part.whole_buffer()
     :branch(branch) => branch.children[0].tree.leading_buffer()
   }
 }
 
 // Returns the part from `start` up to `end`. Only the leaves at its two ends are ever copied.
-pub fn Tree.slice(self, start: Size, end: Size) -> Tree {
-  require start <= end <= @size()
-  tested claim result.content() == @content()[start..end]
+pub fn slice(tree: Frozen<Tree>, start: Size, end: Size) -> Frozen<Tree> {
+  require start <= end <= tree.size()
+  tested claim result.content() == tree.content()[start..end]
 
-  if start == end { return :empty }
-  if end - start == @size() { return self }
-  if self is :leaf(part) { return :leaf(part.slice(start, end)) }
-  if self is :branch(branch) {
-    child = branch.children[branch.index_at(start)]
-    if end <= child.end {
-      return child.tree.slice(start - child.start, end - child.start)
-    }
+  if end - start == tree.size() { return tree }
+  if start == end { return Frozen.of(Tree.owned("")) }
+  :branch(branch) = tree.value else return slice_leaf(tree, start, end)
+  child = branch.children[branch.index_at(start)]
+  if end <= child.end {
+    return slice(child.tree, start - child.start, end - child.start)
   }
 
-  if end == @size() { return splice(:empty, 0, "", self, start) }
-  front = splice(self, end, "", :empty, 0)
-  if start == 0 { front } else { splice(:empty, 0, "", front, start) }
+  if end == tree.size() { return splice(tree, 0, "", tree, start) }
+  front = splice(tree, end, "", tree, tree.size())
+  if start == 0 { front } else { splice(front, 0, "", front, start) }
 }
 
-// Returns this tree followed by `text`.
-pub fn Tree.extended(self, text: Str) -> Tree {
-  tested claim result.content() == @content() + text.bytes
+// Returns `tree` followed by `text`.
+pub fn extend(tree: Frozen<Tree>, text: Str) -> Frozen<Tree> {
+  tested claim result.content() == tree.content() + text.bytes
 
-  nothing = Tree.empty
-  build(Seam { front: self, end: @size(), middle: text, back: nothing, start: 0 }, :wide)
+  build(Seam { front: tree, end: tree.size(), middle: text, back: tree, start: tree.size() }, :wide)
 }
 
 // Returns `front` up to `end`, then `middle`, and then `back` from `start` on.
-pub fn splice(front: Tree, end: Size, middle: Str, back: Tree, start: Size) -> Tree {
+pub fn splice(
+  front: Frozen<Tree>,
+  end: Size,
+  middle: Str,
+  back: Frozen<Tree>,
+  start: Size,
+) -> Frozen<Tree> {
   require end <= front.size() and start <= back.size()
   tested claim result.content() == front.content()[..end] + middle.bytes + back.content()[start..]
 
@@ -189,21 +187,21 @@ pub fn splice(front: Tree, end: Size, middle: Str, back: Tree, start: Size) -> T
 }
 
 // The operands of a splice, or the parts of them that lie below some branch.
-type Seam { front: read Tree, end: Size, middle: Str, back: read Tree, start: Size }
+type Seam { front: read Frozen<Tree>, end: Size, middle: Str, back: read Frozen<Tree>, start: Size }
 
-fn Seam.between(front: Tree, back: Tree) -> Seam {
+fn Seam.between(front: Frozen<Tree>, back: Frozen<Tree>) -> Seam {
   Seam { front, end: front.size(), middle: "", back, start: 0 }
 }
 
-fn Seam.front_height(self) -> Size {
+inline fn Seam.front_height(self) -> Size {
   if @end == 0 { 0 } else { @front.height() }
 }
 
-fn Seam.back_height(self) -> Size {
-  if @start == @back.size() { 0 } else { @back.height() }
+inline fn Seam.back_height(self) -> Size {
+  if @back.value is :branch(branch) and @start < branch.size { branch.height } else { 0 }
 }
 
-fn build(seam: Seam, width: Width) -> Tree {
+fn build(seam: Seam, width: Width) -> Frozen<Tree> {
   var height = max(seam.front_height(), seam.back_height()), roots = Row {}
   roots.add_seam(seam, height, width)
   while roots.children.size > 1 {
@@ -211,32 +209,42 @@ fn build(seam: Seam, width: Width) -> Tree {
     roots.add_branches(replace(edit roots, Row {}), height, width)
   }
 
-  var root = roots.children.pop()?.tree else return :empty
-  while root is :branch(branch) and branch.children is [only] { root = copy only.tree }
+  if roots.children.is_empty() { return Frozen.of(Tree.owned("")) }
+  var root = roots.pop()
+  while root.value is :branch(branch) and branch.children is [only] { root = copy only.tree }
   root
 }
 
 // Trees of one height, side by side, which will become the children of a branch or several.
-type Row { children: List<Child> = [], size: Size = 0, held: Size = 0 }
-  tested claim covers(@children, @size) and @held == @children.sum(child => child.tree.held())
+type Row { children: List<Child> = [], size: Size = 0, waste: Size = 0 }
+  tested claim covers(@children, @size) and @waste == @children.sum(child => child.tree.waste())
 
-inline fn Row.push(edit self, take tree: Tree) {
+inline fn Row.push(edit self, take tree: Frozen<Tree>) {
   require tree.size() > 0
 
   (start, end) = (@size, @size + tree.size())
-  @held += tree.held()
+  @waste += tree.waste()
   @children.push(Child { start, end, tree })
   @size = end
 }
 
-fn Row.share(edit self, children: [Child]) {
-  for child in children { @push(child.tree) }
+// Adds the children of `branch` from index `first` up to `last`.
+inline fn Row.share(edit self, branch: Branch, first: Size, last: Size) {
+  children = branch.children[first..last]
+  if children.is_empty() { return }
+  shift = @size - children[0].start
+  for child in children {
+    @children.push(Child { start: child.start + shift, end: child.end + shift, tree: child.tree })
+  }
+
+  @size = children[children.size - 1].end + shift
+  if branch.waste > 0 { @waste += children.sum(child => child.tree.waste()) }
 }
 
-fn Row.pop(edit self) -> Tree {
+fn Row.pop(edit self) -> Frozen<Tree> {
   Child { start, tree, .. } = @children.pop() else panic("the row is empty")
   @size = start
-  @held -= tree.held()
+  @waste -= tree.waste()
   tree
 }
 
@@ -248,96 +256,94 @@ fn Row.add_seam(edit self, seam: Seam, height: Size, width: Width) {
   if height == 0 { return @add_leaves(seam) }
 
   // Each side that's as high as this has children to keep, and one that the seam goes on through.
-  var inner = seam, before: [Child] = [], after: [Child] = []
-  if seam.front_height() == height and seam.front is :branch(branch) {
-    index = branch.index_at(seam.end - 1)
-    before = branch.children[..index]
-    inner.front = branch.children[index].tree
-    inner.end = seam.end - branch.children[index].start
+  var inner = seam, before = 0, after = 0, after_end = 0
+  if seam.front_height() == height and seam.front.value is :branch(branch) {
+    before = branch.index_at(seam.end - 1)
+    inner.front = branch.children[before].tree
+    inner.end = seam.end - branch.children[before].start
   }
 
-  if seam.back_height() == height and seam.back is :branch(branch) {
+  if seam.back_height() == height and seam.back.value is :branch(branch) {
     index = branch.index_at(seam.start)
-    after = branch.children[index + 1..]
+    (after, after_end) = (index + 1, branch.children.size)
     inner.back = branch.children[index].tree
     inner.start = seam.start - branch.children[index].start
   }
 
   var row = Row {}
-  row.children.reserve_exact(before.size + 3 + after.size)
-  row.share(before)
-  var seam_index = before.size
+  row.children.reserve_exact(before + 2 + after_end - after)
+  if seam.front.value is :branch(branch) { row.share(branch, 0, before) }
   row.add_seam(inner, height - 1, width)
 
   // A thin tree is spliced onto a neighbor. If it has none, this one is thin and the caller does
   // it.
-  while row.children.size == seam_index + 1 and row.children[seam_index].tree.is_thin() {
-    decreases seam_index + after.size
+  while row.children.size == before + 1 and row.children[before].tree.is_thin() {
+    decreases before + after_end - after
 
-    if seam_index > 0 {
+    if before > 0 {
       (thin, neighbor) = (row.pop(), row.pop())
-      seam_index -= 1
+      before -= 1
       row.add_seam(Seam.between(neighbor, thin), height - 1, width)
-    } else if after is [neighbor, ..] {
+    } else if after < after_end and seam.back.value is :branch(branch) {
       thin = row.pop()
-      row.add_seam(Seam.between(thin, neighbor.tree), height - 1, width)
-      after = after[1..]
+      row.add_seam(Seam.between(thin, branch.children[after].tree), height - 1, width)
+      after += 1
     } else {
       break
     }
   }
 
-  row.share(after)
-  @add_branches(row, height, width)
-}
-
-fn Tree.is_thin(self) -> Bool {
-  if self is :branch(branch) { branch.children.size < 2 } else { @size() < least_leaf }
-}
-
-// Adds up to three leaves. A large part of either side is borrowed, and the rest is copied into
-// one.
-fn Row.add_leaves(edit self, seam: Seam) {
-  before = if seam.end == 0 { "" } else { seam.front.view().str()[..seam.end] }
-  after = if seam.start == seam.back.size() { "" } else { seam.back.view().str()[seam.start..] }
-  fits = before.size + seam.middle.size + after.size <= leaf_capacity
-  borrows_before = not fits and before.size >= leaf_capacity / 2
-  borrows_after = not fits and after.size >= leaf_capacity / 2
-
-  if borrows_before { @push(:leaf(seam.front.view().slice(0, seam.end))) }
-  first = if borrows_before { "" } else { before }
-  @add_copy(first, seam.middle, if borrows_after { "" } else { after })
-  if borrows_after {
-    @push(:leaf(seam.back.view().slice(seam.start, seam.back.size())))
+  if seam.back.value is :branch(branch) { row.share(branch, after, after_end) }
+  if row.children.size <= width.most_children {
+    @add_branch(row, height)
+  } else {
+    @add_branches(row, height, width)
   }
 }
 
-inline fn Row.add_copy(edit self, first: Str, second: Str, third: Str) {
-  size = first.size + second.size + third.size
-  if size == 0 { return }
+inline fn Tree.is_thin(self) -> Bool {
+  if self is :branch(branch) { branch.children.size < 2 } else { @size() < least_leaf }
+}
+
+// Adds up to three leaves. A large part of either side stays a leaf, and the rest is copied into
+// one.
+fn Row.add_leaves(edit self, seam: Seam) {
+  back_size = seam.back.size()
+  var before = if seam.end == 0 { "" } else { seam.front.leaf_text()[..seam.end] }
+  var after = if seam.start == back_size { "" } else { seam.back.leaf_text()[seam.start..] }
+  fits = before.size + seam.middle.size + after.size <= leaf_capacity
+  keeps_after = not fits and after.size >= leaf_capacity / 2
+  if keeps_after { after = "" }
+  if not fits and before.size >= leaf_capacity / 2 {
+    @push(slice_leaf(seam.front, 0, seam.end))
+    before = ""
+  }
+
   var text = ""
-  text.reserve(size)
-  text.add(first)
-  text.add(second)
-  text.add(third)
-  @push(:leaf(View.of(Frozen.of(text))))
+  text.reserve(before.size + seam.middle.size + after.size)
+  text.add(before)
+  text.add(seam.middle)
+  text.add(after)
+  if not text.is_empty() { @push(Frozen.of(Tree.owned(text))) }
+  if keeps_after { @push(slice_leaf(seam.back, seam.start, back_size)) }
+}
+
+fn slice_leaf(leaf: Frozen<Tree>, start: Size, end: Size) -> Frozen<Tree> {
+  if end - start == leaf.size() { return leaf }
+  if leaf.value is :borrowed(part) { return Frozen.of(Tree.borrowed(part.slice(start, end))) }
+  Frozen.of(Tree.owned(leaf.leaf_text()[start..end]))
 }
 
 // Adds the trees of `row` as the children of as few branches as will hold them.
-fn Row.add_branches(edit self, take row: Row, height: Size, width: Width) {
-  var left = row.children.size
-  if left <= width.most_children { return @add_branch(row, height) }
-
-  var group = Row {}, wanted = 0
-  for child in take row.children {
-    if group.children.is_empty() {
-      wanted = group_size(left, width)
-      group.children.reserve_exact(wanted)
-    }
-
-    group.push(child.tree)
-    left -= 1
-    if group.children.size == wanted { @add_branch(replace(edit group, Row {}), height) }
+fn Row.add_branches(edit self, row: Row, height: Size, width: Width) {
+  var done = 0
+  while done < row.children.size {
+    var group = Row {}
+    count = group_size(row.children.size - done, width)
+    group.children.reserve_exact(count)
+    for child in row.children[done..done + count] { group.push(child.tree) }
+    @add_branch(group, height)
+    done += count
   }
 }
 
@@ -352,8 +358,8 @@ fn group_size(left: Size, width: Width) -> Size {
   }
 }
 
-fn Row.add_branch(edit self, take row: Row, height: Size) {
-  Row { children, size, held } = take row
+inline fn Row.add_branch(edit self, take row: Row, height: Size) {
+  Row { children, size, waste } = take row
   children_per_byte = u64.max_value() / u64(size) * u64(children.size)
-  @push(:branch(Frozen.of(Branch { children, size, height, held, children_per_byte })))
+  @push(Frozen.of(Tree.branch(Branch { children, size, height, waste, children_per_byte })))
 }

@@ -1,14 +1,20 @@
 import random
 
-fn leaf(text: Str) -> Tree { :leaf(View.of(Frozen.of(copy text))) }
+fn leaf(text: Str) -> Frozen<Tree> {
+  Frozen.of(
+    if text.size % 2 == 0 { Tree.owned(text) } else { Tree.borrowed(View.of(Frozen.of(copy text))) }
+  )
+}
 
-fn joined(front: Tree, back: Tree) -> Tree { splice(front, front.size(), "", back, 0) }
+fn joined(front: Frozen<Tree>, back: Frozen<Tree>) -> Frozen<Tree> {
+  splice(front, front.size(), "", back, 0)
+}
 
 // Returns the tree's text, and checks each branch's balance and totals on the way.
 fn checked_text(tree: Tree) -> Text {
   match tree {
-    :empty => ""
-    :leaf(part) => part.str()
+    :owned(text) => text
+    :borrowed(part) => part.str()
     :branch(branch) => {
       var text = ""
       for child in branch.children {
@@ -19,7 +25,7 @@ fn checked_text(tree: Tree) -> Text {
       }
 
       expect branch.size == text.size
-      expect branch.held == branch.children.sum(child => child.tree.held())
+      expect branch.waste == branch.children.sum(child => child.tree.waste())
       expect 2 <= branch.children.size <= Width.wide.most_children
       text
     }
@@ -28,7 +34,7 @@ fn checked_text(tree: Tree) -> Text {
 
 // Returns a tree with leaves of every size and as few as two children in a branch, which splices
 // only leave after a long time.
-fn random_tree(edit rng: random.Rng, height: Size) -> Tree {
+fn random_tree(edit rng: random.Rng, height: Size) -> Frozen<Tree> {
   if height == 0 {
     return leaf("<{rng.below(1000)}>".repeat([1, 1, 1, 60, 250, 500][rng.below(6)]))
   }
@@ -42,16 +48,21 @@ fn random_tree(edit rng: random.Rng, height: Size) -> Tree {
   parent.pop()
 }
 
+fn run_at(tree: Frozen<Tree>, at: Size) -> Str {
+  (text, offset) = leaf_at(tree, at)
+  text[offset..]
+}
+
 // Returns any offset, or one near an end or near the end of a leaf.
-fn random_offset(edit rng: random.Rng, tree: Tree) -> Size {
+fn random_offset(edit rng: random.Rng, tree: Frozen<Tree>) -> Size {
   at = [0, tree.size(), rng.below(tree.size() + 1), rng.below(tree.size() + 1)][rng.below(4)]
-  near = if at < tree.size() and rng.below(2) == 0 { at + tree.run_at(at).size } else { at }
+  near = if at < tree.size() and rng.below(2) == 0 { at + run_at(tree, at).size } else { at }
   min(max(near + rng.below(5) - 2, 0), tree.size())
 }
 
 test "splices and slices keep a tree balanced, and its text in order" (seed: u64) {
   set_time_limit(120s)
-  var rng = random.new(seed), trees = List<(Tree, Text)>()
+  var rng = random.new(seed), trees = List<(Frozen<Tree>, Text)>()
   for height in 0..5 {
     tree = random_tree(edit rng, height)
     trees.push((tree, checked_text(tree)))
@@ -65,10 +76,10 @@ test "splices and slices keep a tree balanced, and its text in order" (seed: u64
     from = random_offset(edit rng, other)
     middle = "({step})".repeat([0, 1, 400][rng.below(3)])
     next = match if text.size > 100_000 { 0 } else { rng.below(4) } {
-      0 => (tree.slice(start, end), copy text[start..end])
+      0 => (slice(tree, start, end), copy text[start..end])
       1 => (splice(tree, end, middle, other, from), text[..end] + middle + other_text[from..])
       2 => (splice(tree, start, middle, tree, end), text[..start] + middle + text[end..])
-      else => (tree.extended(middle), text + middle)
+      else => (extend(tree, middle), text + middle)
     }
 
     trees.push(next)
@@ -86,7 +97,7 @@ test "a tree that grows at one end stays shallow" {
     tree = match growth {
       "at the front" => joined(leaf(text), tree)
       "at the back" => joined(tree, leaf(text))
-      else => tree.extended(text)
+      else => extend(tree, text)
     }
   }
 
@@ -98,5 +109,5 @@ test "each offset is found in its own leaf" {
   for text in ["ab", "c", "def", "g"] { row.push(leaf(text)) }
   parent.add_branch(row, 1)
   tree = parent.pop()
-  expect List.filled_by(7, at => tree.run_at(at).utf8_lossy()).join(" ") == "ab b c def ef f g"
+  expect List.filled_by(7, at => copy run_at(tree, at)).join(" ") == "ab b c def ef f g"
 }

@@ -21,13 +21,8 @@ pub fn View.size(self) -> Size { @end - @start }
 
 pub fn View.str(self) -> Str { @buffer[@start..@end] }
 
-pub fn View.bytes_from(self, at: Size) -> [u8] { @buffer.bytes[@start + at..@end] }
-
-// Returns the text from `at` on, or none if a character doesn't start there.
-pub inline fn View.text_from(self, at: Size) -> Str? { @buffer.slice(@start + at, @end) }
-
-// The size of the buffer that the view keeps alive.
-pub fn View.held(self) -> Size { @buffer.size }
+// How much text the view keeps alive besides its own.
+pub fn View.waste(self) -> Size { @buffer.size - @size() }
 
 // Returns the buffer, if the view covers all of it.
 pub fn View.whole_buffer(self) -> Frozen<Text>? {
