@@ -385,8 +385,12 @@ Strand is Shown {
 }
 
 // Returns the XXH64 hash of the bytes. It's not for use against an attacker.
-pub fn Strand.hash(self, seed: u64 = 0) -> u64 {
-  if @storage is :inline(small) { return xxh.xxh64(small.bytes(), seed) }
+pub inline fn Strand.hash(self, seed: u64 = 0) -> u64 {
+  if @storage is :inline(small) { return small.hash(seed) }
+  @hash_runs(seed)
+}
+
+fn Strand.hash_runs(self, seed: u64) -> u64 {
   if @flat_text() is some(text) { return xxh.xxh64(text, seed) }
 
   var hasher = xxh.Xxh64.new(seed), at = 0

@@ -1,6 +1,10 @@
 // A few bytes that live inside a value, with no allocation: an inline string, or a rope's tail.
 
+import hint
 import masks
+import xxh
+
+import ./hash
 
 pub const block_size = 16
 
@@ -178,6 +182,18 @@ pub inline fn Short.find(self, byte: u8, start: Size) -> Size? {
     if at >= @size { return none }
     if at < window + 32 { return at }
   }
+}
+
+pub inline fn Short.hash(self, seed: u64) -> u64 {
+  tested claim result == xxh.xxh64(@bytes(), seed)
+
+  if @size >= 16 { return hash_long(@bytes(), seed) }
+  hash.of_words(@buffer.load_le64(0), @buffer.load_le64(8), @size, seed)
+}
+
+fn hash_long(bytes: [u8], seed: u64) -> u64 {
+  hint.no_inline()
+  xxh.xxh64(bytes, seed)
 }
 
 // Returns how many of their first eight bytes agree, counting those that mean nothing.
