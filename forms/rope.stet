@@ -2,7 +2,7 @@
 // Most appends only write to the tail, so it makes no difference whether the body is shared. Most
 // slices only narrow the range.
 
-import ./short { Block, Short, block_size }
+import ./short { Block, Short, block_size, is_continuation }
 import ./tree { Tree }
 import ./view { View, max_waste }
 
@@ -14,15 +14,27 @@ pub const tail_capacity = 63
 // A full tail moves to the body's recent text, and that becomes a leaf when it reaches this size.
 const recent_capacity = 2048
 
-// Prepended pieces collect in `head`, and appended ones in `recent`, so few of them touch the tree.
-type Body { head: Text, tree: Frozen<Tree>, recent: List<u8>, recent_start: Size }
-  tested claim @head.size <= piece_capacity and @recent.size <= recent_capacity
+// The room for recent text grows by this much, so that a copy of it only comes in a few sizes.
+const room_step = 512
+
+// Prepended pieces collect in `head`, and appended ones at the start of `room`, so few of them
+// touch the tree. The rest of `room` is part of the list, or a copy of the body would have none to
+// spare.
+type Body { head: Text, tree: Frozen<Tree>, room: List<u8>, recent_start: Size, recent_size: Size }
+  tested claim @head.size <= piece_capacity and @recent_size <= @room.size <= recent_capacity
   tested claim @recent_start == @head.size + @tree.size()
-  tested claim is_utf8(@recent) and @tree.is_balanced()
+  tested claim is_utf8(@room[..@recent_size]) and @tree.is_balanced()
 
-spec fn Body.content(self) -> [u8] { @head.bytes + @tree.content() + @recent }
+spec fn Body.content(self) -> [u8] { @head.bytes + @tree.content() + @recent() }
 
-fn Body.size(self) -> Size { @recent_start + @recent.size }
+fn Body.recent(self) -> [u8] { @room[..@recent_size] }
+
+fn Body.size(self) -> Size { @recent_start + @recent_size }
+
+// Whether `at` is inside a character of the recent text. Cutting the other parts checks itself.
+fn Body.splits_recent_at(self, at: Size) -> Bool {
+  @recent_start <= at < @size() and is_continuation(@room[at - @recent_start])
+}
 
 // The size of the text that the body keeps alive.
 fn Body.held(self) -> Size { @size() + @tree.waste() }
@@ -36,7 +48,7 @@ inline fn Body.parts(self, start: Size, end: Size) -> Parts {
     head: @head[min(start, head_size)..min(end, head_size)],
     tree_start: min(max(start, head_size), recent_start) - head_size,
     tree_end: min(max(end, head_size), recent_start) - head_size,
-    recent: @recent[max(start - recent_start, 0)..max(end - recent_start, 0)],
+    recent: @room[max(start - recent_start, 0)..max(end - recent_start, 0)],
   }
 }
 
@@ -66,7 +78,13 @@ inline fn Rope.new(take body: Body, take tail: Short<tail_capacity>) -> Rope {
 pub fn Rope.of(take part: View) -> Rope {
   size = part.size()
   Rope(
-    Body { head: "", tree: Frozen.of(Tree.borrowed(part)), recent: [], recent_start: size },
+    Body {
+      head: "",
+      tree: Frozen.of(Tree.borrowed(part)),
+      room: [],
+      recent_start: size,
+      recent_size: 0,
+    },
     Short.empty(),
   )
 }
@@ -97,30 +115,34 @@ pub fn Rope.append(edit self, piece: Str) {
   @append_short(Short<tail_capacity>.of(piece))
 }
 
-// Moves the tail and then `piece` to a new body. The old one is usually shared, so it isn't edited.
+// Moves the tail and then `piece` to the body, which is copied first if it's shared.
 fn Rope.settle(edit self, piece: Str) {
   require piece.size <= piece_capacity
   tested claim @content() == (old self).content() + piece.bytes and @tail.length() == 0
 
   if @start > 0 or @shared_size < @body.recent_start { self = @without_slack() }
-  kept = @body.recent[..@shared_size - @body.recent_start]
-  more = @tail.length() + piece.size
-  fits = kept.size + more <= recent_capacity
-  grown = if fits { copy @body.tree } else { tree.extend(@body.tree, as_text(kept)) }
+  (kept, tail) = (@shared_size - @body.recent_start, @tail.bytes())
+  more = tail.size + piece.size
+  @body.edit_value(body => {
+    var at = kept
+    if kept + more > recent_capacity {
+      body.tree = tree.extend(body.tree, as_text(body.room[..kept]))
+      body.recent_start += kept
+      body.room.truncate(room_step)
+      at = 0
+    }
 
-  var recent = List<u8>()
-  recent.reserve_exact(if fits { kept.size + more } else { more })
-  if fits { recent.extend(kept) }
-  recent.extend(@tail.bytes())
-  recent.extend(piece)
-  body = Body {
-    recent_start: @body.head.size + grown.size(),
-    head: @body.head,
-    tree: grown,
-    recent,
-  }
+    if at + more > body.room.size {
+      size = (at + more).round_up(room_step)
+      body.room.reserve_exact(size - body.room.size)
+      body.room.grow_to(size, 0)
+    }
 
-  @body = Frozen.of(body)
+    body.room[at..at + tail.size].copy_from(tail)
+    if not piece.is_empty() { body.room[at + tail.size..at + more].copy_from(piece.bytes) }
+    body.recent_size = at + more
+  })
+
   @shared_size += more
   @tail.truncate(0)
 }
@@ -152,10 +174,21 @@ fn Rope.without_slack(self) -> Rope {
 }
 
 fn Body.cut(self, start: Size, end: Size, take tail: Short<tail_capacity>) -> Rope {
+  require start <= end <= @size() and not @splits_recent_at(start) and not @splits_recent_at(end)
+
   parts = @parts(start, end)
   part = tree.slice(@tree, parts.tree_start, parts.tree_end)
   recent_start = parts.head.size + part.size()
-  Rope(Body { head: parts.head, tree: part, recent: parts.recent, recent_start }, tail)
+  Rope(
+    Body {
+      head: parts.head,
+      tree: part,
+      room: parts.recent,
+      recent_start,
+      recent_size: parts.recent.size,
+    },
+    tail,
+  )
 }
 
 // The two ranges are cut out and joined by one splice, so an edit only copies one path of a tree.
@@ -184,7 +217,16 @@ fn splice(front: Rope, back: Rope) -> Rope {
   }
 
   recent_start = first.head.size + joined.size()
-  Rope(Body { head: first.head, tree: joined, recent: last.recent, recent_start }, back.tail)
+  Rope(
+    Body {
+      head: first.head,
+      tree: joined,
+      room: last.recent,
+      recent_start,
+      recent_size: last.recent.size,
+    },
+    back.tail,
+  )
 }
 
 // Returns the bytes that lie together in memory from offset `at` on.
@@ -197,7 +239,7 @@ pub inline fn Rope.run_at(self, at: Size) -> [u8] {
 }
 
 inline fn Body.run_at(self, at: Int) -> [u8] {
-  if at >= @recent_start { return @recent[at - @recent_start..] }
+  if at >= @recent_start { return @recent()[at - @recent_start..] }
   if at < @head.size { return @head.bytes[at..] }
   (leaf, offset) = tree.leaf_at(@tree, at - @head.size)
   leaf.bytes[offset..]
