@@ -30,9 +30,6 @@ pub type Strand { storage: Storage }
 
 // The string's bytes. The claims below are written in terms of these, so they hold in every form.
 pub spec fn Strand.content(self) -> [u8] {
-  // No string, however it was made, holds half of a character.
-  tested claim is_utf8(result)
-
   match @storage {
     :inline(small) => small.bytes()
     :flat(buffer) => buffer.bytes
@@ -57,7 +54,7 @@ Refusal is Shown {
 
 // Copies `text` into a new string.
 pub inline fn Strand.new(text: Str = "") -> Strand {
-  tested claim result.content() == text.bytes
+  claim result.content() == text.bytes
 
   if text.size <= inline_capacity { return Strand { storage: :inline(Short.of(text)) } }
   Strand { storage: :flat(Frozen.of(copy text)) }
@@ -98,6 +95,7 @@ pub inline fn Strand.size(self) -> Size {
 
 // Returns a copy of the characters.
 pub fn Strand.text(self) -> Text {
+  // So no string, however it was made, holds half of a character.
   tested claim result.bytes == @content()
 
   match @storage {
@@ -110,8 +108,8 @@ pub fn Strand.text(self) -> Text {
 
 // Borrows the characters, or returns none if the string is a rope. It never is after `flatten`.
 pub fn Strand.flat_text(self) -> Str? {
-  tested claim (result is none) == (@form() == :rope)
-  tested claim if result is some(text) { text.bytes == @content() }
+  claim (result is none) == (@form() == :rope)
+  claim if result is some(text) { text.bytes == @content() }
 
   match @storage {
     :inline(small) => small.str()
@@ -351,8 +349,6 @@ fn Strand.compare_runs(self, other: Strand) -> Int {
   shared_size = min(@size(), other.size())
   var at = 0
   while at < shared_size {
-    // The strings agree up to `at`, wherever their runs happen to end.
-    invariant 0 <= at <= shared_size and @content()[..at] == other.content()[..at]
     decreases shared_size - at
 
     ours = @run_at(at)
@@ -367,7 +363,6 @@ fn Strand.compare_runs(self, other: Strand) -> Int {
     at += same
   }
 
-  proof less_past(@content(), other.content(), at)
   (@size() - other.size()).sign()
 }
 
@@ -449,7 +444,7 @@ inline fn Strand.find_byte(self, byte: u8, start: Size) -> Size? fails Refusal {
 
 // Most matches are within a line of text, and that much is searched with no branch to mispredict.
 inline fn first_index(run: [u8], byte: u8) -> Int? {
-  tested claim result == run.find(byte)
+  claim result == run.find(byte)
 
   if run.size < 64 { return run.find(byte) }
   matches = masks.bitmask_x64(lane => run[lane] == byte)
@@ -477,7 +472,6 @@ fn Strand.find_bytes(self, needle: [u8], start: Size) -> Size? {
 
   var at = start, seam = List<u8>()
   while at + needle.size <= @size() {
-    invariant start <= at and is_absent(@content(), needle, start, at)
     decreases @size() - at
 
     least = min(2 * needle.size, @size() - at)

@@ -21,9 +21,10 @@ const room_step = 512
 // touch the tree. The rest of `room` is part of the list, or a copy of the body would have none to
 // spare.
 type Body { head: Text, tree: Frozen<Tree>, room: List<u8>, recent_start: Size, recent_size: Size }
-  tested claim @head.size <= piece_capacity and @recent_size <= @room.size <= recent_capacity
-  tested claim @recent_start == @head.size + @tree.size()
-  tested claim is_utf8(@room[..@recent_size]) and @tree.is_balanced()
+  claim @head.size <= piece_capacity and @recent_size <= @room.size <= recent_capacity
+  claim @recent_start == @head.size + @tree.size()
+  tested claim is_utf8(@room[..@recent_size])
+  tested claim @tree.is_balanced()
 
 spec fn Body.content(self) -> [u8] { @head.bytes + @tree.content() + @recent() }
 
@@ -66,8 +67,6 @@ pub type Rope { body: Frozen<Body>, start: Size, shared_size: Size, tail: Short<
   tested claim @body.held() <= 4 * @shared_size
 
 pub spec fn Rope.content(self) -> [u8] {
-  tested claim is_utf8(result)
-
   @body.content()[@start..@start + @shared_size] + @tail.bytes()
 }
 
@@ -121,30 +120,35 @@ fn Rope.settle(edit self, piece: Str) {
   tested claim @content() == (old self).content() + piece.bytes and @tail.length() == 0
 
   if @start > 0 or @shared_size < @body.recent_start { self = @without_slack() }
-  (kept, tail) = (@shared_size - @body.recent_start, @tail.bytes())
-  more = tail.size + piece.size
-  @body.edit_value(body => {
-    var at = kept
-    if kept + more > recent_capacity {
-      body.tree = tree.extend(body.tree, as_text(body.room[..kept]))
-      body.recent_start += kept
-      body.room.truncate(room_step)
-      at = 0
-    }
-
-    if at + more > body.room.size {
-      size = (at + more).round_up(room_step)
-      body.room.reserve_exact(size - body.room.size)
-      body.room.grow_to(size, 0)
-    }
-
-    body.room[at..at + tail.size].copy_from(tail)
-    if not piece.is_empty() { body.room[at + tail.size..at + more].copy_from(piece.bytes) }
-    body.recent_size = at + more
-  })
-
-  @shared_size += more
+  kept = @shared_size - @body.recent_start
+  @body.edit_value(body => body.append(kept, @tail, piece))
+  (@start, @shared_size) = (0, @body.size())
   @tail.truncate(0)
+}
+
+// Keeps the first `kept` bytes of the recent text, and adds `tail` and `piece` after them.
+inline fn Body.append(edit self, kept: Size, tail: Short<tail_capacity>, piece: Str) {
+  require kept <= @recent_size and not @splits_recent_at(@recent_start + kept)
+  require piece.size <= piece_capacity
+
+  var at = kept
+  more = tail.length() + piece.size
+  if kept + more > recent_capacity {
+    @tree = tree.extend(@tree, as_text(@room[..kept]))
+    @recent_start = @head.size + @tree.size()
+    @room.truncate(room_step)
+    at = 0
+  }
+
+  if at + more > @room.size {
+    size = (at + more).round_up(room_step)
+    @room.reserve_exact(size - @room.size)
+    @room.grow_to(size, 0)
+  }
+
+  @room[at..at + tail.length()].copy_from(tail.bytes())
+  if not piece.is_empty() { @room[at + tail.length()..at + more].copy_from(piece.bytes) }
+  @recent_size = at + more
 }
 
 pub fn Rope.prepend(edit self, piece: Str) {
@@ -152,17 +156,20 @@ pub fn Rope.prepend(edit self, piece: Str) {
   tested claim @content() == piece.bytes + (old self).content()
 
   if @shared_size < @body.size() { self = @without_slack() }
-  @body.edit_value(body => {
-    if body.head.size + piece.size > piece_capacity {
-      body.tree = tree.splice(body.tree, 0, body.head, body.tree, 0)
-      body.head.clear()
-    }
+  @body.edit_value(body => body.prepend(piece))
+  (@start, @shared_size) = (0, @body.size())
+}
 
-    body.head.insert(0, piece)
-    body.recent_start += piece.size
-  })
+inline fn Body.prepend(edit self, piece: Str) {
+  require piece.size <= piece_capacity
 
-  @shared_size += piece.size
+  if @head.size + piece.size > piece_capacity {
+    @tree = tree.splice(@tree, 0, @head, @tree, 0)
+    @head.clear()
+  }
+
+  @head.insert(0, piece)
+  @recent_start = @head.size + @tree.size()
 }
 
 // Returns the same text, in a body that has nothing else.

@@ -11,12 +11,12 @@ pub const block_size = 16
 // A string of up to 16 bytes, which fits in the processor's registers. Moving one takes the same
 // instructions whatever its size, so there's no branch to mispredict. The words are little-endian.
 pub type Block { low: u64, high: u64, size: Int where 0 <= it <= block_size }
-  tested claim is_utf8(concat([@low.le_bytes(), @high.le_bytes()])[..@size])
+  claim is_utf8((@low.le_bytes()[..] + @high.le_bytes()[..])[..@size])
 
-pub spec fn Block.bytes(self) -> [u8] { concat([@low.le_bytes(), @high.le_bytes()])[..@size] }
+pub spec fn Block.bytes(self) -> [u8] { (@low.le_bytes()[..] + @high.le_bytes()[..])[..@size] }
 
 pub inline fn Block.of_char(character: Char) -> Block {
-  tested claim result.bytes() == Text.from_chars([character]).bytes
+  claim result.bytes() == Text.from_chars([character]).bytes
 
   code = u64(Int(character))
   if code < 0x80 { return Block { low: code, high: 0, size: 1 } }
@@ -32,7 +32,7 @@ pub inline fn Block.of_char(character: Char) -> Block {
 
 // Returns the digits of a number from 0 to 99,999,999, or none for any other.
 pub inline fn Block.of_number(number: Int) -> Block? {
-  tested claim (result is none) == not 0 <= number < 100_000_000
+  claim (result is none) == not 0 <= number < 100_000_000
   tested claim if result is some(digits) { digits.bytes() == "{number}".bytes }
 
   if not 0 <= number < 100_000_000 { return none }
@@ -45,18 +45,30 @@ pub inline fn Block.of_number(number: Int) -> Block? {
   tens = ((twos * 103) >> 10) & 0x000f_000f_000f_000f
   ones = tens | ((twos - tens * 10) << 8)
   zeros = (ones | (1 << 56)).trailing_zeros() >> 3
-  Block { low: (ones | 0x3030_3030_3030_3030) >> (8 * zeros), high: 0, size: 8 - zeros }
+  low = ((ones >> (8 * zeros)) & 0x0f0f_0f0f_0f0f_0f0f) | 0x3030_3030_3030_3030
+  proof digits_are_text(ones >> (8 * zeros), 8 - zeros)
+  Block { low, high: 0, size: 8 - zeros }
+}
+
+proof fn digits_are_text(word: u64, size: Int) {
+  require 0 <= size <= 8
+
+  spec low = (word & 0x0f0f_0f0f_0f0f_0f0f) | 0x3030_3030_3030_3030
+  claim is_utf8((low.le_bytes()[..] + u64(0).le_bytes()[..])[..size])
+
+  prove every k in 0..8 { low.le_bytes()[k] < 128 } by bits
+  utf8_ascii((low.le_bytes()[..] + u64(0).le_bytes()[..])[..size])
 }
 
 // The bytes after the first `size` mean nothing, and are often what a block copy left there.
 pub type Short<capacity> { buffer: [u8; capacity], size: u8 } where size <= capacity
-  tested claim is_utf8(@buffer[..@size])
+  claim is_utf8(@buffer[..@size])
 
 pub fn Short.empty() -> Short<capacity> { Short { buffer: [u8(0); capacity], size: 0 } }
 
 pub inline fn Short.of(text: Str) -> Short<capacity> {
   require text.size <= capacity
-  tested claim result.bytes() == text.bytes
+  claim result.bytes() == text.bytes
 
   var buffer = [u8(0); capacity]
 
@@ -76,8 +88,8 @@ pub inline fn Short.of(text: Str) -> Short<capacity> {
 // for a text that can fill the whole buffer, which is quicker than copying an exact amount.
 pub inline fn Short.start_of(text: Str, size: Size) -> Short<capacity>? {
   require size <= capacity < text.size
-  tested claim (result is none) == not text.is_boundary(size)
-  tested claim if result is some(part) { part.bytes() == text.bytes[..size] }
+  claim (result is none) == not text.is_boundary(size)
+  claim if result is some(part) { part.bytes() == text.bytes[..size] }
 
   if is_continuation(text.bytes[size]) { return none }
   Short { buffer: copy text.bytes[..capacity], size: u8(size) }
@@ -93,7 +105,7 @@ pub fn Short.str(self) -> Str {
 
 pub inline fn Short.append<capacity, other>(edit self, piece: Short<other>) {
   require @size + piece.size <= capacity
-  tested claim @bytes() == (old self).bytes() + piece.bytes()
+  claim @bytes() == (old self).bytes() + piece.bytes()
 
   @buffer[@size..@size + piece.size].copy_from(piece.bytes())
   @size += piece.size
@@ -101,7 +113,7 @@ pub inline fn Short.append<capacity, other>(edit self, piece: Short<other>) {
 
 // Appends `piece`, if there's room for a whole block. Returns whether it did.
 pub inline fn Short.append_block(edit self, piece: Block) -> Bool {
-  tested claim @bytes() == (old self).bytes() + if result { piece.bytes() } else { [] }
+  claim @bytes() == (old self).bytes() + if result { piece.bytes() } else { [] }
 
   at = Int(@size)
   if at > capacity - block_size { return false }
@@ -112,7 +124,7 @@ pub inline fn Short.append_block(edit self, piece: Block) -> Bool {
 }
 
 pub inline fn Short.set(edit self, text: Block) {
-  tested claim @bytes() == text.bytes()
+  claim @bytes() == text.bytes()
 
   @buffer.store_le64(0, text.low)
   @buffer.store_le64(8, text.high)
@@ -121,7 +133,7 @@ pub inline fn Short.set(edit self, text: Block) {
 
 // Returns the whole string, if it fits in a block.
 pub inline fn Short.block(self) -> Block? {
-  tested claim if result is some(text) { text.bytes() == @bytes() }
+  claim if result is some(text) { text.bytes() == @bytes() }
 
   if @size > block_size { return none }
   Block { low: @buffer.load_le64(0), high: @buffer.load_le64(8), size: @size }
@@ -130,7 +142,7 @@ pub inline fn Short.block(self) -> Block? {
 // Returns the part from `start` up to `end`. It's none if that isn't a range of whole characters,
 // and also if it can't be read as one block.
 pub inline fn Short.block_slice(self, start: Int, end: Int) -> Block? {
-  tested claim if result is some(part) { part.bytes() == @bytes()[start..end] }
+  claim if result is some(part) { part.bytes() == @bytes()[start..end] }
 
   if not (0 <= start <= end <= @size and end - start <= block_size) { return none }
   if start >= capacity - block_size or is_continuation(@buffer[start]) { return none }
@@ -140,13 +152,13 @@ pub inline fn Short.block_slice(self, start: Int, end: Int) -> Block? {
 
 pub inline fn Short.truncate(edit self, end: Int) {
   require @is_boundary(end)
-  tested claim @bytes() == (old self).bytes()[..end]
+  claim @bytes() == (old self).bytes()[..end]
 
   @size = u8(end)
 }
 
 pub inline fn Short.is_boundary(self, at: Int) -> Bool {
-  tested claim result == @bytes().is_boundary(at)
+  claim result == @bytes().is_boundary(at)
 
   if not 0 <= at <= @size { return false }
   at == capacity or not is_continuation(@buffer[at]) or at == @size
@@ -154,8 +166,8 @@ pub inline fn Short.is_boundary(self, at: Int) -> Bool {
 
 // Returns the part from `start` up to `end`, or none if that isn't a range of whole characters.
 pub inline fn Short.slice(self, start: Int, end: Int) -> Short<capacity>? {
-  tested claim (result is not none) == (start <= end and @is_boundary(start) and @is_boundary(end))
-  tested claim if result is some(part) { part.bytes() == @bytes()[start..end] }
+  claim (result is not none) == (start <= end and @is_boundary(start) and @is_boundary(end))
+  claim if result is some(part) { part.bytes() == @bytes()[start..end] }
 
   if not (start <= end and @is_boundary(start) and @is_boundary(end)) { return none }
   var part = Short { buffer: [u8(0); capacity], size: u8(end - start) }
@@ -171,7 +183,7 @@ pub inline fn Short.slice(self, start: Int, end: Int) -> Short<capacity>? {
 // Returns the first offset, from `start` on, that holds `byte`.
 pub inline fn Short.find(self, byte: u8, start: Size) -> Size? {
   require start <= @size
-  tested claim result == @bytes()[start..].find(byte).map(offset => start + offset)
+  claim result == @bytes()[start..].find(byte).map(offset => start + offset)
 
   var at = start
   loop {
@@ -211,13 +223,15 @@ pub inline fn Short.equals(self, other: Short<capacity>) -> Bool {
 
 // Returns -1, 0 or 1 as this string sorts before, with or after `other`.
 pub inline fn Short.compare(self, other: Short<capacity>) -> Int {
-  tested claim (result == 0) == (@bytes() == other.bytes())
-  tested claim result == 0 or result == if @bytes().less(other.bytes()) { -1 } else { 1 }
+  claim (result == 0) == (@bytes() == other.bytes())
+  claim result == 0 or result == if @bytes().less(other.bytes()) { -1 } else { 1 }
 
   if @quick_compare(other) is some(order) { return order }
   shared_size = Int(min(@size, other.size))
   var same = 0
   while same < shared_size {
+    invariant 0 <= same <= capacity and @buffer[..same] == other.buffer[..same]
+
     // The last window starts early, so that it stays inside the buffer.
     window = min(same, capacity - 16)
     matches = masks.bitmask_x16(lane => @buffer[window + lane] == other.buffer[window + lane])
@@ -225,6 +239,7 @@ pub inline fn Short.compare(self, other: Short<capacity>) -> Int {
     if same < window + 16 { break }
   }
 
+  proof less_past(@bytes(), other.bytes(), min(same, shared_size))
   if same >= shared_size { return (Int(@size) - Int(other.size)).sign() }
   2 * Int(@buffer[same] > other.buffer[same]) - 1
 }

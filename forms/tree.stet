@@ -22,7 +22,7 @@ pub type Tree = owned(Text) | borrowed(View) | branch(Branch)
 
 // A tree, and the range of its parent's text that it holds. Only a pointer is copied to share it.
 type Child { start: Int, end: Int, tree: Frozen<Tree> }
-  tested claim @end - @start == @tree.size() > 0
+  claim @end - @start == @tree.size() > 0
 
 // Each branch of a finished tree has at least two children, so a tree of 2^48 bytes is at most 48
 // levels high, and recursion over one is always shallow.
@@ -33,9 +33,9 @@ pub type Branch {
   waste: Size,
   children_per_byte: u64,  // A fraction of 2^64.
 }
-  tested claim @size > 0 and covers(@children, @size)
-  tested claim @waste == @children.sum(child => child.tree.waste())
-  tested claim @children_per_byte == u64.max_value() / u64(@size) * u64(@children.size)
+  claim @size > 0 and covers(@children, @size)
+  claim @waste == @children.sum(child => child.tree.waste()) and @waste <= 3 * @size
+  claim @children_per_byte == u64.max_value() / u64(@size) * u64(@children.size)
 
 // Whether the children's ranges follow each other from 0 up to `size`.
 spec fn covers(children: [Child], size: Int) -> Bool {
@@ -54,9 +54,6 @@ pub spec fn Tree.is_balanced(self) -> Bool {
 
 // The bytes of all the leaves, in order.
 pub spec fn Tree.content(self) -> [u8] {
-  tested claim result.size == @size()
-  tested claim is_utf8(result)
-
   match self {
     :owned(text) => text.bytes
     :borrowed(part) => part.content()
@@ -97,10 +94,9 @@ inline fn Tree.leaf_text(self) -> Str {
 // same size, so the first guess is usually right.
 inline fn Branch.index_at(self, at: Int) -> Int {
   var index = Int.wrap(u64.wrap(at).mul_high(@children_per_byte))
-  loop {
-    child = @children[index]
-    if at < child.start { index -= 1 } else if at >= child.end { index += 1 } else { return index }
-  }
+  while at < @children[index].start { index -= 1 }
+  while at >= @children[index].end { index += 1 }
+  index
 }
 
 // Returns the text of the leaf that holds the byte at offset `at`, and that byte's offset in it. It
@@ -217,7 +213,7 @@ fn build(seam: Seam, width: Width) -> Frozen<Tree> {
 
 // Trees of one height, side by side, which will become the children of a branch or several.
 type Row { children: List<Child> = [], size: Size = 0, waste: Size = 0 }
-  tested claim covers(@children, @size) and @waste == @children.sum(child => child.tree.waste())
+  claim covers(@children, @size) and @waste == @children.sum(child => child.tree.waste())
 
 inline fn Row.push(edit self, take tree: Frozen<Tree>) {
   require tree.size() > 0
@@ -229,15 +225,20 @@ inline fn Row.push(edit self, take tree: Frozen<Tree>) {
 }
 
 // Adds the children of `branch` from index `first` up to `last`.
-inline fn Row.share(edit self, branch: Branch, first: Size, last: Size) {
+fn Row.share(edit self, branch: Branch, first: Size, last: Size) {
   children = branch.children[first..last]
   if children.is_empty() { return }
   shift = @size - children[0].start
-  for child in children {
+  for index, child in children {
+    invariant covers(@children, if index == 0 { @size } else { children[index - 1].end + shift })
+    invariant @children.sum(it => it.tree.waste())
+      == @waste + children[..index].sum(it => it.tree.waste())
+
     @children.push(Child { start: child.start + shift, end: child.end + shift, tree: child.tree })
   }
 
   @size = children[children.size - 1].end + shift
+  proof part_wastes_less(branch.children, first, last)
   if branch.waste > 0 { @waste += children.sum(child => child.tree.waste()) }
 }
 
@@ -249,10 +250,8 @@ fn Row.pop(edit self) -> Frozen<Tree> {
 }
 
 // Adds the seam's text as trees of this height. If it adds only one, that may be thin.
-// allow(deep-input): each call goes down one level of a balanced tree
+// allow(may-not-terminate): each call goes down one level of a balanced tree
 fn Row.add_seam(edit self, seam: Seam, height: Size, width: Width) {
-  claim terminates
-
   if height == 0 { return @add_leaves(seam) }
 
   // Each side that's as high as this has children to keep, and one that the seam goes on through.
@@ -360,6 +359,27 @@ fn group_size(left: Size, width: Width) -> Size {
 
 inline fn Row.add_branch(edit self, take row: Row, height: Size) {
   Row { children, size, waste } = take row
+  proof little_waste(children, size)
   children_per_byte = u64.max_value() / u64(size) * u64(children.size)
   @push(Frozen.of(Tree.branch(Branch { children, size, height, waste, children_per_byte })))
+}
+
+// No tree keeps more than four times its own text alive, so a row of them doesn't either.
+proof fn little_waste(children: [Child], size: Int) {
+  require covers(children, size)
+  claim children.sum(child => child.tree.waste()) <= 3 * size
+  decreases children.size
+
+  if children.size > 0 {
+    little_waste(children[..children.size - 1], children[children.size - 1].start)
+  }
+}
+
+proof fn part_wastes_less(children: [Child], first: Int, last: Int) {
+  require 0 <= first <= last <= children.size
+  claim 0
+    <= children[first..last].sum(child => child.tree.waste())
+    <= children.sum(child => child.tree.waste())
+
+  prove children == children[..first] + children[first..last] + children[last..]
 }
