@@ -134,15 +134,6 @@ test "every earlier version survives appends and prepends" {
   expect versions.all(((version, expected)) => version.text() == expected)
 }
 
-test "a join that's too long for any Text is refused, and changes nothing" {
-  var string = Strand("ab")
-  for _ in 0..47 { string.append(string) }
-  expect string.append(Strand("c")) fails :too_long(max_size)
-  expect string.prepend(string) fails :too_long(max_size)
-  expect string.size() == 1 << 48
-  expect string.slice(string.size() - 3, string.size()).text() == "bab"
-}
-
 test "flattening keeps the text, and leaves the rope's parts and copies alone" {
   front_text = counting(each(edge_sizes))
   back_text = counting(each(edge_sizes), from: 7000)
@@ -237,14 +228,6 @@ test "a search starts at a boundary, where it finds an empty needle" {
   expect string.find(Strand(), 2) fails :inside_character(2)
   expect string.find(Strand(), 4) fails :out_of_range(4)
   expect string.find(Strand(), -1) fails :out_of_range(-1)
-}
-
-test "a search only reads as far as it has to" {
-  var string = Strand("ab")
-  for _ in 0..40 { string.append(string) }
-  end = string.size()
-  string.append(Strand("c"))
-  expect string.find(Strand("ba")) == 1 and string.find(Strand("bc"), end - 5000) == end - 1
 }
 
 // The bytes that follow a short slice in its parent may be left in its buffer, and mustn't count.

@@ -1,0 +1,66 @@
+// Checks strings that are far larger than memory. A test would try to work out their bytes for each
+// tested claim, so these run in a built program.
+import ../machine { Machine, Reason }
+import ../strand { Refusal, Strand, max_size }
+
+data Failed { why: Text }
+
+fn check(is_true: Bool, what: Str) {
+  if not is_true { fail Failed { why: "it isn't so that {what}" } }
+}
+
+fn doubled(times: Int) -> Strand {
+  var string = Strand("ab")
+  for _ in 0..times { string.append(string) }
+  string
+}
+
+fn is_too_long(change: fn() fails Refusal) -> Bool {
+  change() catch refusal { return refusal == :too_long(max_size) }
+  false
+}
+
+fn check_largest() {
+  var string = doubled(47)
+  check(is_too_long(() => string.append(Strand("c"))), "a long append is refused")
+  check(is_too_long(() => string.prepend(copy string)), "a long prepend is refused")
+  check(string.size() == 1 << 48, "a refused join changes nothing")
+  check(string.slice(string.size() - 3, string.size()).text() == "bab", "the end is kept")
+
+  // These go to the rope's tail, by the shortest path.
+  string = string.slice(0, max_size - 100)
+  for _ in 0..100 { string.append(Strand("c")) }
+  check(is_too_long(() => string.append(Strand("c"))), "the last byte of room is the limit")
+}
+
+fn check_machine_limit() {
+  var machine = Machine.new(max_size: 2 * max_size)
+  (text, piece, again) = (machine.new_string(), machine.new_string("c"), machine.new_label())
+  machine.string(text) = doubled(47).slice(0, max_size - 100)
+  machine.place(again)
+  machine.emit(:join(text, text, piece))
+  machine.emit(:jump(again))
+  reason: Reason? = {
+    _ = machine.run_for(1000)
+    none
+  } catch fault {
+    fault.reason
+  }
+
+  check(reason == Reason.refused(:too_long(max_size)), "a machine can't raise the limit")
+  check(machine.string(text).size() == max_size, "a machine fills all of the room")
+}
+
+fn check_search() {
+  var string = doubled(40)
+  end = string.size()
+  string.append(Strand("c"))
+  check(string.find(Strand("ba")) == 1, "a search stops at its match")
+  check(string.find(Strand("bc"), end - 5000) == end - 1, "a search starts where it's told")
+}
+
+fn main() {
+  check_largest()
+  check_machine_limit()
+  check_search()
+}
