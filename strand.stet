@@ -381,11 +381,12 @@ Strand is Shown {
 
 // Returns the XXH64 hash of the bytes. It's not for use against an attacker.
 pub inline fn Strand.hash(self, seed: u64 = 0) -> u64 {
-  if @storage is :inline(small) { return small.hash(seed) }
+  if @storage is :inline(small) and small.quick_hash(seed) is some(hash) { return hash }
   @hash_runs(seed)
 }
 
 fn Strand.hash_runs(self, seed: u64) -> u64 {
+  if @storage is :inline(small) { return xxh.xxh64(small.bytes(), seed) }
   if @flat_text() is some(text) { return xxh.xxh64(text, seed) }
 
   var hasher = xxh.Xxh64.new(seed), at = 0

@@ -1,6 +1,5 @@
 // A few bytes that live inside a value, with no allocation: an inline string, or a rope's tail.
 
-import hint
 import masks
 import xxh
 
@@ -196,16 +195,12 @@ pub inline fn Short.find(self, byte: u8, start: Size) -> Size? {
   }
 }
 
-pub inline fn Short.hash(self, seed: u64) -> u64 {
-  tested claim result == xxh.xxh64(@bytes(), seed)
+// Returns the XXH64 hash of a string of under 16 bytes, or none for a longer one.
+pub inline fn Short.quick_hash(self, seed: u64) -> u64? {
+  tested claim if result is some(hashed) { hashed == xxh.xxh64(@bytes(), seed) }
 
-  if @size >= 16 { return hash_long(@bytes(), seed) }
+  if @size >= 16 { return none }
   hash.of_words(@buffer.load_le64(0), @buffer.load_le64(8), @size, seed)
-}
-
-fn hash_long(bytes: [u8], seed: u64) -> u64 {
-  hint.no_inline()
-  xxh.xxh64(bytes, seed)
 }
 
 // Returns how many of their first eight bytes agree, counting those that mean nothing.
