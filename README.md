@@ -4,10 +4,10 @@ String values for scripts, and a small machine that joins, cuts, searches and co
 
 | Form | What it is |
 |-|-|
-| inline | Up to 30 bytes, inside the value |
+| inline | Up to 94 bytes, inside the value, which takes 96 |
 | flat | One buffer, which copies of the string share |
 | slice | At least a quarter of another string's buffer. Anything smaller is copied |
-| rope | A join of over 512 bytes: a balanced tree, with a small buffer at each end |
+| rope | A join of over 512 bytes: a range of a wide, balanced tree that copies share, and up to 63 more bytes inside the value |
 
 ## Using it
 Add this folder to your program, with `stet add DIR local/strand`.
@@ -75,31 +75,48 @@ Ask for registers with `new_string` and `new_number`, and for labels with `new_l
 `run()` runs to the end of the program, or fails with a `Fault` that names the instruction. For a script that you don't trust, use `run_for(steps)` and set `max_size`. Otherwise it can loop forever, or double a string until flattening it exhausts memory.
 
 ## Speed
-bench/main.stet prints these, for pieces of 8 bytes. They're from a noisy machine, so take them as rough.
+These times are from a noisy machine, so take them as rough.
+
+bench/load.stet does the string work of a busy script, once by direct calls and once on the machine. A round of both takes about 1.2 s, and peaks at about 80 MB.
+
+| Part of the load | By calls | On the machine |
+|-|-|-|
+| Build a report of 24 MB by 5.5 million appends | 165 ms | 135 ms |
+| Split it into 2.5 million fields, and hash and compare them | 105 ms | 180 ms |
+| Sort 100,000 lines | 25 ms | |
+| Escape 5 MB, a character at a time | 115 ms | 115 ms |
+| Make 100,000 edits in a megabyte | 135 ms | 145 ms |
+| Flatten and hash the results | 30 ms | 25 ms |
+
+bench/main.stet prints these, for pieces of 8 bytes.
 
 | A million times | Total |
 |-|-|
-| Append, or prepend | 25 to 55 ms |
-| Append, and flatten | 50 to 70 ms |
-| Append, and keep a copy of the string | 70 to 115 ms |
-| Insert a byte at a random place in a megabyte | 3 to 4 s |
+| Append | 15 ms |
+| Append, and keep a copy of the string | 30 ms |
+| Prepend | 50 to 65 ms |
+| Append, and flatten | 90 ms |
+| Insert a byte at a random place in a megabyte | 1.5 s |
+
+Small pieces are the quickest to add. Joining two strings of over 512 bytes each copies a path of the tree and up to 2 KB of text, and takes about a microsecond on a long rope.
 
 `flatten` extends the buffer that the rope grew from. It has to copy the whole string after a prepend or a cut, or if a copy or a slice still holds that buffer, and Stet always copies it in a server's request or a pool task. So a loop that flattens at every step is quadratic in those cases. No other call needs a flat string.
 
 ## What's proved
-These hold for every call that returns, in every form.
-- Making, joining, slicing, flattening and reading out a string give exactly the right bytes.
-- A slice is refused only for a bad range, and a join only for its size. A refused join leaves the string as it was.
-- `compare` and `==` give the order of the bytes, and `find` gives the first match, or none if there isn't one.
-- Every string is valid UTF-8, so none holds half of a character.
-- A slice, or a leaf of a rope, is at least a quarter of the text in the buffer that it holds. A buffer's spare room isn't counted, and one that has grown may have as much again.
-- A rope's tree is balanced.
-- An instruction changes no string but the one in its result's register, and `join` puts the right bytes there.
+These hold for every call that returns.
+- `Strand(text)` has exactly the bytes of the text. `flat_text` gives exactly a string's bytes, and none only for a rope.
+- The steps on bytes that are inside the value give exactly the right answers: appending, cutting, finding one byte, and ordering two strings. Those bytes are always valid UTF-8. The calls that choose and combine these steps are only tested.
+- A slice of a flat string has whole characters, and is at least a quarter of the text in the buffer that it holds. A buffer's spare room isn't counted, and one that has grown may have as much again.
+- A rope's tree keeps alive at most four times its own text, and each branch has the right offsets for its children.
 
 The language itself keeps a change to one string from reaching its copies.
 
 ## What's only tested
-- `hash` and `char_at`, against plain Texts in a long run of random operations.
-- The results of the machine's other instructions, its jumps, its faults and its `max_size`.
-- That the time is roughly linear. test/scale.stet runs each kind of append a million times.
-- That nothing panics. Indexes are checked at run time. Placing a label twice panics, and using another machine's register or label may.
+Most of these have a `tested claim`, which says what a proof would have to show. The tests also run long series of random operations beside plain Texts, and random programs beside a plain machine.
+- That joining, slicing, flattening and reading out a string give exactly the right bytes and size, and so never half of a character.
+- That a slice is refused only for a bad range, and a join only for its size, and that a refused join leaves the string as it was.
+- `compare`, `==`, `find`, `hash`, `char_at` and `is_boundary`.
+- That a rope's tree is balanced, and that a slice which shares a whole rope is at least a quarter of the text that it holds.
+- All that the machine does: its results, jumps, faults, steps and `max_size`, and that an instruction changes no string but its result.
+- That the time is roughly linear. test/scale.stet runs each kind of append a million times, and test/huge.stet checks strings of up to 2^48 bytes.
+- That every call ends and nothing panics. Indexes are checked at run time. Placing a label twice panics, and using another machine's register or label may.

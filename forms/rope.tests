@@ -26,3 +26,9 @@ test "a rope that shares a body can be cut loose, extended or joined, wherever i
   expect twice.text(0, twice.size()) == expected + expected
   expect rope.text(0, rope.size()) == text
 }
+
+test "a short slice is copied straight from a leaf, and declined anywhere else" {
+  (rope, text) = sample()
+  expect rope.short_slice<94>(1600, 1650)?.str() == text[1600..1650]
+  expect rope.short_slice<94>(each(-1, 0, 1500, text.size - 60), text.size - 20) is none
+}
