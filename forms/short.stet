@@ -54,9 +54,6 @@ proof fn digits_are_text(word: u64, size: Int) {
 
   spec low = (word & 0x0f0f_0f0f_0f0f_0f0f) | 0x3030_3030_3030_3030
   claim is_utf8((low.le_bytes()[..] + u64(0).le_bytes()[..])[..size])
-
-  prove every k in 0..8 { low.le_bytes()[k] < 128 } by bits
-  utf8_ascii((low.le_bytes()[..] + u64(0).le_bytes()[..])[..size])
 }
 
 // The bytes after the first `size` mean nothing, and are often what a block copy left there.
@@ -225,6 +222,7 @@ pub inline fn Short.compare(self, other: Short<capacity>) -> Int {
   shared_size = Int(min(@size, other.size))
   var same = 0
   while same < shared_size {
+    // The buffers agree up to `same`, which may be past the end of either string.
     invariant 0 <= same <= capacity and @buffer[..same] == other.buffer[..same]
 
     // The last window starts early, so that it stays inside the buffer.

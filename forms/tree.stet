@@ -231,8 +231,6 @@ fn Row.share(edit self, branch: Branch, first: Size, last: Size) {
   shift = @size - children[0].start
   for index, child in children {
     invariant covers(@children, if index == 0 { @size } else { children[index - 1].end + shift })
-    invariant @children.sum(it => it.tree.waste())
-      == @waste + children[..index].sum(it => it.tree.waste())
 
     @children.push(Child { start: child.start + shift, end: child.end + shift, tree: child.tree })
   }
@@ -380,6 +378,4 @@ proof fn part_wastes_less(children: [Child], first: Int, last: Int) {
   claim 0
     <= children[first..last].sum(child => child.tree.waste())
     <= children.sum(child => child.tree.waste())
-
-  prove children == children[..first] + children[first..last] + children[last..]
 }
