@@ -1,6 +1,8 @@
 // The bulk of a rope: a wide tree whose leaves are all at the same depth. Trees share their
 // branches, and every change is a splice, which only builds new ones along its seam.
 
+part tree_lemmas
+
 import ./view { View }
 
 // A splice copies the leaves that it cuts, if they fit in this together.
@@ -39,9 +41,18 @@ pub type Branch {
 
 // Whether the children's ranges follow each other from 0 up to `size`.
 spec fn covers(children: [Child], size: Int) -> Bool {
-  size == (children.last()?.end else 0) and every index, child in children {
-    child.start == if index == 0 { 0 } else { children[index - 1].end }
-  }
+  size == end_of(children, children.size) and follow_on(children)
+}
+
+spec fn follow_on(children: [Child]) -> Bool {
+  every index, child in children { child.start == end_of(children, index) }
+}
+
+// Where the first `count` children end.
+spec fn end_of(children: [Child], count: Int) -> Int {
+  require 0 <= count <= children.size
+
+  if count == 0 { 0 } else { children[count - 1].end }
 }
 
 // Whether every branch has at least two children, and all the leaves are at the same depth.
@@ -54,10 +65,25 @@ pub spec fn Tree.is_balanced(self) -> Bool {
 
 // The bytes of all the leaves, in order.
 pub spec fn Tree.content(self) -> [u8] {
+  claim result.size == @size() and is_utf8(result)
+
   match self {
     :owned(text) => text.bytes
     :borrowed(part) => part.content()
-    :branch(branch) => branch.children.flat_map(child => copy child.tree.content())
+    :branch(branch) => content_of(branch.children, branch.children.size)
+  }
+}
+
+// The bytes of the first `count` children.
+spec fn content_of(children: [Child], count: Int) -> [u8] {
+  require 0 <= count <= children.size
+  claim is_utf8(result)
+  claim if follow_on(children) { result.size == end_of(children, count) }
+
+  if count == 0 {
+    []
+  } else {
+    content_of(children, count - 1) + children[count - 1].tree.content()
   }
 }
 
@@ -93,6 +119,8 @@ inline fn Tree.leaf_text(self) -> Str {
 // Returns the index of the child that holds the byte at offset `at`. Children tend to be about the
 // same size, so the first guess is usually right.
 inline fn Branch.index_at(self, at: Int) -> Int {
+  claim 0 <= result < @children.size and @children[result].start <= at < @children[result].end
+
   var index = Int.wrap(u64.wrap(at).mul_high(@children_per_byte))
   while at < @children[index].start { index -= 1 }
   while at >= @children[index].end { index += 1 }
@@ -102,14 +130,18 @@ inline fn Branch.index_at(self, at: Int) -> Int {
 // Returns the text of the leaf that holds the byte at offset `at`, and that byte's offset in it. It
 // panics if there's no such byte.
 pub inline fn leaf_at(tree: Frozen<Tree>, at: Int) -> (Str, Int) {
-  tested claim if 0 <= at < tree.size() { 0 <= result.1 < result.0.size and result.1 <= at }
-  tested claim if 0 <= at < tree.size() {
-    result.0.bytes == tree.content()[at - result.1..at - result.1 + result.0.size]
+  claim if 0 <= at < tree.size() {
+    0 <= result.1 < result.0.size and appears_at(tree.content(), result.0, at - result.1)
   }
 
   var node: read Frozen<Tree> = tree, offset = at
   while node.value is :branch(branch) {
-    child = branch.children[branch.index_at(offset)]
+    invariant if 0 <= at < tree.size() { 0 <= offset < node.size() }
+    invariant appears_at(tree.content(), node.content(), at - offset)
+
+    index = branch.index_at(offset)
+    proof holds_child(node, index)
+    child = branch.children[index]
     offset -= child.start
     node = child.tree
   }
@@ -120,26 +152,35 @@ pub inline fn leaf_at(tree: Frozen<Tree>, at: Int) -> (Str, Int) {
 // Adds the text from `start` up to `end` to `out`.
 pub fn Tree.write(self, edit out: Text, start: Size, end: Size) {
   require start <= end <= @size()
-  tested claim out.bytes == (old out).bytes + @content()[start..end]
+  claim out.bytes == (old out).bytes + @content()[start..end]
 
   if start == end { return }
   :branch(branch) = self else return out.add(@leaf_text()[start..end])
-  for child in branch.children[branch.index_at(start)..] {
+  first = branch.index_at(start)
+  for index, child in branch.children[first..] {
+    spec done = if index == 0 { start } else { min(end, branch.children[first + index - 1].end) }
+
+    invariant start <= done and out.bytes == (old out).bytes + @content()[start..done]
+
     if child.start >= end { break }
+    proof holds_child(self, first + index)
     child.tree.write(edit out, max(start - child.start, 0), min(end, child.end) - child.start)
   }
 }
 
 // Returns the buffer of the first leaf, if the leaf borrows all of it.
 pub fn Tree.leading_buffer(self) -> Frozen<Text>? {
-  tested claim if result is some(buffer) {
+  claim if result is some(buffer) {
     buffer.size <= @size() and buffer.bytes == @content()[..buffer.size]
   }
 
   match self {
     :owned(_) => none
     :borrowed(part) => part.whole_buffer()
-    :branch(branch) => branch.children[0].tree.leading_buffer()
+    :branch(branch) => {
+      proof holds_child(self, 0)
+      branch.children[0].tree.leading_buffer()
+    }
   }
 }
 
@@ -360,22 +401,4 @@ inline fn Row.add_branch(edit self, take row: Row, height: Size) {
   proof little_waste(children, size)
   children_per_byte = u64.max_value() / u64(size) * u64(children.size)
   @push(Frozen.of(Tree.branch(Branch { children, size, height, waste, children_per_byte })))
-}
-
-// No tree keeps more than four times its own text alive, so a row of them doesn't either.
-proof fn little_waste(children: [Child], size: Int) {
-  require covers(children, size)
-  claim children.sum(child => child.tree.waste()) <= 3 * size
-  decreases children.size
-
-  if children.size > 0 {
-    little_waste(children[..children.size - 1], children[children.size - 1].start)
-  }
-}
-
-proof fn part_wastes_less(children: [Child], first: Int, last: Int) {
-  require 0 <= first <= last <= children.size
-  claim 0
-    <= children[first..last].sum(child => child.tree.waste())
-    <= children.sum(child => child.tree.waste())
 }

@@ -1,0 +1,45 @@
+// Lemmas for the proofs in tree.stet. None of this is compiled.
+
+part of tree
+
+// Each child's range says where its text is among its siblings'.
+proof fn range_is_right(children: [Child], index: Int, count: Int) {
+  require follow_on(children) and 0 <= index < count <= children.size
+
+  spec child = children[index]
+  claim 0 <= child.start and child.end <= content_of(children, count).size
+  claim content_of(children, count)[child.start..child.end] == child.tree.content()
+
+  decreases count
+
+  if index < count - 1 { range_is_right(children, index, count - 1) }
+}
+
+proof fn holds_child(tree: Tree, index: Int) {
+  require tree is :branch(branch) and 0 <= index < branch.children.size
+  claim tree is :branch(branch)
+    and 0 <= branch.children[index].start
+    and branch.children[index].end <= tree.size()
+    and tree.content()[branch.children[index].start..branch.children[index].end]
+      == branch.children[index].tree.content()
+
+  if tree is :branch(branch) { range_is_right(branch.children, index, branch.children.size) }
+}
+
+// No tree keeps more than four times its own text alive, so a row of them doesn't either.
+proof fn little_waste(children: [Child], size: Int) {
+  require covers(children, size)
+  claim children.sum(child => child.tree.waste()) <= 3 * size
+  decreases children.size
+
+  if children.size > 0 {
+    little_waste(children[..children.size - 1], children[children.size - 1].start)
+  }
+}
+
+proof fn part_wastes_less(children: [Child], first: Int, last: Int) {
+  require 0 <= first <= last <= children.size
+  claim 0
+    <= children[first..last].sum(child => child.tree.waste())
+    <= children.sum(child => child.tree.waste())
+}
