@@ -26,8 +26,8 @@ pub type Tree = owned(Text) | borrowed(View) | branch(Branch)
 type Child { start: Int, end: Int, tree: Frozen<Tree> }
   claim @end - @start == @tree.size() > 0
 
-// Each branch of a finished tree has at least two children, so a tree of 2^48 bytes is at most 48
-// levels high, and recursion over one is always shallow.
+// A branch with one child is *lone*. Those only arise partway through a splice, and never get a
+// sibling. So a tree of 2^48 bytes is at most 48 levels high, and recursion over one is shallow.
 pub type Branch {
   children: List<Child>,
   size: Size,
@@ -38,6 +38,18 @@ pub type Branch {
   claim @size > 0 and covers(@children, @size)
   claim @waste == @children.sum(child => child.tree.waste()) and @waste <= 3 * @size
   claim @children_per_byte == u64.max_value() / u64(@size) * u64(@children.size)
+  claim @children.size <= 128 and are_siblings(@children, 0, @height - 1)
+
+spec fn Tree.is_lone(self) -> Bool { self is :branch(branch) and branch.children.size < 2 }
+
+// Whether the children from index `first` on may share a parent, and have this height.
+spec fn are_siblings(children: [Child], first: Int, height: Int) -> Bool {
+  every index, child in children {
+    if index >= first {
+      child.tree.height() == height and (children.size == first + 1 or not child.tree.is_lone())
+    }
+  }
+}
 
 // Whether the children's ranges follow each other from 0 up to `size`.
 spec fn covers(children: [Child], size: Int) -> Bool {
@@ -57,10 +69,24 @@ spec fn end_of(children: [Child], count: Int) -> Int {
 
 // Whether every branch has at least two children, and all the leaves are at the same depth.
 pub spec fn Tree.is_balanced(self) -> Bool {
+  claim result == not @is_lone()
+
   :branch(branch) = self else return true
   branch.children.size >= 2 and branch.children.all(child => {
     child.tree.height() == branch.height - 1 and child.tree.is_balanced()
   })
+}
+
+// A balanced tree is shallow: each level at least doubles its text.
+pub proof fn height_is_logarithmic(tree: Tree) {
+  require tree.is_balanced() and tree.size() > 0
+  claim 1 << tree.height() <= tree.size()
+
+  if tree is :branch(branch) {
+    height_is_logarithmic(branch.children[0].tree)
+    height_is_logarithmic(branch.children[1].tree)
+    holds_child(tree, 1)
+  }
 }
 
 // The bytes of all the leaves, in order.
@@ -187,12 +213,17 @@ pub fn Tree.leading_buffer(self) -> Frozen<Text>? {
 // Returns the part from `start` up to `end`. Only the leaves at its two ends are ever copied.
 pub fn slice(tree: Frozen<Tree>, start: Size, end: Size) -> Frozen<Tree> {
   require start <= end <= tree.size()
-  tested claim result.content() == tree.content()[start..end]
+  claim result.content() == tree.content()[start..end]
+  claim if tree.is_balanced() { result.is_balanced() }
+  claim terminates
+  decreases tree.height()
 
   if end - start == tree.size() { return tree }
   if start == end { return Frozen.of(Tree.owned("")) }
   :branch(branch) = tree.value else return slice_leaf(tree, start, end)
-  child = branch.children[branch.index_at(start)]
+  index = branch.index_at(start)
+  proof holds_child(tree, index)
+  child = branch.children[index]
   if end <= child.end {
     return slice(child.tree, start - child.start, end - child.start)
   }
@@ -204,7 +235,9 @@ pub fn slice(tree: Frozen<Tree>, start: Size, end: Size) -> Frozen<Tree> {
 
 // Returns `tree` followed by `text`.
 pub fn extend(tree: Frozen<Tree>, text: Str) -> Frozen<Tree> {
-  tested claim result.content() == tree.content() + text.bytes
+  claim result.content() == tree.content() + text.bytes
+  claim result.is_balanced()
+  claim terminates
 
   build(Seam { front: tree, end: tree.size(), middle: text, back: tree, start: tree.size() }, :wide)
 }
@@ -218,13 +251,35 @@ pub fn splice(
   start: Size,
 ) -> Frozen<Tree> {
   require end <= front.size() and start <= back.size()
-  tested claim result.content() == front.content()[..end] + middle.bytes + back.content()[start..]
+  claim result.content() == front.content()[..end] + middle.bytes + back.content()[start..]
+  claim result.is_balanced()
+  claim terminates
 
   build(Seam { front, end, middle, back, start }, :narrow)
 }
 
 // The operands of a splice, or the parts of them that lie below some branch.
 type Seam { front: read Frozen<Tree>, end: Size, middle: Str, back: read Frozen<Tree>, start: Size }
+  claim @end <= @front.size() and @start <= @back.size()
+
+spec fn Seam.content(self) -> [u8] {
+  @front.content()[..@end] + @middle.bytes + @back.content()[@start..]
+}
+
+// Where the text of the back's children from this index on starts. Index 0 stands for none of them.
+spec fn Seam.rest_start(self, index: Int) -> Int {
+  claim 0 <= result <= @back.size() by {
+    if @back.value is :branch(branch) and 0 < index <= branch.children.size {
+      holds_child(@back, index - 1)
+    }
+  }
+
+  if @back.value is :branch(branch) and 0 < index <= branch.children.size {
+    branch.children[index - 1].end
+  } else {
+    @back.size()
+  }
+}
 
 fn Seam.between(front: Frozen<Tree>, back: Frozen<Tree>) -> Seam {
   Seam { front, end: front.size(), middle: "", back, start: 0 }
@@ -239,16 +294,29 @@ inline fn Seam.back_height(self) -> Size {
 }
 
 fn build(seam: Seam, width: Width) -> Frozen<Tree> {
+  claim result.content() == seam.content() and result.is_balanced()
+  claim terminates
+
   var height = max(seam.front_height(), seam.back_height()), roots = Row {}
   roots.add_seam(seam, height, width)
   while roots.children.size > 1 {
+    invariant roots.content() == seam.content() and are_siblings(roots.children, 0, height)
+    decreases roots.children.size
+
     height += 1
     roots.add_branches(replace(edit roots, Row {}), height, width)
   }
 
   if roots.children.is_empty() { return Frozen.of(Tree.owned("")) }
   var root = roots.pop()
-  while root.value is :branch(branch) and branch.children is [only] { root = copy only.tree }
+  while root.value is :branch(branch) and branch.children is [only] {
+    invariant root.content() == seam.content()
+    decreases root.height()
+
+    proof holds_child(root, 0)
+    root = copy only.tree
+  }
+
   root
 }
 
@@ -256,8 +324,20 @@ fn build(seam: Seam, width: Width) -> Frozen<Tree> {
 type Row { children: List<Child> = [], size: Size = 0, waste: Size = 0 }
   claim covers(@children, @size) and @waste == @children.sum(child => child.tree.waste())
 
+spec fn Row.content(self) -> [u8] { @children.flat_map(child => copy child.tree.content()) }
+
+// Whether this row is `before`, followed by trees that have `text`.
+spec fn Row.has_added(self, before: Row, text: [u8]) -> Bool {
+  before.children.size <= @children.size
+    and identical(@children[..before.children.size], before.children)
+    and @content() == before.content() + text
+    and @size == before.size + text.size
+}
+
 inline fn Row.push(edit self, take tree: Frozen<Tree>) {
   require tree.size() > 0
+  claim @has_added(old self, tree.content()) and @children.size == old @children.size + 1
+  claim identical(@children[@children.size - 1].tree, tree)
 
   (start, end) = (@size, @size + tree.size())
   @waste += tree.waste()
@@ -267,11 +347,33 @@ inline fn Row.push(edit self, take tree: Frozen<Tree>) {
 
 // Adds the children of `branch` from index `first` up to `last`.
 fn Row.share(edit self, branch: Branch, first: Size, last: Size) {
+  proved require first <= last <= branch.children.size
+
+  spec count = old @children.size
+  claim @children.size == count + last - first
+  claim every index in count..@children.size {
+    identical(@children[index].tree, branch.children[index - count + first].tree)
+  }
+
+  claim 0 <= end_of(branch.children, first) <= end_of(branch.children, last) <= branch.size
+  claim @has_added(
+    old self,
+    Tree.branch(branch).content()[end_of(branch.children, first)..end_of(branch.children, last)],
+  )
+
+  proof part_content(branch, first, last)
   children = branch.children[first..last]
   if children.is_empty() { return }
   shift = @size - children[0].start
   for index, child in children {
     invariant covers(@children, if index == 0 { @size } else { children[index - 1].end + shift })
+    invariant @children.size == count + index and identical(@children[..count], old @children)
+    invariant every at in count..count + index {
+      identical(@children[at].tree, children[at - count].tree)
+    }
+
+    invariant @children.flat_map(each => copy each.tree.content())
+      == (old self).content() + children[..index].flat_map(each => copy each.tree.content())
 
     @children.push(Child { start: child.start + shift, end: child.end + shift, tree: child.tree })
   }
@@ -282,6 +384,9 @@ fn Row.share(edit self, branch: Branch, first: Size, last: Size) {
 }
 
 fn Row.pop(edit self) -> Frozen<Tree> {
+  claim (old self).has_added(self, result.content()) and @children.size == old @children.size - 1
+  claim identical(result, (old @children)[@children.size].tree)
+
   Child { start, tree, .. } = @children.pop() else panic("the row is empty")
   @size = start
   @waste -= tree.waste()
@@ -289,20 +394,27 @@ fn Row.pop(edit self) -> Frozen<Tree> {
 }
 
 // Adds the seam's text as trees of this height. If it adds only one, that may be thin.
-// allow(may-not-terminate): each call goes down one level of a balanced tree
+// allow(deep-input): each call goes down one level of a balanced tree
 fn Row.add_seam(edit self, seam: Seam, height: Size, width: Width) {
+  proved require height == max(seam.front_height(), seam.back_height())
+  claim @has_added(old self, seam.content()) and are_siblings(@children, old @children.size, height)
+  claim terminates
+  decreases height
+
   if height == 0 { return @add_leaves(seam) }
 
   // Each side that's as high as this has children to keep, and one that the seam goes on through.
   var inner = seam, before = 0, after = 0, after_end = 0
   if seam.front_height() == height and seam.front.value is :branch(branch) {
     before = branch.index_at(seam.end - 1)
+    proof holds_child(seam.front, before)
     inner.front = branch.children[before].tree
     inner.end = seam.end - branch.children[before].start
   }
 
   if seam.back_height() == height and seam.back.value is :branch(branch) {
     index = branch.index_at(seam.start)
+    proof holds_child(seam.back, index)
     (after, after_end) = (index + 1, branch.children.size)
     inner.back = branch.children[index].tree
     inner.start = seam.start - branch.children[index].start
@@ -316,6 +428,18 @@ fn Row.add_seam(edit self, seam: Seam, height: Size, width: Width) {
   // A thin tree is spliced onto a neighbor. If it has none, this one is thin and the caller does
   // it.
   while row.children.size == before + 1 and row.children[before].tree.is_thin() {
+    invariant 0 <= before < row.children.size and 0 <= after <= after_end
+    invariant after_end == 0
+      or (seam.back.value is :branch(back)
+        and after_end == back.children.size
+        and back.height == height
+        and after > 0)
+    invariant row.content() + seam.back.content()[seam.rest_start(after)..] == seam.content()
+    invariant every index in 0..before {
+      row.children[index].tree.height() == height - 1 and not row.children[index].tree.is_lone()
+    }
+
+    invariant are_siblings(row.children, before, height - 1)
     decreases before + after_end - after
 
     if before > 0 {
@@ -323,6 +447,7 @@ fn Row.add_seam(edit self, seam: Seam, height: Size, width: Width) {
       before -= 1
       row.add_seam(Seam.between(neighbor, thin), height - 1, width)
     } else if after < after_end and seam.back.value is :branch(branch) {
+      proof holds_child(seam.back, after)
       thin = row.pop()
       row.add_seam(Seam.between(thin, branch.children[after].tree), height - 1, width)
       after += 1
@@ -346,6 +471,8 @@ inline fn Tree.is_thin(self) -> Bool {
 // Adds up to three leaves. A large part of either side stays a leaf, and the rest is copied into
 // one.
 fn Row.add_leaves(edit self, seam: Seam) {
+  claim @has_added(old self, seam.content()) and are_siblings(@children, old @children.size, 0)
+
   back_size = seam.back.size()
   var before = if seam.end == 0 { "" } else { seam.front.leaf_text()[..seam.end] }
   var after = if seam.start == back_size { "" } else { seam.back.leaf_text()[seam.start..] }
@@ -367,6 +494,9 @@ fn Row.add_leaves(edit self, seam: Seam) {
 }
 
 fn slice_leaf(leaf: Frozen<Tree>, start: Size, end: Size) -> Frozen<Tree> {
+  proved require start <= end <= leaf.size() and leaf.value is not :branch(_)
+  claim result.content() == leaf.content()[start..end] and result.value is not :branch(_)
+
   if end - start == leaf.size() { return leaf }
   if leaf.value is :borrowed(part) { return Frozen.of(Tree.borrowed(part.slice(start, end))) }
   Frozen.of(Tree.owned(leaf.leaf_text()[start..end]))
@@ -374,20 +504,55 @@ fn slice_leaf(leaf: Frozen<Tree>, start: Size, end: Size) -> Frozen<Tree> {
 
 // Adds the trees of `row` as the children of as few branches as will hold them.
 fn Row.add_branches(edit self, row: Row, height: Size, width: Width) {
+  proved require row.children.size >= 2 and are_siblings(row.children, 0, height - 1)
+
+  spec count = old @children.size
+  claim @has_added(old self, row.content()) and 2 * (@children.size - count) <= row.children.size
+  claim every index in count..@children.size {
+    @children[index].tree.height() == height and not @children[index].tree.is_lone()
+  }
+
+  claim terminates
+
   var done = 0
   while done < row.children.size {
+    invariant 0 <= done <= row.children.size and row.children.size - done != 1
+    invariant @has_added(
+      old self,
+      row.children[..done].flat_map(child => copy child.tree.content()),
+    )
+    invariant 2 * (@children.size - count) <= done
+    invariant every index in count..@children.size {
+      @children[index].tree.height() == height and not @children[index].tree.is_lone()
+    }
+
+    decreases row.children.size - done
+
     var group = Row {}
-    count = group_size(row.children.size - done, width)
-    group.children.reserve_exact(count)
-    for child in row.children[done..done + count] { group.push(child.tree) }
+    share = group_size(row.children.size - done, width)
+    group.children.reserve_exact(share)
+    for index, child in row.children[done..done + share] {
+      invariant group.children.size == index
+      invariant every at in 0..index {
+        identical(group.children[at].tree, row.children[done + at].tree)
+      }
+
+      invariant group.content()
+        == row.children[done..done + index].flat_map(each => copy each.tree.content())
+
+      group.push(child.tree)
+    }
+
     @add_branch(group, height)
-    done += count
+    done += share
   }
 }
 
 // How many of the `left` children go in the next branch. Narrow branches get equal shares. Wide
 // ones are filled, since only the last is likely to grow, but that one is left at least two.
 fn group_size(left: Size, width: Width) -> Size {
+  claim if left >= 2 { 2 <= result <= min(left, 128) and left - result != 1 }
+
   most = width.most_children
   if left <= most { return left }
   match width {
@@ -397,6 +562,12 @@ fn group_size(left: Size, width: Width) -> Size {
 }
 
 inline fn Row.add_branch(edit self, take row: Row, height: Size) {
+  proved require 0 < row.children.size <= 128 and are_siblings(row.children, 0, height - 1)
+  claim @has_added(old self, row.content()) and @children.size == old @children.size + 1
+  claim @children[@children.size - 1].tree.height() == height
+  claim @children[@children.size - 1].tree.is_lone() == (row.children.size == 1)
+
+  proof content_is_joined(row.children, row.children.size)
   Row { children, size, waste } = take row
   proof little_waste(children, size)
   children_per_byte = u64.max_value() / u64(size) * u64(children.size)

@@ -26,6 +26,31 @@ proof fn holds_child(tree: Tree, index: Int) {
   if tree is :branch(branch) { range_is_right(branch.children, index, branch.children.size) }
 }
 
+proof fn content_is_joined(children: [Child], count: Int) {
+  require 0 <= count <= children.size
+  claim content_of(children, count)
+    == children[..count].flat_map(child => copy child.tree.content())
+  decreases count
+
+  if count > 0 { content_is_joined(children, count - 1) }
+}
+
+// A run of a branch's children has the text of their ranges.
+proof fn part_content(branch: Branch, first: Int, last: Int) {
+  require 0 <= first <= last <= branch.children.size
+
+  spec start = end_of(branch.children, first)
+  spec end = end_of(branch.children, last)
+  claim 0 <= start <= end <= branch.size
+  claim branch.children[first..last].flat_map(child => copy child.tree.content())
+    == Tree.branch(branch).content()[start..end]
+
+  decreases last
+
+  if last > 0 { holds_child(Tree.branch(branch), last - 1) }
+  if first < last { part_content(branch, first, last - 1) }
+}
+
 // No tree keeps more than four times its own text alive, so a row of them doesn't either.
 proof fn little_waste(children: [Child], size: Int) {
   require covers(children, size)
