@@ -30,6 +30,9 @@ pub type Strand { storage: Storage }
 
 // The string's bytes. The claims below are written in terms of these, so they hold in every form.
 pub spec fn Strand.content(self) -> [u8] {
+  // No string holds half of a character.
+  claim is_utf8(result)
+
   match @storage {
     :inline(small) => small.bytes()
     :flat(buffer) => buffer.bytes
@@ -83,7 +86,7 @@ pub fn Strand.form(self) -> Form {
 
 // Returns the size in bytes, in constant time.
 pub inline fn Strand.size(self) -> Size {
-  tested claim result == @content().size
+  claim result == @content().size
 
   match @storage {
     :inline(small) => small.length()
@@ -95,8 +98,7 @@ pub inline fn Strand.size(self) -> Size {
 
 // Returns a copy of the characters.
 pub fn Strand.text(self) -> Text {
-  // So no string, however it was made, holds half of a character.
-  tested claim result.bytes == @content()
+  claim result.bytes == @content()
 
   match @storage {
     :inline(small) => small.str()
@@ -140,7 +142,7 @@ pub fn Strand.flatten(edit self) {
 // Returns the bytes that lie together in memory from offset `at` on. There's always at least one.
 internal inline fn Strand.run_at(self, at: Size) -> [u8] {
   require at < @size()
-  tested claim 0 < result.size <= @size() - at and result == @content()[at..at + result.size]
+  claim 0 < result.size <= @size() - at and result == @content()[at..at + result.size]
 
   match @storage {
     :inline(small) => small.bytes()[at..]
@@ -152,7 +154,7 @@ internal inline fn Strand.run_at(self, at: Size) -> [u8] {
 
 // Returns true if a character starts at `at`, or the string ends there.
 pub fn Strand.is_boundary(self, at: Int) -> Bool {
-  tested claim result == @content().is_boundary(at)
+  claim result == @content().is_boundary(at)
 
   if not 0 < at < @size() { return at == 0 or at == @size() }
   not is_continuation(@run_at(at)[0])
@@ -211,6 +213,11 @@ fn slice_view(parent: View, start: Size, end: Size) -> Strand {
 }
 
 fn slice_rope(parent: Rope, start: Size, end: Size) -> Strand {
+  proved require start <= end
+    and parent.content().is_boundary(start)
+    and parent.content().is_boundary(end)
+  claim result.content() == parent.content()[start..end]
+
   if end - start <= largest_copied_slice { return Strand.of_text(parent.text(start, end)) }
   Strand.of_rope(parent.slice(start, end))
 }

@@ -23,10 +23,14 @@ const room_step = 512
 type Body { head: Text, tree: Frozen<Tree>, room: List<u8>, recent_start: Size, recent_size: Size }
   claim @head.size <= piece_capacity and @recent_size <= @room.size <= recent_capacity
   claim @recent_start == @head.size + @tree.size()
-  tested claim is_utf8(@room[..@recent_size])
-  tested claim @tree.is_balanced()
+  claim is_utf8(@room[..@recent_size])
+  claim @tree.is_balanced()
 
-spec fn Body.content(self) -> [u8] { @head.bytes + @tree.content() + @recent() }
+spec fn Body.content(self) -> [u8] {
+  claim result.size == @recent_start + @recent_size and is_utf8(result)
+
+  @head.bytes + @tree.content() + @room[..@recent_size]
+}
 
 fn Body.recent(self) -> [u8] { @room[..@recent_size] }
 
@@ -44,6 +48,11 @@ fn Body.held(self) -> Size { @size() + @tree.waste() }
 type Parts { head: Str, tree_start: Size, tree_end: Size, recent: [u8] }
 
 inline fn Body.parts(self, start: Size, end: Size) -> Parts {
+  proved require start <= end <= @content().size
+  claim result.tree_start <= result.tree_end <= @tree.size()
+  claim result.head.bytes + @tree.content()[result.tree_start..result.tree_end] + result.recent
+    == @content()[start..end]
+
   (head_size, recent_start) = (@head.size, @recent_start)
   Parts {
     head: @head[min(start, head_size)..min(end, head_size)],
@@ -59,22 +68,27 @@ fn as_text(bytes: [u8]) -> Str {
 
 // The rope has `shared_size` bytes of the body, from `start` on.
 pub type Rope { body: Frozen<Body>, start: Size, shared_size: Size, tail: Short<tail_capacity> }
-  tested claim @start + @shared_size <= @body.size()
-  tested claim @body.content().is_boundary(@start)
-    and @body.content().is_boundary(@start + @shared_size)
+  claim @start + @shared_size <= @body.content().size
+  claim @body.content().is_boundary(@start) and @body.content().is_boundary(@start + @shared_size)
 
   // No rope keeps more than four times its own text alive.
-  tested claim @body.held() <= 4 * @shared_size
+  claim @body.held() <= 4 * @shared_size
 
 pub spec fn Rope.content(self) -> [u8] {
+  claim result.size == @shared_size + @tail.length() and is_utf8(result)
+
   @body.content()[@start..@start + @shared_size] + @tail.bytes()
 }
 
 inline fn Rope.new(take body: Body, take tail: Short<tail_capacity>) -> Rope {
+  claim result.content() == body.content() + tail.bytes()
+
   Rope { start: 0, shared_size: body.size(), body: Frozen.of(body), tail }
 }
 
 pub fn Rope.of(take part: View) -> Rope {
+  claim result.content() == part.content()
+
   size = part.size()
   Rope(
     Body {
@@ -94,11 +108,14 @@ inline fn Rope.parts(self) -> Parts { @body.parts(@start, @start + @shared_size)
 
 // Appends `piece`, if the tail has room for it and can't pass `limit`. Returns whether it did.
 pub inline fn Rope.append_block(edit self, piece: Block, limit: Size) -> Bool {
+  claim @content() == (old self).content() + if result { piece.bytes() } else { [] }
+  claim if result { @size() <= limit }
+
   @shared_size <= limit - tail_capacity and @tail.append_block(piece)
 }
 
 pub inline fn Rope.append_short<other>(edit self, piece: Short<other>) {
-  tested claim @content() == (old self).content() + piece.bytes()
+  claim @content() == (old self).content() + piece.bytes()
 
   if piece.length() > tail_capacity { return @settle(piece.str()) }
   if @tail.length() + max(piece.length(), block_size) > tail_capacity { @settle("") }
@@ -108,7 +125,7 @@ pub inline fn Rope.append_short<other>(edit self, piece: Short<other>) {
 
 pub fn Rope.append(edit self, piece: Str) {
   require piece.size <= piece_capacity
-  tested claim @content() == (old self).content() + piece.bytes
+  claim @content() == (old self).content() + piece.bytes
 
   if piece.size > tail_capacity { return @settle(piece) }
   @append_short(Short<tail_capacity>.of(piece))
@@ -117,7 +134,7 @@ pub fn Rope.append(edit self, piece: Str) {
 // Moves the tail and then `piece` to the body, which is copied first if it's shared.
 fn Rope.settle(edit self, piece: Str) {
   require piece.size <= piece_capacity
-  tested claim @content() == (old self).content() + piece.bytes and @tail.length() == 0
+  claim @content() == (old self).content() + piece.bytes and @tail.length() == 0
 
   if @start > 0 or @shared_size < @body.recent_start { self = @without_slack() }
   kept = @shared_size - @body.recent_start
@@ -130,6 +147,7 @@ fn Rope.settle(edit self, piece: Str) {
 inline fn Body.append(edit self, kept: Size, tail: Short<tail_capacity>, piece: Str) {
   require kept <= @recent_size and not @splits_recent_at(@recent_start + kept)
   require piece.size <= piece_capacity
+  claim @content() == (old self).content()[..old @recent_start + kept] + tail.bytes() + piece.bytes
 
   var at = kept
   more = tail.length() + piece.size
@@ -153,7 +171,7 @@ inline fn Body.append(edit self, kept: Size, tail: Short<tail_capacity>, piece: 
 
 pub fn Rope.prepend(edit self, piece: Str) {
   require piece.size <= piece_capacity
-  tested claim @content() == piece.bytes + (old self).content()
+  claim @content() == piece.bytes + (old self).content()
 
   if @shared_size < @body.size() { self = @without_slack() }
   @body.edit_value(body => body.prepend(piece))
@@ -162,6 +180,7 @@ pub fn Rope.prepend(edit self, piece: Str) {
 
 inline fn Body.prepend(edit self, piece: Str) {
   require piece.size <= piece_capacity
+  claim @content() == piece.bytes + (old self).content()
 
   if @head.size + piece.size > piece_capacity {
     @tree = tree.splice(@tree, 0, @head, @tree, 0)
@@ -174,7 +193,8 @@ inline fn Body.prepend(edit self, piece: Str) {
 
 // Returns the same text, in a body that has nothing else.
 fn Rope.without_slack(self) -> Rope {
-  tested claim result.content() == @content() and result.shared_size == result.body.size()
+  claim result.content() == @content() and result.shared_size == result.body.size()
+  claim identical(result.tail, @tail)
 
   if @shared_size == @body.size() { return self }
   @body.cut(@start, @start + @shared_size, @tail)
@@ -182,6 +202,8 @@ fn Rope.without_slack(self) -> Rope {
 
 fn Body.cut(self, start: Size, end: Size, take tail: Short<tail_capacity>) -> Rope {
   require start <= end <= @size() and not @splits_recent_at(start) and not @splits_recent_at(end)
+  claim result.content() == @content()[start..end] + tail.bytes()
+  claim result.shared_size == result.body.size() == end - start and identical(result.tail, tail)
 
   parts = @parts(start, end)
   part = tree.slice(@tree, parts.tree_start, parts.tree_end)
@@ -200,7 +222,7 @@ fn Body.cut(self, start: Size, end: Size, take tail: Short<tail_capacity>) -> Ro
 
 // The two ranges are cut out and joined by one splice, so an edit only copies one path of a tree.
 pub fn join(front: Rope, back: Rope) -> Rope {
-  tested claim result.content() == front.content() + back.content()
+  claim result.content() == front.content() + back.content()
 
   // A splice can't also cut the start of its front, or the end of its back.
   if front.start <= front.body.head.size
@@ -214,6 +236,7 @@ pub fn join(front: Rope, back: Rope) -> Rope {
 fn splice(front: Rope, back: Rope) -> Rope {
   require front.start <= front.body.head.size
   require back.start + back.shared_size >= back.body.recent_start
+  claim result.content() == front.content() + back.content()
 
   (first, last) = (front.parts(), back.parts())
   joined = if first.recent.is_empty() and last.head.is_empty() {
@@ -239,13 +262,16 @@ fn splice(front: Rope, back: Rope) -> Rope {
 // Returns the bytes that lie together in memory from offset `at` on.
 pub inline fn Rope.run_at(self, at: Size) -> [u8] {
   require at < @size()
-  tested claim 0 < result.size <= @size() - at and result == @content()[at..at + result.size]
+  claim 0 < result.size <= @size() - at and result == @content()[at..at + result.size]
 
   if at >= @shared_size { return @tail.bytes()[at - @shared_size..] }
   @body.run_at(@start + at).first_items(@shared_size - at)
 }
 
 inline fn Body.run_at(self, at: Int) -> [u8] {
+  proved require 0 <= at < @content().size
+  claim 0 < result.size <= @size() - at and result == @content()[at..at + result.size]
+
   if at >= @recent_start { return @recent()[at - @recent_start..] }
   if at < @head.size { return @head.bytes[at..] }
   (leaf, offset) = tree.leaf_at(@tree, at - @head.size)
@@ -255,7 +281,11 @@ inline fn Body.run_at(self, at: Int) -> [u8] {
 // Returns a part that fits in a Short. It's none if the range isn't one of whole characters, and
 // also if it isn't well inside a leaf.
 pub inline fn Rope.short_slice<capacity>(self, start: Int, end: Int) -> Short<capacity>? {
-  tested claim if result is some(part) { part.bytes() == @content()[start..end] }
+  claim if result is not none {
+    start <= end and @content().is_boundary(start) and @content().is_boundary(end)
+  }
+
+  claim if result is some(part) { part.bytes() == @content()[start..end] }
 
   if not (0 <= start <= end < @shared_size and end - start <= capacity) { return none }
   at = @start + start
@@ -268,7 +298,7 @@ pub inline fn Rope.short_slice<capacity>(self, start: Int, end: Int) -> Short<ca
 
 pub fn Rope.text(self, start: Size, end: Size) -> Text {
   require start <= end <= @size()
-  tested claim result.bytes == @content()[start..end]
+  claim result.bytes == @content()[start..end]
 
   var out = ""
   out.reserve(end - start)
@@ -279,7 +309,7 @@ pub fn Rope.text(self, start: Size, end: Size) -> Text {
 // Adds the text from `start` up to `end` to `out`.
 pub fn Rope.write(self, edit out: Text, start: Size, end: Size) {
   require start <= end <= @size()
-  tested claim out.bytes == (old out).bytes + @content()[start..end]
+  claim out.bytes == (old out).bytes + @content()[start..end]
 
   if start < @shared_size {
     parts = @body.parts(@start + start, @start + min(end, @shared_size))
@@ -297,7 +327,8 @@ pub fn Rope.write(self, edit out: Text, start: Size, end: Size) {
 // what that holds, and otherwise gets its own.
 pub inline fn Rope.slice(self, start: Size, end: Size) -> Rope {
   require start + tail_capacity < end <= @size()
-  tested claim result.content() == @content()[start..end]
+  proved require @content().is_boundary(start) and @content().is_boundary(end)
+  claim result.content() == @content()[start..end]
 
   var tail = copy @tail
   tail.truncate(max(end - @shared_size, 0))
@@ -311,19 +342,21 @@ pub inline fn Rope.slice(self, start: Size, end: Size) -> Rope {
 
 // Whether `end` is between two characters of the tail, or at either end of it.
 pub inline fn Rope.can_end_in_tail(self, end: Int) -> Bool {
+  claim if result { @content().is_boundary(end) }
+
   end >= @shared_size and @tail.is_boundary(end - @shared_size)
 }
 
 pub inline fn Rope.end_in_tail(edit self, end: Int) {
   require @can_end_in_tail(end)
-  tested claim @content() == (old self).content()[..end]
+  claim @content() == (old self).content()[..end]
 
   @tail.truncate(end - @shared_size)
 }
 
 // Returns the buffer that the rope starts with, if that makes up at least half of it.
 pub fn Rope.leading_buffer(self) -> Frozen<Text>? {
-  tested claim if result is some(buffer) {
+  claim if result is some(buffer) {
     buffer.size <= @size() and buffer.bytes == @content()[..buffer.size]
   }
 
