@@ -55,6 +55,19 @@ Refusal is Shown {
   }
 }
 
+// Why `at` is refused as an offset into `text`, if it is.
+pub spec fn offset_refusal(text: [u8], at: Int) -> Refusal? {
+  if not 0 <= at <= text.size { return :out_of_range(at) }
+  if text.is_boundary(at) { none } else { :inside_character(at) }
+}
+
+// Why a range of `text` is refused, if it is.
+pub spec fn range_refusal(text: [u8], start: Int, end: Int) -> Refusal? {
+  if offset_refusal(text, start) is some(refusal) { return refusal }
+  if offset_refusal(text, end) is some(refusal) { return refusal }
+  if end < start { :ends_before_start } else { none }
+}
+
 // Copies `text` into a new string.
 pub inline fn Strand.new(text: Str = "") -> Strand {
   claim result.content() == text.bytes
@@ -124,7 +137,7 @@ pub fn Strand.flat_text(self) -> Str? {
 // Turns a rope into flat bytes. If the rope grew from a flat string that nobody else holds, that
 // one's buffer is extended, so a loop that appends and flattens still takes linear time.
 pub fn Strand.flatten(edit self) {
-  tested claim @content() == (old self).content() and @form() != :rope
+  claim @content() == (old self).content() and @form() != :rope
 
   :rope(joined) = @storage else return
   buffer = joined.leading_buffer() else {
@@ -161,6 +174,9 @@ pub fn Strand.is_boundary(self, at: Int) -> Bool {
 }
 
 inline fn Strand.check_offset(self, at: Int) -> Size fails Refusal {
+  claim if succeeds { result == at and @content().is_boundary(at) }
+  claim if fails refusal { offset_refusal(@content(), at) == refusal }
+
   if at == 0 or at == @size() { return at }
   if not 0 <= at <= @size() { fail :out_of_range(at) }
   if not @is_boundary(at) { fail :inside_character(at) }
@@ -170,9 +186,9 @@ inline fn Strand.check_offset(self, at: Int) -> Size fails Refusal {
 // Returns the characters from offset `start` up to `end`. A large part borrows this string's
 // memory, and a tiny one is copied.
 pub inline fn Strand.slice(self, start: Int, end: Int) -> Strand fails Refusal {
-  tested claim succeeds
-    == (start <= end and @content().is_boundary(start) and @content().is_boundary(end))
-  tested claim if succeeds { result.content() == @content()[start..end] }
+  claim succeeds == (start <= end and @content().is_boundary(start) and @content().is_boundary(end))
+  claim if succeeds { result.content() == @content()[start..end] }
+  claim if fails refusal { range_refusal(@content(), start, end) == refusal }
 
   if @storage is :inline(small) and small.slice(start, end) is some(part) {
     return Strand { storage: :inline(part) }
@@ -191,6 +207,10 @@ pub inline fn Strand.slice(self, start: Int, end: Int) -> Strand fails Refusal {
 }
 
 internal fn Strand.slice_any(self, start: Int, end: Int) -> Strand fails Refusal {
+  claim succeeds == (start <= end and @content().is_boundary(start) and @content().is_boundary(end))
+  claim if succeeds { result.content() == @content()[start..end] }
+  claim if fails refusal { range_refusal(@content(), start, end) == refusal }
+
   if @storage is :rope(joined) and joined.short_slice<inline_capacity>(start, end) is some(part) {
     return Strand { storage: :inline(part) }
   }
@@ -208,6 +228,11 @@ internal fn Strand.slice_any(self, start: Int, end: Int) -> Strand fails Refusal
 }
 
 fn slice_view(parent: View, start: Size, end: Size) -> Strand {
+  proved require start <= end
+    and parent.content().is_boundary(start)
+    and parent.content().is_boundary(end)
+  claim result.content() == parent.content()[start..end]
+
   if end - start <= inline_capacity { return Strand(parent.str()[start..end]) }
   Strand.of_view(parent.slice(start, end))
 }
@@ -235,8 +260,8 @@ pub inline fn Strand.char_at(self, at: Int) -> Char fails Refusal {
 pub inline fn Strand.join(take self, take piece: Strand) -> Strand fails Refusal {
   spec whole = (old self).content() + (old piece).content()
 
-  tested claim fails == (whole.size > max_size)
-  tested claim if succeeds { result.content() == whole }
+  claim if whole.size > max_size { fails :too_long(max_size) } else { succeeds }
+  claim if succeeds { result.content() == whole }
 
   @append(piece)
   self
@@ -246,14 +271,19 @@ pub inline fn Strand.join(take self, take piece: Strand) -> Strand fails Refusal
 pub inline fn Strand.append(edit self, piece: Strand) fails Refusal {
   spec whole = (old self).content() + piece.content()
 
-  tested claim fails == (whole.size > max_size)
-  tested claim @content() == if succeeds { whole } else { (old self).content() }
+  claim if whole.size > max_size { fails :too_long(max_size) } else { succeeds }
+  claim @content() == if succeeds { whole } else { (old self).content() }
 
   if piece.block() is some(text) and @append_block(text, max_size) { return }
   @append_any(piece)
 }
 
 fn Strand.append_any(edit self, piece: Strand) fails Refusal {
+  spec whole = (old self).content() + piece.content()
+
+  claim if whole.size > max_size { fails :too_long(max_size) } else { succeeds }
+  claim @content() == if succeeds { whole } else { (old self).content() }
+
   @check_room(piece)
   if piece.storage is :inline(small) {
     if edit @storage is :rope(joined) { return joined.append_short(small) }
@@ -276,8 +306,8 @@ fn Strand.append_any(edit self, piece: Strand) fails Refusal {
 pub fn Strand.prepend(edit self, piece: Strand) fails Refusal {
   spec whole = piece.content() + (old self).content()
 
-  tested claim fails == (whole.size > max_size)
-  tested claim @content() == if succeeds { whole } else { (old self).content() }
+  claim if whole.size > max_size { fails :too_long(max_size) } else { succeeds }
+  claim @content() == if succeeds { whole } else { (old self).content() }
 
   @check_room(piece)
   if piece.small_text() is some(text) { return @prepend_small(text) }
@@ -290,7 +320,7 @@ fn Strand.check_room(self, piece: Strand) fails Refusal {
 
 // Joins two strings that are too large to be copied.
 fn concatenate(front: Strand, back: Strand) -> Strand {
-  tested claim result.content() == front.content() + back.content()
+  claim result.content() == front.content() + back.content()
 
   if front.storage is :rope(first) and back.storage is :rope(last) {
     return Strand.of_rope(rope.join(first, last))
@@ -307,7 +337,7 @@ inline fn Strand.small_text(self) -> Str? {
 // Only a small buffer is edited, since that copies all of it if someone else holds it too.
 fn Strand.append_small(edit self, piece: Str) {
   require piece.size <= piece_capacity
-  tested claim @content() == (old self).content() + piece.bytes
+  claim @content() == (old self).content() + piece.bytes
 
   if piece.is_empty() { return }
   if @size() + piece.size > piece_capacity { return @edit_rope(joined => joined.append(piece)) }
@@ -317,7 +347,7 @@ fn Strand.append_small(edit self, piece: Str) {
 
 fn Strand.prepend_small(edit self, piece: Str) {
   require piece.size <= piece_capacity
-  tested claim @content() == piece.bytes + (old self).content()
+  claim @content() == piece.bytes + (old self).content()
 
   if piece.is_empty() { return }
   if @size() + piece.size > piece_capacity { return @edit_rope(joined => joined.prepend(piece)) }
@@ -333,7 +363,7 @@ inline fn Strand.edit_rope(edit self, change: nonblocking fn(edit Rope)) {
 }
 
 fn Strand.to_rope(self) -> Rope {
-  tested claim result.content() == @content()
+  claim result.content() == @content()
 
   match @storage {
     :inline(small) => Rope.of(View.of(Frozen.of(copy small.str())))
