@@ -375,17 +375,23 @@ fn Strand.to_rope(self) -> Rope {
 
 // Returns -1, 0 or 1 as this string sorts before, with or after `other`, by code points.
 pub inline fn Strand.compare(self, other: Strand) -> Int {
-  tested claim (result == 0) == (@content() == other.content())
-  tested claim result == 0 or result == if @content().less(other.content()) { -1 } else { 1 }
+  claim result == order_of(@content(), other.content())
 
   if @storage is :inline(ours) and other.storage is :inline(theirs) { return ours.compare(theirs) }
   @compare_runs(other)
 }
 
+pub spec fn order_of(text: [u8], other: [u8]) -> Int {
+  if text == other { 0 } else if text.less(other) { -1 } else { 1 }
+}
+
 fn Strand.compare_runs(self, other: Strand) -> Int {
+  claim result == order_of(@content(), other.content())
+
   shared_size = min(@size(), other.size())
   var at = 0
   while at < shared_size {
+    invariant 0 <= at <= shared_size and @content()[..at] == other.content()[..at]
     decreases shared_size - at
 
     ours = @run_at(at)
@@ -394,18 +400,20 @@ fn Strand.compare_runs(self, other: Strand) -> Int {
 
     // UTF-8 sorts by its bytes as it does by its code points.
     if same < min(ours.size, theirs.size) {
+      proof less_past(@content(), other.content(), at + same)
       return if ours[same] < theirs[same] { -1 } else { 1 }
     }
 
     at += same
   }
 
+  proof less_past(@content(), other.content(), at)
   (@size() - other.size()).sign()
 }
 
 pub Strand is Equal {
   inline fn equals(self, other: Self) -> Bool {
-    tested claim result == (@content() == other.content())
+    claim result == (@content() == other.content())
 
     if @storage is :inline(ours) and other.storage is :inline(theirs) { return ours.equals(theirs) }
     @size() == other.size() and @compare_runs(other) == 0
@@ -441,8 +449,9 @@ fn Strand.hash_runs(self, seed: u64) -> u64 {
 // Returns the first offset, from `start` on, at which `needle` occurs. A rope is searched where it
 // lies, so the time depends on how far the search goes and not on the size of the string.
 pub inline fn Strand.find(self, needle: Strand, start: Int = 0) -> Size? fails Refusal {
-  tested claim succeeds == @content().is_boundary(start)
-  tested claim if succeeds { is_first_match(result, @content(), needle.content(), start) }
+  claim succeeds == @content().is_boundary(start)
+  claim if succeeds { is_first_match(result, @content(), needle.content(), start) }
+  claim if fails refusal { offset_refusal(@content(), start) == refusal }
 
   if @storage is :inline(small) and needle.only_byte() is some(byte) and small.is_boundary(start) {
     return small.find(byte, start)
@@ -456,6 +465,10 @@ inline fn Strand.only_byte(self) -> u8? {
 }
 
 fn Strand.find_any(self, needle: Strand, start: Int) -> Size? fails Refusal {
+  claim succeeds == @content().is_boundary(start)
+  claim if succeeds { is_first_match(result, @content(), needle.content(), start) }
+  claim if fails refusal { offset_refusal(@content(), start) == refusal }
+
   if needle.only_byte() is some(byte) and 0 <= start < @size() { return @find_byte(byte, start) }
 
   first = @check_offset(start)
@@ -467,8 +480,14 @@ fn Strand.find_any(self, needle: Strand, start: Int) -> Size? fails Refusal {
 }
 
 inline fn Strand.find_byte(self, byte: u8, start: Size) -> Size? fails Refusal {
+  proved require start < @content().size
+  claim if @content().is_boundary(start) { succeeds } else { fails :inside_character(start) }
+  claim if succeeds { is_first_match(result, @content(), [byte], start) }
+
   var at = start
   while at < @size() {
+    invariant start <= at <= @content().size and (at == start or @content().is_boundary(start))
+    invariant every passed in start..at { @content()[passed] != byte }
     decreases @size() - at
 
     run = @run_at(at)
@@ -506,16 +525,18 @@ pub spec fn is_absent(text: [u8], needle: [u8], start: Int, end: Int) -> Bool {
 // but the last is at least twice as long as the needle, which keeps the total work linear.
 fn Strand.find_bytes(self, needle: [u8], start: Size) -> Size? {
   require needle.size > 0
-  tested claim is_first_match(result, @content(), needle, start)
+  claim is_first_match(result, @content(), needle, start)
 
   var at = start, seam = List<u8>()
   while at + needle.size <= @size() {
+    invariant start <= at and is_absent(@content(), needle, start, at)
     decreases @size() - at
 
     least = min(2 * needle.size, @size() - at)
     run = @run_at(at)
     if run.size < least { @copy_bytes(at, at + least, edit seam) }
     span: [u8] = if run.size < least { seam } else { run }
+    proof matches_in_span(@content(), needle, at, span)
     if span.find_bytes(needle) is some(offset) { return at + offset }
     at += span.size - needle.size + 1
   }
@@ -523,13 +544,21 @@ fn Strand.find_bytes(self, needle: [u8], start: Size) -> Size? {
   none
 }
 
+proof fn matches_in_span(text: [u8], needle: [u8], start: Int, span: [u8]) {
+  require 0 <= start and start + span.size <= text.size and span == text[start..start + span.size]
+  claim every at in start..start + span.size - needle.size + 1 {
+    appears_at(text, needle, at) == appears_at(span, needle, at - start)
+  }
+}
+
 // Sets `out` to the bytes from `start` up to `end`, which needn't be whole characters.
 fn Strand.copy_bytes(self, start: Size, end: Size, edit out: List<u8>) {
   require start <= end <= @size()
-  tested claim out == @content()[start..end]
+  claim out == @content()[start..end]
 
   out.clear()
   while start + out.size < end {
+    invariant start + out.size <= end and out == @content()[start..start + out.size]
     decreases end - out.size
 
     at = start + out.size

@@ -206,7 +206,7 @@ inline fn Short.agreement(self, other: Short<capacity>) -> Int {
 }
 
 pub inline fn Short.equals(self, other: Short<capacity>) -> Bool {
-  tested claim result == (@bytes() == other.bytes())
+  claim result == (@bytes() == other.bytes())
 
   agreement = @agreement(other)
   if agreement < 8 { return (@size == other.size) & (agreement >= @size) }
