@@ -68,6 +68,11 @@ pub spec fn range_refusal(text: [u8], start: Int, end: Int) -> Refusal? {
   if end < start { :ends_before_start } else { none }
 }
 
+// Why no character can be read at offset `at` of `text`, if none can.
+pub spec fn char_refusal(text: [u8], at: Int) -> Refusal? {
+  if at == text.size { :out_of_range(at) } else { offset_refusal(text, at) }
+}
+
 // Copies `text` into a new string.
 pub inline fn Strand.new(text: Str = "") -> Strand {
   claim result.content() == text.bytes
@@ -156,6 +161,7 @@ pub fn Strand.flatten(edit self) {
 internal inline fn Strand.run_at(self, at: Size) -> [u8] {
   require at < @size()
   claim 0 < result.size <= @size() - at and result == @content()[at..at + result.size]
+  claim @content().is_boundary(at + result.size)
 
   match @storage {
     :inline(small) => small.bytes()[at..]
@@ -249,10 +255,16 @@ fn slice_rope(parent: Rope, start: Size, end: Size) -> Strand {
 
 // Returns the character that starts at offset `at`. The next one starts at `at + c.utf8_size()`.
 pub inline fn Strand.char_at(self, at: Int) -> Char fails Refusal {
+  claim succeeds == (at < @content().size and @content().is_boundary(at))
+  claim if succeeds { appears_at(@content(), "{result}", at) }
+  claim if fails refusal { char_refusal(@content(), at) == refusal }
+
   if not 0 <= at < @size() { fail :out_of_range(at) }
   run = @run_at(at)
   if run[0] < 0x80 { return Char(run[0]) }
   (character, _) = run.decode_char(0) else fail :inside_character(at)
+  prove Int(character) == utf8_point(run, 0)
+  prove appears_at(run, "{character}", 0)
   character
 }
 
@@ -426,20 +438,30 @@ Strand is Shown {
 
 // Returns the XXH64 hash of the bytes. It's not for use against an attacker.
 pub inline fn Strand.hash(self, seed: u64 = 0) -> u64 {
+  claim result == xxh.xxh64_spec(@content(), seed)
+
   if @storage is :inline(small) and small.quick_hash(seed) is some(hash) { return hash }
   @hash_runs(seed)
 }
 
 fn Strand.hash_runs(self, seed: u64) -> u64 {
+  claim result == xxh.xxh64_spec(@content(), seed)
+
   if @storage is :inline(small) { return xxh.xxh64(small.bytes(), seed) }
   if @flat_text() is some(text) { return xxh.xxh64(text, seed) }
 
   var hasher = xxh.Xxh64.new(seed), at = 0
+  proof xxh.new_matches_spec64(hasher, seed, @content())
   while at < @size() {
+    invariant 0 <= at <= @content().size
+    invariant hasher.hash_after(@content()[at..]) == xxh.xxh64_spec(@content(), seed)
     decreases @size() - at
 
     run = @run_at(at)
+    spec before = hasher
     hasher.add(run)
+    proof xxh.adds_concatenate64(before, hasher, run, @content()[at + run.size..])
+    prove run + @content()[at + run.size..] == @content()[at..]
     at += run.size
   }
 

@@ -263,6 +263,7 @@ fn splice(front: Rope, back: Rope) -> Rope {
 pub inline fn Rope.run_at(self, at: Size) -> [u8] {
   require at < @size()
   claim 0 < result.size <= @size() - at and result == @content()[at..at + result.size]
+  claim @content().is_boundary(at + result.size)
 
   if at >= @shared_size { return @tail.bytes()[at - @shared_size..] }
   @body.run_at(@start + at).first_items(@shared_size - at)
@@ -271,10 +272,12 @@ pub inline fn Rope.run_at(self, at: Size) -> [u8] {
 inline fn Body.run_at(self, at: Int) -> [u8] {
   proved require 0 <= at < @content().size
   claim 0 < result.size <= @size() - at and result == @content()[at..at + result.size]
+  claim @content().is_boundary(at + result.size)
 
   if at >= @recent_start { return @recent()[at - @recent_start..] }
   if at < @head.size { return @head.bytes[at..] }
   (leaf, offset) = tree.leaf_at(@tree, at - @head.size)
+  proof utf8_match(@tree.content(), leaf, at - @head.size - offset)
   leaf.bytes[offset..]
 }
 

@@ -194,9 +194,10 @@ pub inline fn Short.find(self, byte: u8, start: Size) -> Size? {
 
 // Returns the XXH64 hash of a string of under 16 bytes, or none for a longer one.
 pub inline fn Short.quick_hash(self, seed: u64) -> u64? {
-  tested claim if result is some(hashed) { hashed == xxh.xxh64(@bytes(), seed) }
+  claim if result is some(hashed) { hashed == xxh.xxh64_spec(@bytes(), seed) }
 
   if @size >= 16 { return none }
+  proof hash.is_xxh64(@buffer, @size, seed)
   hash.of_words(@buffer.load_le64(0), @buffer.load_le64(8), @size, seed)
 }
 
