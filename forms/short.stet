@@ -32,21 +32,95 @@ pub inline fn Block.of_char(character: Char) -> Block {
 // Returns the digits of a number from 0 to 99,999,999, or none for any other.
 pub inline fn Block.of_number(number: Int) -> Block? {
   claim (result is none) == not 0 <= number < 100_000_000
-  tested claim if result is some(digits) { digits.bytes() == "{number}".bytes }
+  claim if result is some(digits) { digits.bytes() == "{number}".bytes }
 
   if not 0 <= number < 100_000_000 { return none }
 
-  // Each step splits all of the word's groups of digits in half, with a multiplication that
-  // divides.
-  fours = u64(number / 10_000) | (u64(number % 10_000) << 32)
-  hundreds = ((fours * 10_486) >> 20) & 0x7f_0000_007f
-  twos = hundreds | ((fours - hundreds * 100) << 16)
-  tens = ((twos * 103) >> 10) & 0x000f_000f_000f_000f
-  ones = tens | ((twos - tens * 10) << 8)
+  ones = eight_digits(u64(number / 10_000), u64(number % 10_000))
   zeros = (ones | (1 << 56)).trailing_zeros() >> 3
   low = ((ones >> (8 * zeros)) & 0x0f0f_0f0f_0f0f_0f0f) | 0x3030_3030_3030_3030
   proof digits_are_text(ones >> (8 * zeros), 8 - zeros)
+  proof digits_spell(ones, zeros, low, number)
   Block { low, high: 0, size: 8 - zeros }
+}
+
+// Returns the digits of two numbers of four each, one in each byte. Each step splits all of the
+// word's groups of digits in half, with a multiplication that divides.
+inline fn eight_digits(upper: u64, lower: u64) -> u64 {
+  require upper < 10_000 and lower < 10_000
+  claim every k in 0..8 { byte_of(result, k) <= 9 } by bits
+  claim four_digits(result, 0) == upper by bits
+  claim four_digits(result, 4) == lower by bits
+
+  fours = upper | (lower << 32)
+  hundreds = ((fours * 10_486) >> 20) & 0x7f_0000_007f
+  twos = hundreds | ((fours - hundreds * 100) << 16)
+  tens = ((twos * 103) >> 10) & 0x000f_000f_000f_000f
+  tens | ((twos - tens * 10) << 8)
+}
+
+spec fn four_digits(word: u64, first: Int) -> Int {
+  require 0 <= first <= 4
+
+  1000 * Int(byte_of(word, first))
+    + 100 * Int(byte_of(word, first + 1))
+    + 10 * Int(byte_of(word, first + 2))
+    + Int(byte_of(word, first + 3))
+}
+
+// The number that a word's first `count` digits make.
+spec fn first_digits(word: u64, count: Int) -> Int {
+  require 0 <= count <= 8
+
+  if count == 0 {
+    0
+  } else {
+    10 * first_digits(word, count - 1) + Int(byte_of(word, count - 1))
+  }
+}
+
+proof fn digits_spell(ones: u64, zeros: Int, low: u64, number: Int) {
+  require every k in 0..8 { byte_of(ones, k) <= 9 }
+  require number == 10_000 * four_digits(ones, 0) + four_digits(ones, 4)
+  require zeros == (ones | (1 << 56)).trailing_zeros() >> 3
+  require low == ((ones >> (8 * zeros)) & 0x0f0f_0f0f_0f0f_0f0f) | 0x3030_3030_3030_3030
+
+  spec text = (low.le_bytes()[..] + u64(0).le_bytes()[..])[..8 - zeros]
+  claim text == signed_decimal(number)
+
+  prove 0 <= zeros <= 7 and (zeros == 7 or byte_of(ones, zeros) != 0)
+  prove every k in 0..8 { k >= zeros or byte_of(ones, k) == 0 }
+  prove every k in 0..8 - zeros { text[k] == '0' + byte_of(ones, zeros + k) } by {
+    digit_at(ones, zeros, k)
+  }
+
+  prove first_digits(ones, 8) == number by { unfold first_digits(ones, 8) 9 }
+  digits_read_back(ones, zeros, text)
+  one_decimal(text)
+}
+
+proof fn digit_at(ones: u64, zeros: Int, k: Int) {
+  require 0 <= zeros and 0 <= k and zeros + k < 8 and byte_of(ones, zeros + k) <= 9
+
+  spec low = ((ones >> (8 * zeros)) & 0x0f0f_0f0f_0f0f_0f0f) | 0x3030_3030_3030_3030
+  claim low.le_bytes()[k] == '0' + byte_of(ones, zeros + k) by { cases k }
+}
+
+proof fn digits_read_back(ones: u64, zeros: Int, text: [u8]) {
+  require 0 <= zeros and zeros + text.size <= 8
+  require every k in 0..8 {
+    byte_of(ones, k) <= 9 and (k >= zeros or byte_of(ones, k) == 0)
+  }
+
+  require every k in 0..text.size { text[k] == '0' + byte_of(ones, zeros + k) }
+  claim value_of_digits(text, 10) == first_digits(ones, zeros + text.size)
+  decreases zeros + text.size
+
+  if text.size > 0 {
+    digits_read_back(ones, zeros, text[..text.size - 1])
+  } else {
+    prove every count in 0..zeros + 1 { first_digits(ones, count) == 0 }
+  }
 }
 
 proof fn digits_are_text(word: u64, size: Int) {
