@@ -3,6 +3,7 @@
 
 pub module
 
+import ./meaning { Values }
 import ./quick { Op }
 import ./strand { Refusal, Strand }
 
@@ -49,6 +50,12 @@ Fault is Shown {
 }
 
 internal data Registers { strings: List<Strand> = [], numbers: List<Int> = [], max_size: Size }
+
+internal spec fn values_of(strings: [Strand], numbers: [Int]) -> Values {
+  Values { strings: strings.map(string => copy string.content()), numbers }
+}
+
+internal spec fn Registers.values(self) -> Values { values_of(@strings, @numbers) }
 
 pub type Machine {
   registers: Registers,
@@ -159,17 +166,29 @@ spec fn writes_string(instruction: Instruction, index: Int) -> Bool {
 }
 
 // Returns the label to go on from, if the instruction jumps.
-inline fn Registers.execute(edit self, instruction: Instruction) -> Label? {
+inline fn Registers.execute(edit self, instruction: Instruction) -> Label? fails Refusal | Reason {
+  spec was = (old self).values()
+  spec objection = was.objection(instruction, old @max_size)
+
+  claim succeeds == (objection is none) and @max_size == old @max_size
+  claim if succeeds {
+    @values() == was.after(instruction) and result == was.jump(instruction)
+  }
+
+  claim if fails { @values() == was }
+  claim if fails Refusal(refusal) { objection == Reason.refused(refusal) }
+  claim if fails Reason(reason) { objection == reason }
+
   // No instruction changes a string that another register holds, and a fault changes none at all.
-  tested claim @strings.size == old @strings.size
-  tested claim every index, before in old @strings {
+  claim @strings.size == old @strings.size
+  claim every index, before in old @strings {
     if fails or not writes_string(instruction, index) {
       @strings[index].content() == before.content()
     }
   }
 
-  tested claim if fails { @numbers == old @numbers }
-  tested claim if succeeds and instruction is :join(to, front, back) {
+  claim if fails { @numbers == old @numbers }
+  claim if succeeds and instruction is :join(to, front, back) {
     @string(to).content() == (old self).string(front).content() + (old self).string(back).content()
   }
 
@@ -177,7 +196,11 @@ inline fn Registers.execute(edit self, instruction: Instruction) -> Label? {
     :copy_string(to, from) => @string(to) = @string(from)
     :join(to, front, back) => @join(to, front, back)
     :cut(to, from, start, end) => @string(to) = @string(from).slice(@number(start), @number(end))
-    :char_at(to, from, at) => @string(to) = Strand("{@string(from).char_at(@number(at))}")
+    :char_at(to, from, at) => {
+      character = @string(from).char_at(@number(at))
+      proof meaning.is_character_at(@string(from).content(), @number(at), character)
+      @string(to) = Strand("{character}")
+    }
     :decimal(to, from) => @string(to) = Strand("{@number(from)}")
     :flatten(string) => @string(string).flatten()
     :size(to, from) => @number(to) = @string(from).size()

@@ -1,0 +1,112 @@
+// What the machine's instructions mean, on plain lists of bytes. The claims in machine.stet are
+// written in these terms. None of this is compiled.
+
+pub module
+
+import xxh
+
+import ./machine { Instruction, Label, NumberRegister, Reason, StringRegister }
+import ./strand { char_refusal, is_absent, offset_refusal, order_of, range_refusal }
+
+// What the registers hold. A string is just its bytes, with no form.
+pub spec data Values { strings: List<List<u8>>, numbers: List<Int> }
+
+pub spec fn Values.string(self, register: StringRegister) -> [u8] {
+  @strings.get(register.index) else []
+}
+
+pub spec fn Values.number(self, register: NumberRegister) -> Int {
+  Int.wrap(@numbers.get(register.index) else 0)
+}
+
+pub spec fn Values.with_string(self, register: StringRegister, text: [u8]) -> Values {
+  if register.index >= @strings.size { return self }
+  Values { ..self, strings: @strings.with_item_at(register.index, text) }
+}
+
+pub spec fn Values.with_number(self, register: NumberRegister, number: Int) -> Values {
+  if register.index >= @numbers.size { return self }
+  Values { ..self, numbers: @numbers.with_item_at(register.index, number) }
+}
+
+// Why `instruction` can't be carried out, if it can't.
+pub spec fn Values.objection(self, instruction: Instruction, max_size: Size) -> Reason? {
+  match instruction {
+    :join(_, front, back) => {
+      size = @string(front).size + @string(back).size
+      if size > max_size { return :refused(:too_long(max_size)) }
+      if size > strand.max_size { return :refused(:too_long(strand.max_size)) }
+    }
+    :cut(_, from, start, end) => if range_refusal(@string(from), @number(start), @number(end))
+        is some(refusal) {
+      return :refused(refusal)
+    }
+    :char_at(_, from, at) => if char_refusal(@string(from), @number(at)) is some(refusal) {
+      return :refused(refusal)
+    }
+    :find(_, from, _, start) => if offset_refusal(@string(from), @number(start)) is some(refusal) {
+      return :refused(refusal)
+    }
+    :add(_, a, b) => if not fits_an_int(@number(a) + @number(b)) { return :overflow }
+    :subtract(_, a, b) => if not fits_an_int(@number(a) - @number(b)) { return :overflow }
+    else => {}
+  }
+
+  none
+}
+
+spec fn fits_an_int(number: Int) -> Bool { Int.min_value() <= number <= Int.max_value() }
+
+// The registers after `instruction`, if there's no objection to it.
+pub spec fn Values.after(self, instruction: Instruction) -> Values {
+  match instruction {
+    :copy_string(to, from) => @with_string(to, @string(from))
+    :join(to, front, back) => @with_string(to, @string(front) + @string(back))
+    :cut(to, from, start, end) =>
+      @with_string(to, part_of(@string(from), @number(start), @number(end)))
+    :char_at(to, from, at) => @with_string(to, character_at(@string(from), @number(at)))
+    :decimal(to, from) => @with_string(to, signed_decimal(@number(from)))
+    :size(to, from) => @with_number(to, @string(from).size)
+    :find(to, from, needle, start) =>
+      @with_number(to, first_match(@string(from), @string(needle), @number(start)))
+    :compare(to, a, b) => @with_number(to, order_of(@string(a), @string(b)))
+    :hash(to, from) => @with_number(to, Int.wrap(xxh.xxh64_spec(@string(from), 0)))
+    :copy_number(to, from) => @with_number(to, @number(from))
+    :add(to, a, b) => @with_number(to, @number(a) + @number(b))
+    :subtract(to, a, b) => @with_number(to, @number(a) - @number(b))
+    :flatten(_) | :jump(_) | :jump_if_equal(_, _, _) | :jump_if_less(_, _, _) => self
+  }
+}
+
+// The label that `instruction` jumps to, if it does.
+pub spec fn Values.jump(self, instruction: Instruction) -> Label? {
+  match instruction {
+    :jump(label) => label
+    :jump_if_equal(a, b, label) if @number(a) == @number(b) => label
+    :jump_if_less(a, b, label) if @number(a) < @number(b) => label
+    else => none
+  }
+}
+
+spec fn part_of(text: [u8], start: Int, end: Int) -> [u8] {
+  if 0 <= start <= end <= text.size { text[start..end] } else { [] }
+}
+
+pub spec fn character_at(text: [u8], at: Int) -> [u8] {
+  if 0 <= at < text.size { part_of(text, at, at + utf8_width(text[at])) } else { [] }
+}
+
+// The first offset from `start` on at which `needle` occurs, or -1.
+pub spec fn first_match(text: [u8], needle: [u8], start: Int) -> Int {
+  claim result == -1 or (start <= result and appears_at(text, needle, result))
+  claim is_absent(text, needle, start, if result == -1 { text.size + 1 } else { result })
+  decreases max(text.size + 1 - start, 0)
+
+  if start > text.size { return -1 }
+  if appears_at(text, needle, start) { start } else { first_match(text, needle, start + 1) }
+}
+
+internal proof fn is_character_at(text: [u8], at: Int, character: Char) {
+  require appears_at(text, "{character}", at)
+  claim character_at(text, at) == "{character}" and at < text.size and text.is_boundary(at)
+}
