@@ -3,7 +3,7 @@
 
 pub module
 
-import ./meaning { Values }
+import ./meaning { Program, Run, State, Steps, Values }
 import ./quick { Op }
 import ./strand { Refusal, Strand }
 
@@ -64,6 +64,20 @@ pub type Machine {
   label_positions: List<Size?> = [],
   position: Size = 0,
 }
+  claim quick.stand_for(@ops, @code, @label_positions)
+
+pub spec fn Machine.program(self) -> Program {
+  Program { code: @code, label_positions: @label_positions, max_size: @registers.max_size }
+}
+
+pub spec fn Machine.state(self) -> State {
+  State { values: @registers.values(), position: @position }
+}
+
+// Whether `fault` says just why the machine can't go on, and where.
+pub spec fn Machine.has_fault(self, fault: Fault) -> Bool {
+  fault.position == @position and @program().fault_in(@state()) == fault.reason
+}
 
 pub type Progress = finished | paused
 
@@ -112,20 +126,54 @@ pub fn Machine.place(edit self, label: Label) {
 // Runs from where the machine last stopped to the end of the program. After a fault it stays at
 // that instruction, which has changed nothing.
 pub fn Machine.run(edit self) fails Fault {
+  spec program = (old self).program()
+  spec start = (old self).state()
+
+  claim @program() == program
+  claim any steps: Steps { program.after(start, steps.count) == @state() }
+  claim if succeeds { @state().position == program.code.size }
+  claim if fails fault { @has_fault(fault) }
+
+  var progress: ProofOnly<Run> = proof_only(Run { program, start, steps: 0 })
   loop {
-    @position = quick.run(@ops, @position, edit @registers)
+    invariant @program() == program and progress.program == program and progress.start == start
+    invariant progress.is_at(@state())
+
+    @position = quick.run(@ops, @position, edit @registers, edit progress)
+    proof meaning.has_reached(progress, @state())
     if @position == @code.size { return }
     @step()
+    progress = proof_only(Run { ..progress, steps: progress.steps + 1 })
   }
 }
 
 // Like `run`, but pauses after `steps` instructions, so that a script can't loop forever.
 pub fn Machine.run_for(edit self, steps: Size) -> Progress fails Fault {
-  var left: Int = steps
+  spec program = (old self).program()
+  spec start = (old self).state()
+
+  claim @program() == program
+  claim any taken in 0..=steps {
+    program.after(start, taken) == @state() and (succeeds or taken < steps)
+  }
+
+  claim if succeeds {
+    (result == :finished) == (@state().position == program.code.size)
+  }
+
+  claim if succeeds and result == :paused { program.after(start, steps) == @state() }
+  claim if fails fault { @has_fault(fault) }
+
+  var left: Int = steps, progress: ProofOnly<Run> = proof_only(Run { program, start, steps: 0 })
   loop {
-    @position = quick.run_for(@ops, @position, edit @registers, edit left)
+    invariant @program() == program and progress.program == program and progress.start == start
+    invariant progress.is_at(@state()) and progress.steps == steps - left and left >= 0
+    decreases left
+
+    @position = quick.run_for(@ops, @position, edit @registers, edit left, edit progress)
     if @position == @code.size or left == 0 { break }
     @step()
+    progress = proof_only(Run { ..progress, steps: progress.steps + 1 })
     left -= 1
   }
 
@@ -134,6 +182,10 @@ pub fn Machine.run_for(edit self, steps: Size) -> Progress fails Fault {
 
 // Runs one instruction the plain way, and prepares it so that the fast loop can run it next time.
 fn Machine.step(edit self) fails Fault {
+  claim @program() == (old self).program()
+  claim if succeeds { @program().next((old self).state()) == @state() }
+  claim if fails fault { @state() == (old self).state() and @has_fault(fault) }
+
   if @ops[@position] is :unprepared {
     @ops[@position] = quick.prepare(@code[@position..], @label_positions)
   }

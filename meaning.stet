@@ -106,7 +106,68 @@ pub spec fn first_match(text: [u8], needle: [u8], start: Int) -> Int {
   if appears_at(text, needle, start) { start } else { first_match(text, needle, start + 1) }
 }
 
+pub spec data Program { code: List<Instruction>, label_positions: List<Size?>, max_size: Int }
+  where 0 <= max_size <= Size.largest()
+
+pub spec fn Program.position_of(self, label: Label) -> Int? {
+  if @label_positions.get(label.index) is some(placed) and placed is some(position) {
+    position
+  } else {
+    none
+  }
+}
+
+pub spec data State { values: Values, position: Int }
+
+// Why the instruction that `state` is at can't be carried out, if it can't.
+pub spec fn Program.fault_in(self, state: State) -> Reason? {
+  instruction = @code.get(state.position) else return none
+  if state.values.objection(instruction, @max_size) is some(reason) { return reason }
+  if state.values.jump(instruction) is some(label) and @position_of(label) is none {
+    return :label_not_placed
+  }
+
+  none
+}
+
+// The state after one instruction. It's none at the end of the program, and at a fault.
+pub spec fn Program.next(self, state: State) -> State? {
+  instruction = @code.get(state.position) else return none
+  if @fault_in(state) is not none { return none }
+  position = match state.values.jump(instruction) {
+    some(label) => try @position_of(label)
+    none => state.position + 1
+  }
+
+  State { values: state.values.after(instruction), position }
+}
+
+// The state after `steps` instructions, if the program gets that far.
+pub spec fn Program.after(self, start: State, steps: Int) -> State? {
+  decreases max(steps, 0)
+
+  if steps <= 0 { return start }
+  @next(try @after(start, steps - 1))
+}
+
+// A number of steps, which needn't fit in an Int.
+pub spec data Steps { count: Int }
+
+// How far a run has got. The code hands one of these along, for its proofs alone.
+internal spec data Run { program: Program, start: State, steps: Int }
+
+internal spec fn Run.is_at(self, state: State) -> Bool {
+  @steps >= 0 and @program.after(@start, @steps) == state
+}
+
 internal proof fn is_character_at(text: [u8], at: Int, character: Char) {
   require appears_at(text, "{character}", at)
   claim character_at(text, at) == "{character}" and at < text.size and text.is_boundary(at)
+}
+
+internal proof fn has_reached(run: Run, state: State) {
+  require run.is_at(state)
+  claim any steps: Steps { run.program.after(run.start, steps.count) == state }
+
+  prove run.program.after(run.start, Steps { count: run.steps }.count) == state
 }

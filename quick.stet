@@ -2,7 +2,8 @@
 // else, including every fault, which it leaves to the plain code in machine.stet.
 
 import ./forms/short { Block }
-import ./machine { Instruction, Label, Registers }
+import ./machine { Instruction, Label, Registers, values_of }
+import ./meaning { Program, Run, State }
 import ./strand { Strand }
 
 // An instruction whose label has been looked up, or a common pair of them. The second of a pair
@@ -29,8 +30,82 @@ pub type Op =
   | jump_if_equal(u32, u32, u32)
   | jump_if_less(u32, u32, u32)
 
+// Whether `op` does the work of the first instruction of `code`, or of the first two.
+pub spec fn Op.stands_for(self, code: [Instruction], labels: [Size?]) -> Bool {
+  first = code.first() else return false
+  match self {
+    :unprepared | :plain => true
+    :copy_string(r, s) => first is :copy_string(to, from) and to.index == r and from.index == s
+    :append(r, s) =>
+      first is :join(to, front, back) and to.index == r and front.index == r and back.index == s
+    :append_and_copy(r, s, t) => first is :join(sum, front, back)
+      and sum.index == t
+      and front.index == r
+      and back.index == s
+      and t != r
+      and code.size > 1
+      and code[1] is :copy_string(to, from)
+      and to.index == r
+      and from.index == t
+    :cut(r, s, m, n) => first is :cut(to, from, start, end)
+      and to.index == r
+      and from.index == s
+      and start.index == m
+      and end.index == n
+    :truncate(r, m, n) => first is :cut(to, from, start, end)
+      and to.index == r
+      and from.index == r
+      and start.index == m
+      and end.index == n
+    :char_at(r, s, n) =>
+      first is :char_at(to, from, at) and to.index == r and from.index == s and at.index == n
+    :decimal(r, n) => first is :decimal(to, from) and to.index == r and from.index == n
+    :size(r, s) => first is :size(to, from) and to.index == r and from.index == s
+    :find(r, s, t, n) => first is :find(to, from, needle, start)
+      and to.index == r
+      and from.index == s
+      and needle.index == t
+      and start.index == n
+    :compare(r, s, t) =>
+      first is :compare(to, a, b) and to.index == r and a.index == s and b.index == t
+    :compare_and_jump_if_equal(r, s, t, n, goal) => first is :compare(to, a, b)
+      and to.index == r
+      and a.index == s
+      and b.index == t
+      and code.size > 1
+      and code[1] is :jump_if_equal(order, other, label)
+      and order.index == r
+      and other.index == n
+      and is_at(label, goal, labels)
+    :hash(r, s) => first is :hash(to, from) and to.index == r and from.index == s
+    :copy_number(r, n) => first is :copy_number(to, from) and to.index == r and from.index == n
+    :add(r, m, n) => first is :add(to, a, b) and to.index == r and a.index == m and b.index == n
+    :subtract(r, m, n) =>
+      first is :subtract(to, a, b) and to.index == r and a.index == m and b.index == n
+    :jump(goal) => first is :jump(label) and is_at(label, goal, labels)
+    :jump_if_equal(m, n, goal) => first is :jump_if_equal(a, b, label)
+      and a.index == m
+      and b.index == n
+      and is_at(label, goal, labels)
+    :jump_if_less(m, n, goal) => first is :jump_if_less(a, b, label)
+      and a.index == m
+      and b.index == n
+      and is_at(label, goal, labels)
+  }
+}
+
+spec fn is_at(label: Label, goal: Int, labels: [Size?]) -> Bool {
+  label.index < labels.size and labels[label.index] is some(position) and position == goal
+}
+
+pub spec fn stand_for(ops: [Op], code: [Instruction], labels: [Size?]) -> Bool {
+  ops.size == code.size and every at, op in ops { op.stands_for(code[at..], labels) }
+}
+
 // Returns the Op for the first instruction of `code`.
 pub fn prepare(code: [Instruction], label_positions: [Size?]) -> Op {
+  claim if code.size > 0 { result.stands_for(code, label_positions) }
+
   pair(code, label_positions) else single(code[0], label_positions) else :plain
 }
 
@@ -92,7 +167,29 @@ fn single(instruction: Instruction, labels: [Size?]) -> Op? {
 }
 
 // Runs from `start` on, and returns the position of the first instruction that it didn't run.
-pub fn run(ops: [Op], start: Size, edit registers: Registers) -> Size {
+pub fn run(
+  ops: [Op],
+  start: Size,
+  edit registers: Registers,
+  edit progress: ProofOnly<Run>,
+) -> Size {
+  proved require stand_for(ops, progress.program.code, progress.program.label_positions)
+  proved require progress.program.max_size == registers.max_size
+  proved require progress.is_at(State {
+    values: values_of(registers.strings, registers.numbers),
+    position: start,
+  })
+
+  claim progress.program == (old progress).program and progress.start == (old progress).start
+  claim progress.is_at(State {
+    values: values_of(registers.strings, registers.numbers),
+    position: result,
+  })
+
+  claim registers.strings.size == old registers.strings.size
+    and registers.numbers.size == old registers.numbers.size
+  claim registers.max_size == old registers.max_size
+
   var steps = 0
   run_ops(
     ops,
@@ -102,11 +199,37 @@ pub fn run(ops: [Op], start: Size, edit registers: Registers) -> Size {
     min(registers.max_size, strand.max_size),
     edit steps,
     false,
+    edit progress,
   )
 }
 
 // Like `run`, but takes each instruction off `steps`, and stops before it could use them all up.
-pub fn run_for(ops: [Op], start: Size, edit registers: Registers, edit steps: Int) -> Size {
+pub fn run_for(
+  ops: [Op],
+  start: Size,
+  edit registers: Registers,
+  edit steps: Int,
+  edit progress: ProofOnly<Run>,
+) -> Size {
+  proved require stand_for(ops, progress.program.code, progress.program.label_positions)
+  proved require progress.program.max_size == registers.max_size
+  proved require progress.is_at(State {
+    values: values_of(registers.strings, registers.numbers),
+    position: start,
+  })
+
+  claim progress.program == (old progress).program and progress.start == (old progress).start
+  claim progress.is_at(State {
+    values: values_of(registers.strings, registers.numbers),
+    position: result,
+  })
+
+  claim registers.strings.size == old registers.strings.size
+    and registers.numbers.size == old registers.numbers.size
+  claim registers.max_size == old registers.max_size
+  claim steps + progress.steps == old steps + (old progress).steps
+    and min(old steps, 0) <= steps <= old steps
+
   run_ops(
     ops,
     start,
@@ -115,6 +238,7 @@ pub fn run_for(ops: [Op], start: Size, edit registers: Registers, edit steps: In
     min(registers.max_size, strand.max_size),
     edit steps,
     true,
+    edit progress,
   )
 }
 
@@ -126,10 +250,29 @@ inline fn run_ops(
   limit: Size,
   edit steps: Int,
   counts_steps: Bool,
+  edit progress: ProofOnly<Run>,
 ) -> Size {
+  proved require stand_for(ops, progress.program.code, progress.program.label_positions)
+  proved require limit == min(progress.program.max_size, strand.max_size)
+  proved require progress.is_at(State { values: values_of(strings, numbers), position: start })
+  claim progress.program == (old progress).program and progress.start == (old progress).start
+  claim progress.is_at(State { values: values_of(strings, numbers), position: result })
+  claim strings.size == old strings.size and numbers.size == old numbers.size
+  claim if counts_steps { steps + progress.steps == old steps + (old progress).steps }
+  claim min(old steps, 0) <= steps <= old steps
+
   var at: Int = start, cursor = Cursor {}
   while ops.get(at) is some(op) {
+    invariant progress.program == (old progress).program and progress.start == (old progress).start
+    invariant progress.is_at(State { values: values_of(strings, numbers), position: at })
+    invariant strings.size == old strings.size and numbers.size == old numbers.size
+    invariant if counts_steps { steps + progress.steps == old steps + (old progress).steps }
+    invariant min(old steps, 0) <= steps <= old steps
+    invariant cursor.is_fresh(strings)
+
     if counts_steps and steps < 2 { break }
+    spec before = State { values: values_of(strings, numbers), position: at }
+    prove op.stands_for(progress.program.code[at..], progress.program.label_positions)
     var next = at + 1
     match op {
       :unprepared | :plain => break
@@ -158,6 +301,7 @@ inline fn run_ops(
       }
       :char_at(to, from, offset) => {
         character = cursor.char_at(strings, from, numbers[offset]) else break
+        proof meaning.is_character_at(strings[from].content(), numbers[offset], character)
         if not strings[to].set_block(Block.of_char(character)) { break }
       }
       :decimal(to, from) => {
@@ -184,6 +328,10 @@ inline fn run_ops(
       :jump_if_less(a, b, goal) => if numbers[a] < numbers[b] { next = goal }
     }
 
+    spec after = State { values: values_of(strings, numbers), position: next }
+    prove op.goes(progress.program, before, after)
+    proof goes_on(progress, op, before, after)
+    progress = proof_only(Run { ..progress, steps: progress.steps + op.steps() })
     at = next
     if counts_steps { steps -= 1 }
   }
@@ -191,14 +339,46 @@ inline fn run_ops(
   at
 }
 
+// How many instructions an Op stands for.
+spec fn Op.steps(self) -> Int {
+  if self is :append_and_copy(_, _, _) | :compare_and_jump_if_equal(_, _, _, _, _) { 2 } else { 1 }
+}
+
+// Whether that many instructions take `program` from `before` to `after`.
+spec fn Op.goes(self, program: Program, before: State, after: State) -> Bool {
+  next = program.next(before) else return false
+  if @steps() == 1 { next == after } else { program.next(next) == after }
+}
+
+proof fn goes_on(progress: Run, op: Op, before: State, after: State) {
+  require progress.is_at(before) and op.goes(progress.program, before, after)
+  claim Run { ..progress, steps: progress.steps + op.steps() }.is_at(after)
+
+  prove progress.program.after(progress.start, progress.steps + 1) == progress.program.next(before)
+}
+
 // Returns false, and changes nothing, unless the piece is inline and the result is well under
 // `limit`.
 inline fn append(edit strings: [Strand], to: u32, back: u32, limit: Size) -> Bool {
+  require to < strings.size and back < strings.size
+  claim strings.size == old strings.size and strings[to].keeps_settled((old strings)[to])
+  claim every index, string in strings { index == to or identical(string, (old strings)[index]) }
+  claim strings[to].content()
+    == (old strings)[to].content() + if result { (old strings)[back].content() } else { [] }
+  claim if result { strings[to].content().size <= limit }
+
   if strings[back].block() is some(piece) and strings[to].append_block(piece, limit) { return true }
   append_short(edit strings, to, back, limit)
 }
 
 fn append_short(edit strings: [Strand], to: u32, back: u32, limit: Size) -> Bool {
+  require to < strings.size and back < strings.size
+  claim strings.size == old strings.size and strings[to].keeps_settled((old strings)[to])
+  claim every index, string in strings { index == to or identical(string, (old strings)[index]) }
+  claim strings[to].content()
+    == (old strings)[to].content() + if result { (old strings)[back].content() } else { [] }
+  claim if result { strings[to].content().size <= limit }
+
   to != back and strings.edit_two(to, back, (string, piece) => string.append_to_rope(piece, limit))
 }
 
@@ -209,11 +389,26 @@ const window_size = 128
 // inside its value, so only replacing the whole string can make them stale.
 type Cursor { register: Int = -1, start: Size = 0, window: [u8; window_size] = [0; window_size] }
 
+spec fn Cursor.is_fresh(self, strings: [Strand]) -> Bool {
+  @register == -1 or (0 <= @register < strings.size and @is_in(strings[@register]))
+}
+
+spec fn Cursor.is_in(self, string: Strand) -> Bool {
+  @start + window_size <= string.settled().size
+    and @window[..] == string.settled()[@start..@start + window_size]
+}
+
 inline fn Cursor.forget(edit self, register: u32) {
   if @register == register { @register = -1 }
 }
 
 inline fn Cursor.char_at(edit self, strings: [Strand], register: u32, at: Int) -> Char? {
+  proved require @is_fresh(strings)
+  claim @is_fresh(strings)
+  claim if result is some(character) {
+    register < strings.size and appears_at(strings[register].content(), "{character}", at)
+  }
+
   if @register == register and @start <= at <= @start + (window_size - 4) {
     return char_in(@window, at - @start)
   }
@@ -222,6 +417,9 @@ inline fn Cursor.char_at(edit self, strings: [Strand], register: u32, at: Int) -
 }
 
 fn Cursor.move_to(edit self, string: Strand, register: u32, at: Int) -> Char? {
+  claim identical(self, old self) or (@register == register and @is_in(string))
+  claim if result is some(character) { appears_at(string.content(), "{character}", at) }
+
   if not 0 <= at < string.size() { return none }
   run = string.run_at(at)
   if run.size >= window_size {
@@ -232,5 +430,10 @@ fn Cursor.move_to(edit self, string: Strand, register: u32, at: Int) -> Char? {
 }
 
 inline fn char_in(bytes: [u8], at: Size) -> Char? {
-  if bytes[at] < 0x80 { Char(bytes[at]) } else { bytes.decode_char(at)?.0 }
+  claim if result is some(character) { appears_at(bytes, "{character}", at) }
+
+  if bytes[at] < 0x80 { return Char(bytes[at]) }
+  (character, _) = try bytes.decode_char(at)
+  prove Int(character) == utf8_point(bytes, at)
+  character
 }

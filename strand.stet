@@ -162,6 +162,7 @@ internal inline fn Strand.run_at(self, at: Size) -> [u8] {
   require at < @size()
   claim 0 < result.size <= @size() - at and result == @content()[at..at + result.size]
   claim @content().is_boundary(at + result.size)
+  claim result.size <= inline_capacity or at + result.size <= @settled().size
 
   match @storage {
     :inline(small) => small.bytes()[at..]
@@ -591,11 +592,32 @@ fn Strand.copy_bytes(self, start: Size, end: Size, edit out: List<u8>) {
 // The rest are shortcuts, for the cases that need no allocation and no call. Each returns none or
 // false, and changes nothing, if it doesn't apply.
 
+// The bytes that aren't inside the value. No shortcut changes those.
+internal spec fn Strand.settled(self) -> [u8] {
+  claim result.size <= @content().size and result == @content()[..result.size]
+
+  match @storage {
+    :inline(_) => []
+    :rope(joined) => joined.content()[..joined.settled_size()]
+    else => @content()
+  }
+}
+
+internal spec fn Strand.keeps_settled(self, before: Strand) -> Bool {
+  before.settled().size <= @settled().size
+    and @settled()[..before.settled().size] == before.settled()
+}
+
 internal inline fn Strand.block(self) -> Block? {
+  claim if result is some(text) { text.bytes() == @content() }
+
   if @storage is :inline(small) { small.block() } else { none }
 }
 
 internal inline fn Strand.set_block(edit self, text: Block) -> Bool {
+  claim @content() == if result { text.bytes() } else { (old self).content() }
+  claim @keeps_settled(old self)
+
   if edit @storage is :inline(small) {
     small.set(text)
     return true
@@ -606,6 +628,10 @@ internal inline fn Strand.set_block(edit self, text: Block) -> Bool {
 
 // It doesn't apply if the result might be longer than `limit`.
 internal inline fn Strand.append_block(edit self, piece: Block, limit: Size) -> Bool {
+  claim @content() == (old self).content() + if result { piece.bytes() } else { [] }
+  claim if result { @content().size <= limit }
+  claim @keeps_settled(old self)
+
   if edit @storage is :rope(joined) { return joined.append_block(piece, limit) }
   if edit @storage is :inline(small) {
     return inline_capacity <= limit and small.append_block(piece)
@@ -615,10 +641,18 @@ internal inline fn Strand.append_block(edit self, piece: Block, limit: Size) -> 
 }
 
 internal inline fn Strand.block_slice(self, start: Int, end: Int) -> Block? {
+  claim if result is some(part) {
+    range_refusal(@content(), start, end) is none and part.bytes() == @content()[start..end]
+  }
+
   if @storage is :inline(small) { small.block_slice(start, end) } else { none }
 }
 
 internal inline fn Strand.quick_truncate(edit self, end: Int) -> Bool {
+  claim if result { range_refusal((old self).content(), 0, end) is none }
+  claim @content() == if result { (old self).content()[..end] } else { (old self).content() }
+  claim @keeps_settled(old self)
+
   if edit @storage is :rope(joined) and end > largest_copied_slice and joined.can_end_in_tail(end) {
     joined.end_in_tail(end)
     return true
@@ -629,6 +663,10 @@ internal inline fn Strand.quick_truncate(edit self, end: Int) -> Bool {
 
 // It doesn't apply if the result would be longer than `limit`. This one may allocate.
 internal inline fn Strand.append_to_rope(edit self, piece: Strand, limit: Size) -> Bool {
+  claim @content() == (old self).content() + if result { piece.content() } else { [] }
+  claim if result { @content().size <= limit }
+  claim @keeps_settled(old self)
+
   :inline(small) = piece.storage else return false
   if edit @storage is :rope(joined) and joined.size() + small.length() <= limit {
     joined.append_short(small)

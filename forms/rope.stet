@@ -80,6 +80,9 @@ pub spec fn Rope.content(self) -> [u8] {
   @body.content()[@start..@start + @shared_size] + @tail.bytes()
 }
 
+// The size of the part that's in the body, which appending and cutting the tail leave alone.
+pub spec fn Rope.settled_size(self) -> Int { @shared_size }
+
 inline fn Rope.new(take body: Body, take tail: Short<tail_capacity>) -> Rope {
   claim result.content() == body.content() + tail.bytes()
 
@@ -109,13 +112,15 @@ inline fn Rope.parts(self) -> Parts { @body.parts(@start, @start + @shared_size)
 // Appends `piece`, if the tail has room for it and can't pass `limit`. Returns whether it did.
 pub inline fn Rope.append_block(edit self, piece: Block, limit: Size) -> Bool {
   claim @content() == (old self).content() + if result { piece.bytes() } else { [] }
-  claim if result { @size() <= limit }
+  claim if result { @content().size <= limit }
+  claim @settled_size() == (old self).settled_size()
 
   @shared_size <= limit - tail_capacity and @tail.append_block(piece)
 }
 
 pub inline fn Rope.append_short<other>(edit self, piece: Short<other>) {
   claim @content() == (old self).content() + piece.bytes()
+  claim @settled_size() >= (old self).settled_size()
 
   if piece.length() > tail_capacity { return @settle(piece.str()) }
   if @tail.length() + max(piece.length(), block_size) > tail_capacity { @settle("") }
@@ -264,6 +269,7 @@ pub inline fn Rope.run_at(self, at: Size) -> [u8] {
   require at < @size()
   claim 0 < result.size <= @size() - at and result == @content()[at..at + result.size]
   claim @content().is_boundary(at + result.size)
+  claim result.size <= tail_capacity or at + result.size <= @settled_size()
 
   if at >= @shared_size { return @tail.bytes()[at - @shared_size..] }
   @body.run_at(@start + at).first_items(@shared_size - at)
@@ -353,6 +359,7 @@ pub inline fn Rope.can_end_in_tail(self, end: Int) -> Bool {
 pub inline fn Rope.end_in_tail(edit self, end: Int) {
   require @can_end_in_tail(end)
   claim @content() == (old self).content()[..end]
+  claim @settled_size() == (old self).settled_size()
 
   @tail.truncate(end - @shared_size)
 }

@@ -15,7 +15,7 @@ pub type Block { low: u64, high: u64, size: Int where 0 <= it <= block_size }
 pub spec fn Block.bytes(self) -> [u8] { (@low.le_bytes()[..] + @high.le_bytes()[..])[..@size] }
 
 pub inline fn Block.of_char(character: Char) -> Block {
-  claim result.bytes() == Text.from_chars([character]).bytes
+  claim result.bytes() == "{character}".bytes
 
   code = u64(Int(character))
   if code < 0x80 { return Block { low: code, high: 0, size: 1 } }
