@@ -361,6 +361,7 @@ proof fn goes_on(progress: Run, op: Op, before: State, after: State) {
 // `limit`.
 inline fn append(edit strings: [Strand], to: u32, back: u32, limit: Size) -> Bool {
   require to < strings.size and back < strings.size
+  proved require limit <= strand.max_size
   claim strings.size == old strings.size and strings[to].keeps_settled((old strings)[to])
   claim every index, string in strings { index == to or identical(string, (old strings)[index]) }
   claim strings[to].content()
@@ -373,6 +374,7 @@ inline fn append(edit strings: [Strand], to: u32, back: u32, limit: Size) -> Boo
 
 fn append_short(edit strings: [Strand], to: u32, back: u32, limit: Size) -> Bool {
   require to < strings.size and back < strings.size
+  proved require limit <= strand.max_size
   claim strings.size == old strings.size and strings[to].keeps_settled((old strings)[to])
   claim every index, string in strings { index == to or identical(string, (old strings)[index]) }
   claim strings[to].content()

@@ -3,6 +3,10 @@
 
 pub module
 
+// Each public call also claims that it reaches no `panic`. That leaves out running out of stack,
+// but the only recursion goes down a tree, which is at most 48 levels high.
+must only panic explicitly
+
 import masks
 import xxh
 
@@ -31,7 +35,7 @@ pub type Strand { storage: Storage }
 // The string's bytes. The claims below are written in terms of these, so they hold in every form.
 pub spec fn Strand.content(self) -> [u8] {
   // No string holds half of a character.
-  claim is_utf8(result)
+  claim is_utf8(result) and result.size <= max_size
 
   match @storage {
     :inline(small) => small.bytes()
@@ -76,6 +80,7 @@ pub spec fn char_refusal(text: [u8], at: Int) -> Refusal? {
 // Copies `text` into a new string.
 pub inline fn Strand.new(text: Str = "") -> Strand {
   claim result.content() == text.bytes
+  claim never panics
 
   if text.size <= inline_capacity { return Strand { storage: :inline(Short.of(text)) } }
   Strand { storage: :flat(Frozen.of(copy text)) }
@@ -105,6 +110,7 @@ pub fn Strand.form(self) -> Form {
 // Returns the size in bytes, in constant time.
 pub inline fn Strand.size(self) -> Size {
   claim result == @content().size
+  claim never panics
 
   match @storage {
     :inline(small) => small.length()
@@ -117,6 +123,8 @@ pub inline fn Strand.size(self) -> Size {
 // Returns a copy of the characters.
 pub fn Strand.text(self) -> Text {
   claim result.bytes == @content()
+  claim never panics except ["deep recursion"]
+  claim terminates
 
   match @storage {
     :inline(small) => small.str()
@@ -130,6 +138,7 @@ pub fn Strand.text(self) -> Text {
 pub fn Strand.flat_text(self) -> Str? {
   claim (result is none) == (@form() == :rope)
   claim if result is some(text) { text.bytes == @content() }
+  claim never panics
 
   match @storage {
     :inline(small) => small.str()
@@ -143,6 +152,8 @@ pub fn Strand.flat_text(self) -> Str? {
 // one's buffer is extended, so a loop that appends and flattens still takes linear time.
 pub fn Strand.flatten(edit self) {
   claim @content() == (old self).content() and @form() != :rope
+  claim never panics except ["deep recursion"]
+  claim terminates
 
   :rope(joined) = @storage else return
   buffer = joined.leading_buffer() else {
@@ -150,6 +161,7 @@ pub fn Strand.flatten(edit self) {
     return
   }
 
+  proof utf8_match(joined.content(), buffer.bytes, 0)
   rest = joined.text(buffer.size, joined.size())
   self = Strand()  // The rope has to let go of the buffer first, or that would be copied.
   var text = buffer.into_owned()
@@ -175,6 +187,8 @@ internal inline fn Strand.run_at(self, at: Size) -> [u8] {
 // Returns true if a character starts at `at`, or the string ends there.
 pub fn Strand.is_boundary(self, at: Int) -> Bool {
   claim result == @content().is_boundary(at)
+  claim never panics
+  claim terminates
 
   if not 0 < at < @size() { return at == 0 or at == @size() }
   not is_continuation(@run_at(at)[0])
@@ -196,6 +210,8 @@ pub inline fn Strand.slice(self, start: Int, end: Int) -> Strand fails Refusal {
   claim succeeds == (start <= end and @content().is_boundary(start) and @content().is_boundary(end))
   claim if succeeds { result.content() == @content()[start..end] }
   claim if fails refusal { range_refusal(@content(), start, end) == refusal }
+  claim never panics except ["deep recursion"]
+  claim terminates
 
   if @storage is :inline(small) and small.slice(start, end) is some(part) {
     return Strand { storage: :inline(part) }
@@ -259,6 +275,8 @@ pub inline fn Strand.char_at(self, at: Int) -> Char fails Refusal {
   claim succeeds == (at < @content().size and @content().is_boundary(at))
   claim if succeeds { appears_at(@content(), "{result}", at) }
   claim if fails refusal { char_refusal(@content(), at) == refusal }
+  claim never panics
+  claim terminates
 
   if not 0 <= at < @size() { fail :out_of_range(at) }
   run = @run_at(at)
@@ -275,6 +293,8 @@ pub inline fn Strand.join(take self, take piece: Strand) -> Strand fails Refusal
 
   claim if whole.size > max_size { fails :too_long(max_size) } else { succeeds }
   claim if succeeds { result.content() == whole }
+  claim never panics except ["deep recursion"]
+  claim terminates
 
   @append(piece)
   self
@@ -286,6 +306,8 @@ pub inline fn Strand.append(edit self, piece: Strand) fails Refusal {
 
   claim if whole.size > max_size { fails :too_long(max_size) } else { succeeds }
   claim @content() == if succeeds { whole } else { (old self).content() }
+  claim never panics except ["deep recursion"]
+  claim terminates
 
   if piece.block() is some(text) and @append_block(text, max_size) { return }
   @append_any(piece)
@@ -321,6 +343,8 @@ pub fn Strand.prepend(edit self, piece: Strand) fails Refusal {
 
   claim if whole.size > max_size { fails :too_long(max_size) } else { succeeds }
   claim @content() == if succeeds { whole } else { (old self).content() }
+  claim never panics except ["deep recursion"]
+  claim terminates
 
   @check_room(piece)
   if piece.small_text() is some(text) { return @prepend_small(text) }
@@ -333,6 +357,7 @@ fn Strand.check_room(self, piece: Strand) fails Refusal {
 
 // Joins two strings that are too large to be copied.
 fn concatenate(front: Strand, back: Strand) -> Strand {
+  proved require front.content().size + back.content().size <= max_size
   claim result.content() == front.content() + back.content()
 
   if front.storage is :rope(first) and back.storage is :rope(last) {
@@ -350,6 +375,7 @@ inline fn Strand.small_text(self) -> Str? {
 // Only a small buffer is edited, since that copies all of it if someone else holds it too.
 fn Strand.append_small(edit self, piece: Str) {
   require piece.size <= piece_capacity
+  proved require @content().size + piece.size <= max_size
   claim @content() == (old self).content() + piece.bytes
 
   if piece.is_empty() { return }
@@ -360,6 +386,7 @@ fn Strand.append_small(edit self, piece: Str) {
 
 fn Strand.prepend_small(edit self, piece: Str) {
   require piece.size <= piece_capacity
+  proved require @content().size + piece.size <= max_size
   claim @content() == piece.bytes + (old self).content()
 
   if piece.is_empty() { return }
@@ -389,6 +416,8 @@ fn Strand.to_rope(self) -> Rope {
 // Returns -1, 0 or 1 as this string sorts before, with or after `other`, by code points.
 pub inline fn Strand.compare(self, other: Strand) -> Int {
   claim result == order_of(@content(), other.content())
+  claim never panics
+  claim terminates
 
   if @storage is :inline(ours) and other.storage is :inline(theirs) { return ours.compare(theirs) }
   @compare_runs(other)
@@ -427,6 +456,8 @@ fn Strand.compare_runs(self, other: Strand) -> Int {
 pub Strand is Equal {
   inline fn equals(self, other: Self) -> Bool {
     claim result == (@content() == other.content())
+    claim never panics
+    claim terminates
 
     if @storage is :inline(ours) and other.storage is :inline(theirs) { return ours.equals(theirs) }
     @size() == other.size() and @compare_runs(other) == 0
@@ -440,6 +471,8 @@ Strand is Shown {
 // Returns the XXH64 hash of the bytes. It's not for use against an attacker.
 pub inline fn Strand.hash(self, seed: u64 = 0) -> u64 {
   claim result == xxh.xxh64_spec(@content(), seed)
+  claim never panics
+  claim terminates
 
   if @storage is :inline(small) and small.quick_hash(seed) is some(hash) { return hash }
   @hash_runs(seed)
@@ -475,6 +508,8 @@ pub inline fn Strand.find(self, needle: Strand, start: Int = 0) -> Size? fails R
   claim succeeds == @content().is_boundary(start)
   claim if succeeds { is_first_match(result, @content(), needle.content(), start) }
   claim if fails refusal { offset_refusal(@content(), start) == refusal }
+  claim never panics except ["deep recursion"]
+  claim terminates
 
   if @storage is :inline(small) and needle.only_byte() is some(byte) and small.is_boundary(start) {
     return small.find(byte, start)
@@ -628,6 +663,7 @@ internal inline fn Strand.set_block(edit self, text: Block) -> Bool {
 
 // It doesn't apply if the result might be longer than `limit`.
 internal inline fn Strand.append_block(edit self, piece: Block, limit: Size) -> Bool {
+  proved require limit <= max_size
   claim @content() == (old self).content() + if result { piece.bytes() } else { [] }
   claim if result { @content().size <= limit }
   claim @keeps_settled(old self)
@@ -663,6 +699,7 @@ internal inline fn Strand.quick_truncate(edit self, end: Int) -> Bool {
 
 // It doesn't apply if the result would be longer than `limit`. This one may allocate.
 internal inline fn Strand.append_to_rope(edit self, piece: Strand, limit: Size) -> Bool {
+  proved require limit <= max_size
   claim @content() == (old self).content() + if result { piece.content() } else { [] }
   claim if result { @content().size <= limit }
   claim @keeps_settled(old self)

@@ -3,7 +3,7 @@
 // slices only narrow the range.
 
 import ./short { Block, Short, block_size, is_continuation }
-import ./tree { Tree }
+import ./tree { Tree, max_size }
 import ./view { View, max_waste }
 
 // The largest piece that's copied when it's joined to a rope, and the most that a head holds.
@@ -22,7 +22,7 @@ const room_step = 512
 // spare.
 type Body { head: Text, tree: Frozen<Tree>, room: List<u8>, recent_start: Size, recent_size: Size }
   claim @head.size <= piece_capacity and @recent_size <= @room.size <= recent_capacity
-  claim @recent_start == @head.size + @tree.size()
+  claim @recent_start == @head.size + @tree.size() and @recent_start + @recent_size <= max_size
   claim is_utf8(@room[..@recent_size])
   claim @tree.is_balanced()
 
@@ -48,7 +48,10 @@ fn Body.held(self) -> Size { @size() + @tree.waste() }
 type Parts { head: Str, tree_start: Size, tree_end: Size, recent: [u8] }
 
 inline fn Body.parts(self, start: Size, end: Size) -> Parts {
-  proved require start <= end <= @content().size
+  proved require start <= end and @content().is_boundary(start) and @content().is_boundary(end)
+  claim @tree.content().is_boundary(result.tree_start)
+    and @tree.content().is_boundary(result.tree_end)
+  claim is_utf8(result.recent)
   claim result.tree_start <= result.tree_end <= @tree.size()
   claim result.head.bytes + @tree.content()[result.tree_start..result.tree_end] + result.recent
     == @content()[start..end]
@@ -63,12 +66,14 @@ inline fn Body.parts(self, start: Size, end: Size) -> Parts {
 }
 
 fn as_text(bytes: [u8]) -> Str {
+  proved require is_utf8(bytes)
+
   bytes.utf8() else panic("a rope is only cut between characters")
 }
 
 // The rope has `shared_size` bytes of the body, from `start` on.
 pub type Rope { body: Frozen<Body>, start: Size, shared_size: Size, tail: Short<tail_capacity> }
-  claim @start + @shared_size <= @body.content().size
+  claim @start + @shared_size <= @body.content().size and @shared_size + @tail.length() <= max_size
   claim @body.content().is_boundary(@start) and @body.content().is_boundary(@start + @shared_size)
 
   // No rope keeps more than four times its own text alive.
@@ -84,6 +89,7 @@ pub spec fn Rope.content(self) -> [u8] {
 pub spec fn Rope.settled_size(self) -> Int { @shared_size }
 
 inline fn Rope.new(take body: Body, take tail: Short<tail_capacity>) -> Rope {
+  proved require body.content().size + tail.length() <= max_size
   claim result.content() == body.content() + tail.bytes()
 
   Rope { start: 0, shared_size: body.size(), body: Frozen.of(body), tail }
@@ -111,6 +117,7 @@ inline fn Rope.parts(self) -> Parts { @body.parts(@start, @start + @shared_size)
 
 // Appends `piece`, if the tail has room for it and can't pass `limit`. Returns whether it did.
 pub inline fn Rope.append_block(edit self, piece: Block, limit: Size) -> Bool {
+  proved require limit <= max_size
   claim @content() == (old self).content() + if result { piece.bytes() } else { [] }
   claim if result { @content().size <= limit }
   claim @settled_size() == (old self).settled_size()
@@ -119,6 +126,7 @@ pub inline fn Rope.append_block(edit self, piece: Block, limit: Size) -> Bool {
 }
 
 pub inline fn Rope.append_short<other>(edit self, piece: Short<other>) {
+  proved require @content().size + piece.length() <= max_size
   claim @content() == (old self).content() + piece.bytes()
   claim @settled_size() >= (old self).settled_size()
 
@@ -130,6 +138,7 @@ pub inline fn Rope.append_short<other>(edit self, piece: Short<other>) {
 
 pub fn Rope.append(edit self, piece: Str) {
   require piece.size <= piece_capacity
+  proved require @content().size + piece.size <= max_size
   claim @content() == (old self).content() + piece.bytes
 
   if piece.size > tail_capacity { return @settle(piece) }
@@ -139,6 +148,7 @@ pub fn Rope.append(edit self, piece: Str) {
 // Moves the tail and then `piece` to the body, which is copied first if it's shared.
 fn Rope.settle(edit self, piece: Str) {
   require piece.size <= piece_capacity
+  proved require @content().size + piece.size <= max_size
   claim @content() == (old self).content() + piece.bytes and @tail.length() == 0
 
   if @start > 0 or @shared_size < @body.recent_start { self = @without_slack() }
@@ -152,6 +162,7 @@ fn Rope.settle(edit self, piece: Str) {
 inline fn Body.append(edit self, kept: Size, tail: Short<tail_capacity>, piece: Str) {
   require kept <= @recent_size and not @splits_recent_at(@recent_start + kept)
   require piece.size <= piece_capacity
+  proved require @recent_start + kept + tail.length() + piece.size <= max_size
   claim @content() == (old self).content()[..old @recent_start + kept] + tail.bytes() + piece.bytes
 
   var at = kept
@@ -176,6 +187,7 @@ inline fn Body.append(edit self, kept: Size, tail: Short<tail_capacity>, piece: 
 
 pub fn Rope.prepend(edit self, piece: Str) {
   require piece.size <= piece_capacity
+  proved require @content().size + piece.size <= max_size
   claim @content() == piece.bytes + (old self).content()
 
   if @shared_size < @body.size() { self = @without_slack() }
@@ -185,6 +197,7 @@ pub fn Rope.prepend(edit self, piece: Str) {
 
 inline fn Body.prepend(edit self, piece: Str) {
   require piece.size <= piece_capacity
+  proved require @content().size + piece.size <= max_size
   claim @content() == piece.bytes + (old self).content()
 
   if @head.size + piece.size > piece_capacity {
@@ -207,6 +220,8 @@ fn Rope.without_slack(self) -> Rope {
 
 fn Body.cut(self, start: Size, end: Size, take tail: Short<tail_capacity>) -> Rope {
   require start <= end <= @size() and not @splits_recent_at(start) and not @splits_recent_at(end)
+  proved require @content().is_boundary(start) and @content().is_boundary(end)
+  proved require end - start + tail.length() <= max_size
   claim result.content() == @content()[start..end] + tail.bytes()
   claim result.shared_size == result.body.size() == end - start and identical(result.tail, tail)
 
@@ -227,6 +242,7 @@ fn Body.cut(self, start: Size, end: Size, take tail: Short<tail_capacity>) -> Ro
 
 // The two ranges are cut out and joined by one splice, so an edit only copies one path of a tree.
 pub fn join(front: Rope, back: Rope) -> Rope {
+  proved require front.content().size + back.content().size <= max_size
   claim result.content() == front.content() + back.content()
 
   // A splice can't also cut the start of its front, or the end of its back.
@@ -241,6 +257,7 @@ pub fn join(front: Rope, back: Rope) -> Rope {
 fn splice(front: Rope, back: Rope) -> Rope {
   require front.start <= front.body.head.size
   require back.start + back.shared_size >= back.body.recent_start
+  proved require front.content().size + back.content().size <= max_size
   claim result.content() == front.content() + back.content()
 
   (first, last) = (front.parts(), back.parts())
@@ -307,6 +324,7 @@ pub inline fn Rope.short_slice<capacity>(self, start: Int, end: Int) -> Short<ca
 
 pub fn Rope.text(self, start: Size, end: Size) -> Text {
   require start <= end <= @size()
+  proved require @content().is_boundary(start) and @content().is_boundary(end)
   claim result.bytes == @content()[start..end]
 
   var out = ""
@@ -318,6 +336,7 @@ pub fn Rope.text(self, start: Size, end: Size) -> Text {
 // Adds the text from `start` up to `end` to `out`.
 pub fn Rope.write(self, edit out: Text, start: Size, end: Size) {
   require start <= end <= @size()
+  proved require @content().is_boundary(start) and @content().is_boundary(end)
   claim out.bytes == (old out).bytes + @content()[start..end]
 
   if start < @shared_size {

@@ -5,6 +5,12 @@ part tree_lemmas
 
 import ./view { View }
 
+// The most bytes that a Text can hold, and so a tree too.
+pub const max_size = 1 << 48
+
+// Each level of a tree at least doubles its text.
+type Height = Int where 0 <= it <= 48
+
 // A splice copies the leaves that it cuts, if they fit in this together.
 const leaf_capacity = 2048
 
@@ -31,11 +37,11 @@ type Child { start: Int, end: Int, tree: Frozen<Tree> }
 pub type Branch {
   children: List<Child>,
   size: Size,
-  height: Size,
+  height: Height,
   waste: Size,
   children_per_byte: u64,  // A fraction of 2^64.
 }
-  claim @size > 0 and covers(@children, @size)
+  claim 0 < @size <= max_size and covers(@children, @size)
   claim @waste == @children.sum(child => child.tree.waste()) and @waste <= 3 * @size
   claim @children_per_byte == u64.max_value() / u64(@size) * u64(@children.size)
   claim @children.size <= 128 and are_siblings(@children, 0, @height - 1)
@@ -103,7 +109,7 @@ pub spec fn Tree.content(self) -> [u8] {
 // The bytes of the first `count` children.
 spec fn content_of(children: [Child], count: Int) -> [u8] {
   require 0 <= count <= children.size
-  claim is_utf8(result)
+  claim is_utf8(result) and result.size >= count
   claim if follow_on(children) { result.size == end_of(children, count) }
 
   if count == 0 {
@@ -130,7 +136,7 @@ pub fn Tree.waste(self) -> Size {
   }
 }
 
-fn Tree.height(self) -> Size {
+fn Tree.height(self) -> Height {
   if self is :branch(branch) { branch.height } else { 0 }
 }
 
@@ -145,25 +151,38 @@ inline fn Tree.leaf_text(self) -> Str {
 // Returns the index of the child that holds the byte at offset `at`. Children tend to be about the
 // same size, so the first guess is usually right.
 inline fn Branch.index_at(self, at: Int) -> Int {
+  proved require 0 <= at < @size
   claim 0 <= result < @children.size and @children[result].start <= at < @children[result].end
 
+  proof guess_is_a_child(at, @size, @children.size)
   var index = Int.wrap(u64.wrap(at).mul_high(@children_per_byte))
-  while at < @children[index].start { index -= 1 }
-  while at >= @children[index].end { index += 1 }
+  while at < @children[index].start {
+    invariant 0 <= index < @children.size
+    decreases index
+
+    index -= 1
+  }
+
+  while at >= @children[index].end {
+    invariant 0 <= index < @children.size and @children[index].start <= at
+    decreases @children.size - index
+
+    index += 1
+  }
+
   index
 }
 
-// Returns the text of the leaf that holds the byte at offset `at`, and that byte's offset in it. It
-// panics if there's no such byte.
+// Returns the text of the leaf that holds the byte at offset `at`, and that byte's offset in it.
 pub inline fn leaf_at(tree: Frozen<Tree>, at: Int) -> (Str, Int) {
-  claim if 0 <= at < tree.size() {
-    0 <= result.1 < result.0.size and appears_at(tree.content(), result.0, at - result.1)
-  }
+  proved require 0 <= at < tree.size()
+  claim 0 <= result.1 < result.0.size and appears_at(tree.content(), result.0, at - result.1)
 
   var node: read Frozen<Tree> = tree, offset = at
   while node.value is :branch(branch) {
-    invariant if 0 <= at < tree.size() { 0 <= offset < node.size() }
+    invariant 0 <= offset < node.size()
     invariant appears_at(tree.content(), node.content(), at - offset)
+    decreases node.height()
 
     index = branch.index_at(offset)
     proof holds_child(node, index)
@@ -178,7 +197,9 @@ pub inline fn leaf_at(tree: Frozen<Tree>, at: Int) -> (Str, Int) {
 // Adds the text from `start` up to `end` to `out`.
 pub fn Tree.write(self, edit out: Text, start: Size, end: Size) {
   require start <= end <= @size()
+  proved require @content().is_boundary(start) and @content().is_boundary(end)
   claim out.bytes == (old out).bytes + @content()[start..end]
+  decreases @height()
 
   if start == end { return }
   :branch(branch) = self else return out.add(@leaf_text()[start..end])
@@ -200,6 +221,8 @@ pub fn Tree.leading_buffer(self) -> Frozen<Text>? {
     buffer.size <= @size() and buffer.bytes == @content()[..buffer.size]
   }
 
+  decreases @height()
+
   match self {
     :owned(_) => none
     :borrowed(part) => part.whole_buffer()
@@ -213,6 +236,7 @@ pub fn Tree.leading_buffer(self) -> Frozen<Text>? {
 // Returns the part from `start` up to `end`. Only the leaves at its two ends are ever copied.
 pub fn slice(tree: Frozen<Tree>, start: Size, end: Size) -> Frozen<Tree> {
   require start <= end <= tree.size()
+  proved require tree.content().is_boundary(start) and tree.content().is_boundary(end)
   claim result.content() == tree.content()[start..end]
   claim if tree.is_balanced() { result.is_balanced() }
   claim terminates
@@ -235,6 +259,7 @@ pub fn slice(tree: Frozen<Tree>, start: Size, end: Size) -> Frozen<Tree> {
 
 // Returns `tree` followed by `text`.
 pub fn extend(tree: Frozen<Tree>, text: Str) -> Frozen<Tree> {
+  proved require tree.size() + text.size <= max_size
   claim result.content() == tree.content() + text.bytes
   claim result.is_balanced()
   claim terminates
@@ -251,6 +276,8 @@ pub fn splice(
   start: Size,
 ) -> Frozen<Tree> {
   require end <= front.size() and start <= back.size()
+  proved require front.content().is_boundary(end) and back.content().is_boundary(start)
+  proved require end + middle.size + back.size() - start <= max_size
   claim result.content() == front.content()[..end] + middle.bytes + back.content()[start..]
   claim result.is_balanced()
   claim terminates
@@ -260,7 +287,7 @@ pub fn splice(
 
 // The operands of a splice, or the parts of them that lie below some branch.
 type Seam { front: read Frozen<Tree>, end: Size, middle: Str, back: read Frozen<Tree>, start: Size }
-  claim @end <= @front.size() and @start <= @back.size()
+  claim @front.content().is_boundary(@end) and @back.content().is_boundary(@start)
 
 spec fn Seam.content(self) -> [u8] {
   @front.content()[..@end] + @middle.bytes + @back.content()[@start..]
@@ -285,24 +312,27 @@ fn Seam.between(front: Frozen<Tree>, back: Frozen<Tree>) -> Seam {
   Seam { front, end: front.size(), middle: "", back, start: 0 }
 }
 
-inline fn Seam.front_height(self) -> Size {
+inline fn Seam.front_height(self) -> Height {
   if @end == 0 { 0 } else { @front.height() }
 }
 
-inline fn Seam.back_height(self) -> Size {
+inline fn Seam.back_height(self) -> Height {
   if @back.value is :branch(branch) and @start < branch.size { branch.height } else { 0 }
 }
 
 fn build(seam: Seam, width: Width) -> Frozen<Tree> {
+  proved require seam.content().size <= max_size
   claim result.content() == seam.content() and result.is_balanced()
   claim terminates
 
   var height = max(seam.front_height(), seam.back_height()), roots = Row {}
   roots.add_seam(seam, height, width)
   while roots.children.size > 1 {
+    invariant roots.size == seam.content().size
     invariant roots.content() == seam.content() and are_siblings(roots.children, 0, height)
     decreases roots.children.size
 
+    proof has_room_to_grow(roots, height)
     height += 1
     roots.add_branches(replace(edit roots, Row {}), height, width)
   }
@@ -323,8 +353,13 @@ fn build(seam: Seam, width: Width) -> Frozen<Tree> {
 // Trees of one height, side by side, which will become the children of a branch or several.
 type Row { children: List<Child> = [], size: Size = 0, waste: Size = 0 }
   claim covers(@children, @size) and @waste == @children.sum(child => child.tree.waste())
+  claim @size <= max_size
 
-spec fn Row.content(self) -> [u8] { @children.flat_map(child => copy child.tree.content()) }
+spec fn Row.content(self) -> [u8] {
+  claim result.size == @size by { content_is_joined(@children, @children.size) }
+
+  @children.flat_map(child => copy child.tree.content())
+}
 
 // Whether this row is `before`, followed by trees that have `text`.
 spec fn Row.has_added(self, before: Row, text: [u8]) -> Bool {
@@ -336,9 +371,11 @@ spec fn Row.has_added(self, before: Row, text: [u8]) -> Bool {
 
 inline fn Row.push(edit self, take tree: Frozen<Tree>) {
   require tree.size() > 0
+  proved require @size + tree.size() <= max_size
   claim @has_added(old self, tree.content()) and @children.size == old @children.size + 1
   claim identical(@children[@children.size - 1].tree, tree)
 
+  proof little_waste(@children, @size)
   (start, end) = (@size, @size + tree.size())
   @waste += tree.waste()
   @children.push(Child { start, end, tree })
@@ -348,6 +385,7 @@ inline fn Row.push(edit self, take tree: Frozen<Tree>) {
 // Adds the children of `branch` from index `first` up to `last`.
 fn Row.share(edit self, branch: Branch, first: Size, last: Size) {
   proved require first <= last <= branch.children.size
+  proved require @size + end_of(branch.children, last) - end_of(branch.children, first) <= max_size
 
   spec count = old @children.size
   claim @children.size == count + last - first
@@ -361,7 +399,11 @@ fn Row.share(edit self, branch: Branch, first: Size, last: Size) {
     Tree.branch(branch).content()[end_of(branch.children, first)..end_of(branch.children, last)],
   )
 
-  proof part_content(branch, first, last)
+  proof {
+    part_content(branch, first, last)
+    little_waste(@children, @size)
+  }
+
   children = branch.children[first..last]
   if children.is_empty() { return }
   shift = @size - children[0].start
@@ -375,18 +417,28 @@ fn Row.share(edit self, branch: Branch, first: Size, last: Size) {
     invariant @children.flat_map(each => copy each.tree.content())
       == (old self).content() + children[..index].flat_map(each => copy each.tree.content())
 
+    proof holds_child(Tree.branch(branch), first + index)
     @children.push(Child { start: child.start + shift, end: child.end + shift, tree: child.tree })
   }
 
   @size = children[children.size - 1].end + shift
   proof part_wastes_less(branch.children, first, last)
+  prove every n in 0..children.size + 1 {
+    0 <= children[..n].sum(child => child.tree.waste()) <= branch.waste
+  } by {
+    part_wastes_less(branch.children, first, first + n)
+  }
+
   if branch.waste > 0 { @waste += children.sum(child => child.tree.waste()) }
 }
 
 fn Row.pop(edit self) -> Frozen<Tree> {
+  proved require @children.size > 0
   claim (old self).has_added(self, result.content()) and @children.size == old @children.size - 1
   claim identical(result, (old @children)[@children.size].tree)
 
+  proof range_is_right(@children, @children.size - 1, @children.size)
+  proof part_wastes_less(@children, 0, @children.size - 1)
   Child { start, tree, .. } = @children.pop() else panic("the row is empty")
   @size = start
   @waste -= tree.waste()
@@ -395,8 +447,9 @@ fn Row.pop(edit self) -> Frozen<Tree> {
 
 // Adds the seam's text as trees of this height. If it adds only one, that may be thin.
 // allow(deep-input): each call goes down one level of a balanced tree
-fn Row.add_seam(edit self, seam: Seam, height: Size, width: Width) {
+fn Row.add_seam(edit self, seam: Seam, height: Height, width: Width) {
   proved require height == max(seam.front_height(), seam.back_height())
+  proved require @size + seam.content().size <= max_size
   claim @has_added(old self, seam.content()) and are_siblings(@children, old @children.size, height)
   claim terminates
   decreases height
@@ -471,6 +524,8 @@ inline fn Tree.is_thin(self) -> Bool {
 // Adds up to three leaves. A large part of either side stays a leaf, and the rest is copied into
 // one.
 fn Row.add_leaves(edit self, seam: Seam) {
+  proved require seam.front_height() == 0 and seam.back_height() == 0
+  proved require @size + seam.content().size <= max_size
   claim @has_added(old self, seam.content()) and are_siblings(@children, old @children.size, 0)
 
   back_size = seam.back.size()
@@ -495,6 +550,7 @@ fn Row.add_leaves(edit self, seam: Seam) {
 
 fn slice_leaf(leaf: Frozen<Tree>, start: Size, end: Size) -> Frozen<Tree> {
   proved require start <= end <= leaf.size() and leaf.value is not :branch(_)
+  proved require leaf.content().is_boundary(start) and leaf.content().is_boundary(end)
   claim result.content() == leaf.content()[start..end] and result.value is not :branch(_)
 
   if end - start == leaf.size() { return leaf }
@@ -503,8 +559,9 @@ fn slice_leaf(leaf: Frozen<Tree>, start: Size, end: Size) -> Frozen<Tree> {
 }
 
 // Adds the trees of `row` as the children of as few branches as will hold them.
-fn Row.add_branches(edit self, row: Row, height: Size, width: Width) {
+fn Row.add_branches(edit self, row: Row, height: Height, width: Width) {
   proved require row.children.size >= 2 and are_siblings(row.children, 0, height - 1)
+  proved require @size + row.size <= max_size
 
   spec count = old @children.size
   claim @has_added(old self, row.content()) and 2 * (@children.size - count) <= row.children.size
@@ -530,6 +587,7 @@ fn Row.add_branches(edit self, row: Row, height: Size, width: Width) {
 
     var group = Row {}
     share = group_size(row.children.size - done, width)
+    proof part_is_shorter(row, done, done + share)
     group.children.reserve_exact(share)
     for index, child in row.children[done..done + share] {
       invariant group.children.size == index
@@ -540,6 +598,7 @@ fn Row.add_branches(edit self, row: Row, height: Size, width: Width) {
       invariant group.content()
         == row.children[done..done + index].flat_map(each => copy each.tree.content())
 
+      proof part_is_shorter(row, done, done + index + 1)
       group.push(child.tree)
     }
 
@@ -561,8 +620,9 @@ fn group_size(left: Size, width: Width) -> Size {
   }
 }
 
-inline fn Row.add_branch(edit self, take row: Row, height: Size) {
+inline fn Row.add_branch(edit self, take row: Row, height: Height) {
   proved require 0 < row.children.size <= 128 and are_siblings(row.children, 0, height - 1)
+  proved require @size + row.size <= max_size
   claim @has_added(old self, row.content()) and @children.size == old @children.size + 1
   claim @children[@children.size - 1].tree.height() == height
   claim @children[@children.size - 1].tree.is_lone() == (row.children.size == 1)
@@ -570,6 +630,7 @@ inline fn Row.add_branch(edit self, take row: Row, height: Size) {
   proof content_is_joined(row.children, row.children.size)
   Row { children, size, waste } = take row
   proof little_waste(children, size)
+  proof guess_is_a_child(0, size, children.size)
   children_per_byte = u64.max_value() / u64(size) * u64(children.size)
   @push(Frozen.of(Tree.branch(Branch { children, size, height, waste, children_per_byte })))
 }

@@ -68,3 +68,38 @@ proof fn part_wastes_less(children: [Child], first: Int, last: Int) {
     <= children[first..last].sum(child => child.tree.waste())
     <= children.sum(child => child.tree.waste())
 }
+
+// The guess that `index_at` starts from is the index of a child, and its fraction fits in a u64.
+proof fn guess_is_a_child(at: Int, size: Int, count: Int) {
+  require 0 <= at < size and 0 < count <= size
+
+  spec per_byte = u64.max_value() / size * count
+  claim 0 <= per_byte <= u64.max_value() and at * per_byte / (1 << 64) < count
+
+  share = u64.max_value() / size
+  prove share * size <= u64.max_value()
+  prove share * count <= share * size
+  prove at * share <= size * share
+  prove at * share * count <= u64.max_value() * count
+}
+
+// Two balanced trees that fit in a row leave room for a level above them.
+proof fn has_room_to_grow(row: Row, height: Int) {
+  require row.children.size > 1 and are_siblings(row.children, 0, height)
+  claim height < 48
+
+  height_is_logarithmic(row.children[0].tree)
+  height_is_logarithmic(row.children[1].tree)
+  range_is_right(row.children, 1, row.children.size)
+}
+
+proof fn part_is_shorter(row: Row, first: Int, last: Int) {
+  require 0 <= first <= last <= row.children.size
+
+  spec before = row.children[..first].flat_map(child => copy child.tree.content())
+  spec part = row.children[first..last].flat_map(child => copy child.tree.content())
+  claim before.size + part.size <= row.size
+
+  prove row.content()
+    == before + part + row.children[last..].flat_map(child => copy child.tree.content())
+}
