@@ -7,8 +7,8 @@ import ./meaning { Program, Run, State, Steps, Values }
 import ./quick { Op }
 import ./strand { Refusal, Strand }
 
-// A register or a label belongs to the machine that made it. Nothing checks that, so in another
-// machine it names some other one, or panics.
+// A register or a label belongs to the machine that made it. In another machine it names the one
+// with the same number, and panics if there's none.
 pub type StringRegister { internal index: Size }
 pub type NumberRegister { internal index: Size }
 pub type Label { internal index: Size }
@@ -32,6 +32,39 @@ pub type Instruction =
   | jump(Label)
   | jump_if_equal(NumberRegister, NumberRegister, Label)
   | jump_if_less(NumberRegister, NumberRegister, Label)
+
+// Whether a machine with this many of each has all that the instruction names.
+internal fn Instruction.fits(self, strings: Size, numbers: Size, labels: Size) -> Bool {
+  match self {
+    :copy_string(s, t) => max(s.index, t.index) < strings
+    :join(s, t, u) => max(s.index, max(t.index, u.index)) < strings
+    :cut(s, t, m, n) => max(s.index, t.index) < strings and max(m.index, n.index) < numbers
+    :char_at(s, t, n) => max(s.index, t.index) < strings and n.index < numbers
+    :decimal(s, n) | :size(n, s) | :hash(n, s) => s.index < strings and n.index < numbers
+    :flatten(s) => s.index < strings
+    :find(m, s, t, n) => max(s.index, t.index) < strings and max(m.index, n.index) < numbers
+    :compare(n, s, t) => max(s.index, t.index) < strings and n.index < numbers
+    :copy_number(m, n) => max(m.index, n.index) < numbers
+    :add(k, m, n) | :subtract(k, m, n) => max(k.index, max(m.index, n.index)) < numbers
+    :jump(label) => label.index < labels
+    :jump_if_equal(m, n, label) | :jump_if_less(m, n, label) =>
+      max(m.index, n.index) < numbers and label.index < labels
+  }
+}
+
+// Whether the code names only registers and labels that exist, and no label is past its end.
+internal spec fn is_closed(
+  code: [Instruction],
+  labels: [Size?],
+  strings: Size,
+  numbers: Size,
+) -> Bool {
+  labels.size <= Size.largest()
+    and (every instruction in code { instruction.fits(strings, numbers, labels.size) })
+    and every label in labels { (label else 0) <= code.size }
+}
+
+fn from_another_machine() -> never { panic("a register or a label belongs to another machine") }
 
 pub type Reason = refused(Refusal) | overflow | label_not_placed
 
@@ -64,7 +97,8 @@ pub type Machine {
   label_positions: List<Size?> = [],
   position: Size = 0,
 }
-  claim quick.stand_for(@ops, @code, @label_positions)
+  claim quick.stand_for(@ops, @code, @label_positions) and @position <= @code.size
+  claim is_closed(@code, @label_positions, @registers.strings.size, @registers.numbers.size)
 
 pub spec fn Machine.program(self) -> Program {
   Program { code: @code, label_positions: @label_positions, max_size: @registers.max_size }
@@ -84,15 +118,28 @@ pub type Progress = finished | paused
 // No join may make a string of over `max_size` bytes. A few dozen joins can describe more text than
 // there's memory to flatten, so set it if you don't trust the script.
 pub fn Machine.new(max_size: Size = strand.max_size) -> Machine {
+  claim result.program() == Program { code: [], label_positions: [], max_size }
+  claim result.state() == State { values: Values { strings: [], numbers: [] }, position: 0 }
+
   Machine { registers: Registers { max_size } }
 }
 
 pub fn Machine.new_string(edit self, text: Str = "") -> StringRegister {
+  spec was = (old self).state().values
+
+  claim result.index == was.strings.size
+  claim @state().values == Values { ..was, strings: was.strings + [copy text.bytes] }
+
   @registers.strings.push(Strand(text))
   StringRegister { index: @registers.strings.size - 1 }
 }
 
 pub fn Machine.new_number(edit self, value: Int = 0) -> NumberRegister {
+  spec was = (old self).state().values
+
+  claim result.index == was.numbers.size
+  claim @state().values == Values { ..was, numbers: was.numbers + [value] }
+
   @registers.numbers.push(value)
   NumberRegister { index: @registers.numbers.size - 1 }
 }
@@ -106,12 +153,30 @@ fn Registers.number(self, register: NumberRegister) -> edit Int { @numbers[regis
 
 // Adds an instruction to the end of the program.
 pub fn Machine.emit(edit self, instruction: Instruction) {
+  claim @program() == Program { ..(old self).program(), code: old @code + [instruction] }
+  claim @state() == (old self).state()
+  claim never panics except [from_another_machine]
+  claim before from_another_machine() {
+    not instruction.fits(
+      old @registers.strings.size,
+      old @registers.numbers.size,
+      old @label_positions.size,
+    )
+  }
+
+  if not instruction.fits(@registers.strings.size, @registers.numbers.size, @label_positions.size) {
+    from_another_machine()
+  }
+
   @code.push(instruction)
   @ops.push(:unprepared)
 }
 
 // Returns a label, which jumps may name before it's placed.
 pub fn Machine.new_label(edit self) -> Label {
+  claim result.index == old @label_positions.size
+    and @label_positions == old @label_positions + [none]
+
   @label_positions.push(none)
   Label { index: @label_positions.size - 1 }
 }
@@ -119,6 +184,7 @@ pub fn Machine.new_label(edit self) -> Label {
 // Makes `label` stand for the next instruction that's emitted. A label is placed only once.
 pub fn Machine.place(edit self, label: Label) {
   require @label_positions[label.index] is none
+  claim @label_positions == (old @label_positions).with_item_at(label.index, @code.size)
 
   @label_positions[label.index] = @code.size
 }
@@ -129,6 +195,7 @@ pub fn Machine.run(edit self) fails Fault {
   spec program = (old self).program()
   spec start = (old self).state()
 
+  claim never panics except ["deep recursion"]
   claim @program() == program
   claim any steps: Steps { program.after(start, steps.count) == @state() }
   claim if succeeds { @state().position == program.code.size }
@@ -152,6 +219,7 @@ pub fn Machine.run_for(edit self, steps: Size) -> Progress fails Fault {
   spec program = (old self).program()
   spec start = (old self).state()
 
+  claim never panics except ["deep recursion"]
   claim @program() == program
   claim any taken in 0..=steps {
     program.after(start, taken) == @state() and (succeeds or taken < steps)
@@ -161,6 +229,7 @@ pub fn Machine.run_for(edit self, steps: Size) -> Progress fails Fault {
     (result == :finished) == (@state().position == program.code.size)
   }
 
+  claim terminates
   claim if succeeds and result == :paused { program.after(start, steps) == @state() }
   claim if fails fault { @has_fault(fault) }
 
@@ -182,6 +251,7 @@ pub fn Machine.run_for(edit self, steps: Size) -> Progress fails Fault {
 
 // Runs one instruction the plain way, and prepares it so that the fast loop can run it next time.
 fn Machine.step(edit self) fails Fault {
+  proved require @position < @code.size
   claim @program() == (old self).program()
   claim if succeeds { @program().next((old self).state()) == @state() }
   claim if fails fault { @state() == (old self).state() and @has_fault(fault) }
@@ -206,7 +276,12 @@ fn Machine.step(edit self) fails Fault {
 fn Machine.fault(self, reason: Reason) -> Fault { Fault { position: @position, reason } }
 
 // Goes back to the first instruction. The registers keep their values.
-pub fn Machine.rewind(edit self) { @position = 0 }
+pub fn Machine.rewind(edit self) {
+  claim @program() == (old self).program()
+    and @state() == State { ..(old self).state(), position: 0 }
+
+  @position = 0
+}
 
 // Whether `instruction` puts its result in the string register with this index.
 spec fn writes_string(instruction: Instruction, index: Int) -> Bool {
@@ -219,6 +294,8 @@ spec fn writes_string(instruction: Instruction, index: Int) -> Bool {
 
 // Returns the label to go on from, if the instruction jumps.
 inline fn Registers.execute(edit self, instruction: Instruction) -> Label? fails Refusal | Reason {
+  proved require instruction.fits(@strings.size, @numbers.size, Size.largest())
+
   spec was = (old self).values()
   spec objection = was.objection(instruction, old @max_size)
 
@@ -232,7 +309,7 @@ inline fn Registers.execute(edit self, instruction: Instruction) -> Label? fails
   claim if fails Reason(reason) { objection == reason }
 
   // No instruction changes a string that another register holds, and a fault changes none at all.
-  claim @strings.size == old @strings.size
+  claim @strings.size == old @strings.size and @numbers.size == old @numbers.size
   claim every index, before in old @strings {
     if fails or not writes_string(instruction, index) {
       @strings[index].content() == before.content()
@@ -275,6 +352,8 @@ inline fn Registers.execute(edit self, instruction: Instruction) -> Label? fails
 
 // If the result replaces an operand, that one grows in place and its ends aren't copied.
 fn Registers.join(edit self, to: StringRegister, front: StringRegister, back: StringRegister) {
+  proved require max(to.index, max(front.index, back.index)) < @strings.size
+
   if @string(front).size() + @string(back).size() > @max_size { fail Refusal.too_long(@max_size) }
 
   if to == front {

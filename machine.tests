@@ -147,3 +147,16 @@ test message_for {
   :overflow                    => "instruction 4: the result doesn't fit in an Int"
   :label_not_placed            => "instruction 4: its label hasn't been placed"
 }
+
+test "an instruction only fits a machine that has all of its registers and labels" {
+  var machine = Machine.new(), other = Machine.new()
+  (string, number) = (machine.new_string(), machine.new_number())
+  _ = (other.new_string(), other.new_number())
+  instructions: List<Instruction> = [
+    :join(string, string, other.new_string()),
+    :add(number, other.new_number(), number),
+    :jump(other.new_label()),
+  ]
+
+  expect instructions.all(it => not it.fits(1, 1, 0) and it.fits(2, 2, 1))
+}

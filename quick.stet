@@ -1,8 +1,10 @@
 // The machine's fast loop. It runs the common cases of each instruction, and stops at anything
 // else, including every fault, which it leaves to the plain code in machine.stet.
 
+must only panic explicitly
+
 import ./forms/short { Block }
-import ./machine { Instruction, Label, Registers, values_of }
+import ./machine { Instruction, Label, Registers, is_closed, values_of }
 import ./meaning { Program, Run, State }
 import ./strand { Strand }
 
@@ -104,7 +106,8 @@ pub spec fn stand_for(ops: [Op], code: [Instruction], labels: [Size?]) -> Bool {
 
 // Returns the Op for the first instruction of `code`.
 pub fn prepare(code: [Instruction], label_positions: [Size?]) -> Op {
-  claim if code.size > 0 { result.stands_for(code, label_positions) }
+  require code.size > 0
+  claim result.stands_for(code, label_positions)
 
   pair(code, label_positions) else single(code[0], label_positions) else :plain
 }
@@ -175,11 +178,17 @@ pub fn run(
 ) -> Size {
   proved require stand_for(ops, progress.program.code, progress.program.label_positions)
   proved require progress.program.max_size == registers.max_size
+  proved require is_closed(
+    progress.program.code, progress.program.label_positions, registers.strings.size,
+    registers.numbers.size,
+  )
+  proved require start <= ops.size
   proved require progress.is_at(State {
     values: values_of(registers.strings, registers.numbers),
     position: start,
   })
 
+  claim result <= ops.size
   claim progress.program == (old progress).program and progress.start == (old progress).start
   claim progress.is_at(State {
     values: values_of(registers.strings, registers.numbers),
@@ -213,11 +222,17 @@ pub fn run_for(
 ) -> Size {
   proved require stand_for(ops, progress.program.code, progress.program.label_positions)
   proved require progress.program.max_size == registers.max_size
+  proved require is_closed(
+    progress.program.code, progress.program.label_positions, registers.strings.size,
+    registers.numbers.size,
+  )
+  proved require start <= ops.size
   proved require progress.is_at(State {
     values: values_of(registers.strings, registers.numbers),
     position: start,
   })
 
+  claim result <= ops.size
   claim progress.program == (old progress).program and progress.start == (old progress).start
   claim progress.is_at(State {
     values: values_of(registers.strings, registers.numbers),
@@ -254,7 +269,12 @@ inline fn run_ops(
 ) -> Size {
   proved require stand_for(ops, progress.program.code, progress.program.label_positions)
   proved require limit == min(progress.program.max_size, strand.max_size)
+  proved require is_closed(
+    progress.program.code, progress.program.label_positions, strings.size, numbers.size,
+  )
+  proved require start <= ops.size
   proved require progress.is_at(State { values: values_of(strings, numbers), position: start })
+  claim result <= ops.size
   claim progress.program == (old progress).program and progress.start == (old progress).start
   claim progress.is_at(State { values: values_of(strings, numbers), position: result })
   claim strings.size == old strings.size and numbers.size == old numbers.size
@@ -268,7 +288,7 @@ inline fn run_ops(
     invariant strings.size == old strings.size and numbers.size == old numbers.size
     invariant if counts_steps { steps + progress.steps == old steps + (old progress).steps }
     invariant min(old steps, 0) <= steps <= old steps
-    invariant cursor.is_fresh(strings)
+    invariant 0 <= at <= ops.size and cursor.is_fresh(strings)
 
     if counts_steps and steps < 2 { break }
     spec before = State { values: values_of(strings, numbers), position: at }
@@ -405,7 +425,7 @@ inline fn Cursor.forget(edit self, register: u32) {
 }
 
 inline fn Cursor.char_at(edit self, strings: [Strand], register: u32, at: Int) -> Char? {
-  proved require @is_fresh(strings)
+  proved require @is_fresh(strings) and register < strings.size
   claim @is_fresh(strings)
   claim if result is some(character) {
     register < strings.size and appears_at(strings[register].content(), "{character}", at)
@@ -432,6 +452,7 @@ fn Cursor.move_to(edit self, string: Strand, register: u32, at: Int) -> Char? {
 }
 
 inline fn char_in(bytes: [u8], at: Size) -> Char? {
+  proved require at < bytes.size
   claim if result is some(character) { appears_at(bytes, "{character}", at) }
 
   if bytes[at] < 0x80 { return Char(bytes[at]) }

@@ -45,6 +45,21 @@ pub spec fn Strand.content(self) -> [u8] {
   }
 }
 
+// How many bytes of text the string keeps alive outside its value, and of room for a rope's
+// appends. It leaves out a tree's branches, and a buffer's spare capacity, which test/memory.stet
+// measures.
+pub spec fn Strand.kept_alive(self) -> Int {
+  // No string, however it was cut, keeps a much larger one alive.
+  claim result <= 4 * @content().size + 2048
+
+  match @storage {
+    :inline(_) => 0
+    :flat(buffer) => buffer.size
+    :slice(part) => part.kept_alive()
+    :rope(joined) => joined.kept_alive()
+  }
+}
+
 // Why an operation was refused. A refused operation changes nothing.
 pub type Refusal = out_of_range(Int) | inside_character(Int) | ends_before_start | too_long(Int)
 

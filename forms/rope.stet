@@ -85,6 +85,13 @@ pub spec fn Rope.content(self) -> [u8] {
   @body.content()[@start..@start + @shared_size] + @tail.bytes()
 }
 
+// How many bytes of text, and of room for recent text, the rope keeps alive.
+pub spec fn Rope.kept_alive(self) -> Int {
+  claim result <= 4 * @content().size + 2048
+
+  @body.head.size + @body.tree.size() + @body.tree.waste() + @body.room.size
+}
+
 // The size of the part that's in the body, which appending and cutting the tail leave alone.
 pub spec fn Rope.settled_size(self) -> Int { @shared_size }
 

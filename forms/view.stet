@@ -10,6 +10,8 @@ pub type View { buffer: Frozen<Text>, start: Size, end: Size } where start <= en
 
 pub spec fn View.content(self) -> [u8] { @buffer.bytes[@start..@end] }
 
+pub spec fn View.kept_alive(self) -> Int { @buffer.size }
+
 // Returns a view of all of `buffer`.
 pub fn View.of(take buffer: Frozen<Text>) -> View {
   claim result.content() == (old buffer).bytes

@@ -1,0 +1,85 @@
+// Measures what tiny slices keep alive, including any spare room, which no claim can see. Each case
+// keeps a few slices of each of many large strings, and those strings would fill the limit three
+// times over.
+import unix { Process }
+
+import ../machine { Machine }
+import ../strand { Refusal, Strand }
+
+const parent_size = 4 << 20
+const parents = 48
+const memory_limit = 64 << 20
+
+// These are inline, flat, the largest that's copied from a rope, and ropes of one leaf or several.
+const slice_sizes = [10, 95, 1024, 1025, 5000]
+
+data Failed { why: Text }
+
+fn peak_memory() -> Int {
+  :ok(_, _, bytes) = Process.resource_usage() else fail Failed { why: "no measure of memory" }
+  bytes
+}
+
+fn filler(size: Int) -> Strand { Strand("x".repeat(size)) }
+
+fn by_pieces(size: Int, add: fn(edit Strand, Strand) fails Refusal) -> Strand {
+  var string = Strand()
+  while string.size() < parent_size { add(edit string, filler(size)) }
+  string
+}
+
+fn by_slice(parent: Strand, start: Int, size: Int) -> Strand { parent.slice(start, start + size) }
+
+// No one cut is tiny, but together they are.
+fn by_halving(parent: Strand, start: Int, size: Int) -> Strand {
+  var part = parent.slice(min(start, parent.size() / 2), parent.size())
+  while part.size() > 2 * size { part = part.slice(0, part.size() / 2) }
+  part.slice(0, size)
+}
+
+// The second run uses the fast loop.
+fn by_machine(parent: Strand, start: Int, size: Int) -> Strand {
+  var machine = Machine.new()
+  (whole, part) = (machine.new_string(), machine.new_string())
+  machine.string(whole) = parent
+  machine.emit(:cut(part, whole, machine.new_number(start), machine.new_number(start + size)))
+  for _ in 0..2 {
+    machine.rewind()
+    machine.run()
+  }
+
+  machine.string(part)
+}
+
+fn check(name: Str, make_parent: fn() -> Strand fails Refusal) {
+  var kept = List<Strand>()
+  for _ in 0..parents {
+    parent = make_parent()
+    for size in slice_sizes {
+      for start in [0, parent.size() / 2 - size / 2, parent.size() - size] {
+        kept.push(by_slice(parent, start, size))
+        kept.push(by_halving(parent, start, size))
+        kept.push(by_machine(parent, start, size))
+      }
+    }
+  }
+
+  if peak_memory() > memory_limit {
+    fail Failed { why: "{name}: {kept.size} tiny slices took {peak_memory() >> 20} MiB" }
+  }
+
+  if kept.any(part => part != filler(part.size())) { fail Failed { why: "{name}: wrong text" } }
+}
+
+fn main() {
+  check("flat", () => filler(parent_size))
+  check("slice", () => filler(parent_size).slice(1, parent_size - 1))
+  check("two large halves", () => filler(parent_size / 2).join(filler(parent_size / 2)))
+  check("appended", () => by_pieces(300, (string, piece) => string.append(piece)))
+  check("prepended", () => by_pieces(300, (string, piece) => string.prepend(piece)))
+  check("joined", () => by_pieces(3000, (string, piece) => string.append(piece)))
+  check("flattened, with spare room", () => by_pieces(50_000, (string, piece) => {
+    string.append(piece)
+    string.flatten()
+  }))
+}
