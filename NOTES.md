@@ -21,3 +21,4 @@
 - A jump to a label that hasn't been placed is a fault only when it's taken.
 - Arithmetic that overflows an Int is a fault. The `hash` instruction gives the hash's 64 bits, so its result may be negative.
 - A machine's `max_size` only limits its joins, and not the strings that the host puts in its registers.
+- `emit` panics if its instruction names a register or a label that the machine doesn't have.

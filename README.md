@@ -103,20 +103,33 @@ Small pieces are the quickest to add. Joining two strings of over 512 bytes each
 `flatten` extends the buffer that the rope grew from. It has to copy the whole string after a prepend or a cut, or if a copy or a slice still holds that buffer, and Stet always copies it in a server's request or a pool task. So a loop that flattens at every step is quadratic in those cases. No other call needs a flat string.
 
 ## What's proved
-These hold for every call that returns.
-- `Strand(text)` has exactly the bytes of the text. `flat_text` gives exactly a string's bytes, and none only for a rope.
-- The steps on bytes that are inside the value give exactly the right answers: appending, cutting, finding one byte, and ordering two strings. Those bytes are always valid UTF-8. The calls that choose and combine these steps are only tested.
-- A slice of a flat string has whole characters, and is at least a quarter of the text in the buffer that it holds. A buffer's spare room isn't counted, and one that has grown may have as much again.
-- A rope's tree keeps alive at most four times its own text, and each branch has the right offsets for its children.
+### Strings
+- `Strand(text)`, `text`, `flat_text`, `size`, `append`, `prepend`, `join`, `slice`, `flatten`, `is_boundary` and `char_at` give exactly the right bytes or answer, in every form. No string holds half of a character.
+- A call is refused only for a bad offset, a bad range or a join of over 2^48 bytes, and the `Refusal` is the right one. A refused join leaves the string as it was.
+- `compare` and `==` go by the bytes alone, `hash` is their XXH64, and `find` gives the first match or says that there's none. `compare` is proved to give the order of the bytes, which in UTF-8 is that of the code points.
+- No string keeps alive more than four times its own text, plus 2 KB of room for a rope's appends. That doesn't count a tree's branches, or the spare capacity of a buffer, which after `flatten` may be as much again.
+- A rope's tree is balanced. Each branch has 2 to 128 children and all the leaves are at one depth, so each level at least doubles the text.
+- Each of those calls ends, and none panics.
 
 The language itself keeps a change to one string from reaching its copies.
 
+### The machine
+meaning.stet says what each instruction does to plain lists of bytes: its result, its jump and its faults, including `max_size`.
+- `run` and `run_for` leave the registers and the position just as those rules do, whether the fast loop or the plain code ran an instruction. So no instruction changes any register but its result.
+- They stop only at the end of the program, at a fault, or after exactly `steps` instructions. A `Fault` has the right position and reason, and its instruction has changed nothing.
+- `emit` adds just its instruction, `place` puts its label before the next one, and `rewind` changes only the position.
+- `run` and `run_for` never panic, and `run_for` always ends.
+
+### Where the proofs stop
+- They don't cover running out of memory or of stack. The only recursion goes down a tree, which is proved to be at most 48 levels high.
+- They assume the claims of std and of the xxh package.
+- `emit`, `string`, `number` and `place` check at run time that the machine has each register or label that they're given, and `place` that it hasn't been placed. They panic if not. Another machine's register isn't noticed if this one has one with the same number.
+- `stet add` still counts some unproved guards and loops, since it doesn't read claims. Apart from those checks and the loop in `run`, which a script can keep going forever, the claims above rule them out.
+
 ## What's only tested
-Most of these have a `tested claim`, which says what a proof would have to show. The tests also run long series of random operations beside plain Texts, and random programs beside a plain machine.
-- That joining, slicing, flattening and reading out a string give exactly the right bytes and size, and so never half of a character.
-- That a slice is refused only for a bad range, and a join only for its size, and that a refused join leaves the string as it was.
-- `compare`, `==`, `find`, `hash`, `char_at` and `is_boundary`.
-- That a rope's tree is balanced, and that a slice which shares a whole rope is at least a quarter of the text that it holds.
-- All that the machine does: its results, jumps, faults, steps and `max_size`, and that an instruction changes no string but its result.
 - That the time is roughly linear. test/scale.stet runs each kind of append a million times, and test/huge.stet checks strings of up to 2^48 bytes.
-- That every call ends and nothing panics. Indexes are checked at run time. Placing a label twice panics, and using another machine's register or label may.
+- The memory that tiny slices really hold, with branches and spare capacity. test/memory.stet measures it for each kind of parent.
+- Which form a string takes, and which calls allocate nothing.
+- That `emit` accepts the machine's own registers and labels, that `string` and `number` reach the right register, and how a string, a `Refusal` or a `Fault` is printed.
+
+The tests also run long series of random operations beside plain Texts, and random programs beside a plain machine, which was written apart from meaning.stet.

@@ -185,6 +185,7 @@ pub fn Machine.new_label(edit self) -> Label {
 pub fn Machine.place(edit self, label: Label) {
   require @label_positions[label.index] is none
   claim @label_positions == (old @label_positions).with_item_at(label.index, @code.size)
+  claim @code == old @code and @state() == (old self).state()
 
   @label_positions[label.index] = @code.size
 }

@@ -95,6 +95,7 @@ pub spec fn char_refusal(text: [u8], at: Int) -> Refusal? {
 // Copies `text` into a new string.
 pub inline fn Strand.new(text: Str = "") -> Strand {
   claim result.content() == text.bytes
+  claim terminates
   claim never panics
 
   if text.size <= inline_capacity { return Strand { storage: :inline(Short.of(text)) } }
@@ -125,6 +126,7 @@ pub fn Strand.form(self) -> Form {
 // Returns the size in bytes, in constant time.
 pub inline fn Strand.size(self) -> Size {
   claim result == @content().size
+  claim terminates
   claim never panics
 
   match @storage {
@@ -153,6 +155,7 @@ pub fn Strand.text(self) -> Text {
 pub fn Strand.flat_text(self) -> Str? {
   claim (result is none) == (@form() == :rope)
   claim if result is some(text) { text.bytes == @content() }
+  claim terminates
   claim never panics
 
   match @storage {

@@ -24,7 +24,11 @@ pub fn View.size(self) -> Size { @end - @start }
 pub fn View.str(self) -> Str { @buffer[@start..@end] }
 
 // How much text the view keeps alive besides its own.
-pub fn View.waste(self) -> Size { @buffer.size - @size() }
+pub fn View.waste(self) -> Size {
+  claim result == @kept_alive() - @content().size
+
+  @buffer.size - @size()
+}
 
 // Returns the buffer, if the view covers all of it.
 pub fn View.whole_buffer(self) -> Frozen<Text>? {
