@@ -205,10 +205,11 @@ pub fn Machine.run(edit self) fails Fault {
   var progress: ProofOnly<Run> = proof_only(Run { program, start, steps: 0 })
   loop {
     invariant @program() == program and progress.program == program and progress.start == start
+
+    // The machine is where the program's meaning says that it should be after that many steps.
     invariant progress.is_at(@state())
 
     @position = quick.run(@ops, @position, edit @registers, edit progress)
-    proof meaning.has_reached(progress, @state())
     if @position == @code.size { return }
     @step()
     progress = proof_only(Run { ..progress, steps: progress.steps + 1 })

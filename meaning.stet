@@ -164,10 +164,3 @@ internal proof fn is_character_at(text: [u8], at: Int, character: Char) {
   require appears_at(text, "{character}", at)
   claim character_at(text, at) == "{character}" and at < text.size and text.is_boundary(at)
 }
-
-internal proof fn has_reached(run: Run, state: State) {
-  require run.is_at(state)
-  claim any steps: Steps { run.program.after(run.start, steps.count) == state }
-
-  prove run.program.after(run.start, Steps { count: run.steps }.count) == state
-}

@@ -373,8 +373,6 @@ spec fn Op.goes(self, program: Program, before: State, after: State) -> Bool {
 proof fn goes_on(progress: Run, op: Op, before: State, after: State) {
   require progress.is_at(before) and op.goes(progress.program, before, after)
   claim Run { ..progress, steps: progress.steps + op.steps() }.is_at(after)
-
-  prove progress.program.after(progress.start, progress.steps + 1) == progress.program.next(before)
 }
 
 // Returns false, and changes nothing, unless the piece is inline and the result is well under
@@ -457,6 +455,5 @@ inline fn char_in(bytes: [u8], at: Size) -> Char? {
 
   if bytes[at] < 0x80 { return Char(bytes[at]) }
   (character, _) = try bytes.decode_char(at)
-  prove Int(character) == utf8_point(bytes, at)
   character
 }

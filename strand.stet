@@ -301,7 +301,6 @@ pub inline fn Strand.char_at(self, at: Int) -> Char fails Refusal {
   if run[0] < 0x80 { return Char(run[0]) }
   (character, _) = run.decode_char(0) else fail :inside_character(at)
   prove Int(character) == utf8_point(run, 0)
-  prove appears_at(run, "{character}", 0)
   character
 }
 
@@ -451,6 +450,7 @@ fn Strand.compare_runs(self, other: Strand) -> Int {
   shared_size = min(@size(), other.size())
   var at = 0
   while at < shared_size {
+    // The strings agree so far.
     invariant 0 <= at <= shared_size and @content()[..at] == other.content()[..at]
     decreases shared_size - at
 
@@ -460,7 +460,6 @@ fn Strand.compare_runs(self, other: Strand) -> Int {
 
     // UTF-8 sorts by its bytes as it does by its code points.
     if same < min(ours.size, theirs.size) {
-      proof less_past(@content(), other.content(), at + same)
       return if ours[same] < theirs[same] { -1 } else { 1 }
     }
 
@@ -503,9 +502,7 @@ fn Strand.hash_runs(self, seed: u64) -> u64 {
   if @flat_text() is some(text) { return xxh.xxh64(text, seed) }
 
   var hasher = xxh.Xxh64.new(seed), at = 0
-  proof xxh.new_matches_spec64(hasher, seed, @content())
   while at < @size() {
-    invariant 0 <= at <= @content().size
     invariant hasher.hash_after(@content()[at..]) == xxh.xxh64_spec(@content(), seed)
     decreases @size() - at
 
@@ -513,7 +510,6 @@ fn Strand.hash_runs(self, seed: u64) -> u64 {
     spec before = hasher
     hasher.add(run)
     proof xxh.adds_concatenate64(before, hasher, run, @content()[at + run.size..])
-    prove run + @content()[at + run.size..] == @content()[at..]
     at += run.size
   }
 
@@ -562,8 +558,6 @@ inline fn Strand.find_byte(self, byte: u8, start: Size) -> Size? fails Refusal {
 
   var at = start
   while at < @size() {
-    invariant start <= at <= @content().size and (at == start or @content().is_boundary(start))
-    invariant every passed in start..at { @content()[passed] != byte }
     decreases @size() - at
 
     run = @run_at(at)
@@ -612,19 +606,11 @@ fn Strand.find_bytes(self, needle: [u8], start: Size) -> Size? {
     run = @run_at(at)
     if run.size < least { @copy_bytes(at, at + least, edit seam) }
     span: [u8] = if run.size < least { seam } else { run }
-    proof matches_in_span(@content(), needle, at, span)
     if span.find_bytes(needle) is some(offset) { return at + offset }
     at += span.size - needle.size + 1
   }
 
   none
-}
-
-proof fn matches_in_span(text: [u8], needle: [u8], start: Int, span: [u8]) {
-  require 0 <= start and start + span.size <= text.size and span == text[start..start + span.size]
-  claim every at in start..start + span.size - needle.size + 1 {
-    appears_at(text, needle, at) == appears_at(span, needle, at - start)
-  }
 }
 
 // Sets `out` to the bytes from `start` up to `end`, which needn't be whole characters.
@@ -634,7 +620,6 @@ fn Strand.copy_bytes(self, start: Size, end: Size, edit out: List<u8>) {
 
   out.clear()
   while start + out.size < end {
-    invariant start + out.size <= end and out == @content()[start..start + out.size]
     decreases end - out.size
 
     at = start + out.size

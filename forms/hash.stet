@@ -126,10 +126,8 @@ pub proof fn is_xxh64(buffer: [u8], size: Int, seed: u64) {
   text = buffer[..size]
   splits(buffer, 0)
   splits(buffer, 8)
-  prove if size >= 8 { text.load_le64(0) == low }
-  prove if size >= 4 { text.load_le32(0) == buffer.load_le32(0) }
   prove if size >= 12 { text.load_le32(8) == buffer.load_le32(8) }
-  prove by_steps(low, high, size, seed) == by_bytes(text, seed) by { cases size }
+  prove by_steps(low, high, size, seed) == by_bytes(text, seed)
 }
 
 proof fn splits(buffer: [u8], at: Int) {

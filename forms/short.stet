@@ -39,7 +39,6 @@ pub inline fn Block.of_number(number: Int) -> Block? {
   ones = eight_digits(u64(number / 10_000), u64(number % 10_000))
   zeros = (ones | (1 << 56)).trailing_zeros() >> 3
   low = ((ones >> (8 * zeros)) & 0x0f0f_0f0f_0f0f_0f0f) | 0x3030_3030_3030_3030
-  proof digits_are_text(ones >> (8 * zeros), 8 - zeros)
   proof digits_spell(ones, zeros, low, number)
   Block { low, high: 0, size: 8 - zeros }
 }
@@ -94,7 +93,7 @@ proof fn digits_spell(ones: u64, zeros: Int, low: u64, number: Int) {
     digit_at(ones, zeros, k)
   }
 
-  prove first_digits(ones, 8) == number by { unfold first_digits(ones, 8) 9 }
+  prove first_digits(ones, 8) == number
   digits_read_back(ones, zeros, text)
   one_decimal(text)
 }
@@ -103,7 +102,7 @@ proof fn digit_at(ones: u64, zeros: Int, k: Int) {
   require 0 <= zeros and 0 <= k and zeros + k < 8 and byte_of(ones, zeros + k) <= 9
 
   spec low = ((ones >> (8 * zeros)) & 0x0f0f_0f0f_0f0f_0f0f) | 0x3030_3030_3030_3030
-  claim low.le_bytes()[k] == '0' + byte_of(ones, zeros + k) by { cases k }
+  claim low.le_bytes()[k] == '0' + byte_of(ones, zeros + k)
 }
 
 proof fn digits_read_back(ones: u64, zeros: Int, text: [u8]) {
@@ -121,13 +120,6 @@ proof fn digits_read_back(ones: u64, zeros: Int, text: [u8]) {
   } else {
     prove every count in 0..zeros + 1 { first_digits(ones, count) == 0 }
   }
-}
-
-proof fn digits_are_text(word: u64, size: Int) {
-  require 0 <= size <= 8
-
-  spec low = (word & 0x0f0f_0f0f_0f0f_0f0f) | 0x3030_3030_3030_3030
-  claim is_utf8((low.le_bytes()[..] + u64(0).le_bytes()[..])[..size])
 }
 
 // The bytes after the first `size` mean nothing, and are often what a block copy left there.

@@ -91,7 +91,6 @@ pub proof fn height_is_logarithmic(tree: Tree) {
   if tree is :branch(branch) {
     height_is_logarithmic(branch.children[0].tree)
     height_is_logarithmic(branch.children[1].tree)
-    holds_child(tree, 1)
   }
 }
 
@@ -157,14 +156,12 @@ inline fn Branch.index_at(self, at: Int) -> Int {
   proof guess_is_a_child(at, @size, @children.size)
   var index = Int.wrap(u64.wrap(at).mul_high(@children_per_byte))
   while at < @children[index].start {
-    invariant 0 <= index < @children.size
     decreases index
 
     index -= 1
   }
 
   while at >= @children[index].end {
-    invariant 0 <= index < @children.size and @children[index].start <= at
     decreases @children.size - index
 
     index += 1
@@ -180,7 +177,6 @@ pub inline fn leaf_at(tree: Frozen<Tree>, at: Int) -> (Str, Int) {
 
   var node: read Frozen<Tree> = tree, offset = at
   while node.value is :branch(branch) {
-    invariant 0 <= offset < node.size()
     invariant appears_at(tree.content(), node.content(), at - offset)
     decreases node.height()
 
@@ -328,7 +324,6 @@ fn build(seam: Seam, width: Width) -> Frozen<Tree> {
   var height = max(seam.front_height(), seam.back_height()), roots = Row {}
   roots.add_seam(seam, height, width)
   while roots.children.size > 1 {
-    invariant roots.size == seam.content().size
     invariant roots.content() == seam.content() and are_siblings(roots.children, 0, height)
     decreases roots.children.size
 
@@ -437,8 +432,6 @@ fn Row.pop(edit self) -> Frozen<Tree> {
   claim (old self).has_added(self, result.content()) and @children.size == old @children.size - 1
   claim identical(result, (old @children)[@children.size].tree)
 
-  proof range_is_right(@children, @children.size - 1, @children.size)
-  proof part_wastes_less(@children, 0, @children.size - 1)
   Child { start, tree, .. } = @children.pop() else panic("the row is empty")
   @size = start
   @waste -= tree.waste()
@@ -587,7 +580,6 @@ fn Row.add_branches(edit self, row: Row, height: Height, width: Width) {
 
     var group = Row {}
     share = group_size(row.children.size - done, width)
-    proof part_is_shorter(row, done, done + share)
     group.children.reserve_exact(share)
     for index, child in row.children[done..done + share] {
       invariant group.children.size == index
@@ -630,7 +622,6 @@ inline fn Row.add_branch(edit self, take row: Row, height: Height) {
   proof content_is_joined(row.children, row.children.size)
   Row { children, size, waste } = take row
   proof little_waste(children, size)
-  proof guess_is_a_child(0, size, children.size)
   children_per_byte = u64.max_value() / u64(size) * u64(children.size)
   @push(Frozen.of(Tree.branch(Branch { children, size, height, waste, children_per_byte })))
 }

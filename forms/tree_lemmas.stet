@@ -78,9 +78,7 @@ proof fn guess_is_a_child(at: Int, size: Int, count: Int) {
 
   share = u64.max_value() / size
   prove share * size <= u64.max_value()
-  prove share * count <= share * size
   prove at * share <= size * share
-  prove at * share * count <= u64.max_value() * count
 }
 
 // Two balanced trees that fit in a row leave room for a level above them.
