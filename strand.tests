@@ -76,6 +76,16 @@ test "appending to a copy, and cutting off what was appended, allocate nothing" 
   expect before.slice(0, 3001) fails :inside_character(3001)
 }
 
+test "adding to a slice that ends partway through a large piece doesn't copy that piece" {
+  megabyte = Strand("x".repeat(1_000_000))
+  (start, end) = each((800_000, 2_000_000), (0, 1_200_000))
+  (part, line) = (megabyte.join(megabyte).slice(start, end), Strand(counting(100)))
+  var appended = copy part, prepended = copy part
+  expect sim.bytes_allocated(() => appended.append(line)) < 10_000
+  expect sim.bytes_allocated(() => prepended.prepend(line)) < 10_000
+  expect appended.text() == "{part}{line}" and prepended.text() == "{line}{part}"
+}
+
 test "a chain of slices lets go of the first parent" {
   half = Strand("x".repeat(4000)).slice(0, 2000)
   quarter = half.slice(1000, 2000)
