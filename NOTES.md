@@ -4,7 +4,7 @@
 - Do positions count bytes or characters? They count bytes of UTF-8, so finding one never needs a scan. A position inside a character is refused, and never rounded.
 - What is a character? A Unicode code point. A cut may fall between a letter and its combining accent, and nothing is normalized.
 - What does "programmed by calls" mean? The host builds a program by calling `emit` and `place`. There's no assembler, and no saved bytecode format.
-- What is a tiny slice? One that's less than a quarter of the buffer that it would borrow from, or of all the text that a rope holds.
+- What is a tiny slice? One that's less than a quarter of the buffer that it would borrow from, or of all the text that a rope holds. The same goes for each end of a slice of a rope, where that cuts into a large piece.
 
 ## Rules that must always hold
 1. A string has exactly the characters that I joined and cut, whatever forms it passed through.

@@ -127,7 +127,7 @@ meaning.stet says what each instruction does to plain lists of bytes: its result
 - `stet add` still counts some unproved guards and loops, since it doesn't read claims. Apart from those checks and the loop in `run`, which a script can keep going forever, the claims above rule them out.
 
 ## What's only tested
-- That the time is roughly linear. test/scale.stet runs each kind of append a million times, and test/huge.stet checks strings of up to 2^48 bytes.
+- That the time is roughly linear. test/scale.stet runs each kind of append a million times, tests/cost.tests checks that no join of random strings copies over 64 KB, and test/huge.stet checks strings of up to 2^48 bytes.
 - The memory that tiny slices really hold, with branches and spare capacity. test/memory.stet measures it for each kind of parent.
 - Which form a string takes, and which calls allocate nothing.
 - That `emit` accepts the machine's own registers and labels, that `string` and `number` reach the right register, and how a string, a `Refusal` or a `Fault` is printed.

@@ -76,6 +76,15 @@ test "appending to a copy, and cutting off what was appended, allocate nothing" 
   expect before.slice(0, 3001) fails :inside_character(3001)
 }
 
+test "a slice of a rope borrows a quarter of a large piece, and copies anything less" {
+  megabyte = Strand("x".repeat(1_000_000))
+  parent = megabyte.join(megabyte).join(megabyte)
+  var part = Strand()
+  expect sim.bytes_allocated(() => { part = parent.slice(750_000, 2_250_000) }) == 0
+  (start, end) = each((750_001, 2_250_000), (750_000, 2_249_999))
+  expect 249_999 <= sim.bytes_allocated(() => { part = parent.slice(start, end) }) < 260_000
+}
+
 test "adding to a slice that ends partway through a large piece doesn't copy that piece" {
   megabyte = Strand("x".repeat(1_000_000))
   (start, end) = each((800_000, 2_000_000), (0, 1_200_000))

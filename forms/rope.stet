@@ -225,6 +225,13 @@ fn Rope.without_slack(self) -> Rope {
   @body.cut(@start, @start + @shared_size, @tail)
 }
 
+inline fn Body.is_costly_to_cut(self, start: Size, end: Size) -> Bool {
+  proved require start <= end and @content().is_boundary(start) and @content().is_boundary(end)
+
+  parts = @parts(start, end)
+  @tree.is_costly_to_cut(parts.tree_start, parts.tree_end)
+}
+
 fn Body.cut(self, start: Size, end: Size, take tail: Short<tail_capacity>) -> Rope {
   require start <= end <= @size() and not @splits_recent_at(start) and not @splits_recent_at(end)
   proved require @content().is_boundary(start) and @content().is_boundary(end)
@@ -359,7 +366,8 @@ pub fn Rope.write(self, edit out: Text, start: Size, end: Size) {
 }
 
 // Returns a part that's longer than a tail. It shares the whole body if it's at least a quarter of
-// what that holds, and otherwise gets its own.
+// what that holds, and otherwise gets its own. It also gets its own if that takes a large copy,
+// which each join to the part would otherwise have to make.
 pub inline fn Rope.slice(self, start: Size, end: Size) -> Rope {
   require start + tail_capacity < end <= @size()
   proved require @content().is_boundary(start) and @content().is_boundary(end)
@@ -368,11 +376,12 @@ pub inline fn Rope.slice(self, start: Size, end: Size) -> Rope {
   var tail = copy @tail
   tail.truncate(max(end - @shared_size, 0))
   shared_size = min(end, @shared_size) - start
-  if shared_size * max_waste < @body.held() {
-    return @body.cut(@start + start, @start + start + shared_size, tail)
+  (first, last) = (@start + start, @start + start + shared_size)
+  if shared_size * max_waste < @body.held() or @body.is_costly_to_cut(first, last) {
+    return @body.cut(first, last, tail)
   }
 
-  Rope { body: @body, start: @start + start, shared_size, tail }
+  Rope { body: @body, start: first, shared_size, tail }
 }
 
 // Whether `end` is between two characters of the tail, or at either end of it.

@@ -229,6 +229,27 @@ pub fn Tree.leading_buffer(self) -> Frozen<Text>? {
   }
 }
 
+// Whether cutting out the part from `start` up to `end` would copy much of a borrowed leaf.
+pub fn Tree.is_costly_to_cut(self, start: Size, end: Size) -> Bool {
+  require start <= end <= @size()
+  decreases @height()
+
+  if end - start <= leaf_capacity or end - start == @size() { return false }
+  match self {
+    :owned(_) => false
+    :borrowed(part) => part.is_tiny(end - start)
+    :branch(branch) => {
+      first = branch.children[branch.index_at(start)]
+      if first.tree.is_costly_to_cut(start - first.start, min(end, first.end) - first.start) {
+        return true
+      }
+
+      last = branch.children[branch.index_at(end - 1)]
+      end > first.end and last.tree.is_costly_to_cut(0, end - last.start)
+    }
+  }
+}
+
 // Returns the part from `start` up to `end`. Only the leaves at its two ends are ever copied.
 pub fn slice(tree: Frozen<Tree>, start: Size, end: Size) -> Frozen<Tree> {
   require start <= end <= tree.size()

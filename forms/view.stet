@@ -35,14 +35,17 @@ pub fn View.whole_buffer(self) -> Frozen<Text>? {
   if @size() == @buffer.size { @buffer } else { none }
 }
 
-// Borrows a large part of the buffer, and copies a tiny one. The part is measured against the
-// buffer and not against this view, or a chain of slices could shrink to nothing and still hold it.
+// Whether a part of this size is too small to borrow. It's measured against the buffer and not
+// against this view, or a chain of slices could shrink to nothing and still hold it.
+pub fn View.is_tiny(self, size: Size) -> Bool { size * max_waste < @buffer.size }
+
+// Borrows a large part of the buffer, and copies a tiny one.
 pub fn View.slice(self, start: Size, end: Size) -> View {
   require start <= end <= @size()
   require @str().is_boundary(start) and @str().is_boundary(end)
   claim result.content() == @content()[start..end]
 
-  if (end - start) * max_waste < @buffer.size { return View.of(Frozen.of(copy @str()[start..end])) }
+  if @is_tiny(end - start) { return View.of(Frozen.of(copy @str()[start..end])) }
 
   View { buffer: @buffer, start: @start + start, end: @start + end }
 }

@@ -47,6 +47,14 @@ fn main() {
     if string.find(piece, kept.size()) != kept.size() { panic("the new piece wasn't found") }
   })
 
+  // This slice starts and ends partway through a large piece.
+  large = Strand("x".repeat(16 << 20))
+  (prefix, line) = (large.join(large).join(large).slice(13 << 20, 35 << 20), Strand(word.repeat(9)))
+  check("join to the same slice", string => {
+    joined = prefix.join(line)
+    string.append(joined.slice(joined.size() - word.size, joined.size()))
+  })
+
   // This is how a simple compiler writes `text = text + word`, by way of a temporary.
   var machine = Machine.new()
   (text, sum, more) = (machine.new_string(), machine.new_string(), machine.new_string(word))
