@@ -117,7 +117,7 @@ The language itself keeps a change to one string from reaching its copies.
 meaning.stet says what each instruction does to plain lists of bytes: its result, its jump and its faults, including `max_size`.
 - `run` and `run_for` leave the registers and the position just as those rules do, whether the fast loop or the plain code ran an instruction. So no instruction changes any register but its result.
 - They stop only at the end of the program, at a fault, or after exactly `steps` instructions. A `Fault` has the right position and reason, and its instruction has changed nothing.
-- `emit` adds just its instruction, `place` puts its label before the next one, and `rewind` changes only the position.
+- `new_string`, `new_number`, `new_label` and `emit` each add just that one thing, `place` puts its label before the next instruction, and `rewind` goes back to the start. None of them changes anything else, such as `max_size`.
 - `run` and `run_for` never panic, and `run_for` always ends.
 
 ### Where the proofs stop

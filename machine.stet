@@ -129,6 +129,7 @@ pub fn Machine.new_string(edit self, text: Str = "") -> StringRegister {
 
   claim result.index == was.strings.size
   claim @state().values == Values { ..was, strings: was.strings + [copy text.bytes] }
+  claim @program() == (old self).program() and @position == old @position
 
   @registers.strings.push(Strand(text))
   StringRegister { index: @registers.strings.size - 1 }
@@ -139,6 +140,7 @@ pub fn Machine.new_number(edit self, value: Int = 0) -> NumberRegister {
 
   claim result.index == was.numbers.size
   claim @state().values == Values { ..was, numbers: was.numbers + [value] }
+  claim @program() == (old self).program() and @position == old @position
 
   @registers.numbers.push(value)
   NumberRegister { index: @registers.numbers.size - 1 }
@@ -174,8 +176,11 @@ pub fn Machine.emit(edit self, instruction: Instruction) {
 
 // Returns a label, which jumps may name before it's placed.
 pub fn Machine.new_label(edit self) -> Label {
-  claim result.index == old @label_positions.size
-    and @label_positions == old @label_positions + [none]
+  spec was = (old self).program()
+
+  claim result.index == was.label_positions.size
+  claim @program() == Program { ..was, label_positions: was.label_positions + [none] }
+  claim @state() == (old self).state()
 
   @label_positions.push(none)
   Label { index: @label_positions.size - 1 }
@@ -184,8 +189,10 @@ pub fn Machine.new_label(edit self) -> Label {
 // Makes `label` stand for the next instruction that's emitted. A label is placed only once.
 pub fn Machine.place(edit self, label: Label) {
   require @label_positions[label.index] is none
-  claim @label_positions == (old @label_positions).with_item_at(label.index, @code.size)
-  claim @code == old @code and @state() == (old self).state()
+
+  spec label_positions = (old @label_positions).with_item_at(label.index, old @code.size)
+  claim @program() == Program { ..(old self).program(), label_positions }
+  claim @state() == (old self).state()
 
   @label_positions[label.index] = @code.size
 }
