@@ -49,7 +49,7 @@ Sizes and offsets count bytes of UTF-8. An offset that's outside the string or i
 | `append(piece)`, `prepend(piece)`, `join(piece)` | Add a piece in place, or return the two joined | At most logarithmic |
 | `slice(start, end)` | The part from `start` up to `end` | Logarithmic, plus any tiny part that's copied |
 | `char_at(at)`, `is_boundary(at)` | Read the character at an offset, or test the offset | Logarithmic |
-| `find(needle, start = 0)` | The first match, or none. It doesn't flatten a rope | By how far it goes |
+| `find(needle, start = 0)` | The first match, or none. It searches a rope where it lies | By how far it goes, plus the needle's size |
 | `compare(other)`, `==` | -1, 0 or 1, in the order of code points | By how far they agree |
 | `hash(seed = 0)` | The XXH64 of the bytes, which an attacker can make collide | Linear |
 | `flatten()`, `flat_text()` | Turn a rope into flat bytes, and borrow those as a Str | See Speed |
@@ -72,7 +72,7 @@ Ask for registers with `new_string` and `new_number`, and for labels with `new_l
 | `jump` | label |
 | `jump_if_equal`, `jump_if_less` | number, number, label |
 
-`run()` runs to the end of the program, or fails with a `Fault` that names the instruction. For a script that you don't trust, use `run_for(steps)` and set `max_size`. Otherwise it can loop forever, or double a string until flattening it exhausts memory.
+`run()` runs to the end of the program, or fails with a `Fault` that names the instruction. For a script that you don't trust, use `run_for(steps)` and set `max_size`. Otherwise it can loop forever, or double a string until one step exhausts memory or takes hours. One step may read all of its strings.
 
 ## Speed
 These times are from a noisy machine, so take them as rough.
@@ -100,7 +100,13 @@ bench/main.stet prints these, for pieces of 8 bytes.
 
 Small pieces are the quickest to add. Joining two strings of over 512 bytes each copies a path of the tree and up to 2 KB of text, and takes about a microsecond on a long rope.
 
-`flatten` extends the buffer that the rope grew from. It has to copy the whole string after a prepend or a cut, or if a copy or a slice still holds that buffer, and Stet always copies it in a server's request or a pool task. So a loop that flattens at every step is quadratic in those cases. No other call needs a flat string.
+`flatten` extends the buffer that the rope grew from. It has to copy the whole string after a prepend or a cut, or if a copy or a slice still holds that buffer, and Stet always copies it in a server's request or a pool task. So a loop that flattens at every step is quadratic in those cases. On the machine, a temporary register that still holds the string is such a copy.
+
+A slice is copied if it's under a quarter of its buffer, even if it's megabytes long. So `source.slice(at, source.size())` for each token is quadratic in the last quarter of `source`. Read by offsets instead, or cut each rest from the one before.
+
+`find` makes a flat copy of a needle that's a rope, and may copy twice the needle's size from a rope that it searches. So it may need memory for three times the needle. No call asks you to flatten a string first, apart from `flat_text`.
+
+Each earlier version of a rope that you keep may hold about 2 KB of its own. Keeping all of a million appends of 100 bytes takes 2 GB.
 
 ## What's proved
 ### Strings

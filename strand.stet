@@ -517,7 +517,8 @@ fn Strand.hash_runs(self, seed: u64) -> u64 {
 }
 
 // Returns the first offset, from `start` on, at which `needle` occurs. A rope is searched where it
-// lies, so the time depends on how far the search goes and not on the size of the string.
+// lies, so the time depends on how far the search goes and not on the size of the string. A needle
+// that's a rope is copied first.
 pub inline fn Strand.find(self, needle: Strand, start: Int = 0) -> Size? fails Refusal {
   claim succeeds == @content().is_boundary(start)
   claim if succeeds { is_first_match(result, @content(), needle.content(), start) }
