@@ -1,0 +1,46 @@
+// Counts characters by scanning for their first bytes, so the bytes needn't be whole characters.
+// Each form keeps enough counts that looking up an index only scans a few kilobytes.
+
+import ./short { is_continuation }
+
+// A search passes over this many bytes at a time, which vector instructions count together.
+const step = 64
+
+// How many characters start in `text`.
+pub spec fn length_of(text: [u8]) -> Int { text.count(byte => not 128 <= byte < 192) }
+
+// Whether the character with this index starts at offset `at`.
+pub spec fn starts_at(text: [u8], index: Int, at: Int) -> Bool {
+  0 <= at < text.size and text.is_boundary(at) and length_of(text[..at]) == index
+}
+
+pub simd fn count(bytes: [u8]) -> Size {
+  claim result == length_of(bytes)
+
+  bytes.count(byte => not is_continuation(byte))
+}
+
+// Returns the offset of the character with this index.
+pub simd fn char_start(bytes: [u8], index: Size) -> Size {
+  proved require index < length_of(bytes)
+  claim starts_at(bytes, index, result)
+
+  var at = 0, seen = 0
+  while at + step <= bytes.size {
+    invariant 0 <= at <= bytes.size and seen == length_of(bytes[..at]) and seen <= index
+
+    more = bytes[at..at + step].count(byte => not is_continuation(byte))
+    if seen + more > index { break }
+    seen += more
+    at += step
+  }
+
+  loop {
+    invariant 0 <= at < bytes.size and seen == length_of(bytes[..at]) and seen <= index
+    decreases bytes.size - at
+
+    seen += Int(not is_continuation(bytes[at]))
+    if seen > index { return at }
+    at += 1
+  }
+}

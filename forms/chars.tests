@@ -1,0 +1,8 @@
+test "a scan finds each character that starts in any range of bytes" (text: Text, skipped: u8) {
+  whole = "{text.first_chars(12)}aé日😀".repeat(20)
+  first = min(Int(skipped), whole.size - 1)
+  bytes = whole.bytes[first..whole.size - 1]
+  starts = List.filled_by(bytes.size, at => at).filter(at => whole.is_boundary(first + at))
+  expect count(bytes) == starts.size
+  for index, at in starts { expect char_start(bytes, index) == at }
+}
