@@ -10,6 +10,7 @@ must only panic explicitly
 import masks
 import xxh
 
+import ./forms/buffer { Buffer }
 import ./forms/rope { Rope, piece_capacity }
 import ./forms/short { Block, Short, is_continuation }
 import ./forms/view { View }
@@ -27,7 +28,7 @@ const inline_capacity = 94
 const largest_copied_slice = 2 * piece_capacity
 
 // A rope is always longer than `piece_capacity`, so any piece that's copied to one has flat text.
-type Storage = inline(Short<inline_capacity>) | flat(Frozen<Text>) | slice(View) | rope(Rope)
+type Storage = inline(Short<inline_capacity>) | flat(Frozen<Buffer>) | slice(View) | rope(Rope)
 
 // A string value. Copying one takes constant time, and the copies never affect each other.
 pub type Strand { storage: Storage }
@@ -39,7 +40,7 @@ pub spec fn Strand.content(self) -> [u8] {
 
   match @storage {
     :inline(small) => small.bytes()
-    :flat(buffer) => buffer.bytes
+    :flat(buffer) => buffer.text.bytes
     :slice(part) => part.content()
     :rope(joined) => joined.content()
   }
@@ -54,7 +55,7 @@ pub spec fn Strand.kept_alive(self) -> Int {
 
   match @storage {
     :inline(_) => 0
-    :flat(buffer) => buffer.size
+    :flat(buffer) => buffer.text.size
     :slice(part) => part.kept_alive()
     :rope(joined) => joined.kept_alive()
   }
@@ -99,12 +100,12 @@ pub inline fn Strand.new(text: Str = "") -> Strand {
   claim never panics
 
   if text.size <= inline_capacity { return Strand { storage: :inline(Short.of(text)) } }
-  Strand { storage: :flat(Frozen.of(copy text)) }
+  Strand { storage: :flat(Buffer.of(copy text)) }
 }
 
 fn Strand.of_text(take text: Text) -> Strand {
   if text.size <= inline_capacity { return Strand(text) }
-  Strand { storage: :flat(Frozen.of(text)) }
+  Strand { storage: :flat(Buffer.of(text)) }
 }
 
 fn Strand.of_rope(take joined: Rope) -> Strand { Strand { storage: :rope(joined) } }
@@ -131,7 +132,7 @@ pub inline fn Strand.size(self) -> Size {
 
   match @storage {
     :inline(small) => small.length()
-    :flat(buffer) => buffer.size
+    :flat(buffer) => buffer.text.size
     :slice(part) => part.size()
     :rope(joined) => joined.size()
   }
@@ -145,7 +146,7 @@ pub fn Strand.text(self) -> Text {
 
   match @storage {
     :inline(small) => small.str()
-    :flat(buffer) => buffer.value
+    :flat(buffer) => buffer.text
     :slice(part) => part.str()
     :rope(joined) => joined.text(0, joined.size())
   }
@@ -160,7 +161,7 @@ pub fn Strand.flat_text(self) -> Str? {
 
   match @storage {
     :inline(small) => small.str()
-    :flat(buffer) => buffer.value
+    :flat(buffer) => buffer.text
     :slice(part) => part.str()
     :rope(_) => none
   }
@@ -179,12 +180,12 @@ pub fn Strand.flatten(edit self) {
     return
   }
 
-  proof utf8_match(joined.content(), buffer.bytes, 0)
-  rest = joined.text(buffer.size, joined.size())
+  proof utf8_match(joined.content(), buffer.text.bytes, 0)
+  rest = joined.text(buffer.text.size, joined.size())
   self = Strand()  // The rope has to let go of the buffer first, or that would be copied.
-  var text = buffer.into_owned()
-  text.add(rest)
-  self = Strand.of_text(text)
+  var whole = buffer.into_owned()
+  whole.add(rest)
+  self = Strand { storage: :flat(Frozen.of(whole)) }
 }
 
 // Returns the bytes that lie together in memory from offset `at` on. There's always at least one.
@@ -196,7 +197,7 @@ internal inline fn Strand.run_at(self, at: Size) -> [u8] {
 
   match @storage {
     :inline(small) => small.bytes()[at..]
-    :flat(buffer) => buffer.bytes[at..]
+    :flat(buffer) => buffer.text.bytes[at..]
     :slice(part) => part.str().bytes[at..]
     :rope(joined) => joined.run_at(at)
   }
@@ -397,7 +398,7 @@ fn Strand.append_small(edit self, piece: Str) {
 
   if piece.is_empty() { return }
   if @size() + piece.size > piece_capacity { return @edit_rope(joined => joined.append(piece)) }
-  if edit @storage is :flat(buffer) { return buffer.edit_value(text => text.add(piece)) }
+  if edit @storage is :flat(buffer) { return buffer.edit_value(own => own.add(piece)) }
   self = Strand.of_text(@text() + piece)
 }
 
@@ -423,7 +424,7 @@ fn Strand.to_rope(self) -> Rope {
   claim result.content() == @content()
 
   match @storage {
-    :inline(small) => Rope.of(View.of(Frozen.of(copy small.str())))
+    :inline(small) => Rope.of(View.of(Buffer.of(copy small.str())))
     :flat(buffer) => Rope.of(View.of(buffer))
     :slice(part) => Rope.of(part)
     :rope(joined) => joined

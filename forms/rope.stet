@@ -2,6 +2,7 @@
 // Most appends only write to the tail, so it makes no difference whether the body is shared. Most
 // slices only narrow the range.
 
+import ./buffer { Buffer }
 import ./short { Block, Short, block_size, is_continuation }
 import ./tree { Tree, max_size }
 import ./view { View, max_waste }
@@ -400,12 +401,12 @@ pub inline fn Rope.end_in_tail(edit self, end: Int) {
 }
 
 // Returns the buffer that the rope starts with, if that makes up at least half of it.
-pub fn Rope.leading_buffer(self) -> Frozen<Text>? {
+pub fn Rope.leading_buffer(self) -> Frozen<Buffer>? {
   claim if result is some(buffer) {
-    buffer.size <= @size() and buffer.bytes == @content()[..buffer.size]
+    buffer.text.size <= @size() and buffer.text.bytes == @content()[..buffer.text.size]
   }
 
   if @start > 0 or not @body.head.is_empty() { return none }
   buffer = try @body.tree.leading_buffer()
-  if buffer.size <= @shared_size and 2 * buffer.size >= @size() { buffer } else { none }
+  if buffer.text.size <= @shared_size and 2 * buffer.text.size >= @size() { buffer } else { none }
 }

@@ -1,6 +1,6 @@
 // Returns a rope that has text in its head, its tree, its recent text and its tail.
 fn sample() -> (Rope, Text) {
-  var text = "-".repeat(1500), rope = Rope.of(View.of(Frozen.of(copy text)))
+  var text = "-".repeat(1500), rope = Rope.of(View.of(Buffer.of(copy text)))
   for n in 0..700 {
     rope.append("{n},")
     text.add("{n},")

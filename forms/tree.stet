@@ -3,6 +3,7 @@
 
 part tree_lemmas
 
+import ./buffer { Buffer }
 import ./view { View }
 
 // The most bytes that a Text can hold, and so a tree too.
@@ -212,9 +213,9 @@ pub fn Tree.write(self, edit out: Text, start: Size, end: Size) {
 }
 
 // Returns the buffer of the first leaf, if the leaf borrows all of it.
-pub fn Tree.leading_buffer(self) -> Frozen<Text>? {
+pub fn Tree.leading_buffer(self) -> Frozen<Buffer>? {
   claim if result is some(buffer) {
-    buffer.size <= @size() and buffer.bytes == @content()[..buffer.size]
+    buffer.text.size <= @size() and buffer.text.bytes == @content()[..buffer.text.size]
   }
 
   decreases @height()

@@ -2,7 +2,7 @@ import random
 
 fn leaf(text: Str) -> Frozen<Tree> {
   Frozen.of(
-    if text.size % 2 == 0 { Tree.owned(text) } else { Tree.borrowed(View.of(Frozen.of(copy text))) }
+    if text.size % 2 == 0 { Tree.owned(text) } else { Tree.borrowed(View.of(Buffer.of(copy text))) }
   )
 }
 

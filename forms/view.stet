@@ -1,43 +1,46 @@
 // The sliced form: a range of a buffer that other strings may share.
 
+import ./buffer { Buffer }
+
 // A view keeps its whole buffer alive, so the buffer may be at most this many times its size.
 pub const max_waste = 4
 
-pub type View { buffer: Frozen<Text>, start: Size, end: Size } where start <= end <= buffer.size
+pub type View { buffer: Frozen<Buffer>, start: Size, end: Size }
+  where start <= end <= buffer.text.size
   // No view keeps more than four times its own text alive, or has half of a character.
-  claim @buffer.size <= 4 * (@end - @start)
-  claim @buffer.is_boundary(@start) and @buffer.is_boundary(@end)
+  claim @buffer.text.size <= 4 * (@end - @start)
+  claim @buffer.text.is_boundary(@start) and @buffer.text.is_boundary(@end)
 
-pub spec fn View.content(self) -> [u8] { @buffer.bytes[@start..@end] }
+pub spec fn View.content(self) -> [u8] { @buffer.text.bytes[@start..@end] }
 
-pub spec fn View.kept_alive(self) -> Int { @buffer.size }
+pub spec fn View.kept_alive(self) -> Int { @buffer.text.size }
 
 // Returns a view of all of `buffer`.
-pub fn View.of(take buffer: Frozen<Text>) -> View {
-  claim result.content() == (old buffer).bytes
+pub fn View.of(take buffer: Frozen<Buffer>) -> View {
+  claim result.content() == (old buffer).text.bytes
 
-  View { start: 0, end: buffer.size, buffer }
+  View { start: 0, end: buffer.text.size, buffer }
 }
 
 pub fn View.size(self) -> Size { @end - @start }
 
-pub fn View.str(self) -> Str { @buffer[@start..@end] }
+pub fn View.str(self) -> Str { @buffer.text[@start..@end] }
 
 // How much text the view keeps alive besides its own.
 pub fn View.waste(self) -> Size {
   claim result == @kept_alive() - @content().size
 
-  @buffer.size - @size()
+  @buffer.text.size - @size()
 }
 
 // Returns the buffer, if the view covers all of it.
-pub fn View.whole_buffer(self) -> Frozen<Text>? {
-  if @size() == @buffer.size { @buffer } else { none }
+pub fn View.whole_buffer(self) -> Frozen<Buffer>? {
+  if @size() == @buffer.text.size { @buffer } else { none }
 }
 
 // Whether a part of this size is too small to borrow. It's measured against the buffer and not
 // against this view, or a chain of slices could shrink to nothing and still hold it.
-pub fn View.is_tiny(self, size: Size) -> Bool { size * max_waste < @buffer.size }
+pub fn View.is_tiny(self, size: Size) -> Bool { size * max_waste < @buffer.text.size }
 
 // Borrows a large part of the buffer, and copies a tiny one.
 pub fn View.slice(self, start: Size, end: Size) -> View {
@@ -45,7 +48,7 @@ pub fn View.slice(self, start: Size, end: Size) -> View {
   require @str().is_boundary(start) and @str().is_boundary(end)
   claim result.content() == @content()[start..end]
 
-  if @is_tiny(end - start) { return View.of(Frozen.of(copy @str()[start..end])) }
+  if @is_tiny(end - start) { return View.of(Buffer.of(copy @str()[start..end])) }
 
   View { buffer: @buffer, start: @start + start, end: @start + end }
 }

@@ -1,0 +1,69 @@
+// The flat form: a text, with running counts of its characters so that no lookup scans far. The
+// counts live and die with the text, so a slice that's copied keeps neither.
+
+import ./chars { length_of, starts_at }
+
+// There's a count for each this many bytes, so the counts take a 64th of the text's size.
+const stride = 512
+
+pub type Buffer { pub readonly text: Text, counts: List<Size> }
+  claim @counts.size == @text.size / stride and are_counts_of(@counts, @text)
+
+spec fn are_counts_of(counts: [Size], text: [u8]) -> Bool {
+  counts.size * stride <= text.size
+    and every index, count in counts { count == length_of(text[..(index + 1) * stride]) }
+}
+
+pub fn Buffer.of(take text: Text) -> Frozen<Buffer> {
+  claim result.text == old text
+
+  var counts = List<Size>()
+  counts.reserve_exact(text.size / stride)
+  extend_counts(edit counts, text)
+  Frozen.of(Buffer { text, counts })
+}
+
+// This only counts what's new, so it takes no longer for a large buffer.
+pub fn Buffer.add(edit self, piece: Str) {
+  claim @text.bytes == (old @text).bytes + piece.bytes
+
+  @text.add(piece)
+  extend_counts(edit @counts, @text)
+}
+
+fn extend_counts(edit counts: List<Size>, text: [u8]) {
+  proved require are_counts_of(counts, text)
+  claim counts.size == text.size / stride and are_counts_of(counts, text)
+
+  for strides in counts.size..text.size / stride {
+    invariant counts.size == strides and are_counts_of(counts, text)
+
+    start = strides * stride
+    counts.push(count_in(counts, strides) + chars.count(text[start..start + stride]))
+  }
+}
+
+// How many characters start in the first `strides` strides.
+inline fn count_in(counts: [Size], strides: Size) -> Size {
+  proved require strides <= counts.size
+
+  if strides == 0 { 0 } else { counts[strides - 1] }
+}
+
+pub fn Buffer.chars_before(self, at: Size) -> Size {
+  proved require at <= @text.size
+  claim result == length_of(@text.bytes[..at])
+
+  strides = at / stride
+  count_in(@counts, strides) + chars.count(@text.bytes[strides * stride..at])
+}
+
+// Returns the offset of the character with this index.
+pub fn Buffer.char_start(self, index: Size) -> Size {
+  proved require index < length_of(@text)
+  claim starts_at(@text, index, result)
+
+  strides = @counts.partition_point(count => count <= index)
+  start = strides * stride
+  start + chars.char_start(@text.bytes[start..], index - count_in(@counts, strides))
+}
