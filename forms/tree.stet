@@ -4,6 +4,7 @@
 part tree_lemmas
 
 import ./buffer { Buffer }
+import ./chars { length_of, starts_at }
 import ./view { View }
 
 // The most bytes that a Text can hold, and so a tree too.
@@ -30,7 +31,8 @@ table Width | most_children: Size {
 pub type Tree = owned(Text) | borrowed(View) | branch(Branch)
 
 // A tree, and the range of its parent's text that it holds. Only a pointer is copied to share it.
-type Child { start: Int, end: Int, tree: Frozen<Tree> }
+// `end_index` is how many of the parent's characters come before `end`.
+type Child { start: Int, end: Int, end_index: Int, tree: Frozen<Tree> }
   claim @end - @start == @tree.size() > 0
 
 // A branch with one child is *lone*. Those only arise partway through a splice, and never get a
@@ -42,7 +44,7 @@ pub type Branch {
   waste: Size,
   children_per_byte: u64,  // A fraction of 2^64.
 }
-  claim 0 < @size <= max_size and covers(@children, @size)
+  claim 0 < @size <= max_size and covers(@children, @size) and are_counted(@children)
   claim @waste == @children.sum(child => child.tree.waste()) and @waste <= 3 * @size
   claim @children_per_byte == u64.max_value() / u64(@size) * u64(@children.size)
   claim @children.size <= 128 and are_siblings(@children, 0, @height - 1)
@@ -72,6 +74,19 @@ spec fn end_of(children: [Child], count: Int) -> Int {
   require 0 <= count <= children.size
 
   if count == 0 { 0 } else { children[count - 1].end }
+}
+
+spec fn are_counted(children: [Child]) -> Bool {
+  every index, child in children {
+    child.end_index == chars_in(children, index) + length_of(child.tree.content())
+  }
+}
+
+// How many characters the first `count` children have.
+inline fn chars_in(children: [Child], count: Int) -> Int {
+  require 0 <= count <= children.size
+
+  if count == 0 { 0 } else { children[count - 1].end_index }
 }
 
 // Whether every branch has at least two children, and all the leaves are at the same depth.
@@ -189,6 +204,51 @@ pub inline fn leaf_at(tree: Frozen<Tree>, at: Int) -> (Str, Int) {
   }
 
   (node.leaf_text(), offset)
+}
+
+fn Tree.char_count(self) -> Size {
+  claim result == length_of(@content())
+
+  match self {
+    :owned(text) => chars.count(text)
+    :borrowed(part) => part.chars_before(part.size())
+    :branch(branch) => chars_in(branch.children, branch.children.size)
+  }
+}
+
+pub fn Tree.chars_before(self, at: Size) -> Size {
+  proved require at <= @size()
+  claim result == length_of(@content()[..at])
+  decreases @height()
+
+  if at == 0 { return 0 }
+  if at == @size() { return @char_count() }
+  match self {
+    :owned(text) => chars.count(text.bytes[..at])
+    :borrowed(part) => part.chars_before(at)
+    :branch(branch) => {
+      before = branch.index_at(at)
+      child = branch.children[before]
+      chars_in(branch.children, before) + child.tree.chars_before(at - child.start)
+    }
+  }
+}
+
+// Returns the offset of the character with this index.
+pub fn Tree.char_start(self, index: Size) -> Size {
+  proved require index < length_of(@content())
+  claim starts_at(@content(), index, result)
+  decreases @height()
+
+  match self {
+    :owned(text) => chars.char_start(text, index)
+    :borrowed(part) => part.char_start(index)
+    :branch(branch) => {
+      before = branch.children.partition_point(each => each.end_index <= index)
+      child = branch.children[before]
+      child.start + child.tree.char_start(index - chars_in(branch.children, before))
+    }
+  }
 }
 
 // Adds the text from `start` up to `end` to `out`.
@@ -370,7 +430,7 @@ fn build(seam: Seam, width: Width) -> Frozen<Tree> {
 // Trees of one height, side by side, which will become the children of a branch or several.
 type Row { children: List<Child> = [], size: Size = 0, waste: Size = 0 }
   claim covers(@children, @size) and @waste == @children.sum(child => child.tree.waste())
-  claim @size <= max_size
+  claim @size <= max_size and are_counted(@children)
 
 spec fn Row.content(self) -> [u8] {
   claim result.size == @size by { content_is_joined(@children, @children.size) }
@@ -387,15 +447,26 @@ spec fn Row.has_added(self, before: Row, text: [u8]) -> Bool {
 }
 
 inline fn Row.push(edit self, take tree: Frozen<Tree>) {
-  require tree.size() > 0
   proved require @size + tree.size() <= max_size
+  claim @has_added(old self, tree.content()) and @children.size == old @children.size + 1
+  claim identical(@children[@children.size - 1].tree, tree)
+
+  char_count = tree.char_count()
+  @push_counted(tree, char_count)
+}
+
+// Counting a leaf's characters reads its text, so this is quicker if they're known.
+inline fn Row.push_counted(edit self, take tree: Frozen<Tree>, char_count: Int) {
+  require tree.size() > 0
+  proved require @size + tree.size() <= max_size and char_count == length_of(tree.content())
   claim @has_added(old self, tree.content()) and @children.size == old @children.size + 1
   claim identical(@children[@children.size - 1].tree, tree)
 
   proof little_waste(@children, @size)
   (start, end) = (@size, @size + tree.size())
+  end_index = chars_in(@children, @children.size) + char_count
   @waste += tree.waste()
-  @children.push(Child { start, end, tree })
+  @children.push(Child { start, end, end_index, tree })
   @size = end
 }
 
@@ -424,6 +495,7 @@ fn Row.share(edit self, branch: Branch, first: Size, last: Size) {
   children = branch.children[first..last]
   if children.is_empty() { return }
   shift = @size - children[0].start
+  index_shift = chars_in(@children, @children.size) - chars_in(branch.children, first)
   for index, child in children {
     invariant covers(@children, if index == 0 { @size } else { children[index - 1].end + shift })
     invariant @children.size == count + index and identical(@children[..count], old @children)
@@ -435,7 +507,12 @@ fn Row.share(edit self, branch: Branch, first: Size, last: Size) {
       == (old self).content() + children[..index].flat_map(each => copy each.tree.content())
 
     proof holds_child(Tree.branch(branch), first + index)
-    @children.push(Child { start: child.start + shift, end: child.end + shift, tree: child.tree })
+    @children.push(Child {
+      start: child.start + shift,
+      end: child.end + shift,
+      end_index: child.end_index + index_shift,
+      tree: child.tree,
+    })
   }
 
   @size = children[children.size - 1].end + shift
@@ -613,7 +690,7 @@ fn Row.add_branches(edit self, row: Row, height: Height, width: Width) {
         == row.children[done..done + index].flat_map(each => copy each.tree.content())
 
       proof part_is_shorter(row, done, done + index + 1)
-      group.push(child.tree)
+      group.push_counted(child.tree, child.end_index - chars_in(row.children, done + index))
     }
 
     @add_branch(group, height)

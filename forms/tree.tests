@@ -22,6 +22,7 @@ fn checked_text(tree: Tree) -> Text {
         text.add(checked_text(child.tree))
         expect child.start == start < child.end == text.size
           and child.tree.height() == branch.height - 1
+        expect child.end_index == text.char_count()
       }
 
       expect branch.size == text.size
@@ -110,4 +111,22 @@ test "each offset is found in its own leaf" {
   parent.add_branch(row, 1)
   tree = parent.pop()
   expect List.filled_by(7, at => copy run_at(tree, at)).join(" ") == "ab b c def ef f g"
+}
+
+test "each character is found in a spliced tree, whether its leaves own or borrow their text" {
+  var tree = leaf("é")
+  for n in 0..40 {
+    tree = joined(tree, leaf(["a", "é", "日", "😀"][n % 4].repeat(300 + n / 3)))
+  }
+
+  whole = checked_text(tree)
+  tree = splice(tree, whole.first_chars(9000).size, "€", tree, whole.first_chars(2000).size)
+  text = checked_text(tree)
+  expect tree.height() == 2 and tree.chars_before(text.size) == text.char_count()
+
+  var at = 0
+  for index, character in text.char_list() {
+    expect tree.char_start(index) == at and tree.chars_before(at) == index
+    at += character.utf8_size()
+  }
 }

@@ -1,6 +1,7 @@
 // The sliced form: a range of a buffer that other strings may share.
 
 import ./buffer { Buffer }
+import ./chars { length_of, starts_at }
 
 // A view keeps its whole buffer alive, so the buffer may be at most this many times its size.
 pub const max_waste = 4
@@ -25,6 +26,21 @@ pub fn View.of(take buffer: Frozen<Buffer>) -> View {
 pub fn View.size(self) -> Size { @end - @start }
 
 pub fn View.str(self) -> Str { @buffer.text[@start..@end] }
+
+pub fn View.chars_before(self, at: Size) -> Size {
+  proved require at <= @size()
+  claim result == length_of(@content()[..at])
+
+  @buffer.chars_before(@start + at) - @buffer.chars_before(@start)
+}
+
+// Returns the offset of the character with this index.
+pub fn View.char_start(self, index: Size) -> Size {
+  proved require index < length_of(@content())
+  claim starts_at(@content(), index, result)
+
+  @buffer.char_start(@buffer.chars_before(@start) + index) - @start
+}
 
 // How much text the view keeps alive besides its own.
 pub fn View.waste(self) -> Size {
