@@ -21,10 +21,10 @@ const least_leaf = 256
 
 // The most children that a new branch gets. Copying a branch takes time for each one, so text
 // that's being edited gets narrow branches. Text that only grows gets wide ones, which are quicker
-// to read.
+// to read. A wide one takes 3 KB, and larger ones raised the peak memory of bench/load.stet by 10%.
 table Width | most_children: Size {
   narrow    | 16
-  wide      | 128
+  wide      | 96
 }
 
 // A leaf either owns a small text, or borrows from a flat string.
