@@ -1,5 +1,6 @@
 // String values for scripts. A Strand switches among its forms as it's joined and cut, and its form
-// never affects an answer. Sizes and offsets count bytes of UTF-8.
+// never affects an answer. Sizes and offsets count bytes of UTF-8, and lengths and indexes count
+// characters, which are code points.
 
 pub module
 
@@ -11,6 +12,7 @@ import masks
 import xxh
 
 import ./forms/buffer { Buffer }
+import ./forms/chars { length_of, starts_at }
 import ./forms/rope { Rope, piece_capacity }
 import ./forms/short { Block, Short, is_continuation }
 import ./forms/view { View }
@@ -62,7 +64,12 @@ pub spec fn Strand.kept_alive(self) -> Int {
 }
 
 // Why an operation was refused. A refused operation changes nothing.
-pub type Refusal = out_of_range(Int) | inside_character(Int) | ends_before_start | too_long(Int)
+pub type Refusal =
+  | out_of_range(Int)
+  | inside_character(Int)
+  | ends_before_start
+  | too_long(Int)
+  | index_out_of_range(Int)
 
 Refusal is Shown {
   fn text(self) -> LogLine {
@@ -71,6 +78,7 @@ Refusal is Shown {
       :inside_character(at) => "offset {at} is inside a character"
       :ends_before_start => "the range ends before it starts"
       :too_long(limit) => "the string would be longer than {limit} bytes"
+      :index_out_of_range(index) => "index {index} is outside the string"
     }
   }
 }
@@ -91,6 +99,21 @@ pub spec fn range_refusal(text: [u8], start: Int, end: Int) -> Refusal? {
 // Why no character can be read at offset `at` of `text`, if none can.
 pub spec fn char_refusal(text: [u8], at: Int) -> Refusal? {
   if at == text.size { :out_of_range(at) } else { offset_refusal(text, at) }
+}
+
+// Why `index` is refused as an index into `text`, if it is.
+pub spec fn index_refusal(text: [u8], index: Int) -> Refusal? {
+  if -length_of(text) <= index <= length_of(text) { none } else { :index_out_of_range(index) }
+}
+
+// How many characters come before the place that `index` stands for.
+pub spec fn place_of(text: [u8], index: Int) -> Int {
+  if index < 0 { length_of(text) + index } else { index }
+}
+
+// The offset of an index that isn't refused.
+pub spec fn offset_of(text: [u8], index: Int) -> Int {
+  chars.size_of_first(text, place_of(text, index))
 }
 
 // Copies `text` into a new string.
@@ -626,6 +649,65 @@ fn Strand.copy_bytes(self, start: Size, end: Size, edit out: List<u8>) {
 
     at = start + out.size
     out.extend(@run_at(at).first_items(end - at))
+  }
+}
+
+// Returns the number of characters.
+pub fn Strand.length(self) -> Size {
+  claim result == length_of(@content())
+  claim never panics except ["deep recursion"]
+  claim terminates
+
+  @chars_before(@size())
+}
+
+// Returns how many characters come before offset `at`.
+pub fn Strand.offset_to_index(self, at: Int) -> Size fails Refusal {
+  claim succeeds == @content().is_boundary(at)
+  claim if succeeds { result == length_of(@content()[..at]) }
+  claim if fails refusal { offset_refusal(@content(), at) == refusal }
+  claim never panics except ["deep recursion"]
+  claim terminates
+
+  @chars_before(@check_offset(at))
+}
+
+// Returns the offset of the character at `index`, or the size if `index` is the length. Here and
+// below, a negative index counts from the end.
+pub fn Strand.index_to_offset(self, index: Int) -> Size fails Refusal {
+  claim succeeds == (index_refusal(@content(), index) is none)
+  claim if succeeds { result == offset_of(@content(), index) }
+  claim if fails refusal { index_refusal(@content(), index) == refusal }
+  claim never panics except ["deep recursion"]
+  claim terminates
+
+  length = @length()
+  if not -length <= index <= length { fail :index_out_of_range(index) }
+  if index == length { return @size() }
+  @char_start(if index < 0 { length + index } else { index })
+}
+
+fn Strand.chars_before(self, at: Size) -> Size {
+  proved require at <= @size()
+  claim result == length_of(@content()[..at])
+
+  match @storage {
+    :inline(small) => chars.count(small.bytes()[..at])
+    :flat(buffer) => buffer.chars_before(at)
+    :slice(part) => part.chars_before(at)
+    :rope(joined) => joined.chars_before(at)
+  }
+}
+
+fn Strand.char_start(self, index: Size) -> Size {
+  proved require index < length_of(@content())
+  claim starts_at(@content(), index, result)
+
+  match @storage {
+    :inline(small) => chars.char_start(small.bytes(), index)
+    :flat(buffer) => buffer.char_start(index)
+    :slice(part) => part.char_start(index)
+    :rope(joined) => joined.char_start(index)
   }
 }
 

@@ -281,3 +281,43 @@ test "one byte is found from any start, however far away it is" {
     }
   }
 }
+
+const mixed = "aé日😀b"
+
+test "indexes count characters, from the end if they're negative" {
+  string = Strand(mixed)
+  expect string.length() == 5 and string.size() == 11
+  for index, at in [0, 1, 3, 6, 10, 11] {
+    expect string.index_to_offset(index) == at and string.offset_to_index(at) == index
+  }
+
+  expect string.index_to_offset(-2) == 6 and string.index_to_offset(-5) == 0
+  expect Strand().length() == 0 and Strand().index_to_offset(0) == 0
+  expect Strand("e\u{301}").length() == 2
+}
+
+test "a bad index or offset is refused as it was given" {
+  string = Strand(mixed)
+  outside = each(6, -6, Int.min_value(), Int.max_value())
+  expect string.index_to_offset(outside) fails :index_out_of_range(outside)
+  expect "{Refusal.index_out_of_range(outside)}" == "index {outside} is outside the string"
+  expect string.offset_to_index(7) fails :inside_character(7)
+  expect string.offset_to_index(-1) fails :out_of_range(-1)
+  expect string.offset_to_index(12) fails :out_of_range(12)
+}
+
+test "every index agrees with its offset, in every form" {
+  set_time_limit(120s)
+  text = each("a", "😀", mixed).repeat(each(1, 20, 700))
+  length = text.char_count()
+  for string in in_every_form(text) {
+    var at = 0
+    for index, character in text.char_list() {
+      expect string.index_to_offset(index) == at and string.index_to_offset(index - length) == at
+      expect string.offset_to_index(at) == index
+      at += character.utf8_size()
+    }
+
+    expect string.length() == length and string.index_to_offset(length) == text.size
+  }
+}

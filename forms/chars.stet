@@ -14,6 +14,16 @@ pub spec fn starts_at(text: [u8], index: Int, at: Int) -> Bool {
   0 <= at < text.size and text.is_boundary(at) and length_of(text[..at]) == index
 }
 
+// How many bytes the first `wanted` characters of `text` take.
+pub spec fn size_of_first(text: [u8], wanted: Int) -> Int {
+  claim 0 <= result <= text.size and text.is_boundary(result) or wanted < 0
+  claim if 0 <= wanted <= length_of(text) { length_of(text[..result]) == wanted }
+  decreases text.size
+
+  if text.size == 0 or length_of(text) <= wanted { return text.size }
+  size_of_first(text[..text.size - 1], wanted)
+}
+
 pub simd fn count(bytes: [u8]) -> Size {
   claim result == length_of(bytes)
 

@@ -3,6 +3,7 @@
 // slices only narrow the range.
 
 import ./buffer { Buffer }
+import ./chars { length_of, starts_at }
 import ./short { Block, Short, block_size, is_continuation }
 import ./tree { Tree, max_size }
 import ./view { View, max_waste }
@@ -317,6 +318,50 @@ inline fn Body.run_at(self, at: Int) -> [u8] {
   (leaf, offset) = tree.leaf_at(@tree, at - @head.size)
   proof utf8_match(@tree.content(), leaf, at - @head.size - offset)
   leaf.bytes[offset..]
+}
+
+// Only the tree keeps counts. The other parts are small enough to scan, so appending to them and
+// narrowing the range don't have to count anything.
+pub fn Rope.chars_before(self, at: Size) -> Size {
+  proved require at <= @size()
+  claim result == length_of(@content()[..at])
+
+  in_body = min(at, @shared_size)
+  @body.chars_before(@start + in_body)
+    - @body.chars_before(@start)
+    + chars.count(@tail.bytes()[..at - in_body])
+}
+
+fn Body.chars_before(self, at: Size) -> Size {
+  proved require at <= @size()
+  claim result == length_of(@content()[..at])
+
+  if at <= @head.size { return chars.count(@head.bytes[..at]) }
+  tree_end = min(at, @recent_start)
+  chars.count(@head)
+    + @tree.chars_before(tree_end - @head.size)
+    + chars.count(@room[..at - tree_end])
+}
+
+// Returns the offset of the character with this index.
+pub fn Rope.char_start(self, index: Size) -> Size {
+  proved require index < length_of(@content())
+  claim starts_at(@content(), index, result)
+
+  wanted = @body.chars_before(@start) + index
+  before_tail = @body.chars_before(@start + @shared_size)
+  if wanted < before_tail { return @body.char_start(wanted) - @start }
+  @shared_size + chars.char_start(@tail.bytes(), wanted - before_tail)
+}
+
+fn Body.char_start(self, index: Size) -> Size {
+  proved require index < length_of(@content())
+  claim starts_at(@content(), index, result)
+
+  (before_tree, before_recent) = (@chars_before(@head.size), @chars_before(@recent_start))
+  if index < before_tree { return chars.char_start(@head, index) }
+  if index < before_recent { return @head.size + @tree.char_start(index - before_tree) }
+  @recent_start + chars.char_start(@recent(), index - before_recent)
 }
 
 // Returns a part that fits in a Short. It's none if the range isn't one of whole characters, and

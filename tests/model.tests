@@ -101,6 +101,27 @@ fn check_answers(edit rng: random.Rng, one: Variable, other: Variable) {
   expect one.string.find(Strand(needle), start) == rest.find_bytes(needle).map(at => start + at)
 }
 
+// Returns an index from either end, which may be just outside, and its offset if it has one.
+fn random_index(edit rng: random.Rng, text: Str) -> (Int, Int?) {
+  length = text.char_count()
+  index = random_offset(edit rng, length) - length * rng.below(2)
+  if index.abs() > length { return (index, none) }
+  (index, text.first_chars(if index < 0 { length + index } else { index }).size)
+}
+
+fn check_indexes(edit rng: random.Rng, one: Variable) {
+  expect one.string.length() == one.text.char_count()
+
+  (index, offset) = random_index(edit rng, one.text)
+  start = offset else {
+    expect one.string.index_to_offset(index) fails :index_out_of_range(index)
+    return
+  }
+
+  expect one.string.index_to_offset(index) == start
+  expect one.string.offset_to_index(start) == one.text[..start].char_count()
+}
+
 test "strings behave like plain Texts that share nothing" (seed: u64) {
   set_time_limit(120s)
   var rng = random.new(seed)
@@ -111,6 +132,7 @@ test "strings behave like plain Texts that share nothing" (seed: u64) {
     change(edit rng, edit variables[target], other)
     check_answers(edit rng, variables[target], other)
     for variable in variables {
+      check_indexes(edit rng, variable)
       expect variable.string.text() == variable.text
         and variable.string.size() == variable.text.size
     }
