@@ -106,6 +106,18 @@ pub spec fn index_refusal(text: [u8], index: Int) -> Refusal? {
   if -length_of(text) <= index <= length_of(text) { none } else { :index_out_of_range(index) }
 }
 
+// Why no character can be read at `index` of `text`, if none can.
+pub spec fn char_index_refusal(text: [u8], index: Int) -> Refusal? {
+  if index == length_of(text) { :index_out_of_range(index) } else { index_refusal(text, index) }
+}
+
+// Why a range of indexes into `text` is refused, if it is.
+pub spec fn part_refusal(text: [u8], start: Int, end: Int) -> Refusal? {
+  if index_refusal(text, start) is some(refusal) { return refusal }
+  if index_refusal(text, end) is some(refusal) { return refusal }
+  if place_of(text, end) < place_of(text, start) { :ends_before_start } else { none }
+}
+
 // How many characters come before the place that `index` stands for.
 pub spec fn place_of(text: [u8], index: Int) -> Int {
   if index < 0 { length_of(text) + index } else { index }
@@ -685,6 +697,62 @@ pub fn Strand.index_to_offset(self, index: Int) -> Size fails Refusal {
   if not -length <= index <= length { fail :index_out_of_range(index) }
   if index == length { return @size() }
   @char_start(if index < 0 { length + index } else { index })
+}
+
+// Returns the character at `index`.
+pub fn Strand.char_at_index(self, index: Int) -> Char fails Refusal {
+  claim succeeds == (char_index_refusal(@content(), index) is none)
+  claim if succeeds {
+    appears_at(@content(), "{result}", offset_of(@content(), index))
+  }
+
+  claim if fails refusal { char_index_refusal(@content(), index) == refusal }
+  claim never panics except ["deep recursion"]
+  claim terminates
+
+  at = @index_to_offset(index)
+  if at == @size() { fail :index_out_of_range(index) }
+  @char_at(at)
+}
+
+// Returns the characters from index `start` up to `end`. It borrows or copies just as `slice` does.
+pub fn Strand.slice_by_index(self, start: Int, end: Int) -> Strand fails Refusal {
+  claim succeeds == (part_refusal(@content(), start, end) is none)
+  claim if succeeds {
+    result.content() == @content()[offset_of(@content(), start)..offset_of(@content(), end)]
+  }
+
+  claim if fails refusal { part_refusal(@content(), start, end) == refusal }
+  claim never panics except ["deep recursion"]
+  claim terminates
+
+  first = @index_to_offset(start)
+  last = @index_to_offset(end)
+  @slice(first, last)
+}
+
+// Returns the first index, from index `start` on, at which `needle` occurs. It's never negative.
+pub fn Strand.find_by_index(self, needle: Strand, start: Int = 0) -> Size? fails Refusal {
+  claim succeeds == (index_refusal(@content(), start) is none)
+  claim if succeeds and result is some(index) { index <= length_of(@content()) }
+  claim if succeeds {
+    is_first_match_by_index(result, @content(), needle.content(), start)
+  }
+
+  claim if fails refusal { index_refusal(@content(), start) == refusal }
+  claim never panics except ["deep recursion"]
+  claim terminates
+
+  at = try @find(needle, @index_to_offset(start))
+  @chars_before(at)
+}
+
+// Whether `found` is the index of the match that a search by offsets would give.
+pub spec fn is_first_match_by_index(found: Size?, text: [u8], needle: [u8], start: Int) -> Bool {
+  first = offset_of(text, start)
+  index = found else return is_absent(text, needle, first, text.size + 1)
+  at = offset_of(text, index)
+  first <= at and appears_at(text, needle, at) and is_absent(text, needle, first, at)
 }
 
 fn Strand.chars_before(self, at: Size) -> Size {

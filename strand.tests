@@ -314,10 +314,44 @@ test "every index agrees with its offset, in every form" {
     var at = 0
     for index, character in text.char_list() {
       expect string.index_to_offset(index) == at and string.index_to_offset(index - length) == at
-      expect string.offset_to_index(at) == index
+      expect string.offset_to_index(at) == index and string.char_at_index(index) == character
       at += character.utf8_size()
     }
 
     expect string.length() == length and string.index_to_offset(length) == text.size
   }
+}
+
+test "there's a character at each index but the length" {
+  string = Strand(mixed)
+  expect string.char_at_index(3) == '😀' and string.char_at_index(-1) == 'b'
+  expect string.char_at_index(5) fails :index_out_of_range(5)
+  expect string.char_at_index(-6) fails :index_out_of_range(-6)
+  expect Strand().char_at_index(0) fails :index_out_of_range(0)
+  expect Strand().char_at_index(-1) fails :index_out_of_range(-1)
+}
+
+test "a part's start is checked first, then its end, and then the order of their places" {
+  string = Strand(mixed)
+  (start, end) = each((1, 4), (1, -1), (-4, 4))
+  expect string.slice_by_index(start, end).text() == "é日😀"
+  expect string.slice_by_index(5, 5).text() == ""
+  expect string.slice_by_index(-1, 2) fails :ends_before_start
+  expect string.slice_by_index(9, -9) fails :index_out_of_range(9)
+  expect string.slice_by_index(4, -9) fails :index_out_of_range(-9)
+}
+
+test "a part is tiny by its bytes, and not by its characters" {
+  parent = Strand("😀".repeat(250) + "x".repeat(3000))
+  var part = Strand()
+  expect sim.bytes_allocated(() => { part = parent.slice_by_index(0, 250) }) == 0
+  expect part.form() == :slice and parent.slice_by_index(-999, 3250).form() == :flat
+}
+
+test "a search starts at an index, and its answer never counts from the end" {
+  (string, needle) = (Strand(mixed).join(Strand(mixed)), Strand("😀b"))
+  expect string.find_by_index(needle) == 3 and string.find_by_index(needle, 4) == 8
+  expect string.find_by_index(needle, -2) == 8 and string.find_by_index(needle, -1) is none
+  expect string.find_by_index(Strand(), -1) == 9 and string.find_by_index(Strand(), 10) == 10
+  expect string.find_by_index(Strand(each("", "b", "😀b")), 11) fails :index_out_of_range(11)
 }

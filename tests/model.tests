@@ -120,6 +120,18 @@ fn check_indexes(edit rng: random.Rng, one: Variable) {
 
   expect one.string.index_to_offset(index) == start
   expect one.string.offset_to_index(start) == one.text[..start].char_count()
+
+  rest = one.text[start..]
+  character: Char? = one.string.char_at_index(index) catch _ { none }
+  expect character == rest.chars.first()
+
+  needle = one.text.last_bytes(rng.below(20))
+  expect one.string.find_by_index(Strand(needle), index)
+    == rest.find_bytes(needle).map(at => one.text[..start + at].char_count())
+
+  (end_index, end) = random_index(edit rng, one.text)
+  part: Text? = one.string.slice_by_index(index, end_index).text() catch _ { none }
+  expect part == one.text.slice(start, end else -1)
 }
 
 test "strings behave like plain Texts that share nothing" (seed: u64) {
