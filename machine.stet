@@ -32,17 +32,30 @@ pub type Instruction =
   | jump(Label)
   | jump_if_equal(NumberRegister, NumberRegister, Label)
   | jump_if_less(NumberRegister, NumberRegister, Label)
+  // The rest count characters.
+  | length(NumberRegister, StringRegister)
+  | index_to_offset(NumberRegister, StringRegister, NumberRegister)  // to, string, index
+  | offset_to_index(NumberRegister, StringRegister, NumberRegister)  // to, string, offset
+  | char_at_index(StringRegister, StringRegister, NumberRegister)  // to, string, index
+  | cut_by_index(StringRegister, StringRegister, NumberRegister, NumberRegister)  // Like `cut`.
+  | find_by_index(NumberRegister, StringRegister, StringRegister, NumberRegister)  // Like `find`.
 
 // Whether a machine with this many of each has all that the instruction names.
 internal fn Instruction.fits(self, strings: Size, numbers: Size, labels: Size) -> Bool {
   match self {
     :copy_string(s, t) => max(s.index, t.index) < strings
     :join(s, t, u) => max(s.index, max(t.index, u.index)) < strings
-    :cut(s, t, m, n) => max(s.index, t.index) < strings and max(m.index, n.index) < numbers
-    :char_at(s, t, n) => max(s.index, t.index) < strings and n.index < numbers
-    :decimal(s, n) | :size(n, s) | :hash(n, s) => s.index < strings and n.index < numbers
+    :cut(s, t, m, n) | :cut_by_index(s, t, m, n) =>
+      max(s.index, t.index) < strings and max(m.index, n.index) < numbers
+    :char_at(s, t, n) | :char_at_index(s, t, n) =>
+      max(s.index, t.index) < strings and n.index < numbers
+    :decimal(s, n) | :size(n, s) | :hash(n, s) | :length(n, s) =>
+      s.index < strings and n.index < numbers
     :flatten(s) => s.index < strings
-    :find(m, s, t, n) => max(s.index, t.index) < strings and max(m.index, n.index) < numbers
+    :find(m, s, t, n) | :find_by_index(m, s, t, n) =>
+      max(s.index, t.index) < strings and max(m.index, n.index) < numbers
+    :index_to_offset(m, s, n) | :offset_to_index(m, s, n) =>
+      s.index < strings and max(m.index, n.index) < numbers
     :compare(n, s, t) => max(s.index, t.index) < strings and n.index < numbers
     :copy_number(m, n) => max(m.index, n.index) < numbers
     :add(k, m, n) | :subtract(k, m, n) => max(k.index, max(m.index, n.index)) < numbers
@@ -297,6 +310,7 @@ spec fn writes_string(instruction: Instruction, index: Int) -> Bool {
   match instruction {
     :copy_string(to, _) | :join(to, _, _) | :cut(to, _, _, _) => to.index == index
     :char_at(to, _, _) | :decimal(to, _) => to.index == index
+    :char_at_index(to, _, _) | :cut_by_index(to, _, _, _) => to.index == index
     else => false
   }
 }
@@ -354,6 +368,19 @@ inline fn Registers.execute(edit self, instruction: Instruction) -> Label? fails
     :jump(label) => return label
     :jump_if_equal(a, b, label) => if @number(a) == @number(b) { return label }
     :jump_if_less(a, b, label) => if @number(a) < @number(b) { return label }
+    :length(to, from) => @number(to) = @string(from).length()
+    :index_to_offset(to, from, index) => @number(to) = @string(from).index_to_offset(@number(index))
+    :offset_to_index(to, from, at) => @number(to) = @string(from).offset_to_index(@number(at))
+    :char_at_index(to, from, index) => {
+      character = @string(from).char_at_index(@number(index))
+      @string(to) = Strand("{character}")
+    }
+    :cut_by_index(to, from, start, end) => {
+      @string(to) = @string(from).slice_by_index(@number(start), @number(end))
+    }
+    :find_by_index(to, from, needle, start) => {
+      @number(to) = @string(from).find_by_index(@string(needle), @number(start)) else -1
+    }
   }
 
   none

@@ -71,12 +71,17 @@ test "a fault names its instruction, and changes no register" {
     (:cut(word, word, one, two), :refused(:inside_character(2))),
     (:char_at(word, word, two), :refused(:inside_character(2))),
     (:find(one, word, word, most), :refused(:out_of_range(Int.max_value()))),
+    (:index_to_offset(one, word, least), :refused(:index_out_of_range(Int.min_value()))),
+    (:offset_to_index(one, word, two), :refused(:inside_character(2))),
+    (:char_at_index(word, word, two), :refused(:index_out_of_range(2))),
+    (:cut_by_index(word, word, two, one), :refused(:ends_before_start)),
+    (:find_by_index(one, word, word, most), :refused(:index_out_of_range(Int.max_value()))),
     (:add(one, most, one), :overflow),
     (:subtract(one, least, one), :overflow),
     (:jump(machine.new_label()), :label_not_placed),
   ]
 
-  (instruction, reason) = cases[each(0..7)]
+  (instruction, reason) = cases[each(0..cases.size)]
   before = copy machine.registers
   machine.emit(:flatten(word))
   machine.emit(instruction)
@@ -159,4 +164,37 @@ test "an instruction only fits a machine that has all of its registers and label
   ]
 
   expect instructions.all(it => not it.fits(1, 1, 0) and it.fits(2, 2, 1))
+}
+
+test "an instruction that counts characters is one step, and may replace its operand" {
+  var machine = Machine.new(max_size: 1)
+  (text, letter) = (machine.new_string("aé日😀b"), machine.new_string("aé日😀b"))
+  (length, offset, index) = (machine.new_number(), machine.new_number(-2), machine.new_number(10))
+  (found, missing) = (machine.new_number(-4), machine.new_number(4))
+  machine.emit(:length(length, text))
+  machine.emit(:index_to_offset(offset, text, offset))
+  machine.emit(:offset_to_index(index, text, index))
+  machine.emit(:char_at_index(letter, letter, machine.new_number(3)))
+  machine.emit(:find_by_index(found, text, letter, found))
+  machine.emit(:find_by_index(missing, text, letter, missing))
+  machine.emit(:cut_by_index(text, text, machine.new_number(1), machine.new_number(-1)))
+  expect machine.run_for(6) == :paused and machine.run_for(1) == :finished
+  expect [length, offset, index, found, missing].map(it => machine.number(it)) == [5, 6, 4, 3, -1]
+  expect [letter, text].map(it => machine.string(it).text()) == ["😀", "é日😀"]
+}
+
+test "a loop reverses a string, from its last index down" {
+  var machine = Machine.new()
+  input = machine.new_string("aé日😀b")
+  (output, letter) = (machine.new_string(), machine.new_string())
+  (index, zero, one) = (machine.new_number(), machine.new_number(0), machine.new_number(1))
+  again = machine.new_label()
+  machine.emit(:length(index, input))
+  machine.place(again)
+  machine.emit(:subtract(index, index, one))
+  machine.emit(:char_at_index(letter, input, index))
+  machine.emit(:join(output, output, letter))
+  machine.emit(:jump_if_less(zero, index, again))
+  machine.run()
+  expect machine.string(output).text() == "b😀日éa"
 }

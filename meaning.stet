@@ -5,8 +5,12 @@ pub module
 
 import xxh
 
+import ./forms/chars { length_of }
 import ./machine { Instruction, Label, NumberRegister, Reason, StringRegister }
-import ./strand { char_refusal, is_absent, offset_refusal, order_of, range_refusal }
+import ./strand {
+  char_index_refusal, char_refusal, index_refusal, is_absent, offset_of, offset_refusal, order_of,
+  part_refusal, range_refusal,
+}
 
 // What the registers hold. A string is just its bytes, with no form.
 pub spec data Values { strings: List<List<u8>>, numbers: List<Int> }
@@ -44,8 +48,17 @@ pub spec fn Values.objection(self, instruction: Instruction, max_size: Size) -> 
     :char_at(_, from, at) => if char_refusal(@string(from), @number(at)) is some(refusal) {
       return :refused(refusal)
     }
-    :find(_, from, _, start) => if offset_refusal(@string(from), @number(start)) is some(refusal) {
-      return :refused(refusal)
+    :find(_, from, _, at) | :offset_to_index(_, from, at) => {
+      return :refused(try offset_refusal(@string(from), @number(at)))
+    }
+    :find_by_index(_, from, _, index) | :index_to_offset(_, from, index) => {
+      return :refused(try index_refusal(@string(from), @number(index)))
+    }
+    :char_at_index(_, from, index) => {
+      return :refused(try char_index_refusal(@string(from), @number(index)))
+    }
+    :cut_by_index(_, from, start, end) => {
+      return :refused(try part_refusal(@string(from), @number(start), @number(end)))
     }
     :add(_, a, b) => if not fits_an_int(@number(a) + @number(b)) { return :overflow }
     :subtract(_, a, b) => if not fits_an_int(@number(a) - @number(b)) { return :overflow }
@@ -74,6 +87,17 @@ pub spec fn Values.after(self, instruction: Instruction) -> Values {
     :copy_number(to, from) => @with_number(to, @number(from))
     :add(to, a, b) => @with_number(to, @number(a) + @number(b))
     :subtract(to, a, b) => @with_number(to, @number(a) - @number(b))
+    :length(to, from) => @with_number(to, length_of(@string(from)))
+    :index_to_offset(to, from, index) => @with_number(to, @offset(from, index))
+    :offset_to_index(to, from, at) => @with_number(to, index_of(@string(from), @number(at)))
+    :char_at_index(to, from, index) =>
+      @with_string(to, character_at(@string(from), @offset(from, index)))
+    :cut_by_index(to, from, start, end) =>
+      @with_string(to, part_of(@string(from), @offset(from, start), @offset(from, end)))
+    :find_by_index(to, from, needle, start) => {
+      at = first_match(@string(from), @string(needle), @offset(from, start))
+      @with_number(to, if at == -1 { -1 } else { index_of(@string(from), at) })
+    }
     :flatten(_) | :jump(_) | :jump_if_equal(_, _, _) | :jump_if_less(_, _, _) => self
   }
 }
@@ -87,6 +111,12 @@ pub spec fn Values.jump(self, instruction: Instruction) -> Label? {
     else => none
   }
 }
+
+spec fn Values.offset(self, string: StringRegister, index: NumberRegister) -> Int {
+  offset_of(@string(string), @number(index))
+}
+
+spec fn index_of(text: [u8], at: Int) -> Int { length_of(part_of(text, 0, at)) }
 
 spec fn part_of(text: [u8], start: Int, end: Int) -> [u8] {
   if 0 <= start <= end <= text.size { text[start..end] } else { [] }

@@ -22,6 +22,16 @@ fn check_offset(text: Str, at: Int) fails Reason {
   if not text.is_boundary(at) { fail :refused(:inside_character(at)) }
 }
 
+fn offset_of(text: Str, index: Int) -> Int fails Reason {
+  length = text.char_count()
+  if index < -length or index > length { fail :refused(:index_out_of_range(index)) }
+  text.first_chars(if index < 0 { length + index } else { index }).size
+}
+
+fn char_of(text: Str, index: Int) -> Char fails Reason {
+  text[offset_of(text, index)..].chars.first() else fail :refused(:index_out_of_range(index))
+}
+
 // Returns the label that the instruction jumps to, if it does.
 fn Plain.execute(edit self, instruction: Instruction) -> Label? fails Reason {
   match instruction {
@@ -57,6 +67,24 @@ fn Plain.execute(edit self, instruction: Instruction) -> Label? fails Reason {
     :jump(label) => return label
     :jump_if_equal(a, b, label) => if @number(a) == @number(b) { return label }
     :jump_if_less(a, b, label) => if @number(a) < @number(b) { return label }
+    :length(to, from) => @number(to) = @text(from).char_count()
+    :index_to_offset(to, from, index) => @number(to) = offset_of(@text(from), @number(index))
+    :offset_to_index(to, from, at) => {
+      check_offset(@text(from), @number(at))
+      @number(to) = @text(from)[..@number(at)].char_count()
+    }
+    :char_at_index(to, from, index) => @text(to) = "{char_of(@text(from), @number(index))}"
+    :cut_by_index(to, from, start, end) => {
+      first = offset_of(@text(from), @number(start))
+      last = offset_of(@text(from), @number(end))
+      if last < first { fail :refused(:ends_before_start) }
+      @text(to) = copy @text(from)[first..last]
+    }
+    :find_by_index(to, from, needle, start) => {
+      at = offset_of(@text(from), @number(start))
+      found = @text(from)[at..].find_bytes(@text(needle))
+      @number(to) = found.map(it => @text(from)[..at + it].char_count()) else -1
+    }
   }
 
   none
@@ -160,7 +188,7 @@ fn random_code(edit rng: random.Rng, pair: Pair) -> List<Instruction> {
   (zero, one, small) = (pair.numbers[0], pair.numbers[1], pair.numbers[rng.below(3)])
   to = pair.numbers[3 + rng.below(pair.numbers.size - 3)]
   label = pair.labels[rng.below(pair.labels.size)]
-  match rng.below(21) {
+  match rng.below(28) {
     0 => [:copy_string(s, t)]
     1 => [:join(s, t, u)]
     2 | 3 => [:join(s, s, t)]
@@ -182,6 +210,13 @@ fn random_code(edit rng: random.Rng, pair: Pair) -> List<Instruction> {
     17 => [:add(to, m, n)]
     18 => [:subtract(to, m, n)]
     19 => [:add(to, to, one), :jump_if_less(to, n, label)]
+    20 => [:length(to, s)]
+    21 => [:subtract(to, small, n), :index_to_offset(to, s, to)]
+    22 => [:offset_to_index(to, s, n)]
+    23 => [:subtract(to, one, small), :char_at_index(s, t, to)]
+    24 => [:cut_by_index(s, t, m, n)]
+    25 => [:subtract(to, zero, small), :cut_by_index(s, t, one, to)]
+    26 => [:find_by_index(to, s, t, n)]
     else => [:jump(label)]
   }
 }
@@ -189,7 +224,7 @@ fn random_code(edit rng: random.Rng, pair: Pair) -> List<Instruction> {
 test "random programs end as they do on a plain machine, wherever they pause" (seed: u64) {
   set_time_limit(120s)
   var rng = random.new(seed)
-  for _ in 0..8 {
+  for _ in 0..12 {
     texts =
       List.filled_by(4, _ => random_text(edit rng, [0, 1, 1, 7, 16, 70, 500, 1100][rng.below(8)]))
     values: List<Int> = [
