@@ -32,13 +32,15 @@ pub type Instruction =
   | jump(Label)
   | jump_if_equal(NumberRegister, NumberRegister, Label)
   | jump_if_less(NumberRegister, NumberRegister, Label)
-  // The rest count characters.
+  // The rest go by characters.
   | length(NumberRegister, StringRegister)
   | index_to_offset(NumberRegister, StringRegister, NumberRegister)  // to, string, index
   | offset_to_index(NumberRegister, StringRegister, NumberRegister)  // to, string, offset
   | char_at_index(StringRegister, StringRegister, NumberRegister)  // to, string, index
   | cut_by_index(StringRegister, StringRegister, NumberRegister, NumberRegister)  // Like `cut`.
   | find_by_index(NumberRegister, StringRegister, StringRegister, NumberRegister)  // Like `find`.
+  | code_point(NumberRegister, StringRegister, NumberRegister)  // to, string, index
+  | from_code_point(StringRegister, NumberRegister)
 
 // Whether a machine with this many of each has all that the instruction names.
 internal fn Instruction.fits(self, strings: Size, numbers: Size, labels: Size) -> Bool {
@@ -49,12 +51,12 @@ internal fn Instruction.fits(self, strings: Size, numbers: Size, labels: Size) -
       max(s.index, t.index) < strings and max(m.index, n.index) < numbers
     :char_at(s, t, n) | :char_at_index(s, t, n) =>
       max(s.index, t.index) < strings and n.index < numbers
-    :decimal(s, n) | :size(n, s) | :hash(n, s) | :length(n, s) =>
+    :decimal(s, n) | :from_code_point(s, n) | :size(n, s) | :hash(n, s) | :length(n, s) =>
       s.index < strings and n.index < numbers
     :flatten(s) => s.index < strings
     :find(m, s, t, n) | :find_by_index(m, s, t, n) =>
       max(s.index, t.index) < strings and max(m.index, n.index) < numbers
-    :index_to_offset(m, s, n) | :offset_to_index(m, s, n) =>
+    :index_to_offset(m, s, n) | :offset_to_index(m, s, n) | :code_point(m, s, n) =>
       s.index < strings and max(m.index, n.index) < numbers
     :compare(n, s, t) => max(s.index, t.index) < strings and n.index < numbers
     :copy_number(m, n) => max(m.index, n.index) < numbers
@@ -79,7 +81,7 @@ internal spec fn is_closed(
 
 fn from_another_machine() -> never { panic("a register or a label belongs to another machine") }
 
-pub type Reason = refused(Refusal) | overflow | label_not_placed
+pub type Reason = refused(Refusal) | overflow | label_not_placed | not_a_character(Int)
 
 // An instruction couldn't be carried out. `position` counts instructions from 0, as they were
 // emitted.
@@ -91,6 +93,7 @@ Fault is Shown {
       :refused(refusal) => "instruction {@position}: {refusal}"
       :overflow => "instruction {@position}: the result doesn't fit in an Int"
       :label_not_placed => "instruction {@position}: its label hasn't been placed"
+      :not_a_character(number) => "instruction {@position}: {number} isn't a character"
     }
   }
 }
@@ -309,7 +312,7 @@ pub fn Machine.rewind(edit self) {
 spec fn writes_string(instruction: Instruction, index: Int) -> Bool {
   match instruction {
     :copy_string(to, _) | :join(to, _, _) | :cut(to, _, _, _) => to.index == index
-    :char_at(to, _, _) | :decimal(to, _) => to.index == index
+    :char_at(to, _, _) | :decimal(to, _) | :from_code_point(to, _) => to.index == index
     :char_at_index(to, _, _) | :cut_by_index(to, _, _, _) => to.index == index
     else => false
   }
@@ -381,9 +384,16 @@ inline fn Registers.execute(edit self, instruction: Instruction) -> Label? fails
     :find_by_index(to, from, needle, start) => {
       @number(to) = @string(from).find_by_index(@string(needle), @number(start)) else -1
     }
+    :code_point(to, from, index) => @number(to) = Int(@string(from).char_at_index(@number(index)))
+    :from_code_point(to, from) => @string(to) = Strand("{character_of(@number(from))}")
   }
 
   none
+}
+
+fn character_of(number: Int) -> Char fails Reason {
+  code = u32.of(number) else fail :not_a_character(number)
+  Char.of(code) else fail :not_a_character(number)
 }
 
 // If the result replaces an operand, that one grows in place and its ends aren't copied.

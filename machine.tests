@@ -76,6 +76,7 @@ test "a fault names its instruction, and changes no register" {
     (:char_at_index(word, word, two), :refused(:index_out_of_range(2))),
     (:cut_by_index(word, word, two, one), :refused(:ends_before_start)),
     (:find_by_index(one, word, word, most), :refused(:index_out_of_range(Int.max_value()))),
+    (:code_point(one, word, two), :refused(:index_out_of_range(2))),
     (:add(one, most, one), :overflow),
     (:subtract(one, least, one), :overflow),
     (:jump(machine.new_label()), :label_not_placed),
@@ -197,4 +198,27 @@ test "a loop reverses a string, from its last index down" {
   machine.emit(:jump_if_less(zero, index, again))
   machine.run()
   expect machine.string(output).text() == "b😀日éa"
+}
+
+test "a character becomes its code point, and a code point its character" {
+  (code, size) = each((0, 1), (55_295, 3), (57_344, 3), (128_513, 4), (1_114_111, 4))
+  var machine = Machine.new(max_size: 0)
+  (made, index, last) = (machine.new_string(), machine.new_number(3), machine.new_number(-1))
+  machine.emit(:code_point(index, machine.new_string("aé日😀b"), index))
+  machine.emit(:from_code_point(made, machine.new_number(code)))
+  machine.emit(:code_point(last, made, last))
+  machine.run()
+  expect machine.number(index) == 128_512
+  expect machine.string(made).size() == size and machine.number(last) == code
+  if code == 128_513 { expect machine.string(made).text() == "😁" }
+}
+
+test "a number that isn't a character is a fault" {
+  number = each(55_296, -1, 57_343, 1_114_112, 4_294_967_361)
+  var machine = Machine.new()
+  machine.emit(:from_code_point(machine.new_string("kept"), machine.new_number(number)))
+  (before, fault) =
+    (copy machine.registers, Fault { position: 0, reason: :not_a_character(number) })
+  expect machine.run() fails Fault { position: 0, reason: :not_a_character(number) }
+  expect "{fault}" == "instruction 0: {number} isn't a character" and machine.registers == before
 }

@@ -54,11 +54,14 @@ pub spec fn Values.objection(self, instruction: Instruction, max_size: Size) -> 
     :find_by_index(_, from, _, index) | :index_to_offset(_, from, index) => {
       return :refused(try index_refusal(@string(from), @number(index)))
     }
-    :char_at_index(_, from, index) => {
+    :char_at_index(_, from, index) | :code_point(_, from, index) => {
       return :refused(try char_index_refusal(@string(from), @number(index)))
     }
     :cut_by_index(_, from, start, end) => {
       return :refused(try part_refusal(@string(from), @number(start), @number(end)))
+    }
+    :from_code_point(_, from) => if not is_character(@number(from)) {
+      return :not_a_character(@number(from))
     }
     :add(_, a, b) => if not fits_an_int(@number(a) + @number(b)) { return :overflow }
     :subtract(_, a, b) => if not fits_an_int(@number(a) - @number(b)) { return :overflow }
@@ -67,6 +70,9 @@ pub spec fn Values.objection(self, instruction: Instruction, max_size: Size) -> 
 
   none
 }
+
+// The gap is for the surrogates.
+spec fn is_character(number: Int) -> Bool { 0 <= number < 55_296 or 57_343 < number <= 1_114_111 }
 
 spec fn fits_an_int(number: Int) -> Bool { Int.min_value() <= number <= Int.max_value() }
 
@@ -98,6 +104,9 @@ pub spec fn Values.after(self, instruction: Instruction) -> Values {
       at = first_match(@string(from), @string(needle), @offset(from, start))
       @with_number(to, if at == -1 { -1 } else { index_of(@string(from), at) })
     }
+    :code_point(to, from, index) =>
+      @with_number(to, code_point_at(@string(from), @offset(from, index)))
+    :from_code_point(to, from) => @with_string(to, encoded(@number(from)))
     :flatten(_) | :jump(_) | :jump_if_equal(_, _, _) | :jump_if_less(_, _, _) => self
   }
 }
@@ -124,6 +133,14 @@ spec fn part_of(text: [u8], start: Int, end: Int) -> [u8] {
 
 pub spec fn character_at(text: [u8], at: Int) -> [u8] {
   if 0 <= at < text.size { part_of(text, at, at + utf8_width(text[at])) } else { [] }
+}
+
+spec fn code_point_at(text: [u8], at: Int) -> Int {
+  if 0 <= at < text.size and utf8_whole(text, at) { utf8_point(text, at) } else { 0 }
+}
+
+spec fn encoded(code_point: Int) -> [u8] {
+  if is_character(code_point) { "{Char(u32(code_point))}".bytes } else { [] }
 }
 
 // The first offset from `start` on at which `needle` occurs, or -1.

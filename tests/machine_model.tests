@@ -85,6 +85,12 @@ fn Plain.execute(edit self, instruction: Instruction) -> Label? fails Reason {
       found = @text(from)[at..].find_bytes(@text(needle))
       @number(to) = found.map(it => @text(from)[..at + it].char_count()) else -1
     }
+    :code_point(to, from, index) => @number(to) = Int(char_of(@text(from), @number(index)))
+    :from_code_point(to, from) => {
+      code = @number(from)
+      if code < 0 or 0xd800 <= code <= 0xdfff or code > 0x10_ffff { fail :not_a_character(code) }
+      @text(to) = "{Char(u32(code))}"
+    }
   }
 
   none
@@ -188,7 +194,7 @@ fn random_code(edit rng: random.Rng, pair: Pair) -> List<Instruction> {
   (zero, one, small) = (pair.numbers[0], pair.numbers[1], pair.numbers[rng.below(3)])
   to = pair.numbers[3 + rng.below(pair.numbers.size - 3)]
   label = pair.labels[rng.below(pair.labels.size)]
-  match rng.below(28) {
+  match rng.below(30) {
     0 => [:copy_string(s, t)]
     1 => [:join(s, t, u)]
     2 | 3 => [:join(s, s, t)]
@@ -217,6 +223,8 @@ fn random_code(edit rng: random.Rng, pair: Pair) -> List<Instruction> {
     24 => [:cut_by_index(s, t, m, n)]
     25 => [:subtract(to, zero, small), :cut_by_index(s, t, one, to)]
     26 => [:find_by_index(to, s, t, n)]
+    27 => [:code_point(to, s, small), :from_code_point(t, to)]
+    28 => [:from_code_point(s, n)]
     else => [:jump(label)]
   }
 }
