@@ -9,8 +9,8 @@ fn check(is_true: Bool, what: Str) {
   if not is_true { fail Failed { why: "it isn't so that {what}" } }
 }
 
-fn doubled(times: Int) -> Strand {
-  var string = Strand("ab")
+fn doubled(times: Int, text: Str = "ab") -> Strand {
+  var string = Strand(text)
   for _ in 0..times { string.append(string) }
   string
 }
@@ -59,8 +59,25 @@ fn check_search() {
   check(string.find(Strand("bc"), end - 5000) == end - 1, "a search starts where it's told")
 }
 
+fn check_indexes() {
+  string = doubled(44, "é日😀a")
+  middle = 35_184_372_088_834
+  check(string.length() == 70_368_744_177_664, "a huge string has its length")
+  check(string.index_to_offset(middle) == 87_960_930_222_085, "a huge index has its offset")
+  check(string.offset_to_index(87_960_930_222_085) == middle, "a huge offset has its index")
+  check(string.char_at_index(middle) == '😀', "a huge index has its character")
+  check(string.slice_by_index(-3, -1).text() == "日😀", "a part is counted from the end")
+  check(string.slice_by_index(1, -1).char_at_index(middle) == 'a', "a huge part has its indexes")
+  check(string.find_by_index(Strand("aé"), middle) == middle + 1, "a search starts at its index")
+
+  largest = doubled(47)
+  check(largest.length() == max_size, "the largest string has its length")
+  check(largest.char_at_index(-max_size) == 'a', "the lowest index is the first character")
+}
+
 fn main() {
   check_largest()
   check_machine_limit()
   check_search()
+  check_indexes()
 }

@@ -1,6 +1,7 @@
 // Measures what tiny slices keep alive, including any spare room, which no claim can see. Each case
 // keeps a few slices of each of many large strings, and those strings would fill the limit three
 // times over.
+import tasks
 import unix { Process }
 
 import ../machine { Machine }
@@ -71,6 +72,21 @@ fn check(name: Str, make_parent: fn() -> Strand fails Refusal) {
   if kept.any(part => part != filler(part.size())) { fail Failed { why: "{name}: wrong text" } }
 }
 
+// A parent's counts are too small to show in the peak, so this uses a task's exact limit on memory.
+// It has room for one parent at a time, and a megabyte.
+fn check_parts() {
+  text = "é日😀a".repeat(800_000)
+  kept = tasks.isolated(limits: tasks.Limits { memory: text.size + 1_000_000 }, () => {
+    List.filled_by(40, _ => {
+      parent = Strand(text)
+      if parent.length() != 3_200_000 { panic("a parent has the wrong length") }
+      parent.slice_by_index(1_000_000, 1_000_400)
+    })
+  })
+
+  if kept.any(part => part.text() != text[..1000]) { fail Failed { why: "parts: wrong text" } }
+}
+
 fn main() {
   check("flat", () => filler(parent_size))
   check("slice", () => filler(parent_size).slice(1, parent_size - 1))
@@ -82,4 +98,6 @@ fn main() {
     string.append(piece)
     string.flatten()
   }))
+
+  check_parts()
 }
