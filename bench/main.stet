@@ -55,6 +55,19 @@ fn append_and_search(steps: Int) -> Int {
   found
 }
 
+fn append_and_count(steps: Int) -> Int {
+  var total = 0
+  _ = appended(steps, string => total += string.length() + Int(string.char_at_index(-1)))
+  total
+}
+
+fn read_anywhere(string: Strand, steps: Int) -> Int {
+  length = string.length()
+  var total = 0, rng = random.new(1)
+  for _ in 0..steps { total += Int(string.char_at_index(rng.below(length))) }
+  total
+}
+
 fn insert_anywhere(steps: Int) -> Int {
   piece = Strand("x")
   var string = Strand("-".repeat(steps)), rng = random.new(1)
@@ -95,4 +108,7 @@ fn main() {
   report("append and search the end", append_and_search)
   report("cut a word off the front", peel)
   report("insert anywhere", insert_anywhere)
+  report("append, count and read the end", append_and_count)
+  report("read any index, if flat", steps => read_anywhere(Strand(word.repeat(steps)), steps))
+  report("read any index of a rope", steps => read_anywhere(appended(steps, _ => {}), steps))
 }
