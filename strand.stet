@@ -744,6 +744,13 @@ pub fn Strand.find_by_index(self, needle: Strand, start: Int = 0) -> Size? fails
   claim terminates
 
   at = try @find(needle, @index_to_offset(start))
+  proof {
+    first = offset_of(@content(), start)
+    prove if needle.content().size == 0 { appears_at(@content(), needle.content(), first) }
+    utf8_match(@content(), needle.content(), at)
+    chars.offset_comes_back(@content(), at)
+  }
+
   @chars_before(at)
 }
 

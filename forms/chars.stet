@@ -54,3 +54,29 @@ pub simd fn char_start(bytes: [u8], index: Size) -> Size {
     at += 1
   }
 }
+
+// Counting up to an offset of a part is counting up to the part, and then within it.
+pub proof fn counts_within(text: [u8], start: Int, part: [u8], at: Int) {
+  require 0 <= start and start + part.size <= text.size and text[start..start + part.size] == part
+  require 0 <= at <= part.size
+  claim length_of(text[..start + at]) == length_of(text[..start]) + length_of(part[..at])
+
+  prove text[..start + at] == text[..start] + part[..at]
+}
+
+// A later offset has as many characters before it, and more if one starts at the earlier offset.
+pub proof fn counts_rise(text: [u8], early: Int, late: Int) {
+  claim if 0 <= early < late <= text.size {
+    length_of(text[..early]) + Int(text.is_boundary(early)) <= length_of(text[..late])
+  }
+}
+
+// Going from an offset to its index and back gives the same offset.
+pub proof fn offset_comes_back(text: [u8], at: Int) {
+  require text.is_boundary(at)
+  claim size_of_first(text, length_of(text[..at])) == at
+
+  back = size_of_first(text, length_of(text[..at]))
+  counts_rise(text, at, back)
+  counts_rise(text, back, at)
+}

@@ -327,6 +327,8 @@ pub fn Rope.chars_before(self, at: Size) -> Size {
   claim result == length_of(@content()[..at])
 
   in_body = min(at, @shared_size)
+  prove @content()[..at]
+    == @body.content()[@start..@start + in_body] + @tail.bytes()[..at - in_body]
   @body.chars_before(@start + in_body)
     - @body.chars_before(@start)
     + chars.count(@tail.bytes()[..at - in_body])
@@ -338,6 +340,8 @@ fn Body.chars_before(self, at: Size) -> Size {
 
   if at <= @head.size { return chars.count(@head.bytes[..at]) }
   tree_end = min(at, @recent_start)
+  prove @content()[..at]
+    == @head.bytes + @tree.content()[..tree_end - @head.size] + @room[..at - tree_end]
   chars.count(@head)
     + @tree.chars_before(tree_end - @head.size)
     + chars.count(@room[..at - tree_end])
@@ -350,8 +354,19 @@ pub fn Rope.char_start(self, index: Size) -> Size {
 
   wanted = @body.chars_before(@start) + index
   before_tail = @body.chars_before(@start + @shared_size)
-  if wanted < before_tail { return @body.char_start(wanted) - @start }
-  @shared_size + chars.char_start(@tail.bytes(), wanted - before_tail)
+  if wanted >= before_tail {
+    return @shared_size + chars.char_start(@tail.bytes(), wanted - before_tail)
+  }
+
+  at = @body.char_start(wanted)
+  proof {
+    whole = @body.content()
+    chars.counts_rise(whole, at, @start)
+    chars.counts_rise(whole, @start + @shared_size, at)
+    chars.counts_within(whole, @start, whole[@start..@start + @shared_size], at - @start)
+  }
+
+  at - @start
 }
 
 fn Body.char_start(self, index: Size) -> Size {

@@ -33,7 +33,7 @@ pub type Tree = owned(Text) | borrowed(View) | branch(Branch)
 // A tree, and the range of its parent's text that it holds. Only a pointer is copied to share it.
 // `end_index` is how many of the parent's characters come before `end`.
 type Child { start: Int, end: Int, end_index: Int, tree: Frozen<Tree> }
-  claim @end - @start == @tree.size() > 0
+  claim @end - @start == @tree.size() > 0 and 0 <= @end_index <= @end
 
 // A branch with one child is *lone*. Those only arise partway through a splice, and never get a
 // sibling. So a tree of 2^48 bytes is at most 48 levels high, and recursion over one is shallow.
@@ -212,7 +212,10 @@ fn Tree.char_count(self) -> Size {
   match self {
     :owned(text) => chars.count(text)
     :borrowed(part) => part.chars_before(part.size())
-    :branch(branch) => chars_in(branch.children, branch.children.size)
+    :branch(branch) => {
+      proof counts_children(self, branch.children.size)
+      chars_in(branch.children, branch.children.size)
+    }
   }
 }
 
@@ -229,6 +232,12 @@ pub fn Tree.chars_before(self, at: Size) -> Size {
     :branch(branch) => {
       before = branch.index_at(at)
       child = branch.children[before]
+      proof {
+        holds_child(self, before)
+        counts_children(self, before)
+        chars.counts_within(@content(), child.start, child.tree.content(), at - child.start)
+      }
+
       chars_in(branch.children, before) + child.tree.chars_before(at - child.start)
     }
   }
@@ -245,8 +254,15 @@ pub fn Tree.char_start(self, index: Size) -> Size {
     :borrowed(part) => part.char_start(index)
     :branch(branch) => {
       before = branch.children.partition_point(each => each.end_index <= index)
+      proof counts_children(self, before)
       child = branch.children[before]
-      child.start + child.tree.char_start(index - chars_in(branch.children, before))
+      at = child.tree.char_start(index - chars_in(branch.children, before))
+      proof {
+        holds_child(self, before)
+        chars.counts_within(@content(), child.start, child.tree.content(), at)
+      }
+
+      child.start + at
     }
   }
 }
@@ -498,6 +514,9 @@ fn Row.share(edit self, branch: Branch, first: Size, last: Size) {
   index_shift = chars_in(@children, @children.size) - chars_in(branch.children, first)
   for index, child in children {
     invariant covers(@children, if index == 0 { @size } else { children[index - 1].end + shift })
+    invariant are_counted(@children)
+    invariant chars_in(@children, @children.size)
+      == chars_in(branch.children, first + index) + index_shift
     invariant @children.size == count + index and identical(@children[..count], old @children)
     invariant every at in count..count + index {
       identical(@children[at].tree, children[at - count].tree)

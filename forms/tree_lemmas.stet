@@ -101,3 +101,20 @@ proof fn part_is_shorter(row: Row, first: Int, last: Int) {
   prove row.content()
     == before + part + row.children[last..].flat_map(child => copy child.tree.content())
 }
+
+// A branch's running counts are those of its text.
+proof fn counts_children(tree: Tree, count: Int) {
+  require tree is :branch(branch) and 0 <= count <= branch.children.size
+  claim tree is :branch(branch)
+    and 0 <= end_of(branch.children, count) <= tree.size()
+    and chars_in(branch.children, count)
+      == length_of(tree.content()[..end_of(branch.children, count)])
+  decreases count
+
+  if count > 0 and tree is :branch(branch) {
+    child = branch.children[count - 1]
+    counts_children(tree, count - 1)
+    holds_child(tree, count - 1)
+    chars.counts_within(tree.content(), child.start, child.tree.content(), child.tree.size())
+  }
+}
