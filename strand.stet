@@ -49,8 +49,8 @@ pub spec fn Strand.content(self) -> [u8] {
 }
 
 // How many bytes of text the string keeps alive outside its value, and of room for a rope's
-// appends. It leaves out a tree's branches, and a buffer's spare capacity, which test/memory.stet
-// measures.
+// appends. It leaves out a tree's branches, and a buffer's counts and spare capacity, which
+// test/memory.stet measures.
 pub spec fn Strand.kept_alive(self) -> Int {
   // No string, however it was cut, keeps a much larger one alive.
   claim result <= 4 * @content().size + 2048
@@ -760,6 +760,31 @@ pub spec fn is_first_match_by_index(found: Size?, text: [u8], needle: [u8], star
   index = found else return is_absent(text, needle, first, text.size + 1)
   at = offset_of(text, index)
   first <= at and appears_at(text, needle, at) and is_absent(text, needle, first, at)
+}
+
+// These two say that indexes and offsets agree, without the terms that the claims above share.
+// The text before the offset of index n has exactly n characters, as std decodes them.
+pub proof fn index_counts_characters(string: Strand, index: Size) {
+  require index <= string.length()
+  claim utf8_chars(string.content()).size == string.length()
+  claim string.index_to_offset(index) returns at
+    and utf8_chars(string.content()[..at]).size == index
+
+  chars.counts_code_points(string.content())
+  chars.counts_code_points(string.content()[..offset_of(string.content(), index)])
+}
+
+// Converting offsets to indexes loses nothing, and cuts the same text.
+pub proof fn either_way_agrees(string: Strand, start: Size, end: Size, first: Size, last: Size) {
+  require string.offset_to_index(start) returns one and one == first
+  require string.offset_to_index(end) returns other and other == last
+  claim string.index_to_offset(first) returns at and at == start
+  claim if string.slice(start, end) returns slice {
+    string.slice_by_index(first, last) returns part and part.content() == slice.content()
+  }
+
+  chars.offset_comes_back(string.content(), start)
+  chars.offset_comes_back(string.content(), end)
 }
 
 fn Strand.chars_before(self, at: Size) -> Size {

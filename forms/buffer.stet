@@ -9,6 +9,9 @@ const stride = 512
 pub type Buffer { pub readonly text: Text, counts: List<Size> }
   claim @counts.size == @text.size / stride and are_counts_of(@counts, @text)
 
+  // Whoever keeps a buffer alive keeps little else with it.
+  claim 512 * @counts.size <= @text.size
+
 spec fn are_counts_of(counts: [Size], text: [u8]) -> Bool {
   counts.size * stride <= text.size
     and every index, count in counts { count == length_of(text[..(index + 1) * stride]) }

@@ -55,6 +55,21 @@ pub simd fn char_start(bytes: [u8], index: Size) -> Size {
   }
 }
 
+pub proof fn counts_code_points(text: [u8]) {
+  require is_utf8(text)
+  claim length_of(text) == utf8_chars(text).size
+
+  counts_as_std_does(text)
+  utf8_chars_size(text)
+}
+
+proof fn counts_as_std_does(text: [u8]) {
+  claim length_of(text) == text.char_count()
+  decreases text.size
+
+  if text.size > 0 { counts_as_std_does(text[..text.size - 1]) }
+}
+
 // Counting up to an offset of a part is counting up to the part, and then within it.
 pub proof fn counts_within(text: [u8], start: Int, part: [u8], at: Int) {
   require 0 <= start and start + part.size <= text.size and text[start..start + part.size] == part
