@@ -5,7 +5,7 @@ String values for scripts, and a small machine that joins, cuts, searches and co
 | Form | What it is |
 |-|-|
 | inline | Up to 94 bytes, inside the value, which takes 96 |
-| flat | One buffer, which copies of the string share |
+| flat | One buffer, which copies of the string share, with a running count of characters for each 512 bytes |
 | slice | At least a quarter of another string's buffer. Anything smaller is copied |
 | rope | A join of over 512 bytes: a range of a wide, balanced tree that copies share, and up to 63 more bytes inside the value |
 
@@ -22,6 +22,7 @@ fn main() {
   line.append(Strand(", world"))
   Console.print("{line} / {before}")  // Grüße, world / Grüße
   Console.print("{line.slice(0, 4)} {line.find(Strand("world")) else -1}")  // Grü 9
+  Console.print("{line.length()} {line.char_at_index(3)} {line.slice_by_index(2, -7)}")  // 12 ß üße
 
   // do { text = text + "ab" } while size(text) < 10
   var machine = Machine.new(max_size: 1_000_000)
@@ -54,6 +55,18 @@ Sizes and offsets count bytes of UTF-8. An offset that's outside the string or i
 | `hash(seed = 0)` | The XXH64 of the bytes, which an attacker can make collide | Linear |
 | `flatten()`, `flat_text()` | Turn a rope into flat bytes, and borrow those as a Str | See Speed |
 
+A length or an *index* counts characters, which are code points. Nothing is normalized. A negative index counts from the end, so -1 is the last character. An index below minus the length or above the length fails with `:index_out_of_range`, as does reading the character at the length.
+
+| Call | What it does | Time |
+|-|-|-|
+| `length()` | The number of characters | At most logarithmic |
+| `index_to_offset(index)`, `offset_to_index(at)` | Convert a position. The length's offset is the size | At most logarithmic |
+| `char_at_index(index)` | Read the character at an index | At most logarithmic |
+| `slice_by_index(start, end)` | The part from `start` up to `end`, borrowed or copied just as by `slice` | That of `slice`, plus logarithmic |
+| `find_by_index(needle, start = 0)` | The index of the first match, which is never negative, or none | That of `find`, plus logarithmic |
+
+Those times hold for indexes in any order, and for the first call after a join or a cut.
+
 A Strand can't be a Map's key, since Stet only allows keys that compare field by field. Use its `text()`, or build your own table on `hash()` and `==`.
 
 ### The machine
@@ -62,10 +75,12 @@ Ask for registers with `new_string` and `new_number`, and for labels with `new_l
 | Instructions | Operands, with the result first |
 |-|-|
 | `join`, `compare` | to, a, b |
-| `cut` | to, string, start, end |
-| `char_at` | to, string, offset |
-| `find` | to, string, needle, start. The result is -1 if there's no match |
-| `copy_string`, `size`, `hash` | to, string |
+| `cut`, `cut_by_index` | to, string, start, end |
+| `char_at`, `offset_to_index` | to, string, offset |
+| `char_at_index`, `code_point`, `index_to_offset` | to, string, index |
+| `from_code_point` | to, number. It's a fault if that's negative, a surrogate or over 1114111 |
+| `find`, `find_by_index` | to, string, needle, start. The result is -1 if there's no match |
+| `copy_string`, `size`, `length`, `hash` | to, string |
 | `flatten` | string |
 | `copy_number`, `decimal` | to, number |
 | `add`, `subtract` | to, a, b |
@@ -85,7 +100,7 @@ bench/load.stet does the string work of a busy script, once by direct calls and 
 | Split it into 2.5 million fields, and hash and compare them | 105 ms | 180 ms |
 | Sort 100,000 lines | 25 ms | |
 | Escape 5 MB, a character at a time | 115 ms | 115 ms |
-| Make 100,000 edits in a megabyte | 135 ms | 145 ms |
+| Make 100,000 edits in a megabyte | 160 ms | 165 ms |
 | Flatten and hash the results | 30 ms | 25 ms |
 
 bench/main.stet prints these, for pieces of 8 bytes.
@@ -96,7 +111,11 @@ bench/main.stet prints these, for pieces of 8 bytes.
 | Append, and keep a copy of the string | 30 ms |
 | Prepend | 50 to 65 ms |
 | Append, and flatten | 90 ms |
-| Insert a byte at a random place in a megabyte | 1.5 s |
+| Insert a byte at a random place in a megabyte | 2 s |
+| Append, and ask for the length and the last character | 250 ms |
+| Read a random index of 8 MB | 250 ms if it's flat, and 500 ms in a rope |
+
+Characters are counted as text goes into a buffer or a tree, whether or not anyone asks for an index. A buffer's counts add a 64th to its size, and a tree's add 8 bytes for each leaf or branch. That costs bench/load.stet, which uses no index, about 8% in time and 2% in memory. A lookup searches those counts and scans at most a few kilobytes, so it's slower than one by offset.
 
 Small pieces are the quickest to add. Joining two strings of over 512 bytes each copies a path of the tree and up to 2 KB of text, and takes about a microsecond on a long rope.
 
@@ -111,9 +130,10 @@ Each earlier version of a rope that you keep may hold about 2 KB of its own. Kee
 ## What's proved
 ### Strings
 - `Strand(text)`, `text`, `flat_text`, `size`, `append`, `prepend`, `join`, `slice`, `flatten`, `is_boundary` and `char_at` give exactly the right bytes or answer, in every form. No string holds half of a character.
-- A call is refused only for a bad offset, a bad range or a join of over 2^48 bytes, and the `Refusal` is the right one. A refused join leaves the string as it was.
+- Indexes and offsets agree in every form. `length` is the number of code points, the text before the offset of index n has exactly n of them, and an offset's index gives that offset back. `char_at_index`, `slice_by_index` and `find_by_index` give the character, the text and the first match that their indexes' offsets would.
+- A call is refused only for a bad offset, a bad index, a bad range or a join of over 2^48 bytes, and the `Refusal` is the right one. A refused join leaves the string as it was.
 - `compare` and `==` go by the bytes alone, `hash` is their XXH64, and `find` gives the first match or says that there's none. `compare` is proved to give the order of the bytes, which in UTF-8 is that of the code points.
-- No string keeps alive more than four times its own text, plus 2 KB of room for a rope's appends. That doesn't count a tree's branches, or the spare capacity of a buffer, which after `flatten` may be as much again.
+- No string keeps alive more than four times its own text, plus 2 KB of room for a rope's appends. That doesn't count a tree's branches, a buffer's counts, of which there's at most one for each 512 bytes, or its spare capacity, which after `flatten` may be as much again.
 - A rope's tree is balanced. Each branch has 2 to 128 children and all the leaves are at one depth, so each level at least doubles the text.
 - Each of those calls ends, and none panics.
 
@@ -134,7 +154,8 @@ meaning.stet says what each instruction does to plain lists of bytes: its result
 
 ## What's only tested
 - That the time is roughly linear. test/scale.stet runs each kind of append a million times, tests/cost.tests checks that no join of random strings copies over 64 KB, and test/huge.stet checks strings of up to 2^48 bytes.
-- The memory that tiny slices really hold, with branches and spare capacity. test/memory.stet measures it for each kind of parent.
+- That looking up an index takes logarithmic time. Those two scripts make a million lookups in each large form, and after fresh cuts and joins, and a few in the largest string.
+- The memory that tiny slices really hold, with branches, counts and spare capacity. test/memory.stet measures it for each kind of parent.
 - Which form a string takes, and which calls allocate nothing.
 - That `emit` accepts the machine's own registers and labels, that `string` and `number` reach the right register, and how a string, a `Refusal` or a `Fault` is printed.
 
