@@ -744,13 +744,7 @@ pub fn Strand.find_by_index(self, needle: Strand, start: Int = 0) -> Size? fails
   claim terminates
 
   at = try @find(needle, @index_to_offset(start))
-  proof {
-    first = offset_of(@content(), start)
-    prove if needle.content().size == 0 { appears_at(@content(), needle.content(), first) }
-    utf8_match(@content(), needle.content(), at)
-    chars.offset_comes_back(@content(), at)
-  }
-
+  proof chars.offset_comes_back(@content(), at)
   @chars_before(at)
 }
 
@@ -771,7 +765,6 @@ pub proof fn index_counts_characters(string: Strand, index: Size) {
     and utf8_chars(string.content()[..at]).size == index
 
   chars.counts_code_points(string.content())
-  chars.counts_code_points(string.content()[..offset_of(string.content(), index)])
 }
 
 // Converting offsets to indexes loses nothing, and cuts the same text.
@@ -783,6 +776,7 @@ pub proof fn either_way_agrees(string: Strand, start: Size, end: Size, first: Si
     string.slice_by_index(first, last) returns part and part.content() == slice.content()
   }
 
+  // Each index leads back to its own offset, so the two cuts are the same.
   chars.offset_comes_back(string.content(), start)
   chars.offset_comes_back(string.content(), end)
 }

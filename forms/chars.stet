@@ -58,16 +58,6 @@ pub simd fn char_start(bytes: [u8], index: Size) -> Size {
 pub proof fn counts_code_points(text: [u8]) {
   require is_utf8(text)
   claim length_of(text) == utf8_chars(text).size
-
-  counts_as_std_does(text)
-  utf8_chars_size(text)
-}
-
-proof fn counts_as_std_does(text: [u8]) {
-  claim length_of(text) == text.char_count()
-  decreases text.size
-
-  if text.size > 0 { counts_as_std_does(text[..text.size - 1]) }
 }
 
 // Counting up to an offset of a part is counting up to the part, and then within it.
@@ -75,8 +65,6 @@ pub proof fn counts_within(text: [u8], start: Int, part: [u8], at: Int) {
   require 0 <= start and start + part.size <= text.size and text[start..start + part.size] == part
   require 0 <= at <= part.size
   claim length_of(text[..start + at]) == length_of(text[..start]) + length_of(part[..at])
-
-  prove text[..start + at] == text[..start] + part[..at]
 }
 
 // A later offset has as many characters before it, and more if one starts at the earlier offset.
@@ -90,8 +78,4 @@ pub proof fn counts_rise(text: [u8], early: Int, late: Int) {
 pub proof fn offset_comes_back(text: [u8], at: Int) {
   require text.is_boundary(at)
   claim size_of_first(text, length_of(text[..at])) == at
-
-  back = size_of_first(text, length_of(text[..at]))
-  counts_rise(text, at, back)
-  counts_rise(text, back, at)
 }

@@ -112,9 +112,7 @@ proof fn counts_children(tree: Tree, count: Int) {
   decreases count
 
   if count > 0 and tree is :branch(branch) {
-    child = branch.children[count - 1]
     counts_children(tree, count - 1)
     holds_child(tree, count - 1)
-    chars.counts_within(tree.content(), child.start, child.tree.content(), child.tree.size())
   }
 }
