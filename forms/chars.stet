@@ -3,8 +3,14 @@
 
 import ./short { is_continuation }
 
-// A search passes over this many bytes at a time, which vector instructions count together.
+// The most bytes that are counted together. Their count has to fit in a byte.
+const block_size = 128
+
+// A search passes over this many bytes at a time.
 const step = 64
+
+// A word whose bytes are all 1.
+const ones: u64 = 0x0101_0101_0101_0101
 
 // How many characters start in `text`.
 pub spec fn length_of(text: [u8]) -> Int { text.count(byte => not 128 <= byte < 192) }
@@ -27,7 +33,47 @@ pub spec fn size_of_first(text: [u8], wanted: Int) -> Int {
 pub simd fn count(bytes: [u8]) -> Size {
   claim result == length_of(bytes)
 
-  bytes.count(byte => not is_continuation(byte))
+  var seen = 0
+  blocks = bytes.size / block_size
+  for block in 0..blocks {
+    invariant seen == length_of(bytes[..block * block_size]) and 0 <= seen <= block * block_size
+
+    start = block * block_size
+    seen += count_block(bytes[start..start + block_size])
+  }
+
+  seen + count_block(bytes[blocks * block_size..])
+}
+
+// Going a word at a time keeps this quick in a build that has no vectors, such as `stet run`'s.
+// Each byte of `tallies` counts for one place in the words, and the product adds them up.
+inline fn count_block(bytes: [u8]) -> Size {
+  proved require bytes.size <= block_size
+  claim result == length_of(bytes) and result <= bytes.size
+
+  var tallies: u64 = 0
+  words = bytes.size / 8
+  for word in 0..words {
+    invariant sum_of_bytes(tallies) == length_of(bytes[..8 * word])
+    invariant every k in 0..8 { byte_of(tallies, k) <= word }
+
+    proof {
+      counts_word(bytes, 8 * word)
+      tallies_add(tallies, bytes.load_le64(8 * word))
+    }
+
+    tallies = tallies +% starts_in(bytes.load_le64(8 * word))
+  }
+
+  proof product_adds_bytes(tallies)
+  Int((tallies *% ones) >> 56) + bytes[8 * words..].count(byte => not is_continuation(byte))
+}
+
+// Turns each byte that starts a character into 1, and the others, whose top bits are 10, into 0.
+inline fn starts_in(word: u64) -> u64 {
+  claim every k in 0..8 { byte_of(result, k) == Int(not 128 <= byte_of(word, k) < 192) } by bits
+
+  ((~word >> 7) | (word >> 6)) & ones
 }
 
 // Returns the offset of the character with this index.
@@ -39,7 +85,7 @@ pub simd fn char_start(bytes: [u8], index: Size) -> Size {
   while at + step <= bytes.size {
     invariant 0 <= at <= bytes.size and seen == length_of(bytes[..at]) and seen <= index
 
-    more = bytes[at..at + step].count(byte => not is_continuation(byte))
+    more = count_block(bytes[at..at + step])
     if seen + more > index { break }
     seen += more
     at += step
@@ -53,6 +99,41 @@ pub simd fn char_start(bytes: [u8], index: Size) -> Size {
     if seen > index { return at }
     at += 1
   }
+}
+
+spec fn sum_of_bytes(word: u64) -> Int {
+  Int(byte_of(word, 0))
+    + Int(byte_of(word, 1))
+    + Int(byte_of(word, 2))
+    + Int(byte_of(word, 3))
+    + Int(byte_of(word, 4))
+    + Int(byte_of(word, 5))
+    + Int(byte_of(word, 6))
+    + Int(byte_of(word, 7))
+}
+
+proof fn counts_word(text: [u8], at: Int) {
+  require 0 <= at and at + 8 <= text.size <= block_size
+  claim length_of(text[..at + 8])
+    == length_of(text[..at]) + sum_of_bytes(starts_in(text.load_le64(at)))
+
+  prove every k in 0..8 { byte_of(text.load_le64(at), k) == text[at + k] }
+  prove every k in 0..8 {
+    length_of(text[..at + k + 1]) == length_of(text[..at + k]) + Int(not 128 <= text[at + k] < 192)
+  }
+}
+
+// No tally carries into the next.
+proof fn tallies_add(tallies: u64, word: u64) {
+  require every k in 0..8 { byte_of(tallies, k) <= block_size / 8 }
+  claim every k in 0..8 {
+    byte_of(tallies +% starts_in(word), k) == byte_of(tallies, k) + byte_of(starts_in(word), k)
+  } by bits
+}
+
+proof fn product_adds_bytes(tallies: u64) {
+  require every k in 0..8 { byte_of(tallies, k) <= block_size / 8 }
+  claim Int((tallies *% ones) >> 56) == sum_of_bytes(tallies) by bits
 }
 
 pub proof fn counts_code_points(text: [u8]) {
