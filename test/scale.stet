@@ -1,5 +1,6 @@
-// Runs each kind of loop a million times in a built program, and checks its text. Each takes a
-// second or two at most. One that copied its string at every step would move terabytes.
+// Runs each kind of loop a million times in a built program, and checks its text. Scripts aren't
+// optimized, so the slowest takes about 6 s. One that copied its string at every step would move
+// terabytes.
 import random
 import xxh
 
@@ -86,6 +87,20 @@ fn check_indexes() {
   }
 }
 
+fn check_indexes_on_the_machine() {
+  var machine = Machine.new()
+  (text, piece, last) = (machine.new_string(), machine.new_string("é日😀a"), machine.new_string())
+  length = machine.new_number()
+  machine.emit(:join(text, text, piece))
+  machine.emit(:length(length, text))
+  machine.emit(:char_at_index(last, text, machine.new_number(-1)))
+  repeat("append and count on the machine", done => {
+    machine.rewind()
+    machine.run() catch fault { panic("{fault}") }
+    machine.number(length) == 4 * (done + 1) and machine.string(last) == Strand("a")
+  })
+}
+
 fn main() {
   piece = Strand(word)
   check("append", string => string.append(piece))
@@ -122,4 +137,5 @@ fn main() {
   })
 
   check_indexes()
+  check_indexes_on_the_machine()
 }
