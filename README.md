@@ -113,9 +113,9 @@ bench/main.stet prints these, for pieces of 8 bytes.
 | Append, and flatten | 90 ms |
 | Insert a byte at a random place in a megabyte | 2 s |
 | Append, and ask for the length and the last character | 250 ms |
-| Read a random index of 8 MB | 250 ms if it's flat, and 500 ms in a rope |
+| Read a random index of 8 MB | 250 ms if it's flat, and 500 to 750 ms in a rope |
 
-Characters are counted as text goes into a buffer or a tree, whether or not anyone asks for an index. A buffer's counts add a 64th to its size, and a tree's add 8 bytes for each leaf or branch. That costs bench/load.stet, which uses no index, about 8% in time and 2% in memory. A lookup searches those counts and scans at most a few kilobytes, so it's slower than one by offset.
+Characters are counted as text goes into a buffer or a tree, whether or not anyone asks for an index. A buffer's counts add a 64th to its size, and a tree's add 8 bytes for each leaf or branch. That costs bench/load.stet, which uses no index, about 10% in time and 1% in memory. A lookup searches those counts and scans at most a few kilobytes, so it's slower than one by offset. It's two to five times slower still in a development build, such as `stet run`'s.
 
 Small pieces are the quickest to add. Joining two strings of over 512 bytes each copies a path of the tree and up to 2 KB of text, and takes about a microsecond on a long rope.
 
