@@ -361,8 +361,12 @@ pub fn Rope.char_start(self, index: Size) -> Size {
   at = @body.char_start(wanted)
   proof {
     whole = @body.content()
+
+    // The character is neither before the range nor after it.
     chars.counts_rise(whole, at, @start)
     chars.counts_rise(whole, @start + @shared_size, at)
+
+    // So its index in the range is its index in the body, less the characters before the range.
     chars.counts_within(whole, @start, whole[@start..@start + @shared_size], at - @start)
   }
 

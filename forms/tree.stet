@@ -690,6 +690,8 @@ fn Row.add_branches(edit self, row: Row, height: Height, width: Width) {
       row.children[..done].flat_map(child => copy child.tree.content()),
     )
     invariant 2 * (@children.size - count) <= done
+
+    // Each group has at least two children, so no new branch is lone.
     invariant every index in count..@children.size {
       @children[index].tree.height() == height and not @children[index].tree.is_lone()
     }
