@@ -463,7 +463,7 @@ spec fn Row.has_added(self, before: Row, text: [u8]) -> Bool {
 }
 
 inline fn Row.push(edit self, take tree: Frozen<Tree>) {
-  proved require @size + tree.size() <= max_size
+  proved require tree.size() > 0 and @size + tree.size() <= max_size
   claim @has_added(old self, tree.content()) and @children.size == old @children.size + 1
   claim identical(@children[@children.size - 1].tree, tree)
 
@@ -473,8 +473,8 @@ inline fn Row.push(edit self, take tree: Frozen<Tree>) {
 
 // Counting a leaf's characters reads its text, so this is quicker if they're known.
 inline fn Row.push_counted(edit self, take tree: Frozen<Tree>, char_count: Int) {
-  require tree.size() > 0
-  proved require @size + tree.size() <= max_size and char_count == length_of(tree.content())
+  proved require tree.size() > 0 and @size + tree.size() <= max_size
+  proved require char_count == length_of(tree.content())
   claim @has_added(old self, tree.content()) and @children.size == old @children.size + 1
   claim identical(@children[@children.size - 1].tree, tree)
 
