@@ -27,11 +27,81 @@ step() {
   echo "$name: stet $1 took $(($(date +%s) - started)) s"
 }
 
-case_add() {
+add() {
   step add "$package" local/strand
 }
 
-[ $# -gt 0 ] || set -- add
+# Releases the program, which has to print exactly the text that's given.
+release_prints() {
+  step release
+  out/main >"$scratch/printed" 2>"$log" || fail "the release exited with $?"
+  printf '%s\n' "$1" | diff - "$scratch/printed" >"$log" || fail "the release printed other lines"
+}
+
+paste_example() {
+  awk '/^```/ { if (is_inside) exit; is_inside = /stet/; next } is_inside' \
+    "$package/README.md" >src/main.stet
+}
+
+case_example() {
+  add
+  paste_example
+  release_prints 'Grüße, world / Grüße
+Grü 9
+12 ß üße
+ababababab'
+}
+
+case_prove() {
+  add
+  paste_example
+  step prove
+}
+
+case_strings() {
+  add
+  cat >src/main.stet <<'END'
+import local/strand { Strand }
+
+fn main() {
+  text = Strand("aé日😀b")
+  Console.print("{text.length()} {text.char_at(3)} {text.char_at_index(-2)} {text.hash()}")
+}
+END
+  release_prints '5 日 😀 15505351617204725326'
+}
+
+case_machine() {
+  add
+  cat >src/main.stet <<'END'
+import local/strand/machine { Machine }
+
+fn main() {
+  var machine = Machine.new()
+  (first, second) = (machine.new_string(), machine.new_string())
+  (code, offset) = (machine.new_number(128_513), machine.new_number(1))
+  machine.emit(:from_code_point(first, code))
+  machine.emit(:char_at(second, first, offset))
+  _ = machine.run_for(10) catch fault { Console.print("{fault}") }
+  Console.print("{machine.string(first)}")
+}
+END
+  release_prints 'instruction 1: offset 1 is inside a character
+😁'
+}
+
+case_everything() {
+  add
+  sed -e 's|^import ../strand|import local/strand|' \
+    -e 's|^import ../machine|import local/strand/machine|' \
+    "$package/slow/everything.stet" >src/main.stet
+  step prove
+  step build
+  ordinary=$(tmp/main 2>"$log") || fail "the ordinary build exited with $?"
+  release_prints "$ordinary"
+}
+
+[ $# -gt 0 ] || set -- example prove strings machine everything
 for name in "$@"; do
   export STET_CACHE="$scratch/$name.cache"
   stet new "$scratch/$name" tool empty >"$log" 2>&1 || fail "stet new exited with $?"
