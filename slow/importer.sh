@@ -16,12 +16,17 @@ fail() {
   exit 1
 }
 
-# Runs stet, which has to exit with 0 and report nothing wrong.
+# Runs stet, which has to exit with 0 and report nothing wrong. It mustn't save a proof either, since
+# a search that's long in this program may reach its limit in another.
 step() {
   started=$(date +%s)
   stet "$@" >"$log" 2>&1 || fail "stet $1 exited with $?"
   if grep -q -e 'error:' -e 'NOT PROVED' -e 'NOT READY' "$log"; then
     fail "stet $1 reported a problem"
+  fi
+
+  if [ -d proofs/found ] && ls proofs/found | grep '\.found$'; then
+    fail "those proofs took a long search"
   fi
 
   echo "$name: stet $1 took $(($(date +%s) - started)) s"
@@ -101,7 +106,15 @@ case_everything() {
   release_prints "$ordinary"
 }
 
-[ $# -gt 0 ] || set -- example prove strings machine everything
+# A program only proves the claims that it relies on, so this proves all that any program could.
+# It does so as on a second machine, which has the program's files and not the cache from adding.
+case_claims() {
+  add
+  export STET_CACHE="$scratch/second.cache"
+  step prove deps
+}
+
+[ $# -gt 0 ] || set -- example prove strings machine everything claims
 for name in "$@"; do
   export STET_CACHE="$scratch/$name.cache"
   stet new "$scratch/$name" tool empty >"$log" 2>&1 || fail "stet new exited with $?"
