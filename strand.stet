@@ -336,7 +336,9 @@ pub inline fn Strand.char_at(self, at: Int) -> Char fails Refusal {
   run = @run_at(at)
   if run[0] < 0x80 { return Char(run[0]) }
   (character, _) = run.decode_char(0) else fail :inside_character(at)
-  prove Int(character) == utf8_point(run, 0)
+
+  // The search for this is long unless it's kept apart from the string's forms.
+  proof chars.decoded_appears(run, character)
   character
 }
 

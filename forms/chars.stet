@@ -160,3 +160,9 @@ pub proof fn offset_comes_back(text: [u8], at: Int) {
   require text.is_boundary(at)
   claim size_of_first(text, length_of(text[..at])) == at
 }
+
+// The character that's decoded from the start of some bytes is written with just those bytes.
+pub proof fn decoded_appears(text: [u8], character: Char) {
+  require text.decode_char(0) is some((first, _)) and first == character
+  claim appears_at(text, "{character}", 0)
+}
