@@ -508,41 +508,66 @@ fn Row.share(edit self, branch: Branch, first: Size, last: Size) {
     little_waste(@children, @size)
   }
 
-  children = branch.children[first..last]
-  if children.is_empty() { return }
-  shift = @size - children[0].start
-  index_shift = chars_in(@children, @children.size) - chars_in(branch.children, first)
-  for index, child in children {
-    invariant covers(@children, if index == 0 { @size } else { children[index - 1].end + shift })
-    invariant are_counted(@children)
-    invariant chars_in(@children, @children.size)
-      == chars_in(branch.children, first + index) + index_shift
-    invariant @children.size == count + index and identical(@children[..count], old @children)
+  if first == last { return }
+  shift = @size - branch.children[first].start
+  push_moved(edit @children, branch, first, last, shift)
+
+  // The new children have the branch's trees, and so their text and their waste.
+  proof {
+    same_trees(@children[count..], branch.children[first..last])
+    splits_at(@children, count)
+  }
+
+  @size = branch.children[last - 1].end + shift
+  @waste += branch.waste_of(first, last)
+}
+
+// Adds those children to `out`, with their ranges moved by `shift`.
+inline fn push_moved(edit out: List<Child>, branch: Branch, first: Size, last: Size, shift: Int) {
+  proved require first < last <= branch.children.size
+  proved require covers(out, branch.children[first].start + shift) and are_counted(out)
+  proved require -max_size <= shift <= max_size
+
+  spec count = old out.size
+  claim covers(out, branch.children[last - 1].end + shift) and are_counted(out)
+  claim out.size == count + last - first and identical(out[..count], old out)
+  claim every at in count..out.size {
+    identical(out[at].tree, branch.children[at - count + first].tree)
+  }
+
+  index_shift = chars_in(out, out.size) - chars_in(branch.children, first)
+  for index, child in branch.children[first..last] {
+    invariant out.size == count + index and identical(out[..count], old out)
+    invariant covers(out, end_of(branch.children, first + index) + shift) and are_counted(out)
+    invariant chars_in(out, out.size) == chars_in(branch.children, first + index) + index_shift
     invariant every at in count..count + index {
-      identical(@children[at].tree, children[at - count].tree)
+      identical(out[at].tree, branch.children[at - count + first].tree)
     }
 
-    invariant @children.flat_map(each => copy each.tree.content())
-      == (old self).content() + children[..index].flat_map(each => copy each.tree.content())
-
     proof holds_child(Tree.branch(branch), first + index)
-    @children.push(Child {
+    out.push(Child {
       start: child.start + shift,
       end: child.end + shift,
       end_index: child.end_index + index_shift,
       tree: child.tree,
     })
   }
+}
 
-  @size = children[children.size - 1].end + shift
-  proof part_wastes_less(branch.children, first, last)
+// How much text the children from index `first` up to `last` keep alive besides their own.
+inline fn Branch.waste_of(self, first: Size, last: Size) -> Size {
+  proved require first <= last <= @children.size
+  claim result == @children[first..last].sum(child => child.tree.waste()) and result <= @waste
+
+  children = @children[first..last]
+  proof part_wastes_less(@children, first, last)
   prove every n in 0..children.size + 1 {
-    0 <= children[..n].sum(child => child.tree.waste()) <= branch.waste
+    0 <= children[..n].sum(child => child.tree.waste()) <= @waste
   } by {
-    part_wastes_less(branch.children, first, first + n)
+    part_wastes_less(@children, first, first + n)
   }
 
-  if branch.waste > 0 { @waste += children.sum(child => child.tree.waste()) }
+  if @waste > 0 { children.sum(child => child.tree.waste()) } else { 0 }
 }
 
 fn Row.pop(edit self) -> Frozen<Tree> {

@@ -116,3 +116,19 @@ proof fn counts_children(tree: Tree, count: Int) {
     holds_child(tree, count - 1)
   }
 }
+
+// A row's text and waste depend on its trees, and not on their ranges.
+proof fn same_trees(children: [Child], others: [Child]) {
+  require children.size == others.size
+  require every index, child in children { identical(child.tree, others[index].tree) }
+  claim children.flat_map(child => copy child.tree.content())
+    == others.flat_map(child => copy child.tree.content())
+  claim children.sum(child => child.tree.waste()) == others.sum(child => child.tree.waste())
+}
+
+proof fn splits_at(children: [Child], count: Int) {
+  require 0 <= count <= children.size
+  claim children.flat_map(child => copy child.tree.content())
+    == children[..count].flat_map(child => copy child.tree.content())
+      + children[count..].flat_map(child => copy child.tree.content())
+}
