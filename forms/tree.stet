@@ -403,6 +403,9 @@ spec fn Seam.rest_start(self, index: Int) -> Int {
 }
 
 fn Seam.between(front: Frozen<Tree>, back: Frozen<Tree>) -> Seam {
+  claim result.content() == front.content() + back.content()
+  claim result.front_height() == front.height() and result.back_height() == back.height()
+
   Seam { front, end: front.size(), middle: "", back, start: 0 }
 }
 
@@ -587,8 +590,9 @@ fn Row.add_seam(edit self, seam: Seam, height: Height, width: Width) {
   proved require height == max(seam.front_height(), seam.back_height())
   proved require @size + seam.content().size <= max_size
   claim @has_added(old self, seam.content()) and are_siblings(@children, old @children.size, height)
+  claim if seam.content().size > 0 { @children.size > old @children.size }
   claim terminates
-  decreases height
+  decreases 2 * height
 
   if height == 0 { return @add_leaves(seam) }
 
@@ -609,48 +613,87 @@ fn Row.add_seam(edit self, seam: Seam, height: Height, width: Width) {
     inner.start = seam.start - branch.children[index].start
   }
 
+  // The inner seam is one level down, between the children that each side keeps.
+  spec kept = seam.front.content()[..seam.end - inner.end]
+  prove height - 1 == max(inner.front_height(), inner.back_height())
+    and kept + inner.content() + seam.back.content()[seam.rest_start(after)..] == seam.content()
+
   var row = Row {}
   row.children.reserve_exact(before + 2 + after_end - after)
   if seam.front.value is :branch(branch) { row.share(branch, 0, before) }
+  prove row.content() == kept and row.children.size == before
   row.add_seam(inner, height - 1, width)
-
-  // A thin tree is spliced onto a neighbor. If it has none, this one is thin and the caller does
-  // it.
-  while row.children.size == before + 1 and row.children[before].tree.is_thin() {
-    invariant 0 <= before < row.children.size and 0 <= after <= after_end
-    invariant after_end == 0
-      or (seam.back.value is :branch(back)
-        and after_end == back.children.size
-        and back.height == height
-        and after > 0)
-    invariant row.content() + seam.back.content()[seam.rest_start(after)..] == seam.content()
-    invariant every index in 0..before {
-      row.children[index].tree.height() == height - 1 and not row.children[index].tree.is_lone()
-    }
-
-    invariant are_siblings(row.children, before, height - 1)
-    decreases before + after_end - after
-
-    if before > 0 {
-      (thin, neighbor) = (row.pop(), row.pop())
-      before -= 1
-      row.add_seam(Seam.between(neighbor, thin), height - 1, width)
-    } else if after < after_end and seam.back.value is :branch(branch) {
-      proof holds_child(seam.back, after)
-      thin = row.pop()
-      row.add_seam(Seam.between(thin, branch.children[after].tree), height - 1, width)
-      after += 1
-    } else {
-      break
-    }
-  }
-
+  after = row.absorb_thin(seam, before, after, after_end, height - 1, width)
   if seam.back.value is :branch(branch) { row.share(branch, after, after_end) }
   if row.children.size <= width.most_children {
     @add_branch(row, height)
   } else {
     @add_branches(row, height, width)
   }
+}
+
+// If only one tree follows the first `kept`, and it's thin, splices it onto a neighbor: a kept one,
+// or else the back's child at index `next`. If it has none, its parent is thin too, and the level
+// above does it. Returns the index of the back's first child that's still to be added.
+// allow(deep-input): each call goes down one level of a balanced tree
+inline fn Row.absorb_thin(
+  edit self,
+  seam: Seam,
+  kept: Size,
+  next: Size,
+  after_end: Size,
+  height: Height,
+  width: Width,
+) -> Size {
+  proved require kept < @children.size and next <= after_end
+  proved require after_end == 0
+    or (seam.back.value is :branch(back)
+      and after_end == back.children.size
+      and back.height == height + 1
+      and next > 0)
+  proved require @content() + seam.back.content()[seam.rest_start(next)..] == seam.content()
+  proved require seam.content().size <= max_size
+  proved require every index in 0..kept {
+    @children[index].tree.height() == height and not @children[index].tree.is_lone()
+  }
+
+  proved require are_siblings(@children, kept, height)
+  claim next <= result <= after_end
+  claim @content() + seam.back.content()[seam.rest_start(result)..] == seam.content()
+  claim @children.size > 0 and are_siblings(@children, 0, height)
+  claim result == after_end or not @children[0].tree.is_lone()
+  claim terminates
+  decreases 2 * height + 1
+
+  var before: Int = kept, after: Int = next
+  while @children.size == before + 1 and @children[before].tree.is_thin() {
+    invariant 0 <= before < @children.size and next <= after <= after_end
+    invariant @content() + seam.back.content()[seam.rest_start(after)..] == seam.content()
+    invariant every index in 0..before {
+      @children[index].tree.height() == height and not @children[index].tree.is_lone()
+    }
+
+    invariant are_siblings(@children, before, height)
+    decreases before + after_end - after
+
+    spec text = @content()
+    if before > 0 {
+      (thin, neighbor) = (@pop(), @pop())
+      before -= 1
+      @add_seam(Seam.between(neighbor, thin), height, width)
+      prove @content() == text
+    } else if after < after_end and seam.back.value is :branch(branch) {
+      thin = @pop()
+      proof rest_goes_on(seam, after)
+      @add_seam(Seam.between(thin, branch.children[after].tree), height, width)
+      prove @content() == text + branch.children[after].tree.content()
+      after += 1
+    } else {
+      break
+    }
+  }
+
+  after
 }
 
 inline fn Tree.is_thin(self) -> Bool {
@@ -663,6 +706,7 @@ fn Row.add_leaves(edit self, seam: Seam) {
   proved require seam.front_height() == 0 and seam.back_height() == 0
   proved require @size + seam.content().size <= max_size
   claim @has_added(old self, seam.content()) and are_siblings(@children, old @children.size, 0)
+  claim if seam.content().size > 0 { @children.size > old @children.size }
 
   back_size = seam.back.size()
   var before = if seam.end == 0 { "" } else { seam.front.leaf_text()[..seam.end] }
