@@ -18,14 +18,17 @@ pub inline fn of_words(low: u64, high: u64, size: Size, seed: u64) -> u64 {
   start = seed +% prime5 +% u64(size)
   after_eight = pick(size & 8 != 0, add_eight(start, low), start)
   rest = pick(size & 8 != 0, high, low)
-  prove after_eight == if size >= 8 { with_eight(start, low) } else { start }
-  prove rest == if size >= 8 { high } else { low }
-
   after_four = pick(size & 4 != 0, add_four(after_eight, rest), after_eight)
   bytes = rest >> (8 * (size & 4))
-  prove after_four
-    == if size % 8 >= 4 { with_four(after_eight, rest & 0xffff_ffff) } else { after_eight }
-  prove bytes == if size % 8 >= 4 { rest >> 32 } else { rest }
+
+  // Each pick stands for one of the branches in `by_steps`.
+  proof {
+    prove after_eight == if size >= 8 { with_eight(start, low) } else { start }
+    prove rest == if size >= 8 { high } else { low }
+    prove after_four
+      == if size % 8 >= 4 { with_four(after_eight, rest & 0xffff_ffff) } else { after_eight }
+    prove bytes == if size % 8 >= 4 { rest >> 32 } else { rest }
+  }
 
   mix(add_bytes(after_four, bytes, size & 3))
 }
@@ -152,6 +155,7 @@ proof fn by_bytes_is_xxh64(text: [u8], seed: u64) {
   require text.size < 16
   claim by_bytes(text, seed) == xxh.xxh64_spec(text, seed)
 
+  // These are all the sizes that the text can have.
   agrees_at<0>(text, seed)
   agrees_at<1>(text, seed)
   agrees_at<2>(text, seed)

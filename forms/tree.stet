@@ -540,6 +540,7 @@ inline fn push_moved(edit out: List<Child>, branch: Branch, first: Size, last: S
 
   index_shift = chars_in(out, out.size) - chars_in(branch.children, first)
   for index, child in branch.children[first..last] {
+    // The children that were there already are left alone.
     invariant out.size == count + index and identical(out[..count], old out)
     invariant covers(out, end_of(branch.children, first + index) + shift) and are_counted(out)
     invariant chars_in(out, out.size) == chars_in(branch.children, first + index) + index_shift
@@ -621,6 +622,8 @@ fn Row.add_seam(edit self, seam: Seam, height: Height, width: Width) {
   var row = Row {}
   row.children.reserve_exact(before + 2 + after_end - after)
   if seam.front.value is :branch(branch) { row.share(branch, 0, before) }
+
+  // So far the row has just the front's kept children.
   prove row.content() == kept and row.children.size == before
   row.add_seam(inner, height - 1, width)
   after = row.absorb_thin(seam, before, after, after_end, height - 1, width)
