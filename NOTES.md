@@ -11,6 +11,7 @@ None.
 5. A tiny slice or part never keeps a huge parent alive, nor anything that was kept to count that parent's characters.
 6. A million appends take roughly linear time, even if I keep copies of the string, search its end, or ask for its length and its last character along the way.
 7. Indexes and offsets always agree, whatever the form: the text before the offset of index n has exactly n characters. Reading, cutting and searching give the same text either way, by call or on the machine.
+8. I can add the package to a new program, prove that program and release it, on a machine that has never built the package. All that README.md calls proved is proved of the code that my program runs.
 
 ## Other rules
 - A character is a Unicode code point. A cut may fall between a letter and its combining accent, and nothing is normalized.

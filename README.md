@@ -10,7 +10,9 @@ String values for scripts, and a small machine that joins, cuts, searches and co
 | rope | A join of over 512 bytes: a range of a wide, balanced tree that copies share, and up to 63 more bytes inside the value |
 
 ## Using it
-Add this folder to your program, with `stet add DIR local/strand`.
+Add this folder to your program, with `stet add DIR local/strand`. That takes about a minute and a half on four cores, since it checks the package. Proving and releasing your program need no other files and no options.
+
+A program's first release takes about half a minute after that, or a minute on a machine whose build cache is empty, since it proves the package's claims that the program relies on. Claims of your own about the package's calls can add a minute. Later releases reuse those proofs. To prove all of the package's claims in your program, run `stet prove deps`, which takes about two minutes.
 
 ```stet
 import local/strand { Strand }
@@ -156,6 +158,7 @@ meaning.stet says what each instruction does to plain lists of bytes: its result
 - That the time is roughly linear. test/scale.stet runs each kind of append a million times, tests/cost.tests checks that no join of random strings copies over 64 KB, and test/huge.stet checks strings of up to 2^48 bytes.
 - That looking up an index takes logarithmic time. Those two scripts make a million lookups in each large form, and after fresh cuts and joins, and a few in the largest string.
 - The memory that tiny slices really hold, with branches, counts and spare capacity. test/memory.stet measures it for each kind of parent.
+- That another program can add the package, be proved and be released. `slow/importer.sh` takes those steps for several new programs, each with an empty build cache, and one of them uses every call and instruction. It takes about 12 minutes, so the usual tests leave it out. Run it after changing a proof or the code that it's about. test/no_saved_proofs.sh checks that no proof took a search so long that stet saved it, since importers have to repeat the search.
 - Which form a string takes, and which calls allocate nothing.
 - That `emit` accepts the machine's own registers and labels, that `string` and `number` reach the right register, and how a string, a `Refusal` or a `Fault` is printed.
 
