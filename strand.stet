@@ -238,6 +238,19 @@ internal inline fn Strand.run_at(self, at: Size) -> [u8] {
   }
 }
 
+// Returns the bytes that lie together in memory up to offset `end`. There's always at least one.
+fn Strand.run_before(self, end: Size) -> [u8] {
+  proved require 0 < end <= @size()
+  claim 0 < result.size <= end and result == @content()[end - result.size..end]
+
+  match @storage {
+    :inline(small) => small.bytes()[..end]
+    :flat(buffer) => buffer.text.bytes[..end]
+    :slice(part) => part.str().bytes[..end]
+    :rope(joined) => joined.run_before(end)
+  }
+}
+
 // Returns true if a character starts at `at`, or the string ends there.
 pub fn Strand.is_boundary(self, at: Int) -> Bool {
   claim result == @content().is_boundary(at)
@@ -323,6 +336,49 @@ fn slice_rope(parent: Rope, start: Size, end: Size) -> Strand {
   if end - start <= largest_copied_slice { return Strand.of_text(parent.text(start, end)) }
   Strand.of_rope(parent.slice(start, end))
 }
+
+// Returns the string without the white space at its two ends, which is spaces and the code points 9
+// to 13. It only reads those ends, and borrows or copies the rest just as `slice` does.
+pub fn Strand.trim(self) -> Strand {
+  start = @leading_space()
+  if start == @size() { return Strand() }
+  end = @size() - @trailing_space()
+  if end - start == @size() { return self }
+  @slice(start, end) catch _ { panic("white space is whole characters") }
+}
+
+// How many bytes of white space the string starts with.
+fn Strand.leading_space(self) -> Size {
+  var at = 0
+  while at < @size() {
+    decreases @size() - at
+
+    run = @run_at(at)
+    if run.find_where(byte => not is_white_space(byte)) is some(offset) { return at + offset }
+    at += run.size
+  }
+
+  at
+}
+
+// How many bytes of white space the string ends with.
+fn Strand.trailing_space(self) -> Size {
+  var end = @size()
+  while end > 0 {
+    decreases end
+
+    run = @run_before(end)
+    end -= run.size
+    if run.find_last_where(byte => not is_white_space(byte)) is some(offset) {
+      return @size() - (end + offset + 1)
+    }
+  }
+
+  @size()
+}
+
+// std's white space leaves out the vertical tab.
+fn is_white_space(byte: u8) -> Bool { byte is ' ' | '\t'..='\r' }
 
 // Returns the character that starts at offset `at`. The next one starts at `at + c.utf8_size()`.
 pub inline fn Strand.char_at(self, at: Int) -> Char fails Refusal {

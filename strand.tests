@@ -355,3 +355,70 @@ test "a search starts at an index, and its answer never counts from the end" {
   expect string.find_by_index(Strand(), -1) == 9 and string.find_by_index(Strand(), 10) == 10
   expect string.find_by_index(Strand(each("", "b", "😀b")), 11) fails :index_out_of_range(11)
 }
+
+const white_space = " \t\n\u{b}\u{c}\r"
+
+test "trimming removes the white space at both ends, and leaves the original alone" {
+  original = Strand(" \t Grüße, world\r\n")
+  result = original.trim()
+  expect result.text() == "Grüße, world" and result.size() == 14 and result.length() == 12
+  expect original.size() == 19 and result.trim().text() == "Grüße, world"
+  expect Strand("a \t b").trim().text() == "a \t b"
+  expect Strand().trim().text() == "" and Strand(white_space).trim().text() == ""
+}
+
+test "only six characters are white space" {
+  result = Strand(" \u{a0}voilà\u{3000} ").trim()
+  expect result.text() == "\u{a0}voilà\u{3000}" and result.size() == 11 and result.length() == 7
+  expect Strand(" \0x\u{1f} ").trim().text() == "\0x\u{1f}"
+  for code in 0..=0x3000 {
+    character = Char(u32(code))
+    text = "{character}x{character}"
+    expect Strand(text).trim().text() == if code == 32 or 9 <= code <= 13 { "x" } else { text }
+  }
+}
+
+test "a trimmed rope equals the same text made directly, and hashes like it" {
+  var string = Strand()
+  for (piece, times) in [(" ", 600), ("é", 3000), ("\n", 600)] {
+    for _ in 0..times { string.append(Strand(piece)) }
+  }
+
+  (result, direct) = (string.trim(), Strand("é".repeat(3000)))
+  expect result.size() == 6000 and result.length() == 3000
+  expect result == direct and result.hash() == direct.hash()
+}
+
+test "white space of any size is trimmed in every form, even across seams" {
+  set_time_limit(120s)
+  before = white_space.repeat(each(0, 1, 20, 800))
+  after = white_space.repeat(each(0, 1, 20, 800))
+  kept = each("", "é", "à {counting(3000)}\n😀")
+  for string in in_every_form(before + kept + after) {
+    expect string.trim().text() == kept and string.trim().trim().text() == kept
+  }
+}
+
+test "trimming a slice doesn't look at the rest of its parent" {
+  margin = " ".repeat(700)
+  for parent in in_every_form("x{margin}{counting(1500)}{margin}x") {
+    expect parent.slice(5, parent.size() - 5).trim().text() == counting(1500)
+    expect parent.slice(5, 700).trim().text() == ""
+  }
+}
+
+test "a trimmed string borrows its text, in every form" {
+  for string in in_every_form("  {counting(5000)}\n") {
+    var result = Strand()
+    expect sim.bytes_allocated(() => { result = string.trim().trim() }) == 0
+    expect result.text() == counting(5000)
+  }
+}
+
+test "a trimmed string lets go of a buffer that it's under a quarter of" {
+  expect Strand(" ".repeat(3000) + "x".repeat(1000)).trim().form() == :slice
+  expect Strand(" ".repeat(3001) + "x".repeat(999)).trim().form() == :flat
+
+  quarter = Strand("x".repeat(3999) + " ").slice(3000, 4000)
+  expect quarter.form() == :slice and quarter.trim().form() == :flat
+}

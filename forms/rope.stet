@@ -320,6 +320,25 @@ inline fn Body.run_at(self, at: Int) -> [u8] {
   leaf.bytes[offset..]
 }
 
+// Returns the bytes that lie together in memory up to offset `end`.
+pub fn Rope.run_before(self, end: Size) -> [u8] {
+  proved require 0 < end <= @size()
+  claim 0 < result.size <= end and result == @content()[end - result.size..end]
+
+  if end > @shared_size { return @tail.bytes()[..end - @shared_size] }
+  @body.run_before(@start + end).last_items(end)
+}
+
+fn Body.run_before(self, end: Size) -> [u8] {
+  proved require 0 < end <= @size()
+  claim 0 < result.size <= end and result == @content()[end - result.size..end]
+
+  if end > @recent_start { return @room[..end - @recent_start] }
+  if end <= @head.size { return @head.bytes[..end] }
+  (leaf, offset) = tree.leaf_at(@tree, end - 1 - @head.size)
+  leaf.bytes[..offset + 1]
+}
+
 // Only the tree keeps counts. The other parts are small enough to scan, so appending to them and
 // narrowing the range don't have to count anything.
 pub fn Rope.chars_before(self, at: Size) -> Size {

@@ -17,6 +17,13 @@ fn random_text(edit rng: random.Rng) -> Text {
   text_of_size(edit rng, sizes[rng.below(sizes.size)] + rng.below(10))
 }
 
+const white_space = ascii_set(" \t\n\u{b}\u{c}\r")
+
+fn random_white_space(edit rng: random.Rng) -> Text {
+  character = [" ", "\t", "\n", "\u{b}", "\u{c}", "\r"][rng.below(6)]
+  character.repeat(sizes[rng.below(sizes.size)] + rng.below(3))
+}
+
 // Returns at least `size` bytes, and up to three more.
 fn text_of_size(edit rng: random.Rng, size: Int) -> Text {
   var text = ""
@@ -38,7 +45,7 @@ fn random_boundary(edit rng: random.Rng, text: Str) -> Int {
 }
 
 fn change(edit rng: random.Rng, edit target: Variable, other: Variable) {
-  match if target.text.size > 30_000 { 0 } else { rng.below(11) } {
+  match if target.text.size > 30_000 { 0 } else { rng.below(13) } {
     0 | 1 => {
       one = random_boundary(edit rng, other.text)
       two = random_boundary(edit rng, other.text)
@@ -78,6 +85,16 @@ fn change(edit rng: random.Rng, edit target: Variable, other: Variable) {
       target.text.truncate(end)
     }
     9 => target.string.flatten()
+    10 => {
+      (before, after) = (random_white_space(edit rng), random_white_space(edit rng))
+      target.string.prepend(Strand(before))
+      target.string.append(Strand(after))
+      target.text = before + target.text + after
+    }
+    11 => target = Variable {
+      string: other.string.trim(),
+      text: other.text.trim_chars(white_space),
+    }
     else => target = other
   }
 }
@@ -87,6 +104,7 @@ fn check_answers(edit rng: random.Rng, one: Variable, other: Variable) {
   expect one.string.compare(other.string) == order
   expect (one.string == other.string) == (order == 0)
   expect one.string.hash() == xxh.xxh64(one.text, 0)
+  expect one.string.trim().text() == one.text.trim_chars(white_space)
 
   start = random_offset(edit rng, one.text.size)
   end = random_offset(edit rng, one.text.size)
