@@ -20,6 +20,7 @@ pub type Instruction =
   | cut(StringRegister, StringRegister, NumberRegister, NumberRegister)  // to, string, start, end
   | char_at(StringRegister, StringRegister, NumberRegister)              // to, string, offset
   | decimal(StringRegister, NumberRegister)                              // The number's digits.
+  | trim(StringRegister, StringRegister)
   | flatten(StringRegister)
   | size(NumberRegister, StringRegister)
   // to, string, needle, start. The result is -1 if there's no match.
@@ -45,7 +46,7 @@ pub type Instruction =
 // Whether a machine with this many of each has all that the instruction names.
 internal fn Instruction.fits(self, strings: Size, numbers: Size, labels: Size) -> Bool {
   match self {
-    :copy_string(s, t) => max(s.index, t.index) < strings
+    :copy_string(s, t) | :trim(s, t) => max(s.index, t.index) < strings
     :join(s, t, u) => max(s.index, max(t.index, u.index)) < strings
     :cut(s, t, m, n) | :cut_by_index(s, t, m, n) =>
       max(s.index, t.index) < strings and max(m.index, n.index) < numbers
@@ -311,7 +312,7 @@ pub fn Machine.rewind(edit self) {
 // Whether `instruction` puts its result in the string register with this index.
 spec fn writes_string(instruction: Instruction, index: Int) -> Bool {
   match instruction {
-    :copy_string(to, _) | :join(to, _, _) | :cut(to, _, _, _) => to.index == index
+    :copy_string(to, _) | :join(to, _, _) | :cut(to, _, _, _) | :trim(to, _) => to.index == index
     :char_at(to, _, _) | :decimal(to, _) | :from_code_point(to, _) => to.index == index
     :char_at_index(to, _, _) | :cut_by_index(to, _, _, _) => to.index == index
     else => false
@@ -357,6 +358,7 @@ inline fn Registers.execute(edit self, instruction: Instruction) -> Label? fails
       @string(to) = Strand("{character}")
     }
     :decimal(to, from) => @string(to) = Strand("{@number(from)}")
+    :trim(to, from) => @string(to) = @string(from).trim()
     :flatten(string) => @string(string).flatten()
     :size(to, from) => @number(to) = @string(from).size()
     :find(to, from, needle, start) => {

@@ -158,8 +158,11 @@ test "an instruction only fits a machine that has all of its registers and label
   var machine = Machine.new(), other = Machine.new()
   (string, number) = (machine.new_string(), machine.new_number())
   _ = (other.new_string(), other.new_number())
+  foreign = other.new_string()
   instructions: List<Instruction> = [
-    :join(string, string, other.new_string()),
+    :join(string, string, foreign),
+    :trim(string, foreign),
+    :trim(foreign, string),
     :add(number, other.new_number(), number),
     :jump(other.new_label()),
   ]
@@ -221,4 +224,16 @@ test "a number that isn't a character is a fault" {
     (copy machine.registers, Fault { position: 0, reason: :not_a_character(number) })
   expect machine.run() fails Fault { position: 0, reason: :not_a_character(number) }
   expect "{fault}" == "instruction 0: {number} isn't a character" and machine.registers == before
+}
+
+test "trimming is one step, may replace its operand, and ignores the size limit" {
+  var machine = Machine.new(max_size: 1)
+  (a, b) = (machine.new_string(), machine.new_string())
+  machine.string(a) = Strand("  42\n")
+  machine.emit(:trim(b, a))
+  machine.emit(:trim(a, a))
+  expect machine.run_for(1) == :paused
+  expect [a, b].map(it => machine.string(it).text()) == ["  42\n", "42"]
+  expect machine.run_for(1) == :finished
+  expect [a, b].map(it => machine.string(it).text()) == ["42", "42"]
 }

@@ -9,7 +9,7 @@ import ./forms/chars { length_of }
 import ./machine { Instruction, Label, NumberRegister, Reason, StringRegister }
 import ./strand {
   char_index_refusal, char_refusal, index_refusal, is_absent, offset_of, offset_refusal, order_of,
-  part_refusal, range_refusal,
+  part_refusal, range_refusal, trimmed,
 }
 
 // What the registers hold. A string is just its bytes, with no form.
@@ -85,6 +85,7 @@ pub spec fn Values.after(self, instruction: Instruction) -> Values {
       @with_string(to, part_of(@string(from), @number(start), @number(end)))
     :char_at(to, from, at) => @with_string(to, character_at(@string(from), @number(at)))
     :decimal(to, from) => @with_string(to, signed_decimal(@number(from)))
+    :trim(to, from) => @with_string(to, trimmed(@string(from)))
     :size(to, from) => @with_number(to, @string(from).size)
     :find(to, from, needle, start) =>
       @with_number(to, first_match(@string(from), @string(needle), @number(start)))

@@ -347,6 +347,18 @@ pub fn Strand.trim(self) -> Strand {
   @slice(start, end) catch _ { panic("white space is whole characters") }
 }
 
+// What's left of `text` once no white space can be taken off either end.
+pub spec fn trimmed(text: [u8]) -> [u8] {
+  decreases text.size
+
+  if text.size == 0 { return text }
+  if is_space(text[0]) { return trimmed(text[1..]) }
+  if is_space(text[text.size - 1]) { trimmed(text[..text.size - 1]) } else { text }
+}
+
+// In UTF-8, these bytes are never part of another character.
+pub spec fn is_space(byte: u8) -> Bool { byte == 32 or 9 <= byte <= 13 }
+
 // How many bytes of white space the string starts with.
 fn Strand.leading_space(self) -> Size {
   var at = 0

@@ -11,6 +11,7 @@ fn show(string: Strand) {
   Console.print("{string.find(needle) else -1} {string.find_by_index(needle, -3) else -1}")
   Console.print("{string.index_to_offset(-1)} {string.offset_to_index(6)}")
   Console.print("{string.char_at_index(-2)} {string.slice_by_index(1, -1).hash()}")
+  Console.print("{Strand(" \t").join(string).join(Strand("\r\n")).trim() == string}")
   _ = string.slice(2, 3) catch refusal { Console.print("{refusal}") }
 }
 
@@ -56,6 +57,7 @@ fn use_instructions() {
     :find(answer, text, needle, one),
     :find_by_index(answer, text, needle, three),
     :copy_string(part, text),
+    :trim(part, machine.new_string(" é\n")),
     :size(answer, text),
     :length(answer, text),
     :hash(answer, text),

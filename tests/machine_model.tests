@@ -5,6 +5,8 @@ import xxh
 import ../machine { Fault, Instruction, Label, Machine, NumberRegister, Reason, StringRegister }
 import ../strand { Refusal }
 
+const white_space = ascii_set(" \t\n\u{b}\u{c}\r")
+
 data Plain {
   strings: List<Text>,
   numbers: List<Int>,
@@ -52,6 +54,7 @@ fn Plain.execute(edit self, instruction: Instruction) -> Label? fails Reason {
       @text(to) = copy @text(from)[@number(at)..].first_chars(1)
     }
     :decimal(to, from) => @text(to) = "{@number(from)}"
+    :trim(to, from) => @text(to) = copy @text(from).trim_chars(white_space)
     :flatten(_) => {}
     :size(to, from) => @number(to) = @text(from).size
     :find(to, from, needle, start) => {
@@ -180,7 +183,9 @@ fn Pair.rewind(edit self) {
 fn random_text(edit rng: random.Rng, size: Int) -> Text {
   var text = ""
   while text.size < size {
-    text.add(["a", "a", "a", "a", "b", ",", "\0", "é", "€", "😀"][rng.below(10)])
+    text.add(
+      ["a", "a", "a", "a", "b", ",", "\0", "é", "€", "😀", " ", "\n", "\u{b}"][rng.below(13)]
+    )
   }
 
   text
@@ -194,7 +199,7 @@ fn random_code(edit rng: random.Rng, pair: Pair) -> List<Instruction> {
   (zero, one, small) = (pair.numbers[0], pair.numbers[1], pair.numbers[rng.below(3)])
   to = pair.numbers[3 + rng.below(pair.numbers.size - 3)]
   label = pair.labels[rng.below(pair.labels.size)]
-  match rng.below(30) {
+  match rng.below(31) {
     0 => [:copy_string(s, t)]
     1 => [:join(s, t, u)]
     2 | 3 => [:join(s, s, t)]
@@ -225,6 +230,7 @@ fn random_code(edit rng: random.Rng, pair: Pair) -> List<Instruction> {
     26 => [:find_by_index(to, s, t, n)]
     27 => [:code_point(to, s, small), :from_code_point(t, to)]
     28 => [:from_code_point(s, n)]
+    29 => [:trim(s, t)]
     else => [:jump(label)]
   }
 }
@@ -273,10 +279,11 @@ test "reading on through a string sees each thing that's put in its register" {
   again = pair.new_label()
   pair.place(again)
   pair.emit([:char_at(letter, source, at), :size(width, letter), :join(out, out, letter)])
-  pair.emit(match each(0..4) {
+  pair.emit(match each(0..5) {
     0 => [:join(source, source, letter)]
     1 => [:copy_string(source, other)]
     2 => [:cut(source, other, zero, size)]
+    3 => [:trim(source, other)]
     else => [:join(source, other, letter), :copy_string(other, source)]
   })
 
