@@ -61,6 +61,15 @@ fn append_and_count(steps: Int) -> Int {
   total
 }
 
+fn append_and_trim(steps: Int) -> Int { appended(steps, string => string = string.trim()).size() }
+
+fn trim_again(steps: Int) -> Int {
+  string = Strand("  {word.repeat(steps)}\n")
+  var total = 0
+  for _ in 0..steps { total += string.trim().size() }
+  total
+}
+
 fn read_anywhere(string: Strand, steps: Int) -> Int {
   length = string.length()
   var total = 0, rng = random.new(1)
@@ -109,6 +118,8 @@ fn main() {
   report("cut a word off the front", peel)
   report("insert anywhere", insert_anywhere)
   report("append, count and read the end", append_and_count)
+  report("append and trim", append_and_trim)
+  report("trim a large string", trim_again)
   report("read any index, if flat", steps => read_anywhere(Strand(word.repeat(steps)), steps))
   report("read any index of a rope", steps => read_anywhere(appended(steps, _ => {}), steps))
 }

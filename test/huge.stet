@@ -75,9 +75,18 @@ fn check_indexes() {
   check(largest.char_at_index(-max_size) == 'a', "the lowest index is the first character")
 }
 
+fn check_trim() {
+  (kept, margin) = (doubled(46), doubled(22, " \n"))
+  result = margin.join(kept).join(margin).trim()
+  check(result.size() == kept.size(), "a huge string loses its white space")
+  check(result.char_at_index(0) == 'a' and result.char_at_index(-1) == 'b', "it keeps its ends")
+  check(doubled(47).trim().size() == max_size, "the largest string is trimmed already")
+}
+
 fn main() {
   check_largest()
   check_machine_limit()
   check_search()
   check_indexes()
+  check_trim()
 }

@@ -87,6 +87,24 @@ fn check_parts() {
   if kept.any(part => part.text() != text[..1000]) { fail Failed { why: "parts: wrong text" } }
 }
 
+// Each parent is nearly all white space.
+fn check_trimmed() {
+  margin = " ".repeat(parent_size / 2)
+  var kept = List<Strand>()
+  for round in 0..parents {
+    size = slice_sizes[round % slice_sizes.size]
+    flat = Strand("{margin}{filler(size)}{margin}")
+    kept.push(flat.trim())
+    kept.push(flat.join(Strand("\n")).trim())
+  }
+
+  if peak_memory() > memory_limit {
+    fail Failed { why: "{kept.size} trimmed strings took {peak_memory() >> 20} MiB" }
+  }
+
+  if kept.any(part => part != filler(part.size())) { fail Failed { why: "trimmed: wrong text" } }
+}
+
 fn main() {
   check("flat", () => filler(parent_size))
   check("slice", () => filler(parent_size).slice(1, parent_size - 1))
@@ -100,4 +118,5 @@ fn main() {
   }))
 
   check_parts()
+  check_trimmed()
 }
