@@ -340,9 +340,13 @@ fn slice_rope(parent: Rope, start: Size, end: Size) -> Strand {
 // Returns the string without the white space at its two ends, which is spaces and the code points 9
 // to 13. It only reads those ends, and borrows or copies the rest just as `slice` does.
 pub fn Strand.trim(self) -> Strand {
+  claim result.content() == trimmed(@content())
+  claim never panics except ["deep recursion"]
+  claim terminates
+
   start = @leading_space()
-  if start == @size() { return Strand() }
-  end = @size() - @trailing_space()
+  end = if start == @size() { start } else { @size() - @trailing_space() }
+  proof trims_to(@content(), start, end)
   if end - start == @size() { return self }
   @slice(start, end) catch _ { panic("white space is whole characters") }
 }
@@ -352,21 +356,63 @@ pub spec fn trimmed(text: [u8]) -> [u8] {
   decreases text.size
 
   if text.size == 0 { return text }
-  if is_space(text[0]) { return trimmed(text[1..]) }
-  if is_space(text[text.size - 1]) { trimmed(text[..text.size - 1]) } else { text }
+  if is_white_space(text[0]) { return trimmed(text[1..]) }
+  if is_white_space(text[text.size - 1]) { trimmed(text[..text.size - 1]) } else { text }
 }
 
 // In UTF-8, these bytes are never part of another character.
-pub spec fn is_space(byte: u8) -> Bool { byte == 32 or 9 <= byte <= 13 }
+pub spec fn is_white_space(byte: u8) -> Bool { byte == 32 or 9 <= byte <= 13 }
+
+// Whether the bytes from `start` up to `end` are all white space.
+pub spec fn is_blank(text: [u8], start: Int, end: Int) -> Bool {
+  0 <= start <= end <= text.size and every at in start..end { is_white_space(text[at]) }
+}
+
+// A range is what trimming leaves if all that's around it is white space, and its own ends aren't.
+proof fn trims_to(text: [u8], start: Int, end: Int) {
+  require start <= end and is_blank(text, 0, start) and is_blank(text, end, text.size)
+  require start == end or not (is_white_space(text[start]) or is_white_space(text[end - 1]))
+  claim trimmed(text) == text[start..end]
+  decreases text.size
+
+  if text.size > 0 and is_white_space(text[0]) {
+    trims_to(text[1..], max(start - 1, 0), max(end - 1, 0))
+  } else if end < text.size {
+    trims_to(text[..text.size - 1], start, end)
+  }
+}
+
+// Trimming loses nothing but white space at the two ends, and leaves none there.
+pub proof fn trimming_keeps_the_middle(text: [u8]) {
+  spec kept = trimmed(text)
+  spec start = text.find_where(byte => not is_white_space(byte)) else text.size
+
+  claim is_blank(text, 0, start) and is_blank(text, start + kept.size, text.size)
+  claim kept == text[start..start + kept.size]
+  claim kept.size == 0 or not (is_white_space(kept[0]) or is_white_space(kept[kept.size - 1]))
+
+  last = text.find_last_where(byte => not is_white_space(byte)) else (text.size - 1)
+  trims_to(text, start, last + 1)
+}
+
+pub proof fn trimming_twice_changes_nothing(text: [u8]) {
+  claim trimmed(trimmed(text)) == trimmed(text)
+
+  trimming_keeps_the_middle(text)
+}
 
 // How many bytes of white space the string starts with.
 fn Strand.leading_space(self) -> Size {
+  claim is_blank(@content(), 0, result)
+  claim result == @size() or not is_white_space(@content()[result])
+
   var at = 0
   while at < @size() {
+    invariant is_blank(@content(), 0, at)
     decreases @size() - at
 
     run = @run_at(at)
-    if run.find_where(byte => not is_white_space(byte)) is some(offset) { return at + offset }
+    if run.find_where(byte => not is_trimmable(byte)) is some(offset) { return at + offset }
     at += run.size
   }
 
@@ -375,13 +421,17 @@ fn Strand.leading_space(self) -> Size {
 
 // How many bytes of white space the string ends with.
 fn Strand.trailing_space(self) -> Size {
+  claim is_blank(@content(), @size() - result, @size())
+  claim result == @size() or not is_white_space(@content()[@size() - result - 1])
+
   var end = @size()
   while end > 0 {
+    invariant is_blank(@content(), end, @size())
     decreases end
 
     run = @run_before(end)
     end -= run.size
-    if run.find_last_where(byte => not is_white_space(byte)) is some(offset) {
+    if run.find_last_where(byte => not is_trimmable(byte)) is some(offset) {
       return @size() - (end + offset + 1)
     }
   }
@@ -390,7 +440,7 @@ fn Strand.trailing_space(self) -> Size {
 }
 
 // std's white space leaves out the vertical tab.
-fn is_white_space(byte: u8) -> Bool { byte is ' ' | '\t'..='\r' }
+fn is_trimmable(byte: u8) -> Bool { byte is ' ' | '\t'..='\r' }
 
 // Returns the character that starts at offset `at`. The next one starts at `at + c.utf8_size()`.
 pub inline fn Strand.char_at(self, at: Int) -> Char fails Refusal {
