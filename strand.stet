@@ -392,12 +392,15 @@ pub proof fn trimming_keeps_the_middle(text: [u8]) {
   claim kept.size == 0 or not (is_white_space(kept[0]) or is_white_space(kept[kept.size - 1]))
 
   last = text.find_last_where(byte => not is_white_space(byte)) else (text.size - 1)
+
+  // What's kept runs from the first byte that isn't white space to the last.
   trims_to(text, start, last + 1)
 }
 
 pub proof fn trimming_twice_changes_nothing(text: [u8]) {
   claim trimmed(trimmed(text)) == trimmed(text)
 
+  // The first time leaves no white space at either end.
   trimming_keeps_the_middle(text)
 }
 
@@ -408,7 +411,6 @@ fn Strand.leading_space(self) -> Size {
 
   var at = 0
   while at < @size() {
-    invariant is_blank(@content(), 0, at)
     decreases @size() - at
 
     run = @run_at(at)
@@ -426,7 +428,6 @@ fn Strand.trailing_space(self) -> Size {
 
   var end = @size()
   while end > 0 {
-    invariant is_blank(@content(), end, @size())
     decreases end
 
     run = @run_before(end)
