@@ -1,7 +1,7 @@
 # Notes
 
 ## Open questions about the spec
-- Should `trim` borrow even when its result is tiny? Its ticket says that only a short result is copied, but rule 5 forbids a tiny one to keep its parent alive, and a tiny one may be megabytes long. Rule 5 wins, so `trim` copies just what `slice` would. The copy is usually smaller than the white space that's removed. It's larger only if the string was already a slice of little over a quarter of its buffer, or is a rope that starts or ends in one.
+- Should `trim` borrow even when its result is tiny? Its ticket says that only a short result is copied, but rule 5 forbids a tiny one to keep its parent alive, and a tiny one may be megabytes long. Rule 5 wins, so `trim` copies just what `slice` would. The copy is smaller than the white space that's removed, unless the buffer that it comes from had been sliced already.
 
 ## Rules that must always hold
 1. A string has exactly the characters that I joined and cut, whatever forms it passed through.

@@ -51,11 +51,14 @@ Sizes and offsets count bytes of UTF-8. An offset that's outside the string or i
 | `size()`, `form()` | The size in bytes, and the current form | Constant |
 | `append(piece)`, `prepend(piece)`, `join(piece)` | Add a piece in place, or return the two joined | At most logarithmic |
 | `slice(start, end)` | The part from `start` up to `end` | Logarithmic, plus any tiny part that's copied |
+| `trim()` | The string without the white space at its two ends. It's never refused | By how much is removed, plus that of `slice` |
 | `char_at(at)`, `is_boundary(at)` | Read the character at an offset, or test the offset | Logarithmic |
 | `find(needle, start = 0)` | The first match, or none. It searches a rope where it lies | By how far it goes, plus the needle's size |
 | `compare(other)`, `==` | -1, 0 or 1, in the order of code points | By how far they agree |
 | `hash(seed = 0)` | The XXH64 of the bytes, which an attacker can make collide | Linear |
 | `flatten()`, `flat_text()` | Turn a rope into flat bytes, and borrow those as a Str | See Speed |
+
+White space is just space, tab, line feed, vertical tab, form feed and carriage return (code points 32, and 9 to 13). The no-break space and the other Unicode spaces stay.
 
 A length or an *index* counts characters, which are code points. Nothing is normalized. A negative index counts from the end, so -1 is the last character. An index below minus the length or above the length fails with `:index_out_of_range`, as does reading the character at the length.
 
@@ -83,6 +86,7 @@ Ask for registers with `new_string` and `new_number`, and for labels with `new_l
 | `from_code_point` | to, number. It's a fault if that's negative, a surrogate or over 1114111 |
 | `find`, `find_by_index` | to, string, needle, start. The result is -1 if there's no match |
 | `copy_string`, `size`, `length`, `hash` | to, string |
+| `trim` | to, string. It's one step, which costs what the call does, and it never faults |
 | `flatten` | string |
 | `copy_number`, `decimal` | to, number |
 | `add`, `subtract` | to, a, b |
@@ -115,6 +119,8 @@ bench/main.stet prints these, for pieces of 8 bytes.
 | Append, and flatten | 90 ms |
 | Insert a byte at a random place in a megabyte | 2 s |
 | Append, and ask for the length and the last character | 250 ms |
+| Append, and trim | 45 ms |
+| Trim the same string of 8 MB | 55 ms |
 | Read a random index of 8 MB | 250 ms if it's flat, and 500 to 750 ms in a rope |
 
 Characters are counted as text goes into a buffer or a tree, whether or not anyone asks for an index. A buffer's counts add a 64th to its size, and a tree's add 8 bytes for each leaf or branch. That costs bench/load.stet, which uses no index, about 10% in time and 1% in memory. A lookup searches those counts and scans at most a few kilobytes, so it's slower than one by offset. It's two to five times slower still in a development build, such as `stet run`'s.
@@ -125,6 +131,8 @@ Small pieces are the quickest to add. Joining two strings of over 512 bytes each
 
 A slice is copied if it's under a quarter of its buffer, even if it's megabytes long. So `source.slice(at, source.size())` for each token is quadratic in the last quarter of `source`. Read by offsets instead, or cut each rest from the one before.
 
+`trim` reads the white space that it removes, at under a nanosecond a byte, and then borrows or copies just as `slice` does. So it copies a long result only if that's under a quarter of its buffer, and at an end of a rope, only a piece that's left under a quarter of its own. Such a copy is smaller than the white space, unless the buffer had been sliced already: trimming one space from a slice of exactly a quarter copies all the rest.
+
 `find` makes a flat copy of a needle that's a rope, and may copy twice the needle's size from a rope that it searches. So it may need memory for three times the needle. No call asks you to flatten a string first, apart from `flat_text`.
 
 Each earlier version of a rope that you keep may hold about 2 KB of its own. Keeping all of a million appends of 100 bytes takes 2 GB.
@@ -133,6 +141,7 @@ Each earlier version of a rope that you keep may hold about 2 KB of its own. Kee
 ### Strings
 - `Strand(text)`, `text`, `flat_text`, `size`, `append`, `prepend`, `join`, `slice`, `flatten`, `is_boundary` and `char_at` give exactly the right bytes or answer, in every form. No string holds half of a character.
 - Indexes and offsets agree in every form. `length` is the number of code points, the text before the offset of index n has exactly n of them, and an offset's index gives that offset back. `char_at_index`, `slice_by_index` and `find_by_index` give the character, the text and the first match that their indexes' offsets would.
+- `trim` removes all the white space at the two ends and nothing else, in every form. Trimming the result again gives the same characters.
 - A call is refused only for a bad offset, a bad index, a bad range or a join of over 2^48 bytes, and the `Refusal` is the right one. A refused join leaves the string as it was.
 - `compare` and `==` go by the bytes alone, `hash` is their XXH64, and `find` gives the first match or says that there's none. `compare` is proved to give the order of the bytes, which in UTF-8 is that of the code points.
 - No string keeps alive more than four times its own text, plus 2 KB of room for a rope's appends. That doesn't count a tree's branches, a buffer's counts, of which there's at most one for each 512 bytes, or its spare capacity, which after `flatten` may be as much again.
@@ -157,6 +166,7 @@ meaning.stet says what each instruction does to plain lists of bytes: its result
 ## What's only tested
 - That the time is roughly linear. test/scale.stet runs each kind of append a million times, tests/cost.tests checks that no join of random strings copies over 64 KB, and test/huge.stet checks strings of up to 2^48 bytes.
 - That looking up an index takes logarithmic time. Those two scripts make a million lookups in each large form, and after fresh cuts and joins, and a few in the largest string.
+- That trimming takes no longer for a large string. test/trim.stet trims 8 MB 100,000 times in each large form, and checks that appending and trimming is linear, by calls and on the machine.
 - The memory that tiny slices really hold, with branches, counts and spare capacity. test/memory.stet measures it for each kind of parent.
 - That another program can add the package, be proved and be released. `slow/importer.sh` takes those steps for several new programs, each with an empty build cache, and one of them uses every call and instruction. It takes about 12 minutes, so the usual tests leave it out. Run it after changing a proof or the code that it's about. test/no_saved_proofs.sh checks that no proof took a search so long that stet saved it, since importers have to repeat the search.
 - Which form a string takes, and which calls allocate nothing.
