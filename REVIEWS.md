@@ -1,0 +1,18 @@
+# Reviews
+
+## 2027-01-07, after `trim` was added
+No bug found: I saw no wrong answer, no changed copy and no panic that README.md doesn't describe.
+
+### What I tried
+- 300,000 random joins, cuts, trims and flattenings beside plain Texts, by calls and on the machine, with sizes at the edge of each form and with odd spaces and control characters. After each I checked the text, `==`, `compare`, `hash`, `find` and the indexes. A shorter run used a development build.
+- The least and greatest Int as an offset and as an index in each form, joins up to 2^48 bytes and past it, and another machine's registers and labels.
+- 16 kinds of loop, such as a queue, backspacing, editing, and trimming after each prepend, on 6 shapes of string, at 100,000 and 400,000 rounds. None was quadratic. Nor were near misses of `find` in 16 MB, with needles of up to 4 MB.
+- Four tasks extending one string, returning a huge rope from an isolated task, and `==` on strings of different forms inside records, variants, optionals, lists and Maps.
+- Adding the package to a new program, and releasing and running README.md's example.
+
+### For the owner to decide
+README.md or NOTES.md allows the first three, but each could hurt a user. The times are rough.
+1. **Taking the rest of a string at each token takes minutes.** `source.slice(at, source.size())` at every eighth byte took 0.4 s for 1 MB, 5 s for 4 MB and 189 s for 16 MB. It's a common way to write a lexer. A slice counts as tiny under a quarter of its buffer, even at 4 MB, where SPEC.md only asks to copy "a tiny slice of a huge string".
+2. **Flattening after each append can be quadratic.** On the machine, a loop of `join(sum, text, piece)`, `copy_string(text, sum)` and `flatten(text)` with an 8-byte piece took 3 s for 100,000 rounds and 25 s for 200,000. By calls in `tasks.isolated`, 100,000 appends and flattenings took 6 s. Appending "ab \n", flattening and then trimming took 3.3 s for 200,000 rounds, against 30 ms if the trim comes before the flattening.
+3. **`trim` can copy all the text that stays,** which its ticket says that it doesn't. This is the open question in NOTES.md. Take the first 8 MB of a 32 MB string that starts with one space: each trim of that slice took 1.8 ms.
+4. **A kept version of a rope can hold three times the "about 2 KB" that README.md gives.** Keeping every version took 1.9 KB each for appends of 100 bytes, but 3.9 KB for appends of 513 bytes. For one-byte insertions at scattered places it took 3.8 KB each in a rope of 1 MB, and 6.7 KB in one of 100 MB, so an undo history of 100,000 edits took 640 MiB.
