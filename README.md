@@ -143,22 +143,26 @@ Each earlier version of a rope that you keep may hold about 2 KB of its own. Kee
 - Indexes and offsets agree in every form. `length` is the number of code points, the text before the offset of index n has exactly n of them, and an offset's index gives that offset back. `char_at_index`, `slice_by_index` and `find_by_index` give the character, the text and the first match that their indexes' offsets would.
 - `trim` removes all the white space at the two ends and nothing else, in every form. Trimming the result again gives the same characters.
 - A call is refused only for a bad offset, a bad index, a bad range or a join of over 2^48 bytes, and the `Refusal` is the right one. A refused join leaves the string as it was.
-- `compare` and `==` go by the bytes alone, `hash` is their XXH64, and `find` gives the first match or says that there's none. `compare` is proved to give the order of the bytes, which in UTF-8 is that of the code points.
-- No string keeps alive more than four times its own text, plus 2 KB of room for a rope's appends. That doesn't count a tree's branches, a buffer's counts, of which there's at most one for each 512 bytes, or its spare capacity, which after `flatten` may be as much again.
+- Strings with the same characters compare and hash alike, whatever their form. `==` is true just when the bytes are the same, and `hash` is their XXH64. `compare` gives the order of the bytes, which in UTF-8 is also that of the code points.
+- `find` gives the first match, or none if there's no match.
+- A string never keeps alive more text than four times its own size, plus 2 KB. This limits text, and not all memory: see Where the proofs stop.
 - A rope's tree is balanced. Each branch has 2 to 128 children and all the leaves are at one depth, so each level at least doubles the text.
 - Each of those calls ends, and none panics.
 
 The language itself keeps a change to one string from reaching its copies.
 
 ### The machine
-meaning.stet says what each instruction does to plain lists of bytes: its result, its jump and its faults, including `max_size`.
-- `run` and `run_for` leave the registers and the position just as those rules do, whether the fast loop or the plain code ran an instruction. So no instruction changes any register but its result.
+meaning.stet says what each instruction does to plain lists of bytes: its result, its jump and its faults.
+- `run` and `run_for` leave the registers and the position just as those rules do. So no instruction changes any register but its result.
 - They stop only at the end of the program, at a fault, or after exactly `steps` instructions. A `Fault` has the right position and reason, and its instruction has changed nothing.
+- A join that would make a string of over `max_size` bytes is a fault. Nothing else is limited, so the host or another instruction can still put a longer string in a register.
 - `new_string`, `new_number`, `new_label` and `emit` each add just that one thing, `place` puts its label before the next instruction, and `rewind` goes back to the start. None of them changes anything else, such as `max_size`.
 - `run` and `run_for` never panic, and `run_for` always ends.
 
 ### Where the proofs stop
-- They don't cover running out of memory or of stack. The only recursion goes down a tree, which is proved to be at most 48 levels high.
+- They say nothing about time, or about when text is borrowed and when it's copied. A call or a step that's proved to end may still take hours on a huge string.
+- They don't cover running out of memory or of stack. Flattening a rope that's too large for memory stops the program, and isn't a `Refusal` or a `Fault`. The only recursion goes down a tree, which is proved to be at most 48 levels high.
+- The limit on what a string keeps alive leaves out a tree's branches, a buffer's counts and spare capacity. The counts are proved to be at most one for each 512 bytes. After `flatten`, spare capacity may double a buffer's memory.
 - They assume the claims of std and of the xxh package.
 - `emit`, `string`, `number` and `place` check at run time that the machine has each register or label that they're given, and `place` that it hasn't been placed. They panic if not. Another machine's register isn't noticed if this one has one with the same number.
 - `stet add` still counts some unproved guards and loops, since it doesn't read claims. Apart from those checks and the loop in `run`, which a script can keep going forever, the claims above rule them out.
