@@ -63,6 +63,15 @@ pub spec fn Strand.kept_alive(self) -> Int {
   }
 }
 
+// How many leaves and branches of a tree the string keeps alive. Each takes some memory of its own,
+// and some time when the string is read through.
+pub spec fn Strand.nodes(self) -> Int {
+  // They go by the string's size, and not by how many edits it's had.
+  claim result <= 1 + @content().size / 100
+
+  if @storage is :rope(joined) { joined.nodes() } else { 0 }
+}
+
 // Why an operation was refused. A refused operation changes nothing.
 pub type Refusal =
   | out_of_range(Int)

@@ -1,3 +1,4 @@
+import random
 import sim
 import xxh
 
@@ -186,6 +187,41 @@ fn in_every_form(text: Str) -> List<Strand> {
   for character in text.chars { appended.append(Strand("{character}")) }
   for character in reverse text.char_list() { prepended.prepend(Strand("{character}")) }
   [Strand(text), padded, Strand(front).join(Strand(text[front.size..])), appended, prepended]
+}
+
+// How many separate runs of memory have to be visited to read the whole string.
+fn runs_in(string: Strand) -> Int {
+  var at = 0, runs = 0
+  while at < string.size() {
+    at += string.run_at(at).size
+    runs += 1
+  }
+
+  runs
+}
+
+test "a string stays in long runs, however it was made and in whatever order it's edited" (
+  seed: u64,
+) {
+  set_time_limit(120s)
+  var rng = random.new(seed), text = counting(40_000), string = Strand()
+  size = [100, 513, 1025, 2049, text.size, text.size][rng.below(6)]
+  for piece in text.bytes.chunks(size) { string.append(Strand(piece.utf8_lossy())) }
+
+  // Each series starts anywhere, and goes either way by steps of any magnitude.
+  for _ in 0..3 {
+    step = (rng.below(8192) - 4096) >> rng.below(12)
+    (removed, piece) = (rng.below(3), "_".repeat([0, 1, 1, 2, 70][rng.below(5)]))
+    var at = rng.below(text.size)
+    for _ in 0..100 {
+      at = (at + step).floor_mod(text.size - removed)
+      string = string.slice(0, at).join(Strand(piece)).join(string.slice(at + removed, text.size))
+      text.replace_range(at, at + removed, piece)
+    }
+
+    // A rope has up to three runs outside its tree.
+    expect runs_in(string) <= 3 + text.size / 680 and string.text() == text
+  }
 }
 
 test "the same characters compare, hash and print alike in every form" {

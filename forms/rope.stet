@@ -94,6 +94,13 @@ pub spec fn Rope.kept_alive(self) -> Int {
   @body.head.size + @body.tree.size() + @body.tree.waste() + @body.room.size
 }
 
+// How many leaves and branches the rope keeps alive.
+pub spec fn Rope.nodes(self) -> Int {
+  claim result <= 1 + @content().size / 100 by { tree.nodes_go_by_size(@body.tree) }
+
+  @body.tree.nodes()
+}
+
 // The size of the part that's in the body, which appending and cutting the tail leave alone.
 pub spec fn Rope.settled_size(self) -> Int { @shared_size }
 

@@ -48,6 +48,7 @@ pub type Branch {
   claim @waste == @children.sum(child => child.tree.waste()) and @waste <= 3 * @size
   claim @children_per_byte == u64.max_value() / u64(@size) * u64(@children.size)
   claim @children.size <= 128 and are_siblings(@children, 0, @height - 1)
+  claim @height > 1 or are_packed(@children)
 
 spec fn Tree.is_lone(self) -> Bool { self is :branch(branch) and branch.children.size < 2 }
 
@@ -57,6 +58,14 @@ spec fn are_siblings(children: [Child], first: Int, height: Int) -> Bool {
     if index >= first {
       child.tree.height() == height and (children.size == first + 1 or not child.tree.is_lone())
     }
+  }
+}
+
+// Whether no two neighbors would fit in one leaf. A small leaf is allowed between large ones, since
+// taking text from a borrowed leaf could make it tiny, and then all of it would have to be copied.
+spec fn are_packed(children: [Child]) -> Bool {
+  every index in 1..children.size {
+    children[index - 1].tree.size() + children[index].tree.size() > leaf_capacity
   }
 }
 
@@ -107,6 +116,21 @@ pub proof fn height_is_logarithmic(tree: Tree) {
   if tree is :branch(branch) {
     height_is_logarithmic(branch.children[0].tree)
     height_is_logarithmic(branch.children[1].tree)
+  }
+}
+
+// How many leaves and branches the tree has. One that's shared counts for each place that it's in.
+pub spec fn Tree.nodes(self) -> Int {
+  if self is :branch(branch) { 1 + nodes_of(branch.children, branch.children.size) } else { 1 }
+}
+
+spec fn nodes_of(children: [Child], count: Int) -> Int {
+  require 0 <= count <= children.size
+
+  if count == 0 {
+    0
+  } else {
+    nodes_of(children, count - 1) + children[count - 1].tree.nodes()
   }
 }
 

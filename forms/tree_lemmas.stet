@@ -142,3 +142,43 @@ proof fn rest_goes_on(seam: Seam, index: Int) {
 
   holds_child(seam.back, index)
 }
+
+// A tree's nodes go by its size, and not by how many splices made it.
+pub proof fn nodes_go_by_size(tree: Tree) {
+  require tree.is_balanced()
+  claim if tree is :branch(_) { 400 * (tree.nodes() + 1) <= tree.size() } else { tree.nodes() == 1 }
+  decreases tree.height()
+
+  :branch(branch) = tree else return
+  if branch.height == 1 {
+    leaves_go_by_size(branch.children, branch.children.size)
+  } else {
+    prove every child in branch.children {
+      400 * (child.tree.nodes() + 1) <= child.tree.size()
+    } by {
+      nodes_go_by_size(child.tree)
+    }
+
+    nodes_add_up(branch.children, branch.children.size)
+  }
+}
+
+// Each pair of leaves has more text than would fit in one.
+proof fn leaves_go_by_size(children: [Child], count: Int) {
+  require 0 <= count <= children.size and follow_on(children) and are_packed(children)
+  require are_siblings(children, 0, 0)
+  claim nodes_of(children, count) == count
+    and leaf_capacity * (count / 2) <= end_of(children, count)
+  decreases count
+
+  if count >= 2 { leaves_go_by_size(children, count - 2) }
+}
+
+proof fn nodes_add_up(children: [Child], count: Int) {
+  require 0 <= count <= children.size and follow_on(children)
+  require every child in children { 400 * (child.tree.nodes() + 1) <= child.tree.size() }
+  claim 400 * (nodes_of(children, count) + count) <= end_of(children, count)
+  decreases count
+
+  if count > 0 { nodes_add_up(children, count - 1) }
+}
