@@ -13,11 +13,8 @@ pub const max_size = 1 << 48
 // Each level of a tree at least doubles its text.
 type Height = Int where 0 <= it <= 48
 
-// A splice copies the leaves that it cuts, if they fit in this together.
+// A splice copies neighboring leaves into one, if they fit in this together.
 const leaf_capacity = 2048
-
-// A leaf that's smaller than this is merged with its neighbor.
-const least_leaf = 256
 
 // The most children that a new branch gets. Copying a branch takes time for each one, so text
 // that's being edited gets narrow branches. Text that only grows gets wide ones, which are quicker
@@ -50,7 +47,7 @@ pub type Branch {
   claim @children.size <= 128 and are_siblings(@children, 0, @height - 1)
   claim @height > 1 or are_packed(@children)
 
-spec fn Tree.is_lone(self) -> Bool { self is :branch(branch) and branch.children.size < 2 }
+inline fn Tree.is_lone(self) -> Bool { self is :branch(branch) and branch.children.size < 2 }
 
 // Whether the children from index `first` on may share a parent, and have this height.
 spec fn are_siblings(children: [Child], first: Int, height: Int) -> Bool {
@@ -447,9 +444,10 @@ fn build(seam: Seam, width: Width) -> Frozen<Tree> {
   claim terminates
 
   var height = max(seam.front_height(), seam.back_height()), roots = Row {}
-  roots.add_seam(seam, height, width)
+  if height == 0 { roots.add_leaves(seam) } else { roots.add_seam(seam, height, width) }
   while roots.children.size > 1 {
     invariant roots.content() == seam.content() and are_siblings(roots.children, 0, height)
+    invariant height > 0 or are_packed(roots.children)
     decreases roots.children.size
 
     proof has_room_to_grow(roots, height)
@@ -609,17 +607,15 @@ fn Row.pop(edit self) -> Frozen<Tree> {
   tree
 }
 
-// Adds the seam's text as trees of this height. If it adds only one, that may be thin.
+// Adds the seam's text as branches of this height. If it adds only one, that may be lone.
 // allow(deep-input): each call goes down one level of a balanced tree
 fn Row.add_seam(edit self, seam: Seam, height: Height, width: Width) {
-  proved require height == max(seam.front_height(), seam.back_height())
+  proved require 0 < height == max(seam.front_height(), seam.back_height())
   proved require @size + seam.content().size <= max_size
   claim @has_added(old self, seam.content()) and are_siblings(@children, old @children.size, height)
   claim if seam.content().size > 0 { @children.size > old @children.size }
   claim terminates
-  decreases 2 * height
-
-  if height == 0 { return @add_leaves(seam) }
+  decreases 3 * height
 
   // Each side that's as high as this has children to keep, and one that the seam goes on through.
   var inner = seam, before = 0, after = 0, after_end = 0
@@ -630,6 +626,10 @@ fn Row.add_seam(edit self, seam: Seam, height: Height, width: Width) {
     inner.end = seam.end - branch.children[before].start
   }
 
+  // The front's text is that of the children that it keeps, and then the inner seam's.
+  spec kept = seam.front.content()[..seam.end - inner.end]
+  prove kept + inner.front.content()[..inner.end] == seam.front.content()[..seam.end]
+
   if seam.back_height() == height and seam.back.value is :branch(branch) {
     index = branch.index_at(seam.start)
     proof holds_child(seam.back, index)
@@ -638,10 +638,14 @@ fn Row.add_seam(edit self, seam: Seam, height: Height, width: Width) {
     inner.start = seam.start - branch.children[index].start
   }
 
-  // The inner seam is one level down, between the children that each side keeps.
-  spec kept = seam.front.content()[..seam.end - inner.end]
+  // The back's is the inner seam's, and then that of the children that it keeps.
+  spec rest = seam.back.content()[seam.rest_start(after)..]
+  prove inner.back.content()[inner.start..] + rest == seam.back.content()[seam.start..]
+
+  // So the inner seam is one level down, between those children, and there's some text to add.
   prove height - 1 == max(inner.front_height(), inner.back_height())
-    and kept + inner.content() + seam.back.content()[seam.rest_start(after)..] == seam.content()
+    and kept + inner.content() + rest == seam.content()
+    and seam.content().size > 0
 
   var row = Row {}
   row.children.reserve_exact(before + 2 + after_end - after)
@@ -649,9 +653,12 @@ fn Row.add_seam(edit self, seam: Seam, height: Height, width: Width) {
 
   // So far the row has just the front's kept children.
   prove row.content() == kept and row.children.size == before
-  row.add_seam(inner, height - 1, width)
-  after = row.absorb_thin(seam, before, after, after_end, height - 1, width)
-  if seam.back.value is :branch(branch) { row.share(branch, after, after_end) }
+  if height == 1 {
+    row.finish_leaves(seam, inner, after, after_end)
+  } else {
+    row.finish_branches(seam, inner, after, after_end, height - 1, width)
+  }
+
   if row.children.size <= width.most_children {
     @add_branch(row, height)
   } else {
@@ -659,11 +666,72 @@ fn Row.add_seam(edit self, seam: Seam, height: Height, width: Width) {
   }
 }
 
-// If only one tree follows the first `kept`, and it's thin, splices it onto a neighbor: a kept one,
-// or else the back's child at index `next`. If it has none, its parent is thin too, and the level
+// Whether the back's children from index `next` up to `last` are all that the seam has left, after
+// `text`. They have this height.
+spec fn Seam.goes_on_with(self, text: [u8], next: Size, last: Size, height: Int) -> Bool {
+  next <= last
+    and (last == 0
+      or (@back.value is :branch(back)
+        and last == back.children.size
+        and back.height == height + 1
+        and next > 0))
+    and text + @back.content()[@rest_start(next)..] == @content()
+    and @content().size <= max_size
+}
+
+// Adds the rest of `seam` to a row of leaves: `inner`, and then the back's children from `next` on.
+// Only the first of those can need merging, since they were neighbors already.
+fn Row.finish_leaves(edit self, seam: Seam, inner: Seam, next: Size, after_end: Size) {
+  proved require @has_packed_leaves() and inner.front_height() == 0 and inner.back_height() == 0
+  proved require seam.goes_on_with(@content() + inner.content(), next, after_end, 0)
+  claim @content() == seam.content() and @has_packed_leaves()
+
+  @add_leaves(inner)
+  if next < after_end and seam.back.value is :branch(branch) {
+    var after = next
+    child = branch.children[next]
+    proof rest_goes_on(seam, next)
+    if @has_room_for(child.end - child.start) {
+      @add_leaf(child.tree)
+      after += 1
+    }
+
+    @share(branch, after, after_end)
+  }
+}
+
+// Adds the rest of `seam` to a row of branches of this height.
+// allow(deep-input): each call goes down one level of a balanced tree
+fn Row.finish_branches(
+  edit self,
+  seam: Seam,
+  inner: Seam,
+  next: Size,
+  after_end: Size,
+  height: Height,
+  width: Width,
+) {
+  proved require 0 < height == max(inner.front_height(), inner.back_height())
+  proved require seam.goes_on_with(@content() + inner.content(), next, after_end, height)
+  proved require every child in @children {
+    child.tree.height() == height and not child.tree.is_lone()
+  }
+
+  claim @content() == seam.content() and are_siblings(@children, 0, height)
+  claim terminates
+  decreases 3 * height + 2
+
+  kept = @children.size
+  @add_seam(inner, height, width)
+  after = @absorb_lone(seam, kept, next, after_end, height, width)
+  if seam.back.value is :branch(branch) { @share(branch, after, after_end) }
+}
+
+// If only one tree follows the first `kept`, and it's lone, splices it onto a neighbor: a kept one,
+// or else the back's child at index `next`. If it has none, its parent is lone too, and the level
 // above does it. Returns the index of the back's first child that's still to be added.
 // allow(deep-input): each call goes down one level of a balanced tree
-inline fn Row.absorb_thin(
+inline fn Row.absorb_lone(
   edit self,
   seam: Seam,
   kept: Size,
@@ -672,14 +740,8 @@ inline fn Row.absorb_thin(
   height: Height,
   width: Width,
 ) -> Size {
-  proved require kept < @children.size and next <= after_end
-  proved require after_end == 0
-    or (seam.back.value is :branch(back)
-      and after_end == back.children.size
-      and back.height == height + 1
-      and next > 0)
-  proved require @content() + seam.back.content()[seam.rest_start(next)..] == seam.content()
-  proved require seam.content().size <= max_size
+  proved require kept < @children.size and height > 0
+  proved require seam.goes_on_with(@content(), next, after_end, height)
   proved require every index in 0..kept {
     @children[index].tree.height() == height and not @children[index].tree.is_lone()
   }
@@ -690,10 +752,10 @@ inline fn Row.absorb_thin(
   claim @children.size > 0 and are_siblings(@children, 0, height)
   claim result == after_end or not @children[0].tree.is_lone()
   claim terminates
-  decreases 2 * height + 1
+  decreases 3 * height + 1
 
   var before: Int = kept, after: Int = next
-  while @children.size == before + 1 and @children[before].tree.is_thin() {
+  while @children.size == before + 1 and @children[before].tree.is_lone() {
     invariant 0 <= before < @children.size and next <= after <= after_end
     invariant @content() + seam.back.content()[seam.rest_start(after)..] == seam.content()
     invariant every index in 0..before {
@@ -705,14 +767,14 @@ inline fn Row.absorb_thin(
 
     spec text = @content()
     if before > 0 {
-      (thin, neighbor) = (@pop(), @pop())
+      (lone, neighbor) = (@pop(), @pop())
       before -= 1
-      @add_seam(Seam.between(neighbor, thin), height, width)
+      @add_seam(Seam.between(neighbor, lone), height, width)
       prove @content() == text
     } else if after < after_end and seam.back.value is :branch(branch) {
-      thin = @pop()
+      lone = @pop()
       proof rest_goes_on(seam, after)
-      @add_seam(Seam.between(thin, branch.children[after].tree), height, width)
+      @add_seam(Seam.between(lone, branch.children[after].tree), height, width)
       prove @content() == text + branch.children[after].tree.content()
       after += 1
     } else {
@@ -723,17 +785,36 @@ inline fn Row.absorb_thin(
   after
 }
 
-inline fn Tree.is_thin(self) -> Bool {
-  if self is :branch(branch) { branch.children.size < 2 } else { @size() < least_leaf }
+// Whether the row's trees are all leaves, and may share a parent.
+spec fn Row.has_packed_leaves(self) -> Bool {
+  are_siblings(@children, 0, 0) and are_packed(@children)
+}
+
+// Whether the last leaf and `size` more bytes would fit in one.
+inline fn Row.has_room_for(self, size: Int) -> Bool {
+  proved require 0 <= size <= max_size
+
+  @children.last() is some(last) and last.end - last.start + size <= leaf_capacity
+}
+
+// Adds a leaf, or merges it with the last one if they fit together.
+fn Row.add_leaf(edit self, take leaf: Frozen<Tree>) {
+  proved require @has_packed_leaves() and leaf.height() == 0
+  proved require leaf.size() > 0 and @size + leaf.size() <= max_size
+  claim @has_packed_leaves() and @content() == (old self).content() + (old leaf).content()
+  claim @children.size > 0 and @children[@children.size - 1].tree.size() >= (old leaf).size()
+
+  if not @has_room_for(leaf.size()) { return @push(leaf) }
+  last = @pop()
+  @push(Frozen.of(Tree.owned(last.leaf_text() + leaf.leaf_text())))
 }
 
 // Adds up to three leaves. A large part of either side stays a leaf, and the rest is copied into
-// one.
+// one. Each is merged with the leaf before it, if they fit together.
 fn Row.add_leaves(edit self, seam: Seam) {
   proved require seam.front_height() == 0 and seam.back_height() == 0
-  proved require @size + seam.content().size <= max_size
-  claim @has_added(old self, seam.content()) and are_siblings(@children, old @children.size, 0)
-  claim if seam.content().size > 0 { @children.size > old @children.size }
+  proved require @has_packed_leaves() and @size + seam.content().size <= max_size
+  claim @has_packed_leaves() and @content() == (old self).content() + seam.content()
 
   back_size = seam.back.size()
   var before = if seam.end == 0 { "" } else { seam.front.leaf_text()[..seam.end] }
@@ -742,7 +823,7 @@ fn Row.add_leaves(edit self, seam: Seam) {
   keeps_after = not fits and after.size >= leaf_capacity / 2
   if keeps_after { after = "" }
   if not fits and before.size >= leaf_capacity / 2 {
-    @push(slice_leaf(seam.front, 0, seam.end))
+    @add_leaf(slice_leaf(seam.front, 0, seam.end))
     before = ""
   }
 
@@ -751,8 +832,8 @@ fn Row.add_leaves(edit self, seam: Seam) {
   text.add(before)
   text.add(seam.middle)
   text.add(after)
-  if not text.is_empty() { @push(Frozen.of(Tree.owned(text))) }
-  if keeps_after { @push(slice_leaf(seam.back, seam.start, back_size)) }
+  if not text.is_empty() { @add_leaf(Frozen.of(Tree.owned(text))) }
+  if keeps_after { @add_leaf(slice_leaf(seam.back, seam.start, back_size)) }
 }
 
 fn slice_leaf(leaf: Frozen<Tree>, start: Size, end: Size) -> Frozen<Tree> {
@@ -768,6 +849,7 @@ fn slice_leaf(leaf: Frozen<Tree>, start: Size, end: Size) -> Frozen<Tree> {
 // Adds the trees of `row` as the children of as few branches as will hold them.
 fn Row.add_branches(edit self, row: Row, height: Height, width: Width) {
   proved require row.children.size >= 2 and are_siblings(row.children, 0, height - 1)
+  proved require height > 1 or are_packed(row.children)
   proved require @size + row.size <= max_size
 
   spec count = old @children.size
@@ -830,6 +912,7 @@ fn group_size(left: Size, width: Width) -> Size {
 
 inline fn Row.add_branch(edit self, take row: Row, height: Height) {
   proved require 0 < row.children.size <= 128 and are_siblings(row.children, 0, height - 1)
+  proved require height > 1 or are_packed(row.children)
   proved require @size + row.size <= max_size
   claim @has_added(old self, row.content()) and @children.size == old @children.size + 1
   claim @children[@children.size - 1].tree.height() == height

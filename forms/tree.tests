@@ -10,19 +10,24 @@ fn joined(front: Frozen<Tree>, back: Frozen<Tree>) -> Frozen<Tree> {
   splice(front, front.size(), "", back, 0)
 }
 
-// Returns the tree's text, and checks each branch's balance and totals on the way.
+// Returns the tree's text, and checks each branch's balance, packing and totals on the way.
 fn checked_text(tree: Tree) -> Text {
   match tree {
     :owned(text) => text
     :borrowed(part) => part.str()
     :branch(branch) => {
-      var text = ""
+      var text = "", length = 0
       for child in branch.children {
         start = text.size
         text.add(checked_text(child.tree))
+        length += text[start..].char_count()
         expect child.start == start < child.end == text.size
           and child.tree.height() == branch.height - 1
-        expect child.end_index == text.char_count()
+        expect child.end_index == length
+      }
+
+      for index in 1..branch.children.size {
+        expect branch.children[index].end - branch.children[index - 1].start > leaf_capacity
       }
 
       expect branch.size == text.size
@@ -41,8 +46,10 @@ fn random_tree(edit rng: random.Rng, height: Size) -> Frozen<Tree> {
   }
 
   var row = Row {}, parent = Row {}
-  for _ in 0..[2, 2, 2, 3, 3, if height < 3 { 16 } else { 2 }][rng.below(6)] {
-    row.push(random_tree(edit rng, height - 1))
+  count = [2, 2, 2, 3, 3, if height < 3 { 16 } else { 2 }][rng.below(6)]
+  while row.children.size < count {
+    child = random_tree(edit rng, height - 1)
+    if height == 1 { row.add_leaf(child) } else { row.push(child) }
   }
 
   parent.add_branch(row, height)
@@ -107,10 +114,12 @@ test "a tree that grows at one end stays shallow" {
 
 test "each offset is found in its own leaf" {
   var row = Row {}, parent = Row {}
-  for text in ["ab", "c", "def", "g"] { row.push(leaf(text)) }
+  texts = ["ab".repeat(leaf_capacity / 2), "c", "def".repeat(leaf_capacity), "g"]
+  for text in texts { row.push(leaf(text)) }
   parent.add_branch(row, 1)
   tree = parent.pop()
-  expect List.filled_by(7, at => copy run_at(tree, at)).join(" ") == "ab b c def ef f g"
+  expect List.filled_by(tree.size(), at => copy run_at(tree, at))
+    == texts.flat_map(text => List.filled_by(text.size, at => copy text[at..]))
 }
 
 test "each character is found in a spliced tree, whether its leaves own or borrow their text" {
