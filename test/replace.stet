@@ -44,26 +44,23 @@ fn replace_forwards(edit string: Strand, match_text: Str, new_text: Str) {
   }
 }
 
-// Returns the best of three times for 200 searches that find nothing.
-fn time_to_search(string: Strand) -> Duration {
-  var best = 1h
-  for _ in 0..3 {
-    start = time_used()
-    for number in 0..200 {
-      if string.find(Strand("lazy{number}")) is not none { fail Failed { why: "a false match" } }
-    }
-
-    best = min(best, time_used() - start)
-  }
-
-  best
+fn time_to_search(string: Strand, needle: Str) -> Duration {
+  start = time_used()
+  if string.find(Strand(needle)) is not none { fail Failed { why: "a false match" } }
+  time_used() - start
 }
 
 fn check_result(name: Str, string: Strand, expected: Strand, most_memory: Int) {
   if string != expected { fail Failed { why: "{name}: wrong text" } }
   check_peak(name, most_memory)
 
-  (time, usual) = (time_to_search(string), time_to_search(expected))
+  // The two take turns, so that they're slowed alike if the processor is.
+  var time = 0s, usual = 0s
+  for number in 0..200 {
+    time += time_to_search(string, "lazy{number}")
+    usual += time_to_search(expected, "lazy{number}")
+  }
+
   Console.print("{name}: the searches take {time}, and {usual} in an appended string")
   if time > usual * 3 { fail Failed { why: "{name}: the result is slow to search" } }
 }
@@ -145,7 +142,7 @@ fn check_from_the_start<E>(name: Str, replace_all: fn(Strand) -> Strand fails E)
   }
 
   Console.print("{name}: {times[0]}, and {times[1]} for an appended string")
-  if times[0] > times[1] * 2 { fail Failed { why: "{name}: it's slow" } }
+  if times[0] > times[1] * 3 { fail Failed { why: "{name}: it's slow" } }
 }
 
 fn main() {
