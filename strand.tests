@@ -179,6 +179,19 @@ test "a loop that appends and flattens extends one buffer" {
   expect string.flat_text() == "x".repeat(1_000_000) + "y".repeat(1000)
 }
 
+test "a copy keeps the end that's cut off the string, as that goes on growing" {
+  var string = Strand(), kept = Strand()
+  for round in 1..=2000 {
+    string.append(Strand("é1,"))
+    string.flatten()
+    if round == 1000 { kept = string }
+    string = string.slice(0, string.size() - 1)
+  }
+
+  expect string.size() == 6000 and string.text() == "é1".repeat(2000)
+  expect kept.size() == 3001 and kept.length() == 2001 and kept.text() == "é1".repeat(1000) + ","
+}
+
 // Returns the same text in each form that it can take, and in ropes with different seams.
 fn in_every_form(text: Str) -> List<Strand> {
   padded = Strand("<<{text}>>").slice(2, text.size + 2)

@@ -105,7 +105,32 @@ fn check_trimmed() {
   if kept.any(part => part != filler(part.size())) { fail Failed { why: "trimmed: wrong text" } }
 }
 
+// Flattening mustn't keep all of a buffer for what's left of it.
+fn check_halved() {
+  var kept = List<Strand>()
+  for _ in 0..40 {
+    var string = filler(8_000_000)
+    while string.size() >= 2000 {
+      string = string.slice(0, string.size() / 2)
+      string.append(Strand("y"))
+      string.flatten()
+    }
+
+    kept.push(string)
+  }
+
+  if peak_memory() >= 60_000_000 {
+    fail Failed { why: "{kept.size} halved strings took {peak_memory() >> 20} MiB" }
+  }
+
+  if kept.any(part => part.text() != "{filler(1954)}y") {
+    fail Failed { why: "halved: wrong text" }
+  }
+}
+
 fn main() {
+  // The peak never falls, and this has the lowest limit.
+  check_halved()
   check("flat", () => filler(parent_size))
   check("slice", () => filler(parent_size).slice(1, parent_size - 1))
   check("two large halves", () => filler(parent_size / 2).join(filler(parent_size / 2)))
