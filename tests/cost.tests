@@ -51,3 +51,41 @@ test "a join copies little, however large its strings are and however they were 
     strings[rng.below(4)] = string
   }
 }
+
+// Appends, cuts the end or flattens, and does the same to `text`. Returns how much it allocated.
+fn work_at_the_end(edit rng: random.Rng, edit string: Strand, edit text: Text, most: Int) -> Int {
+  size = random_size(edit rng, most)
+  match rng.below(7) {
+    0 | 1 => {
+      piece = Strand(["y", "é", "y "][rng.below(3)].repeat(size))
+      text.add(piece.text())
+      sim.bytes_allocated(() => string.append(piece))
+    }
+    2 => {
+      text.truncate(text.first_bytes(text.size - size).size)
+      sim.bytes_allocated(() => { string = string.slice(0, text.size) })
+    }
+    3 => {
+      _ = text.pop()
+      sim.bytes_allocated(() => { string = string.slice_by_index(0, -1) })
+    }
+    4 => {
+      text.truncate(text.trim_end().size)
+      sim.bytes_allocated(() => { string = string.trim() })
+    }
+    else => sim.bytes_allocated(() => string.flatten())
+  }
+}
+
+test "appends, cuts of the end and flattenings copy little, in any order" (seed: u64) {
+  set_time_limit(120s)
+  var rng = random.new(seed), text = "x".repeat(1_000_000), string = Strand(text), allocated = 0
+  most = [4, 100, 5000][rng.below(3)]
+  for _ in 0..300 {
+    allocated += work_at_the_end(edit rng, edit string, edit text, most)
+  }
+
+  // The buffer doubles once. Copying it for even a few of the flattenings would come to more.
+  expect allocated < 4_000_000
+  expect string.text() == text and string.length() == text.char_count()
+}
