@@ -49,15 +49,15 @@ pub spec fn Strand.content(self) -> [u8] {
 }
 
 // How many bytes of text the string keeps alive outside its value, and of room for a rope's
-// appends. It leaves out a tree's branches, and a buffer's counts and spare capacity, which
-// test/memory.stet measures.
+// appends. It counts any end that was cut off a buffer. It leaves out a tree's branches, and a
+// buffer's counts and the capacity that it has never used, which test/memory.stet measures.
 pub spec fn Strand.kept_alive(self) -> Int {
   // No string, however it was cut, keeps a much larger one alive.
   claim result <= 4 * @content().size + 2048
 
   match @storage {
     :inline(_) => 0
-    :flat(buffer) => buffer.text.size
+    :flat(buffer) => buffer.held
     :slice(part) => part.kept_alive()
     :rope(joined) => joined.kept_alive()
   }
@@ -212,23 +212,23 @@ pub fn Strand.flat_text(self) -> Str? {
 }
 
 // Turns a rope into flat bytes. If the rope grew from a flat string that nobody else holds, that
-// one's buffer is extended, so a loop that appends and flattens still takes linear time.
+// one's buffer is reused, so a loop that appends, flattens and cuts the end takes linear time.
 pub fn Strand.flatten(edit self) {
   claim @content() == (old self).content() and @form() != :rope
   claim never panics except ["deep recursion"]
   claim terminates
 
   :rope(joined) = @storage else return
-  buffer = joined.leading_buffer() else {
+  (buffer, kept) = joined.leading_buffer() else {
     self = Strand.of_text(@text())
     return
   }
 
-  proof utf8_match(joined.content(), buffer.text.bytes, 0)
-  rest = joined.text(buffer.text.size, joined.size())
+  proof utf8_match(joined.content(), buffer.text.bytes[..kept], 0)
+  rest = joined.text(kept, joined.size())
   self = Strand()  // The rope has to let go of the buffer first, or that would be copied.
   var whole = buffer.into_owned()
-  whole.add(rest)
+  whole.replace_end(kept, rest)
   self = Strand { storage: :flat(Frozen.of(whole)) }
 }
 

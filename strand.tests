@@ -179,6 +179,21 @@ test "a loop that appends and flattens extends one buffer" {
   expect string.flat_text() == "x".repeat(1_000_000) + "y".repeat(1000)
 }
 
+test "a string that loses a little of its end at each flattening lets go of its buffer in time" {
+  var string = Strand("x".repeat(100_000))
+  allocated = sim.bytes_allocated(() => {
+    while string.size() > 2000 {
+      string = string.slice(0, string.size() - 101)
+      string.append(Strand("y"))
+      string.flatten()
+      expect string.storage is :flat(buffer) and 7 * buffer.held <= 8 * string.size()
+    }
+  })
+
+  // A copy on each pass would come to fifty million bytes.
+  expect allocated < 2_000_000 and string.flat_text() == "x".repeat(1999) + "y"
+}
+
 test "a copy keeps the end that's cut off the string, as that goes on growing" {
   var string = Strand(), kept = Strand()
   for round in 1..=2000 {

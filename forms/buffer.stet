@@ -6,11 +6,12 @@ import ./chars { length_of, starts_at }
 // There's a count for each this many bytes, so the counts take a 64th of the text's size.
 const stride = 512
 
-pub type Buffer { pub readonly text: Text, counts: List<Size> }
+// A text keeps its memory when its end is cut off, so `held` is the most that this one has had.
+pub type Buffer { pub readonly text: Text, pub readonly held: Size, counts: List<Size> }
   claim @counts.size == @text.size / stride and are_counts_of(@counts, @text)
 
   // Whoever keeps a buffer alive keeps little else with it.
-  claim 512 * @counts.size <= @text.size
+  claim 512 * @counts.size <= @text.size and @text.size <= @held and 7 * @held <= 8 * @text.size
 
 spec fn are_counts_of(counts: [Size], text: [u8]) -> Bool {
   counts.size * stride <= text.size
@@ -18,19 +19,35 @@ spec fn are_counts_of(counts: [Size], text: [u8]) -> Bool {
 }
 
 pub fn Buffer.of(take text: Text) -> Frozen<Buffer> {
-  claim result.text == old text
+  claim result.text == old text and result.held == result.text.size
 
   var counts = List<Size>()
   counts.reserve_exact(text.size / stride)
   extend_counts(edit counts, text)
-  Frozen.of(Buffer { text, counts })
+  Frozen.of(Buffer { held: text.size, text, counts })
 }
 
-// This only counts what's new, so it takes no longer for a large buffer.
+// Whether the buffer is worth keeping for just its first `kept` bytes. If it isn't, an eighth of it
+// has been cut off, so copying them takes time by what was cut.
+pub fn Buffer.can_keep(self, kept: Size) -> Bool { 8 * kept >= 7 * @held }
+
 pub fn Buffer.add(edit self, piece: Str) {
   claim @text.bytes == (old @text).bytes + piece.bytes
 
+  @replace_end(@text.size, piece)
+}
+
+// Keeps the first `kept` bytes, and adds `piece` after them. This only counts what's new, so it
+// takes no longer for a large buffer.
+pub fn Buffer.replace_end(edit self, kept: Size, piece: Str) {
+  proved require @text.is_boundary(kept) and @can_keep(kept)
+  claim @text.bytes == (old @text).bytes[..kept] + piece.bytes
+  claim @held == max(old @held, @text.size)
+
+  @text.truncate(kept)
   @text.add(piece)
+  @held = max(@held, @text.size)
+  @counts.truncate(kept / stride)
   extend_counts(edit @counts, @text)
 }
 

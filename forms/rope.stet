@@ -490,13 +490,19 @@ pub inline fn Rope.end_in_tail(edit self, end: Int) {
   @tail.truncate(end - @shared_size)
 }
 
-// Returns the buffer that the rope starts with, if that makes up at least half of it.
-pub fn Rope.leading_buffer(self) -> Frozen<Buffer>? {
-  claim if result is some(buffer) {
-    buffer.text.size <= @size() and buffer.text.bytes == @content()[..buffer.text.size]
+// Returns the buffer that the rope starts with, and how many of its bytes the rope has. It's none
+// unless those are at least half of the rope, and nearly all of the buffer.
+pub fn Rope.leading_buffer(self) -> (Frozen<Buffer>, Size)? {
+  claim if result is some((buffer, kept)) {
+    kept <= @size()
+      and buffer.text.is_boundary(kept)
+      and buffer.text.bytes[..kept] == @content()[..kept]
+      and buffer.can_keep(kept)
   }
 
   if @start > 0 or not @body.head.is_empty() { return none }
-  buffer = try @body.tree.leading_buffer()
-  if buffer.text.size <= @shared_size and 2 * buffer.text.size >= @size() { buffer } else { none }
+  part = try @body.tree.leading_view()
+  buffer = try part.leading_buffer()
+  kept = min(part.size(), @shared_size)
+  if 2 * kept >= @size() and buffer.can_keep(kept) { (buffer, kept) } else { none }
 }

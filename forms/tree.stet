@@ -309,20 +309,20 @@ pub fn Tree.write(self, edit out: Text, start: Size, end: Size) {
   }
 }
 
-// Returns the buffer of the first leaf, if the leaf borrows all of it.
-pub fn Tree.leading_buffer(self) -> Frozen<Buffer>? {
-  claim if result is some(buffer) {
-    buffer.text.size <= @size() and buffer.text.bytes == @content()[..buffer.text.size]
+// Returns what the first leaf borrows, unless it owns its text.
+pub fn Tree.leading_view(self) -> View? {
+  claim if result is some(part) {
+    part.size() <= @size() and part.content() == @content()[..part.size()]
   }
 
   decreases @height()
 
   match self {
     :owned(_) => none
-    :borrowed(part) => part.whole_buffer()
+    :borrowed(part) => part
     :branch(branch) => {
       proof holds_child(self, 0)
-      branch.children[0].tree.leading_buffer()
+      branch.children[0].tree.leading_view()
     }
   }
 }
