@@ -135,7 +135,18 @@ A slice is copied if it's under a quarter of its buffer, even if it's megabytes 
 
 `find` makes a flat copy of a needle that's a rope, and may copy twice the needle's size from a rope that it searches. So it may need memory for three times the needle. No call asks you to flatten a string first, apart from `flat_text`.
 
-Each earlier version of a rope that you keep may hold about 2 KB of its own. Keeping all of a million appends of 100 bytes takes 2 GB.
+Each earlier version of a rope that you keep, as in an undo history, holds its own copy of the leaves that changed and of the branches above them. That's several kilobytes, and it grows with the string, since a larger tree has more levels. These figures are the peak memory for 100,000 versions, divided among them.
+
+| Each version follows | Memory for each |
+|-|-|
+| An append of 100 bytes | 1.9 KB |
+| An append of 513 bytes | 3.9 KB |
+| An insertion of one byte at a random place in 1 MB | 4.1 KB |
+| The same in 10 MB | 4.9 KB |
+| The same in 100 MB that was built by appends | 7.8 KB |
+| The same in 100 MB that was made directly from one text | 11 KB |
+
+A string that was made directly costs more, because scattered edits copy its pieces as they become tiny, and the history keeps every copy. Those came to three times the string at 100 MB, and five times at 1 GB.
 
 ## What's proved
 ### Strings
@@ -172,6 +183,7 @@ meaning.stet says what each instruction does to plain lists of bytes: its result
 - That looking up an index takes logarithmic time. Those two scripts make a million lookups in each large form, and after fresh cuts and joins, and a few in the largest string.
 - That trimming takes no longer for a large string. test/trim.stet trims 8 MB 100,000 times in each large form, and checks that appending and trimming is linear, by calls and on the machine.
 - The memory that tiny slices really hold, with branches, counts and spare capacity. test/memory.stet measures it for each kind of parent.
+- What an undo history costs. test/history.stet measures each row of the table under Speed.
 - That another program can add the package, be proved and be released. `slow/importer.sh` takes those steps for several new programs, each with an empty build cache, and one of them uses every call and instruction. It takes about 12 minutes, so the usual tests leave it out. Run it after changing a proof or the code that it's about. test/no_saved_proofs.sh checks that no proof took a search so long that stet saved it, since importers have to repeat the search.
 - Which form a string takes, and which calls allocate nothing.
 - That `emit` accepts the machine's own registers and labels, that `string` and `number` reach the right register, and how a string, a `Refusal` or a `Fault` is printed.
