@@ -117,6 +117,7 @@ bench/main.stet prints these, for pieces of 8 bytes.
 | Append, and keep a copy of the string | 30 ms |
 | Prepend | 50 to 65 ms |
 | Append, and flatten | 90 ms |
+| Append, flatten and cut the end | 110 ms |
 | Insert a byte at a random place in a megabyte | 2 s |
 | Append, and ask for the length and the last character | 250 ms |
 | Append, and trim | 45 ms |
@@ -127,7 +128,11 @@ Characters are counted as text goes into a buffer or a tree, whether or not anyo
 
 Small pieces are the quickest to add. Joining two strings of over 512 bytes each copies a path of the tree and up to 2 KB of text, and takes about a microsecond on a long rope.
 
-`flatten` extends the buffer that the rope grew from. It has to copy the whole string after a prepend or a cut, or if a copy or a slice still holds that buffer, and Stet always copies it in a server's request or a pool task. So a loop that flattens at every step is quadratic in those cases. On the machine, a temporary register that still holds the string is such a copy.
+An edit merges neighboring leaves that fit in 2 KB together, so a string's memory and the time to read it go by its size, however it was made and edited. Making 10 MB from one text and replacing each of its 2,000,000 spaces takes about 3 s and peaks at 21 MB. A search through the result takes about 1.5 ms, as it does in a string that was built by appends. Edits that leave the smallest leaves make that about twice as long.
+
+`flatten` reuses the buffer that the rope grew from, even if its end has been cut or trimmed. Once an eighth of the buffer has been cut off, it copies what's left and lets the buffer go. So appending, flattening and cutting the end takes linear time, in any order.
+
+`flatten` has to copy the whole string after a prepend or a cut at the start, or if a copy or a slice still holds that buffer, and Stet always copies it in a server's request or a pool task. So a loop that flattens at every step is quadratic in those cases. On the machine, a temporary register that still holds the string is such a copy. Extending a buffer that's held elsewhere may copy it twice, and leaves as much again in spare capacity.
 
 A slice is copied if it's under a quarter of its buffer, even if it's megabytes long. So `source.slice(at, source.size())` for each token is quadratic in the last quarter of `source`. Read by offsets instead, or cut each rest from the one before.
 
@@ -156,8 +161,9 @@ A string that was made directly costs more, because scattered edits copy its pie
 - A call is refused only for a bad offset, a bad index, a bad range or a join of over 2^48 bytes, and the `Refusal` is the right one. A refused join leaves the string as it was.
 - Strings with the same characters compare and hash alike, whatever their form. `==` is true just when the bytes are the same, and `hash` is their XXH64. `compare` gives the order of the bytes, which in UTF-8 is also that of the code points.
 - `find` gives the first match, or none if there's no match.
-- A string never keeps alive more text than four times its own size, plus 2 KB. This limits text, and not all memory: see Where the proofs stop.
+- A string never keeps alive more text than four times its own size, plus 2 KB, counting any end that `flatten` has cut off its buffer. This limits text, and not all memory: see Where the proofs stop.
 - A rope's tree is balanced. Each branch has 2 to 128 children and all the leaves are at one depth, so each level at least doubles the text.
+- A rope's leaves and branches go by its size, and not by how many edits it's had. No two neighboring leaves of a branch would fit in 2 KB, so a tree with branches has at least 400 bytes of text for each leaf or branch. A string may be as little as a quarter of its tree, so it keeps alive at most one for each 100 bytes, and one more.
 - Each of those calls ends, and none panics.
 
 The language itself keeps a change to one string from reaching its copies.
@@ -173,13 +179,15 @@ meaning.stet says what each instruction does to plain lists of bytes: its result
 ### Where the proofs stop
 - They say nothing about time, or about when text is borrowed and when it's copied. A call or a step that's proved to end may still take hours on a huge string.
 - They don't cover running out of memory or of stack. Flattening a rope that's too large for memory stops the program, and isn't a `Refusal` or a `Fault`. The only recursion goes down a tree, which is proved to be at most 48 levels high.
-- The limit on what a string keeps alive leaves out a tree's branches, a buffer's counts and spare capacity. The counts are proved to be at most one for each 512 bytes. After `flatten`, spare capacity may double a buffer's memory.
+- The limit on the text that a string keeps alive leaves out a tree's branches, a buffer's counts and spare capacity. The branches and counts are limited in number, and not in bytes. There's at most one count for each 512 bytes. After `flatten`, spare capacity may double a buffer's memory.
 - They assume the claims of std and of the xxh package.
 - `emit`, `string`, `number` and `place` check at run time that the machine has each register or label that they're given, and `place` that it hasn't been placed. They panic if not. Another machine's register isn't noticed if this one has one with the same number.
 - `stet add` still counts some unproved guards and loops, since it doesn't read claims. Apart from those checks and the loop in `run`, which a script can keep going forever, the claims above rule them out.
 
 ## What's only tested
 - That the time is roughly linear. test/scale.stet runs each kind of append a million times, tests/cost.tests checks that no join of random strings copies over 64 KB, and test/huge.stet checks strings of up to 2^48 bytes.
+- That appending, flattening and cutting the end is linear. test/flatten.stet times a million rounds, by calls and on the machine, and tests/cost.tests limits what they copy in random orders.
+- The time and memory that an edited string really takes. test/replace.stet replaces every match in up to 10 MB, and checks the peak, and that searching takes at most three times as long as in an appended string.
 - That looking up an index takes logarithmic time. Those two scripts make a million lookups in each large form, and after fresh cuts and joins, and a few in the largest string.
 - That trimming takes no longer for a large string. test/trim.stet trims 8 MB 100,000 times in each large form, and checks that appending and trimming is linear, by calls and on the machine.
 - The memory that tiny slices really hold, with branches, counts and spare capacity. test/memory.stet measures it for each kind of parent.

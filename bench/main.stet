@@ -63,6 +63,11 @@ fn append_and_count(steps: Int) -> Int {
 
 fn append_and_trim(steps: Int) -> Int { appended(steps, string => string = string.trim()).size() }
 
+fn flatten_and_cut(edit string: Strand) {
+  string.flatten()
+  string = string.slice(0, string.size() - 1)
+}
+
 fn trim_again(steps: Int) -> Int {
   string = Strand("  {word.repeat(steps)}\n")
   var total = 0
@@ -114,6 +119,7 @@ fn main() {
   report("prepend", prepend)
   report("append and keep a copy", append_and_keep)
   report("append and flatten", steps => appended(steps, string => string.flatten()).size())
+  report("append, flatten and cut", steps => appended(steps, flatten_and_cut).size())
   report("append and search the end", append_and_search)
   report("cut a word off the front", peel)
   report("insert anywhere", insert_anywhere)
