@@ -447,6 +447,8 @@ fn build(seam: Seam, width: Width) -> Frozen<Tree> {
   if height == 0 { roots.add_leaves(seam) } else { roots.add_seam(seam, height, width) }
   while roots.children.size > 1 {
     invariant roots.content() == seam.content() and are_siblings(roots.children, 0, height)
+
+    // If the roots are still leaves, they're fit to share a parent.
     invariant height > 0 or are_packed(roots.children)
     decreases roots.children.size
 
