@@ -47,7 +47,7 @@ pub type Branch {
   claim @children.size <= 128 and are_siblings(@children, 0, @height - 1)
   claim @height > 1 or are_packed(@children)
 
-inline fn Tree.is_lone(self) -> Bool { self is :branch(branch) and branch.children.size < 2 }
+spec fn Tree.is_lone(self) -> Bool { self is :branch(branch) and branch.children.size < 2 }
 
 // Whether the children from index `first` on may share a parent, and have this height.
 spec fn are_siblings(children: [Child], first: Int, height: Int) -> Bool {
@@ -757,7 +757,7 @@ inline fn Row.absorb_lone(
   decreases 3 * height + 1
 
   var before: Int = kept, after: Int = next
-  while @children.size == before + 1 and @children[before].tree.is_lone() {
+  while @children.size == before + 1 and @children[before].tree.has_one_child() {
     invariant 0 <= before < @children.size and next <= after <= after_end
     invariant @content() + seam.back.content()[seam.rest_start(after)..] == seam.content()
     invariant every index in 0..before {
@@ -786,6 +786,8 @@ inline fn Row.absorb_lone(
 
   after
 }
+
+inline fn Tree.has_one_child(self) -> Bool { self is :branch(branch) and branch.children.size == 1 }
 
 // Whether the row's trees are all leaves, and may share a parent.
 spec fn Row.has_packed_leaves(self) -> Bool {
