@@ -1,5 +1,11 @@
 import xxh
 
+// Runs the machine, and returns how its fault is printed, if it has one.
+fn fault_message(edit machine: Machine) -> Text? {
+  machine.run() catch fault { return "{fault}" }
+  none
+}
+
 test "a join may put its result in any register, and changes only that one" {
   texts = ["a", "é", "€"].map(text => text.repeat(each(1, 40, 600)))
   (to, front, back) = (each(0..3), each(0..3), each(0..3))
@@ -97,14 +103,7 @@ test "a run resumes where it stopped, until it's rewound" {
   machine.run()
   machine.string(piece) = Strand("toolong")
   machine.emit(:join(text, text, piece))
-  message = {
-    machine.run()
-    ""
-  } catch fault {
-    "{fault}"
-  }
-
-  expect message == "instruction 1: the string would be longer than 4 bytes"
+  expect fault_message(edit machine) == "instruction 1: the string would be longer than 4 bytes"
 
   machine.string(piece) = Strand("b")
   machine.run()
@@ -143,6 +142,48 @@ test "a run pauses when its steps are used up, and goes on from there" {
   expect machine.run_for(7) == :paused and machine.number(count) == 4
   expect machine.run_for(12) == :paused and machine.number(count) == 10
   expect machine.run_for(each(1, 100)) == :finished and machine.number(count) == 10
+}
+
+test "a machine with no instructions is finished at once" {
+  var machine = Machine.new()
+  expect machine.run_for(each(0, 5)) == :finished
+}
+
+test "a jump to a label that isn't placed is a fault only when it's taken, and is tried again" {
+  var machine = Machine.new()
+  (a, b, label) = (machine.new_number(1), machine.new_number(2), machine.new_label())
+  machine.emit(:jump_if_equal(a, b, label))
+  machine.run()
+
+  machine.number(b) = 1
+  machine.rewind()
+  expect fault_message(edit machine) == "instruction 0: its label hasn't been placed"
+
+  machine.place(label)
+  machine.emit(:add(a, a, b))
+  machine.run()
+  expect machine.number(a) == 2
+}
+
+test "the host may put a string over the size limit in a register, but nothing can be joined to it" {
+  var machine = Machine.new(max_size: 3)
+  (text, empty) = (machine.new_string(), machine.new_string())
+  machine.string(text) = Strand("abcd")
+  machine.emit(:join(text, text, empty))
+  expect fault_message(edit machine) == "instruction 0: the string would be longer than 3 bytes"
+  expect machine.string(text).text() == "abcd"
+}
+
+test "a number's digits ignore the size limit, in the first run and in later ones" {
+  var machine = Machine.new(max_size: 3)
+  digits = machine.new_string()
+  machine.emit(:decimal(digits, machine.new_number(Int.min_value())))
+  for _ in 0..2 {
+    machine.string(digits) = Strand()
+    machine.run()
+    expect machine.string(digits).text() == "-9223372036854775808"
+    machine.rewind()
+  }
 }
 
 fn message_for(reason: Reason) -> Text { "{Fault { position: 4, reason }}" }

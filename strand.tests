@@ -486,3 +486,34 @@ test "a trimmed string lets go of a buffer that it's under a quarter of" {
   quarter = Strand("x".repeat(3999) + " ").slice(3000, 4000)
   expect quarter.form() == :slice and quarter.trim().form() == :flat
 }
+
+test "nothing is normalized, so an accent can be cut from its letter" {
+  (composed, decomposed) = (Strand("\u{e9}"), Strand("e\u{301}"))
+  expect composed != decomposed and composed.compare(decomposed) == 1
+  expect decomposed.find(Strand("e")) == 0 and composed.find(Strand("e")) is none
+
+  accent = decomposed.slice_by_index(1, 2)
+  expect accent.text() == "\u{301}" and accent.size() == 2
+}
+
+test "matches in a rope may overlap, whether they're sought by index or by offset" {
+  var string = Strand()
+  for _ in 0..1000 { string.append(Strand("é")) }
+  needle = Strand("éé")
+  expect string.form() == :rope
+  expect string.find_by_index(needle, 0) == 0 and string.find_by_index(needle, 1) == 1
+  expect string.find_by_index(needle, -2) == 998 and string.find_by_index(needle, -1) is none
+  expect string.find(needle, 1996) == 1996
+  expect string.find(needle, 1997) fails :inside_character(1997)
+  expect "{Refusal.inside_character(1997)}" == "offset 1997 is inside a character"
+}
+
+test "a flattened buffer counts at its largest size, until over an eighth of it is cut off" {
+  (kept, quarter) = each((7000, 2000), (6999, 1750))
+  var string = Strand("x".repeat(8000))
+  string = string.slice(0, kept)
+  string.append(Strand("y"))
+  string.flatten()
+  expect string.form() == :flat and string.size() == kept + 1
+  expect string.slice(0, quarter).form() == :slice and string.slice(0, quarter - 1).form() == :flat
+}
