@@ -4,6 +4,8 @@
 
 pub module
 
+part strand/terms, strand/lemmas
+
 // Each public call also claims that it reaches no `panic`. That leaves out running out of stack,
 // but the only recursion goes down a tree, which is at most 48 levels high.
 must only panic explicitly
@@ -90,51 +92,6 @@ Refusal is Shown {
       :index_out_of_range(index) => "index {index} is outside the string"
     }
   }
-}
-
-// Why `at` is refused as an offset into `text`, if it is.
-pub spec fn offset_refusal(text: [u8], at: Int) -> Refusal? {
-  if not 0 <= at <= text.size { return :out_of_range(at) }
-  if text.is_boundary(at) { none } else { :inside_character(at) }
-}
-
-// Why a range of `text` is refused, if it is.
-pub spec fn range_refusal(text: [u8], start: Int, end: Int) -> Refusal? {
-  if offset_refusal(text, start) is some(refusal) { return refusal }
-  if offset_refusal(text, end) is some(refusal) { return refusal }
-  if end < start { :ends_before_start } else { none }
-}
-
-// Why no character can be read at offset `at` of `text`, if none can.
-pub spec fn char_refusal(text: [u8], at: Int) -> Refusal? {
-  if at == text.size { :out_of_range(at) } else { offset_refusal(text, at) }
-}
-
-// Why `index` is refused as an index into `text`, if it is.
-pub spec fn index_refusal(text: [u8], index: Int) -> Refusal? {
-  if -length_of(text) <= index <= length_of(text) { none } else { :index_out_of_range(index) }
-}
-
-// Why no character can be read at `index` of `text`, if none can.
-pub spec fn char_index_refusal(text: [u8], index: Int) -> Refusal? {
-  if index == length_of(text) { :index_out_of_range(index) } else { index_refusal(text, index) }
-}
-
-// Why a range of indexes into `text` is refused, if it is.
-pub spec fn part_refusal(text: [u8], start: Int, end: Int) -> Refusal? {
-  if index_refusal(text, start) is some(refusal) { return refusal }
-  if index_refusal(text, end) is some(refusal) { return refusal }
-  if place_of(text, end) < place_of(text, start) { :ends_before_start } else { none }
-}
-
-// How many characters come before the place that `index` stands for.
-pub spec fn place_of(text: [u8], index: Int) -> Int {
-  if index < 0 { length_of(text) + index } else { index }
-}
-
-// The offset of an index that isn't refused.
-pub spec fn offset_of(text: [u8], index: Int) -> Int {
-  chars.size_of_first(text, place_of(text, index))
 }
 
 // Copies `text` into a new string.
@@ -360,59 +317,6 @@ pub fn Strand.trim(self) -> Strand {
   @slice(start, end) catch _ { panic("white space is whole characters") }
 }
 
-// What's left of `text` once no white space can be taken off either end.
-pub spec fn trimmed(text: [u8]) -> [u8] {
-  decreases text.size
-
-  if text.size == 0 { return text }
-  if is_white_space(text[0]) { return trimmed(text[1..]) }
-  if is_white_space(text[text.size - 1]) { trimmed(text[..text.size - 1]) } else { text }
-}
-
-// In UTF-8, these bytes are never part of another character.
-pub spec fn is_white_space(byte: u8) -> Bool { byte == 32 or 9 <= byte <= 13 }
-
-// Whether the bytes from `start` up to `end` are all white space.
-pub spec fn is_blank(text: [u8], start: Int, end: Int) -> Bool {
-  0 <= start <= end <= text.size and every at in start..end { is_white_space(text[at]) }
-}
-
-// A range is what trimming leaves if all that's around it is white space, and its own ends aren't.
-proof fn trims_to(text: [u8], start: Int, end: Int) {
-  require start <= end and is_blank(text, 0, start) and is_blank(text, end, text.size)
-  require start == end or not (is_white_space(text[start]) or is_white_space(text[end - 1]))
-  claim trimmed(text) == text[start..end]
-  decreases text.size
-
-  if text.size > 0 and is_white_space(text[0]) {
-    trims_to(text[1..], max(start - 1, 0), max(end - 1, 0))
-  } else if end < text.size {
-    trims_to(text[..text.size - 1], start, end)
-  }
-}
-
-// Trimming loses nothing but white space at the two ends, and leaves none there.
-pub proof fn trimming_keeps_the_middle(text: [u8]) {
-  spec kept = trimmed(text)
-  spec start = text.find_where(byte => not is_white_space(byte)) else text.size
-
-  claim is_blank(text, 0, start) and is_blank(text, start + kept.size, text.size)
-  claim kept == text[start..start + kept.size]
-  claim kept.size == 0 or not (is_white_space(kept[0]) or is_white_space(kept[kept.size - 1]))
-
-  last = text.find_last_where(byte => not is_white_space(byte)) else (text.size - 1)
-
-  // What's kept runs from the first byte that isn't white space to the last.
-  trims_to(text, start, last + 1)
-}
-
-pub proof fn trimming_twice_changes_nothing(text: [u8]) {
-  claim trimmed(trimmed(text)) == trimmed(text)
-
-  // The first time leaves no white space at either end.
-  trimming_keeps_the_middle(text)
-}
-
 // How many bytes of white space the string starts with.
 fn Strand.leading_space(self) -> Size {
   claim is_blank(@content(), 0, result)
@@ -606,10 +510,6 @@ pub inline fn Strand.compare(self, other: Strand) -> Int {
   @compare_runs(other)
 }
 
-pub spec fn order_of(text: [u8], other: [u8]) -> Int {
-  if text == other { 0 } else if text.less(other) { -1 } else { 1 }
-}
-
 fn Strand.compare_runs(self, other: Strand) -> Int {
   claim result == order_of(@content(), other.content())
 
@@ -746,18 +646,6 @@ inline fn first_index(run: [u8], byte: u8) -> Int? {
   64 + (try run[64..].find(byte))
 }
 
-pub spec fn is_first_match(found: Size?, text: [u8], needle: [u8], start: Int) -> Bool {
-  match found {
-    some(at) => start <= at and appears_at(text, needle, at) and is_absent(text, needle, start, at)
-    none => is_absent(text, needle, start, text.size + 1)
-  }
-}
-
-// Whether no match begins at an offset from `start` up to `end`.
-pub spec fn is_absent(text: [u8], needle: [u8], start: Int, end: Int) -> Bool {
-  every at in start..end { not appears_at(text, needle, at) }
-}
-
 // Searches spans that overlap by one byte less than the needle, so that no match is missed. Each
 // but the last is at least twice as long as the needle, which keeps the total work linear.
 fn Strand.find_bytes(self, needle: [u8], start: Size) -> Size? {
@@ -876,39 +764,6 @@ pub fn Strand.find_by_index(self, needle: Strand, start: Int = 0) -> Size? fails
   at = try @find(needle, @index_to_offset(start))
   proof chars.offset_comes_back(@content(), at)
   @chars_before(at)
-}
-
-// Whether `found` is the index of the match that a search by offsets would give.
-pub spec fn is_first_match_by_index(found: Size?, text: [u8], needle: [u8], start: Int) -> Bool {
-  first = offset_of(text, start)
-  index = found else return is_absent(text, needle, first, text.size + 1)
-  at = offset_of(text, index)
-  first <= at and appears_at(text, needle, at) and is_absent(text, needle, first, at)
-}
-
-// These two say that indexes and offsets agree, without the terms that the claims above share.
-// The text before the offset of index n has exactly n characters, as std decodes them.
-pub proof fn index_counts_characters(string: Strand, index: Size) {
-  require index <= string.length()
-  claim utf8_chars(string.content()).size == string.length()
-  claim string.index_to_offset(index) returns at
-    and utf8_chars(string.content()[..at]).size == index
-
-  chars.counts_code_points(string.content())
-}
-
-// Converting offsets to indexes loses nothing, and cuts the same text.
-pub proof fn either_way_agrees(string: Strand, start: Size, end: Size, first: Size, last: Size) {
-  require string.offset_to_index(start) returns one and one == first
-  require string.offset_to_index(end) returns other and other == last
-  claim string.index_to_offset(first) returns at and at == start
-  claim if string.slice(start, end) returns slice {
-    string.slice_by_index(first, last) returns part and part.content() == slice.content()
-  }
-
-  // Each index leads back to its own offset, so the two cuts are the same.
-  chars.offset_comes_back(string.content(), start)
-  chars.offset_comes_back(string.content(), end)
 }
 
 fn Strand.chars_before(self, at: Size) -> Size {
