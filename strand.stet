@@ -4,7 +4,7 @@
 
 pub module
 
-part strand/terms, strand/lemmas
+part strand/terms, strand/lemmas, strand/editing, strand/shortcuts
 
 // Each public call also claims that it reaches no `panic`. That leaves out running out of stack,
 // but the only recursion goes down a tree, which is at most 48 levels high.
@@ -27,9 +27,6 @@ pub type Form = inline | flat | slice | rope
 
 // With its size and the tag of its form, this fills the 96 bytes that a rope needs anyway.
 const inline_capacity = 94
-
-// A slice of a rope is flat if it has at most this many bytes.
-const largest_copied_slice = 2 * piece_capacity
 
 // A rope is always longer than `piece_capacity`, so any piece that's copied to one has flat text.
 type Storage = inline(Short<inline_capacity>) | flat(Frozen<Buffer>) | slice(View) | rope(Rope)
@@ -102,18 +99,6 @@ pub inline fn Strand.new(text: Str = "") -> Strand {
 
   if text.size <= inline_capacity { return Strand { storage: :inline(Short.of(text)) } }
   Strand { storage: :flat(Buffer.of(copy text)) }
-}
-
-fn Strand.of_text(take text: Text) -> Strand {
-  if text.size <= inline_capacity { return Strand(text) }
-  Strand { storage: :flat(Buffer.of(text)) }
-}
-
-fn Strand.of_rope(take joined: Rope) -> Strand { Strand { storage: :rope(joined) } }
-
-fn Strand.of_view(take part: View) -> Strand {
-  if part.whole_buffer() is some(buffer) { return Strand { storage: :flat(buffer) } }
-  Strand { storage: :slice(part) }
 }
 
 pub fn Strand.form(self) -> Form {
@@ -262,47 +247,6 @@ pub inline fn Strand.slice(self, start: Int, end: Int) -> Strand fails Refusal {
   @slice_any(start, end)
 }
 
-internal fn Strand.slice_any(self, start: Int, end: Int) -> Strand fails Refusal {
-  claim succeeds == (start <= end and @content().is_boundary(start) and @content().is_boundary(end))
-  claim if succeeds { result.content() == @content()[start..end] }
-  claim if fails refusal { range_refusal(@content(), start, end) == refusal }
-
-  if @storage is :rope(joined) and joined.short_slice<inline_capacity>(start, end) is some(part) {
-    return Strand { storage: :inline(part) }
-  }
-
-  first = @check_offset(start)
-  last = @check_offset(end)
-  if last < first { fail :ends_before_start }
-
-  match @storage {
-    :inline(small) => Strand(small.str()[first..last])
-    :flat(buffer) => slice_view(View.of(buffer), first, last)
-    :slice(part) => slice_view(part, first, last)
-    :rope(joined) => slice_rope(joined, first, last)
-  }
-}
-
-fn slice_view(parent: View, start: Size, end: Size) -> Strand {
-  proved require start <= end
-    and parent.content().is_boundary(start)
-    and parent.content().is_boundary(end)
-  claim result.content() == parent.content()[start..end]
-
-  if end - start <= inline_capacity { return Strand(parent.str()[start..end]) }
-  Strand.of_view(parent.slice(start, end))
-}
-
-fn slice_rope(parent: Rope, start: Size, end: Size) -> Strand {
-  proved require start <= end
-    and parent.content().is_boundary(start)
-    and parent.content().is_boundary(end)
-  claim result.content() == parent.content()[start..end]
-
-  if end - start <= largest_copied_slice { return Strand.of_text(parent.text(start, end)) }
-  Strand.of_rope(parent.slice(start, end))
-}
-
 // Returns the string without the white space at its two ends, which is spaces and the code points 9
 // to 13. It only reads those ends, and borrows or copies the rest just as `slice` does.
 pub fn Strand.trim(self) -> Strand {
@@ -400,30 +344,6 @@ pub inline fn Strand.append(edit self, piece: Strand) fails Refusal {
   @append_any(piece)
 }
 
-fn Strand.append_any(edit self, piece: Strand) fails Refusal {
-  spec whole = (old self).content() + piece.content()
-
-  claim if whole.size > max_size { fails :too_long(max_size) } else { succeeds }
-  claim @content() == if succeeds { whole } else { (old self).content() }
-
-  @check_room(piece)
-  if piece.storage is :inline(small) {
-    if edit @storage is :rope(joined) { return joined.append_short(small) }
-    if edit @storage is :inline(own) and own.length() + small.length() <= inline_capacity {
-      return own.append(small)
-    }
-  }
-
-  if piece.small_text() is some(text) { return @append_small(text) }
-  if @small_text() is some(text) {
-    var whole = copy piece
-    whole.prepend_small(text)
-    self = whole
-  } else {
-    self = concatenate(self, piece)
-  }
-}
-
 // Adds `piece` to the start of this string. Copies that were made earlier don't change.
 pub fn Strand.prepend(edit self, piece: Strand) fails Refusal {
   spec whole = piece.content() + (old self).content()
@@ -436,68 +356,6 @@ pub fn Strand.prepend(edit self, piece: Strand) fails Refusal {
   @check_room(piece)
   if piece.small_text() is some(text) { return @prepend_small(text) }
   self = piece.join(self)
-}
-
-fn Strand.check_room(self, piece: Strand) fails Refusal {
-  if @size() + piece.size() > max_size { fail :too_long(max_size) }
-}
-
-// Joins two strings that are too large to be copied.
-fn concatenate(front: Strand, back: Strand) -> Strand {
-  proved require front.content().size + back.content().size <= max_size
-  claim result.content() == front.content() + back.content()
-
-  if front.storage is :rope(first) and back.storage is :rope(last) {
-    return Strand.of_rope(rope.join(first, last))
-  }
-
-  Strand.of_rope(rope.join(front.to_rope(), back.to_rope()))
-}
-
-// Returns the text of a string that's small enough to be copied when it's joined to another.
-inline fn Strand.small_text(self) -> Str? {
-  if @size() <= piece_capacity { @flat_text() } else { none }
-}
-
-// Only a small buffer is edited, since that copies all of it if someone else holds it too.
-fn Strand.append_small(edit self, piece: Str) {
-  require piece.size <= piece_capacity
-  proved require @content().size + piece.size <= max_size
-  claim @content() == (old self).content() + piece.bytes
-
-  if piece.is_empty() { return }
-  if @size() + piece.size > piece_capacity { return @edit_rope(joined => joined.append(piece)) }
-  if edit @storage is :flat(buffer) { return buffer.edit_value(own => own.add(piece)) }
-  self = Strand.of_text(@text() + piece)
-}
-
-fn Strand.prepend_small(edit self, piece: Str) {
-  require piece.size <= piece_capacity
-  proved require @content().size + piece.size <= max_size
-  claim @content() == piece.bytes + (old self).content()
-
-  if piece.is_empty() { return }
-  if @size() + piece.size > piece_capacity { return @edit_rope(joined => joined.prepend(piece)) }
-  self = Strand.of_text(piece + @text())
-}
-
-inline fn Strand.edit_rope(edit self, change: nonblocking fn(edit Rope)) {
-  if edit @storage is :rope(joined) { return change(edit joined) }
-
-  var joined = @to_rope()
-  change(edit joined)
-  self = Strand.of_rope(joined)
-}
-
-fn Strand.to_rope(self) -> Rope {
-  claim result.content() == @content()
-
-  match @storage {
-    :inline(small) => Rope.of(View.of(Buffer.of(copy small.str())))
-    :flat(buffer) => Rope.of(View.of(buffer))
-    :slice(part) => Rope.of(part)
-    :rope(joined) => joined
-  }
 }
 
 // Returns -1, 0 or 1 as this string sorts before, with or after `other`, by code points.
@@ -788,93 +646,4 @@ fn Strand.char_start(self, index: Size) -> Size {
     :slice(part) => part.char_start(index)
     :rope(joined) => joined.char_start(index)
   }
-}
-
-// The rest are shortcuts, for the cases that need no allocation and no call. Each returns none or
-// false, and changes nothing, if it doesn't apply.
-
-// The bytes that aren't inside the value. No shortcut changes those.
-internal spec fn Strand.settled(self) -> [u8] {
-  claim result.size <= @content().size and result == @content()[..result.size]
-
-  match @storage {
-    :inline(_) => []
-    :rope(joined) => joined.content()[..joined.settled_size()]
-    else => @content()
-  }
-}
-
-internal spec fn Strand.keeps_settled(self, before: Strand) -> Bool {
-  before.settled().size <= @settled().size
-    and @settled()[..before.settled().size] == before.settled()
-}
-
-internal inline fn Strand.block(self) -> Block? {
-  claim if result is some(text) { text.bytes() == @content() }
-
-  if @storage is :inline(small) { small.block() } else { none }
-}
-
-internal inline fn Strand.set_block(edit self, text: Block) -> Bool {
-  claim @content() == if result { text.bytes() } else { (old self).content() }
-  claim @keeps_settled(old self)
-
-  if edit @storage is :inline(small) {
-    small.set(text)
-    return true
-  }
-
-  false
-}
-
-// It doesn't apply if the result might be longer than `limit`.
-internal inline fn Strand.append_block(edit self, piece: Block, limit: Size) -> Bool {
-  proved require limit <= max_size
-  claim @content() == (old self).content() + if result { piece.bytes() } else { [] }
-  claim if result { @content().size <= limit }
-  claim @keeps_settled(old self)
-
-  if edit @storage is :rope(joined) { return joined.append_block(piece, limit) }
-  if edit @storage is :inline(small) {
-    return inline_capacity <= limit and small.append_block(piece)
-  }
-
-  false
-}
-
-internal inline fn Strand.block_slice(self, start: Int, end: Int) -> Block? {
-  claim if result is some(part) {
-    range_refusal(@content(), start, end) is none and part.bytes() == @content()[start..end]
-  }
-
-  if @storage is :inline(small) { small.block_slice(start, end) } else { none }
-}
-
-internal inline fn Strand.quick_truncate(edit self, end: Int) -> Bool {
-  claim if result { range_refusal((old self).content(), 0, end) is none }
-  claim @content() == if result { (old self).content()[..end] } else { (old self).content() }
-  claim @keeps_settled(old self)
-
-  if edit @storage is :rope(joined) and end > largest_copied_slice and joined.can_end_in_tail(end) {
-    joined.end_in_tail(end)
-    return true
-  }
-
-  false
-}
-
-// It doesn't apply if the result would be longer than `limit`. This one may allocate.
-internal inline fn Strand.append_to_rope(edit self, piece: Strand, limit: Size) -> Bool {
-  proved require limit <= max_size
-  claim @content() == (old self).content() + if result { piece.content() } else { [] }
-  claim if result { @content().size <= limit }
-  claim @keeps_settled(old self)
-
-  :inline(small) = piece.storage else return false
-  if edit @storage is :rope(joined) and joined.size() + small.length() <= limit {
-    joined.append_short(small)
-    return true
-  }
-
-  false
 }
