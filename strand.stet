@@ -4,7 +4,8 @@
 
 pub module
 
-part strand/terms, strand/lemmas, strand/editing, strand/shortcuts
+part strand/terms, strand/lemmas
+part strand/reading, strand/searching, strand/editing, strand/shortcuts
 
 // Each public call also claims that it reaches no `panic`. That leaves out running out of stack,
 // but the only recursion goes down a tree, which is at most 48 levels high.
@@ -174,34 +175,6 @@ pub fn Strand.flatten(edit self) {
   self = Strand { storage: :flat(Frozen.of(whole)) }
 }
 
-// Returns the bytes that lie together in memory from offset `at` on. There's always at least one.
-internal inline fn Strand.run_at(self, at: Size) -> [u8] {
-  require at < @size()
-  claim 0 < result.size <= @size() - at and result == @content()[at..at + result.size]
-  claim @content().is_boundary(at + result.size)
-  claim result.size <= inline_capacity or at + result.size <= @settled().size
-
-  match @storage {
-    :inline(small) => small.bytes()[at..]
-    :flat(buffer) => buffer.text.bytes[at..]
-    :slice(part) => part.str().bytes[at..]
-    :rope(joined) => joined.run_at(at)
-  }
-}
-
-// Returns the bytes that lie together in memory up to offset `end`. There's always at least one.
-fn Strand.run_before(self, end: Size) -> [u8] {
-  proved require 0 < end <= @size()
-  claim 0 < result.size <= end and result == @content()[end - result.size..end]
-
-  match @storage {
-    :inline(small) => small.bytes()[..end]
-    :flat(buffer) => buffer.text.bytes[..end]
-    :slice(part) => part.str().bytes[..end]
-    :rope(joined) => joined.run_before(end)
-  }
-}
-
 // Returns true if a character starts at `at`, or the string ends there.
 pub fn Strand.is_boundary(self, at: Int) -> Bool {
   claim result == @content().is_boundary(at)
@@ -210,16 +183,6 @@ pub fn Strand.is_boundary(self, at: Int) -> Bool {
 
   if not 0 < at < @size() { return at == 0 or at == @size() }
   not is_continuation(@run_at(at)[0])
-}
-
-inline fn Strand.check_offset(self, at: Int) -> Size fails Refusal {
-  claim if succeeds { result == at and @content().is_boundary(at) }
-  claim if fails refusal { offset_refusal(@content(), at) == refusal }
-
-  if at == 0 or at == @size() { return at }
-  if not 0 <= at <= @size() { fail :out_of_range(at) }
-  if not @is_boundary(at) { fail :inside_character(at) }
-  at
 }
 
 // Returns the characters from offset `start` up to `end`. A large part borrows this string's
@@ -260,45 +223,6 @@ pub fn Strand.trim(self) -> Strand {
   if end - start == @size() { return self }
   @slice(start, end) catch _ { panic("white space is whole characters") }
 }
-
-// How many bytes of white space the string starts with.
-fn Strand.leading_space(self) -> Size {
-  claim is_blank(@content(), 0, result)
-  claim result == @size() or not is_white_space(@content()[result])
-
-  var at = 0
-  while at < @size() {
-    decreases @size() - at
-
-    run = @run_at(at)
-    if run.find_where(byte => not is_trimmable(byte)) is some(offset) { return at + offset }
-    at += run.size
-  }
-
-  at
-}
-
-// How many bytes of white space the string ends with.
-fn Strand.trailing_space(self) -> Size {
-  claim is_blank(@content(), @size() - result, @size())
-  claim result == @size() or not is_white_space(@content()[@size() - result - 1])
-
-  var end = @size()
-  while end > 0 {
-    decreases end
-
-    run = @run_before(end)
-    end -= run.size
-    if run.find_last_where(byte => not is_trimmable(byte)) is some(offset) {
-      return @size() - (end + offset + 1)
-    }
-  }
-
-  @size()
-}
-
-// std's white space leaves out the vertical tab.
-fn is_trimmable(byte: u8) -> Bool { byte is ' ' | '\t'..='\r' }
 
 // Returns the character that starts at offset `at`. The next one starts at `at + c.utf8_size()`.
 pub inline fn Strand.char_at(self, at: Int) -> Char fails Refusal {
@@ -368,32 +292,6 @@ pub inline fn Strand.compare(self, other: Strand) -> Int {
   @compare_runs(other)
 }
 
-fn Strand.compare_runs(self, other: Strand) -> Int {
-  claim result == order_of(@content(), other.content())
-
-  shared_size = min(@size(), other.size())
-  var at = 0
-  while at < shared_size {
-    // The strings agree so far.
-    invariant 0 <= at <= shared_size and @content()[..at] == other.content()[..at]
-    decreases shared_size - at
-
-    ours = @run_at(at)
-    theirs = other.run_at(at)
-    same = ours.common_prefix(theirs).size
-
-    // UTF-8 sorts by its bytes as it does by its code points.
-    if same < min(ours.size, theirs.size) {
-      return if ours[same] < theirs[same] { -1 } else { 1 }
-    }
-
-    at += same
-  }
-
-  proof less_past(@content(), other.content(), at)
-  (@size() - other.size()).sign()
-}
-
 pub Strand is Equal {
   inline fn equals(self, other: Self) -> Bool {
     claim result == (@content() == other.content())
@@ -419,27 +317,6 @@ pub inline fn Strand.hash(self, seed: u64 = 0) -> u64 {
   @hash_runs(seed)
 }
 
-fn Strand.hash_runs(self, seed: u64) -> u64 {
-  claim result == xxh.xxh64_spec(@content(), seed)
-
-  if @storage is :inline(small) { return xxh.xxh64(small.bytes(), seed) }
-  if @flat_text() is some(text) { return xxh.xxh64(text, seed) }
-
-  var hasher = xxh.Xxh64.new(seed), at = 0
-  while at < @size() {
-    invariant hasher.hash_after(@content()[at..]) == xxh.xxh64_spec(@content(), seed)
-    decreases @size() - at
-
-    run = @run_at(at)
-    spec before = hasher
-    hasher.add(run)
-    proof xxh.adds_concatenate64(before, hasher, run, @content()[at + run.size..])
-    at += run.size
-  }
-
-  hasher.digest()
-}
-
 // Returns the first offset, from `start` on, at which `needle` occurs. A rope is searched where it
 // lies, so the time depends on how far the search goes and not on the size of the string. A needle
 // that's a rope is copied first.
@@ -455,89 +332,6 @@ pub inline fn Strand.find(self, needle: Strand, start: Int = 0) -> Size? fails R
   }
 
   @find_any(needle, start)
-}
-
-inline fn Strand.only_byte(self) -> u8? {
-  if @storage is :inline(small) and small.bytes() is [byte] { byte } else { none }
-}
-
-fn Strand.find_any(self, needle: Strand, start: Int) -> Size? fails Refusal {
-  claim succeeds == @content().is_boundary(start)
-  claim if succeeds { is_first_match(result, @content(), needle.content(), start) }
-  claim if fails refusal { offset_refusal(@content(), start) == refusal }
-
-  if needle.only_byte() is some(byte) and 0 <= start < @size() { return @find_byte(byte, start) }
-
-  first = @check_offset(start)
-  if needle.size() > @size() - first { return none }
-  if needle.size() == 0 { return first }
-  if needle.storage is :inline(small) { return @find_bytes(small.bytes(), first) }
-  if needle.flat_text() is some(text) { return @find_bytes(text, first) }
-  @find_bytes(needle.text(), first)
-}
-
-inline fn Strand.find_byte(self, byte: u8, start: Size) -> Size? fails Refusal {
-  proved require start < @content().size
-  claim if @content().is_boundary(start) { succeeds } else { fails :inside_character(start) }
-  claim if succeeds { is_first_match(result, @content(), [byte], start) }
-
-  var at = start
-  while at < @size() {
-    decreases @size() - at
-
-    run = @run_at(at)
-    if at == start and is_continuation(run[0]) { fail :inside_character(start) }
-    if first_index(run, byte) is some(offset) { return at + offset }
-    at += run.size
-  }
-
-  none
-}
-
-// Most matches are within a line of text, and that much is searched with no branch to mispredict.
-inline fn first_index(run: [u8], byte: u8) -> Int? {
-  claim result == run.find(byte)
-
-  if run.size < 64 { return run.find(byte) }
-  matches = masks.bitmask_x64(lane => run[lane] == byte)
-  if matches != 0 { return matches.trailing_zeros() }
-  64 + (try run[64..].find(byte))
-}
-
-// Searches spans that overlap by one byte less than the needle, so that no match is missed. Each
-// but the last is at least twice as long as the needle, which keeps the total work linear.
-fn Strand.find_bytes(self, needle: [u8], start: Size) -> Size? {
-  require needle.size > 0
-  claim is_first_match(result, @content(), needle, start)
-
-  var at = start, seam = List<u8>()
-  while at + needle.size <= @size() {
-    invariant start <= at and is_absent(@content(), needle, start, at)
-    decreases @size() - at
-
-    least = min(2 * needle.size, @size() - at)
-    run = @run_at(at)
-    if run.size < least { @copy_bytes(at, at + least, edit seam) }
-    span: [u8] = if run.size < least { seam } else { run }
-    if span.find_bytes(needle) is some(offset) { return at + offset }
-    at += span.size - needle.size + 1
-  }
-
-  none
-}
-
-// Sets `out` to the bytes from `start` up to `end`, which needn't be whole characters.
-fn Strand.copy_bytes(self, start: Size, end: Size, edit out: List<u8>) {
-  require start <= end <= @size()
-  claim out == @content()[start..end]
-
-  out.clear()
-  while start + out.size < end {
-    decreases end - out.size
-
-    at = start + out.size
-    out.extend(@run_at(at).first_items(end - at))
-  }
 }
 
 // Returns the number of characters.
@@ -622,28 +416,4 @@ pub fn Strand.find_by_index(self, needle: Strand, start: Int = 0) -> Size? fails
   at = try @find(needle, @index_to_offset(start))
   proof chars.offset_comes_back(@content(), at)
   @chars_before(at)
-}
-
-fn Strand.chars_before(self, at: Size) -> Size {
-  proved require at <= @size()
-  claim result == length_of(@content()[..at])
-
-  match @storage {
-    :inline(small) => chars.count(small.bytes()[..at])
-    :flat(buffer) => buffer.chars_before(at)
-    :slice(part) => part.chars_before(at)
-    :rope(joined) => joined.chars_before(at)
-  }
-}
-
-fn Strand.char_start(self, index: Size) -> Size {
-  proved require index < length_of(@content())
-  claim starts_at(@content(), index, result)
-
-  match @storage {
-    :inline(small) => chars.char_start(small.bytes(), index)
-    :flat(buffer) => buffer.char_start(index)
-    :slice(part) => part.char_start(index)
-    :rope(joined) => joined.char_start(index)
-  }
 }
