@@ -1,6 +1,9 @@
 // String values for scripts. A Strand switches among its forms as it's joined and cut, and its form
 // never affects an answer. Sizes and offsets count bytes of UTF-8, and lengths and indexes count
 // characters, which are code points.
+//
+// This file has all that a string can do. The terms that its claims use, and the code behind its
+// calls, are in strand/.
 
 pub module
 
@@ -48,30 +51,6 @@ pub spec fn Strand.content(self) -> [u8] {
   }
 }
 
-// How many bytes of text the string keeps alive outside its value, and of room for a rope's
-// appends. It counts any end that was cut off a buffer. It leaves out a tree's branches, and a
-// buffer's counts and the capacity that it has never used, which test/memory.stet measures.
-pub spec fn Strand.kept_alive(self) -> Int {
-  // No string, however it was cut, keeps a much larger one alive.
-  claim result <= 4 * @content().size + 2048
-
-  match @storage {
-    :inline(_) => 0
-    :flat(buffer) => buffer.held
-    :slice(part) => part.kept_alive()
-    :rope(joined) => joined.kept_alive()
-  }
-}
-
-// How many leaves and branches of a tree the string keeps alive. Each takes some memory of its own,
-// and some time when the string is read through.
-pub spec fn Strand.nodes(self) -> Int {
-  // They go by the string's size, and not by how many edits it's had.
-  claim result <= 1 + @content().size / 100
-
-  if @storage is :rope(joined) { joined.nodes() } else { 0 }
-}
-
 // Why an operation was refused. A refused operation changes nothing.
 pub type Refusal =
   | out_of_range(Int)
@@ -92,6 +71,8 @@ Refusal is Shown {
   }
 }
 
+// ## Making a string, and reading all of it
+
 // Copies `text` into a new string.
 pub inline fn Strand.new(text: Str = "") -> Strand {
   claim result.content() == text.bytes
@@ -100,15 +81,6 @@ pub inline fn Strand.new(text: Str = "") -> Strand {
 
   if text.size <= inline_capacity { return Strand { storage: :inline(Short.of(text)) } }
   Strand { storage: :flat(Buffer.of(copy text)) }
-}
-
-pub fn Strand.form(self) -> Form {
-  match @storage {
-    :inline(_) => :inline
-    :flat(_) => :flat
-    :slice(_) => :slice
-    :rope(_) => :rope
-  }
 }
 
 // Returns the size in bytes, in constant time.
@@ -125,6 +97,15 @@ pub inline fn Strand.size(self) -> Size {
   }
 }
 
+// Returns the number of characters.
+pub fn Strand.length(self) -> Size {
+  claim result == length_of(@content())
+  claim never panics except ["deep recursion"]
+  claim terminates
+
+  @chars_before(@size())
+}
+
 // Returns a copy of the characters.
 pub fn Strand.text(self) -> Text {
   claim result.bytes == @content()
@@ -139,18 +120,18 @@ pub fn Strand.text(self) -> Text {
   }
 }
 
-// Borrows the characters, or returns none if the string is a rope. It never is after `flatten`.
-pub fn Strand.flat_text(self) -> Str? {
-  claim (result is none) == (@form() == :rope)
-  claim if result is some(text) { text.bytes == @content() }
-  claim terminates
-  claim never panics
+Strand is Shown {
+  fn text(self) -> Text { Strand.text(self) }
+}
 
+// ## Forms
+
+pub fn Strand.form(self) -> Form {
   match @storage {
-    :inline(small) => small.str()
-    :flat(buffer) => buffer.text
-    :slice(part) => part.str()
-    :rope(_) => none
+    :inline(_) => :inline
+    :flat(_) => :flat
+    :slice(_) => :slice
+    :rope(_) => :rope
   }
 }
 
@@ -175,6 +156,23 @@ pub fn Strand.flatten(edit self) {
   self = Strand { storage: :flat(Frozen.of(whole)) }
 }
 
+// Borrows the characters, or returns none if the string is a rope. It never is after `flatten`.
+pub fn Strand.flat_text(self) -> Str? {
+  claim (result is none) == (@form() == :rope)
+  claim if result is some(text) { text.bytes == @content() }
+  claim terminates
+  claim never panics
+
+  match @storage {
+    :inline(small) => small.str()
+    :flat(buffer) => buffer.text
+    :slice(part) => part.str()
+    :rope(_) => none
+  }
+}
+
+// ## Offsets, indexes and characters
+
 // Returns true if a character starts at `at`, or the string ends there.
 pub fn Strand.is_boundary(self, at: Int) -> Bool {
   claim result == @content().is_boundary(at)
@@ -183,45 +181,6 @@ pub fn Strand.is_boundary(self, at: Int) -> Bool {
 
   if not 0 < at < @size() { return at == 0 or at == @size() }
   not is_continuation(@run_at(at)[0])
-}
-
-// Returns the characters from offset `start` up to `end`. A large part borrows this string's
-// memory, and a tiny one is copied.
-pub inline fn Strand.slice(self, start: Int, end: Int) -> Strand fails Refusal {
-  claim succeeds == (start <= end and @content().is_boundary(start) and @content().is_boundary(end))
-  claim if succeeds { result.content() == @content()[start..end] }
-  claim if fails refusal { range_refusal(@content(), start, end) == refusal }
-  claim never panics except ["deep recursion"]
-  claim terminates
-
-  if @storage is :inline(small) and small.slice(start, end) is some(part) {
-    return Strand { storage: :inline(part) }
-  }
-
-  if @storage is :rope(joined)
-      and start == 0
-      and end > largest_copied_slice
-      and joined.can_end_in_tail(end) {
-    var shorter = copy joined
-    shorter.end_in_tail(end)
-    return Strand.of_rope(shorter)
-  }
-
-  @slice_any(start, end)
-}
-
-// Returns the string without the white space at its two ends, which is spaces and the code points 9
-// to 13. It only reads those ends, and borrows or copies the rest just as `slice` does.
-pub fn Strand.trim(self) -> Strand {
-  claim result.content() == trimmed(@content())
-  claim never panics except ["deep recursion"]
-  claim terminates
-
-  start = @leading_space()
-  end = if start == @size() { start } else { @size() - @trailing_space() }
-  proof trims_to(@content(), start, end)
-  if end - start == @size() { return self }
-  @slice(start, end) catch _ { panic("white space is whole characters") }
 }
 
 // Returns the character that starts at offset `at`. The next one starts at `at + c.utf8_size()`.
@@ -240,107 +199,6 @@ pub inline fn Strand.char_at(self, at: Int) -> Char fails Refusal {
   // The search for this is long unless it's kept apart from the string's forms.
   proof chars.decoded_appears(run, character)
   character
-}
-
-// Returns this string followed by `piece`.
-pub inline fn Strand.join(take self, take piece: Strand) -> Strand fails Refusal {
-  spec whole = (old self).content() + (old piece).content()
-
-  claim if whole.size > max_size { fails :too_long(max_size) } else { succeeds }
-  claim if succeeds { result.content() == whole }
-  claim never panics except ["deep recursion"]
-  claim terminates
-
-  @append(piece)
-  self
-}
-
-// Adds `piece` to the end of this string. Copies that were made earlier don't change.
-pub inline fn Strand.append(edit self, piece: Strand) fails Refusal {
-  spec whole = (old self).content() + piece.content()
-
-  claim if whole.size > max_size { fails :too_long(max_size) } else { succeeds }
-  claim @content() == if succeeds { whole } else { (old self).content() }
-  claim never panics except ["deep recursion"]
-  claim terminates
-
-  if piece.block() is some(text) and @append_block(text, max_size) { return }
-  @append_any(piece)
-}
-
-// Adds `piece` to the start of this string. Copies that were made earlier don't change.
-pub fn Strand.prepend(edit self, piece: Strand) fails Refusal {
-  spec whole = piece.content() + (old self).content()
-
-  claim if whole.size > max_size { fails :too_long(max_size) } else { succeeds }
-  claim @content() == if succeeds { whole } else { (old self).content() }
-  claim never panics except ["deep recursion"]
-  claim terminates
-
-  @check_room(piece)
-  if piece.small_text() is some(text) { return @prepend_small(text) }
-  self = piece.join(self)
-}
-
-// Returns -1, 0 or 1 as this string sorts before, with or after `other`, by code points.
-pub inline fn Strand.compare(self, other: Strand) -> Int {
-  claim result == order_of(@content(), other.content())
-  claim never panics
-  claim terminates
-
-  if @storage is :inline(ours) and other.storage is :inline(theirs) { return ours.compare(theirs) }
-  @compare_runs(other)
-}
-
-pub Strand is Equal {
-  inline fn equals(self, other: Self) -> Bool {
-    claim result == (@content() == other.content())
-    claim never panics
-    claim terminates
-
-    if @storage is :inline(ours) and other.storage is :inline(theirs) { return ours.equals(theirs) }
-    @size() == other.size() and @compare_runs(other) == 0
-  }
-}
-
-Strand is Shown {
-  fn text(self) -> Text { Strand.text(self) }
-}
-
-// Returns the XXH64 hash of the bytes. It's not for use against an attacker.
-pub inline fn Strand.hash(self, seed: u64 = 0) -> u64 {
-  claim result == xxh.xxh64_spec(@content(), seed)
-  claim never panics
-  claim terminates
-
-  if @storage is :inline(small) and small.quick_hash(seed) is some(hash) { return hash }
-  @hash_runs(seed)
-}
-
-// Returns the first offset, from `start` on, at which `needle` occurs. A rope is searched where it
-// lies, so the time depends on how far the search goes and not on the size of the string. A needle
-// that's a rope is copied first.
-pub inline fn Strand.find(self, needle: Strand, start: Int = 0) -> Size? fails Refusal {
-  claim succeeds == @content().is_boundary(start)
-  claim if succeeds { is_first_match(result, @content(), needle.content(), start) }
-  claim if fails refusal { offset_refusal(@content(), start) == refusal }
-  claim never panics except ["deep recursion"]
-  claim terminates
-
-  if @storage is :inline(small) and needle.only_byte() is some(byte) and small.is_boundary(start) {
-    return small.find(byte, start)
-  }
-
-  @find_any(needle, start)
-}
-
-// Returns the number of characters.
-pub fn Strand.length(self) -> Size {
-  claim result == length_of(@content())
-  claim never panics except ["deep recursion"]
-  claim terminates
-
-  @chars_before(@size())
 }
 
 // Returns how many characters come before offset `at`.
@@ -385,6 +243,75 @@ pub fn Strand.char_at_index(self, index: Int) -> Char fails Refusal {
   @char_at(at)
 }
 
+// ## Joining
+
+// Adds `piece` to the end of this string. Copies that were made earlier don't change.
+pub inline fn Strand.append(edit self, piece: Strand) fails Refusal {
+  spec whole = (old self).content() + piece.content()
+
+  claim if whole.size > max_size { fails :too_long(max_size) } else { succeeds }
+  claim @content() == if succeeds { whole } else { (old self).content() }
+  claim never panics except ["deep recursion"]
+  claim terminates
+
+  if piece.block() is some(text) and @append_block(text, max_size) { return }
+  @append_any(piece)
+}
+
+// Adds `piece` to the start of this string. Copies that were made earlier don't change.
+pub fn Strand.prepend(edit self, piece: Strand) fails Refusal {
+  spec whole = piece.content() + (old self).content()
+
+  claim if whole.size > max_size { fails :too_long(max_size) } else { succeeds }
+  claim @content() == if succeeds { whole } else { (old self).content() }
+  claim never panics except ["deep recursion"]
+  claim terminates
+
+  @check_room(piece)
+  if piece.small_text() is some(text) { return @prepend_small(text) }
+  self = piece.join(self)
+}
+
+// Returns this string followed by `piece`.
+pub inline fn Strand.join(take self, take piece: Strand) -> Strand fails Refusal {
+  spec whole = (old self).content() + (old piece).content()
+
+  claim if whole.size > max_size { fails :too_long(max_size) } else { succeeds }
+  claim if succeeds { result.content() == whole }
+  claim never panics except ["deep recursion"]
+  claim terminates
+
+  @append(piece)
+  self
+}
+
+// ## Cutting
+
+// Returns the characters from offset `start` up to `end`. A large part borrows this string's
+// memory, and a tiny one is copied.
+pub inline fn Strand.slice(self, start: Int, end: Int) -> Strand fails Refusal {
+  claim succeeds == (start <= end and @content().is_boundary(start) and @content().is_boundary(end))
+  claim if succeeds { result.content() == @content()[start..end] }
+  claim if fails refusal { range_refusal(@content(), start, end) == refusal }
+  claim never panics except ["deep recursion"]
+  claim terminates
+
+  if @storage is :inline(small) and small.slice(start, end) is some(part) {
+    return Strand { storage: :inline(part) }
+  }
+
+  if @storage is :rope(joined)
+      and start == 0
+      and end > largest_copied_slice
+      and joined.can_end_in_tail(end) {
+    var shorter = copy joined
+    shorter.end_in_tail(end)
+    return Strand.of_rope(shorter)
+  }
+
+  @slice_any(start, end)
+}
+
 // Returns the characters from index `start` up to `end`. It borrows or copies just as `slice` does.
 pub fn Strand.slice_by_index(self, start: Int, end: Int) -> Strand fails Refusal {
   claim succeeds == (part_refusal(@content(), start, end) is none)
@@ -399,6 +326,39 @@ pub fn Strand.slice_by_index(self, start: Int, end: Int) -> Strand fails Refusal
   first = @index_to_offset(start)
   last = @index_to_offset(end)
   @slice(first, last)
+}
+
+// Returns the string without the white space at its two ends, which is spaces and the code points 9
+// to 13. It only reads those ends, and borrows or copies the rest just as `slice` does.
+pub fn Strand.trim(self) -> Strand {
+  claim result.content() == trimmed(@content())
+  claim never panics except ["deep recursion"]
+  claim terminates
+
+  start = @leading_space()
+  end = if start == @size() { start } else { @size() - @trailing_space() }
+  proof trims_to(@content(), start, end)
+  if end - start == @size() { return self }
+  @slice(start, end) catch _ { panic("white space is whole characters") }
+}
+
+// ## Searching
+
+// Returns the first offset, from `start` on, at which `needle` occurs. A rope is searched where it
+// lies, so the time depends on how far the search goes and not on the size of the string. A needle
+// that's a rope is copied first.
+pub inline fn Strand.find(self, needle: Strand, start: Int = 0) -> Size? fails Refusal {
+  claim succeeds == @content().is_boundary(start)
+  claim if succeeds { is_first_match(result, @content(), needle.content(), start) }
+  claim if fails refusal { offset_refusal(@content(), start) == refusal }
+  claim never panics except ["deep recursion"]
+  claim terminates
+
+  if @storage is :inline(small) and needle.only_byte() is some(byte) and small.is_boundary(start) {
+    return small.find(byte, start)
+  }
+
+  @find_any(needle, start)
 }
 
 // Returns the first index, from index `start` on, at which `needle` occurs. It's never negative.
@@ -416,4 +376,37 @@ pub fn Strand.find_by_index(self, needle: Strand, start: Int = 0) -> Size? fails
   at = try @find(needle, @index_to_offset(start))
   proof chars.offset_comes_back(@content(), at)
   @chars_before(at)
+}
+
+// ## Comparing and hashing
+
+// Returns -1, 0 or 1 as this string sorts before, with or after `other`, by code points.
+pub inline fn Strand.compare(self, other: Strand) -> Int {
+  claim result == order_of(@content(), other.content())
+  claim never panics
+  claim terminates
+
+  if @storage is :inline(ours) and other.storage is :inline(theirs) { return ours.compare(theirs) }
+  @compare_runs(other)
+}
+
+pub Strand is Equal {
+  inline fn equals(self, other: Self) -> Bool {
+    claim result == (@content() == other.content())
+    claim never panics
+    claim terminates
+
+    if @storage is :inline(ours) and other.storage is :inline(theirs) { return ours.equals(theirs) }
+    @size() == other.size() and @compare_runs(other) == 0
+  }
+}
+
+// Returns the XXH64 hash of the bytes. It's not for use against an attacker.
+pub inline fn Strand.hash(self, seed: u64 = 0) -> u64 {
+  claim result == xxh.xxh64_spec(@content(), seed)
+  claim never panics
+  claim terminates
+
+  if @storage is :inline(small) and small.quick_hash(seed) is some(hash) { return hash }
+  @hash_runs(seed)
 }

@@ -1,9 +1,6 @@
-// How a string is cut and joined, which is what decides its form.
+// How a string is joined and cut, which is what decides its form.
 
 part of strand
-
-// A slice of a rope is flat if it has at most this many bytes.
-const largest_copied_slice = 2 * piece_capacity
 
 fn Strand.of_text(take text: Text) -> Strand {
   if text.size <= inline_capacity { return Strand(text) }
@@ -28,46 +25,7 @@ fn Strand.to_rope(self) -> Rope {
   }
 }
 
-internal fn Strand.slice_any(self, start: Int, end: Int) -> Strand fails Refusal {
-  claim succeeds == (start <= end and @content().is_boundary(start) and @content().is_boundary(end))
-  claim if succeeds { result.content() == @content()[start..end] }
-  claim if fails refusal { range_refusal(@content(), start, end) == refusal }
-
-  if @storage is :rope(joined) and joined.short_slice<inline_capacity>(start, end) is some(part) {
-    return Strand { storage: :inline(part) }
-  }
-
-  first = @check_offset(start)
-  last = @check_offset(end)
-  if last < first { fail :ends_before_start }
-
-  match @storage {
-    :inline(small) => Strand(small.str()[first..last])
-    :flat(buffer) => slice_view(View.of(buffer), first, last)
-    :slice(part) => slice_view(part, first, last)
-    :rope(joined) => slice_rope(joined, first, last)
-  }
-}
-
-fn slice_view(parent: View, start: Size, end: Size) -> Strand {
-  proved require start <= end
-    and parent.content().is_boundary(start)
-    and parent.content().is_boundary(end)
-  claim result.content() == parent.content()[start..end]
-
-  if end - start <= inline_capacity { return Strand(parent.str()[start..end]) }
-  Strand.of_view(parent.slice(start, end))
-}
-
-fn slice_rope(parent: Rope, start: Size, end: Size) -> Strand {
-  proved require start <= end
-    and parent.content().is_boundary(start)
-    and parent.content().is_boundary(end)
-  claim result.content() == parent.content()[start..end]
-
-  if end - start <= largest_copied_slice { return Strand.of_text(parent.text(start, end)) }
-  Strand.of_rope(parent.slice(start, end))
-}
+// ## Joining
 
 fn Strand.check_room(self, piece: Strand) fails Refusal {
   if @size() + piece.size() > max_size { fail :too_long(max_size) }
@@ -142,4 +100,50 @@ inline fn Strand.edit_rope(edit self, change: nonblocking fn(edit Rope)) {
   var joined = @to_rope()
   change(edit joined)
   self = Strand.of_rope(joined)
+}
+
+// ## Cutting
+
+// A slice of a rope is flat if it has at most this many bytes.
+const largest_copied_slice = 2 * piece_capacity
+
+internal fn Strand.slice_any(self, start: Int, end: Int) -> Strand fails Refusal {
+  claim succeeds == (start <= end and @content().is_boundary(start) and @content().is_boundary(end))
+  claim if succeeds { result.content() == @content()[start..end] }
+  claim if fails refusal { range_refusal(@content(), start, end) == refusal }
+
+  if @storage is :rope(joined) and joined.short_slice<inline_capacity>(start, end) is some(part) {
+    return Strand { storage: :inline(part) }
+  }
+
+  first = @check_offset(start)
+  last = @check_offset(end)
+  if last < first { fail :ends_before_start }
+
+  match @storage {
+    :inline(small) => Strand(small.str()[first..last])
+    :flat(buffer) => slice_view(View.of(buffer), first, last)
+    :slice(part) => slice_view(part, first, last)
+    :rope(joined) => slice_rope(joined, first, last)
+  }
+}
+
+fn slice_view(parent: View, start: Size, end: Size) -> Strand {
+  proved require start <= end
+    and parent.content().is_boundary(start)
+    and parent.content().is_boundary(end)
+  claim result.content() == parent.content()[start..end]
+
+  if end - start <= inline_capacity { return Strand(parent.str()[start..end]) }
+  Strand.of_view(parent.slice(start, end))
+}
+
+fn slice_rope(parent: Rope, start: Size, end: Size) -> Strand {
+  proved require start <= end
+    and parent.content().is_boundary(start)
+    and parent.content().is_boundary(end)
+  claim result.content() == parent.content()[start..end]
+
+  if end - start <= largest_copied_slice { return Strand.of_text(parent.text(start, end)) }
+  Strand.of_rope(parent.slice(start, end))
 }

@@ -1,7 +1,9 @@
-// The terms that strand.stet's claims are written in. Each says what an answer should be, on plain
-// bytes and apart from the code that works it out. None of this is compiled.
+// The terms that strand.stet's claims are written in. They're kept apart from the code that they
+// check, even where the two look alike. None of this is compiled.
 
 part of strand
+
+// ## Offsets and indexes
 
 // Why `at` is refused as an offset into `text`, if it is.
 pub spec fn offset_refusal(text: [u8], at: Int) -> Refusal? {
@@ -48,6 +50,8 @@ pub spec fn offset_of(text: [u8], index: Int) -> Int {
   chars.size_of_first(text, place_of(text, index))
 }
 
+// ## Trimming
+
 // What's left of `text` once no white space can be taken off either end.
 pub spec fn trimmed(text: [u8]) -> [u8] {
   decreases text.size
@@ -64,6 +68,8 @@ pub spec fn is_white_space(byte: u8) -> Bool { byte == 32 or 9 <= byte <= 13 }
 pub spec fn is_blank(text: [u8], start: Int, end: Int) -> Bool {
   0 <= start <= end <= text.size and every at in start..end { is_white_space(text[at]) }
 }
+
+// ## Comparing and searching
 
 pub spec fn order_of(text: [u8], other: [u8]) -> Int {
   if text == other { 0 } else if text.less(other) { -1 } else { 1 }
@@ -87,4 +93,30 @@ pub spec fn is_first_match_by_index(found: Size?, text: [u8], needle: [u8], star
 // Whether no match begins at an offset from `start` up to `end`.
 pub spec fn is_absent(text: [u8], needle: [u8], start: Int, end: Int) -> Bool {
   every at in start..end { not appears_at(text, needle, at) }
+}
+
+// ## Memory
+
+// How many bytes of text the string keeps alive outside its value, and of room for a rope's
+// appends. It counts any end that was cut off a buffer. It leaves out a tree's branches, and a
+// buffer's counts and the capacity that it has never used, which test/memory.stet measures.
+pub spec fn Strand.kept_alive(self) -> Int {
+  // No string, however it was cut, keeps a much larger one alive.
+  claim result <= 4 * @content().size + 2048
+
+  match @storage {
+    :inline(_) => 0
+    :flat(buffer) => buffer.held
+    :slice(part) => part.kept_alive()
+    :rope(joined) => joined.kept_alive()
+  }
+}
+
+// How many leaves and branches of a tree the string keeps alive. Each takes some memory of its own,
+// and some time when the string is read through.
+pub spec fn Strand.nodes(self) -> Int {
+  // They go by the string's size, and not by how many edits it's had.
+  claim result <= 1 + @content().size / 100
+
+  if @storage is :rope(joined) { joined.nodes() } else { 0 }
 }
