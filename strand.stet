@@ -300,10 +300,7 @@ pub inline fn Strand.slice(self, start: Int, end: Int) -> Strand fails Refusal {
     return Strand { storage: :inline(part) }
   }
 
-  if @storage is :rope(joined)
-      and start == 0
-      and end > largest_copied_slice
-      and joined.can_end_in_tail(end) {
+  if @storage is :rope(joined) and start == 0 and can_cut_in_tail(joined, end) {
     var shorter = copy joined
     shorter.end_in_tail(end)
     return Strand.of_rope(shorter)

@@ -107,6 +107,12 @@ inline fn Strand.edit_rope(edit self, change: nonblocking fn(edit Rope)) {
 // A slice of a rope is flat if it has at most this many bytes.
 const largest_copied_slice = 2 * piece_capacity
 
+// Whether a rope's first `end` bytes can be had by just shortening its tail. They have to be long
+// enough to stay a rope, so that they take the same form as they would by `slice_any`.
+inline fn can_cut_in_tail(joined: Rope, end: Int) -> Bool {
+  end > largest_copied_slice and joined.can_end_in_tail(end)
+}
+
 internal fn Strand.slice_any(self, start: Int, end: Int) -> Strand fails Refusal {
   claim succeeds == (start <= end and @content().is_boundary(start) and @content().is_boundary(end))
   claim if succeeds { result.content() == @content()[start..end] }

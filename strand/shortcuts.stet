@@ -66,7 +66,7 @@ internal inline fn Strand.quick_truncate(edit self, end: Int) -> Bool {
   claim @content() == if result { (old self).content()[..end] } else { (old self).content() }
   claim @keeps_settled(old self)
 
-  if edit @storage is :rope(joined) and end > largest_copied_slice and joined.can_end_in_tail(end) {
+  if edit @storage is :rope(joined) and can_cut_in_tail(joined, end) {
     joined.end_in_tail(end)
     return true
   }
