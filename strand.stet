@@ -21,10 +21,12 @@ import ./forms/buffer { Buffer }
 import ./forms/chars { length_of, starts_at }
 import ./forms/rope { Rope, piece_capacity }
 import ./forms/short { Block, Short, is_continuation }
+import ./forms/tree
 import ./forms/view { View }
 
-// The most bytes that a Text can hold. A rope shares its parts, so 48 doublings would pass this.
-pub const max_size = 1 << 48
+// The most bytes that a string can have, which is 2^48, as for a Text. A rope shares its parts, so
+// 48 doublings would pass this.
+pub const max_size = tree.max_size
 
 // How a string is stored just now.
 pub type Form = inline | flat | slice | rope
@@ -90,7 +92,7 @@ pub inline fn Strand.size(self) -> Size {
   claim never panics
 
   match @storage {
-    :inline(small) => small.length()
+    :inline(small) => small.size()
     :flat(buffer) => buffer.text.size
     :slice(part) => part.size()
     :rope(joined) => joined.size()
@@ -143,7 +145,7 @@ pub fn Strand.flatten(edit self) {
   claim terminates
 
   :rope(joined) = @storage else return
-  (buffer, kept) = joined.leading_buffer() else {
+  (buffer, kept) = joined.reusable_buffer() else {
     self = Strand.of_text(@text())
     return
   }

@@ -186,7 +186,7 @@ test "a string that loses a little of its end at each flattening lets go of its 
       string = string.slice(0, string.size() - 101)
       string.append(Strand("y"))
       string.flatten()
-      expect string.storage is :flat(buffer) and 7 * buffer.held <= 8 * string.size()
+      expect string.storage is :flat(buffer) and 7 * buffer.peak_size <= 8 * string.size()
     }
   })
 

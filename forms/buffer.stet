@@ -6,12 +6,14 @@ import ./chars { length_of, starts_at }
 // There's a count for each this many bytes, so the counts take a 64th of the text's size.
 const stride = 512
 
-// A text keeps its memory when its end is cut off, so `held` is the most that this one has had.
-pub type Buffer { pub readonly text: Text, pub readonly held: Size, counts: List<Size> }
+// A text keeps its memory when its end is cut off, so `peak_size` is the largest size it has had.
+pub type Buffer { pub readonly text: Text, pub readonly peak_size: Size, counts: List<Size> }
   claim @counts.size == @text.size / stride and are_counts_of(@counts, @text)
 
   // Whoever keeps a buffer alive keeps little else with it.
-  claim 512 * @counts.size <= @text.size and @text.size <= @held and 7 * @held <= 8 * @text.size
+  claim 512 * @counts.size <= @text.size
+    and @text.size <= @peak_size
+    and 7 * @peak_size <= 8 * @text.size
 
 spec fn are_counts_of(counts: [Size], text: [u8]) -> Bool {
   counts.size * stride <= text.size
@@ -19,17 +21,17 @@ spec fn are_counts_of(counts: [Size], text: [u8]) -> Bool {
 }
 
 pub fn Buffer.of(take text: Text) -> Frozen<Buffer> {
-  claim result.text == old text and result.held == result.text.size
+  claim result.text == old text and result.peak_size == result.text.size
 
   var counts = List<Size>()
   counts.reserve_exact(text.size / stride)
   extend_counts(edit counts, text)
-  Frozen.of(Buffer { held: text.size, text, counts })
+  Frozen.of(Buffer { peak_size: text.size, text, counts })
 }
 
 // Whether the buffer is worth keeping for just its first `kept` bytes. If it isn't, an eighth of it
 // has been cut off, so copying them takes time by what was cut.
-pub fn Buffer.can_keep(self, kept: Size) -> Bool { 8 * kept >= 7 * @held }
+pub fn Buffer.can_keep(self, kept: Size) -> Bool { 8 * kept >= 7 * @peak_size }
 
 pub fn Buffer.add(edit self, piece: Str) {
   claim @text.bytes == (old @text).bytes + piece.bytes
@@ -42,11 +44,11 @@ pub fn Buffer.add(edit self, piece: Str) {
 pub fn Buffer.replace_end(edit self, kept: Size, piece: Str) {
   proved require @text.is_boundary(kept) and @can_keep(kept)
   claim @text.bytes == (old @text).bytes[..kept] + piece.bytes
-  claim @held == max(old @held, @text.size)
+  claim @peak_size == max(old @peak_size, @text.size)
 
   @text.truncate(kept)
   @text.add(piece)
-  @held = max(@held, @text.size)
+  @peak_size = max(@peak_size, @text.size)
   @counts.truncate(kept / stride)
   extend_counts(edit @counts, @text)
 }

@@ -4,7 +4,7 @@
 import ./short { is_continuation }
 
 // The most bytes that are counted together. Their count has to fit in a byte.
-const block_size = 128
+const batch_size = 128
 
 // A search passes over this many bytes at a time.
 const step = 64
@@ -34,21 +34,21 @@ pub simd fn count(bytes: [u8]) -> Size {
   claim result == length_of(bytes)
 
   var seen = 0
-  blocks = bytes.size / block_size
-  for block in 0..blocks {
-    invariant seen == length_of(bytes[..block * block_size]) and 0 <= seen <= block * block_size
+  batches = bytes.size / batch_size
+  for batch in 0..batches {
+    invariant seen == length_of(bytes[..batch * batch_size]) and 0 <= seen <= batch * batch_size
 
-    start = block * block_size
-    seen += count_block(bytes[start..start + block_size])
+    start = batch * batch_size
+    seen += count_batch(bytes[start..start + batch_size])
   }
 
-  seen + count_block(bytes[blocks * block_size..])
+  seen + count_batch(bytes[batches * batch_size..])
 }
 
 // Going a word at a time keeps this quick in a build that has no vectors, such as `stet run`'s.
 // Each byte of `tallies` counts for one place in the words, and the product adds them up.
-inline fn count_block(bytes: [u8]) -> Size {
-  proved require bytes.size <= block_size
+inline fn count_batch(bytes: [u8]) -> Size {
+  proved require bytes.size <= batch_size
   claim result == length_of(bytes) and result <= bytes.size
 
   var tallies: u64 = 0
@@ -85,7 +85,7 @@ pub simd fn char_start(bytes: [u8], index: Size) -> Size {
   while at + step <= bytes.size {
     invariant 0 <= at <= bytes.size and seen == length_of(bytes[..at]) and seen <= index
 
-    more = count_block(bytes[at..at + step])
+    more = count_batch(bytes[at..at + step])
     if seen + more > index { break }
     seen += more
     at += step
@@ -113,7 +113,7 @@ spec fn sum_of_bytes(word: u64) -> Int {
 }
 
 proof fn counts_word(text: [u8], at: Int) {
-  require 0 <= at and at + 8 <= text.size <= block_size
+  require 0 <= at and at + 8 <= text.size <= batch_size
   claim length_of(text[..at + 8])
     == length_of(text[..at]) + sum_of_bytes(starts_in(text.load_le64(at)))
 
@@ -125,14 +125,14 @@ proof fn counts_word(text: [u8], at: Int) {
 
 // No tally carries into the next.
 proof fn tallies_add(tallies: u64, word: u64) {
-  require every k in 0..8 { byte_of(tallies, k) <= block_size / 8 }
+  require every k in 0..8 { byte_of(tallies, k) <= batch_size / 8 }
   claim every k in 0..8 {
     byte_of(tallies +% starts_in(word), k) == byte_of(tallies, k) + byte_of(starts_in(word), k)
   } by bits
 }
 
 proof fn product_adds_bytes(tallies: u64) {
-  require every k in 0..8 { byte_of(tallies, k) <= block_size / 8 }
+  require every k in 0..8 { byte_of(tallies, k) <= batch_size / 8 }
   claim Int((tallies *% ones) >> 56) == sum_of_bytes(tallies) by bits
 }
 

@@ -7,9 +7,9 @@ test "a scan finds each character that starts in any range of bytes" (text: Text
   for index, at in starts { expect char_start(bytes, index) == at }
 }
 
-test "a count is right around the end of each word and block, even if every byte is a character" {
-  text = each("a", "é", "😀").repeat(3 * block_size)
-  for size in 0..3 * block_size {
-    expect count(text.bytes[..size]) == size.ceil_div(text.size / (3 * block_size))
+test "a count is right around the end of each word and batch, even if every byte is a character" {
+  text = each("a", "é", "😀").repeat(3 * batch_size)
+  for size in 0..3 * batch_size {
+    expect count(text.bytes[..size]) == size.ceil_div(text.size / (3 * batch_size))
   }
 }

@@ -43,8 +43,8 @@ fn Body.splits_recent_at(self, at: Size) -> Bool {
   @recent_start <= at < @size() and is_continuation(@room[at - @recent_start])
 }
 
-// The size of the text that the body keeps alive.
-fn Body.held(self) -> Size { @size() + @tree.waste() }
+// The size of all the text that the body keeps alive: its own, and its tree's waste.
+fn Body.size_with_waste(self) -> Size { @size() + @tree.waste() }
 
 // Where a range of a body lies in each of its three parts.
 type Parts { head: Str, tree_start: Size, tree_end: Size, recent: [u8] }
@@ -73,16 +73,22 @@ fn as_text(bytes: [u8]) -> Str {
   bytes.utf8() else panic("a rope is only cut between characters")
 }
 
-// The rope has `shared_size` bytes of the body, from `start` on.
-pub type Rope { body: Frozen<Body>, start: Size, shared_size: Size, tail: Short<tail_capacity> }
-  claim @start + @shared_size <= @body.content().size and @shared_size + @tail.length() <= max_size
+// The rope has `shared_size` bytes of the body, from `start` on. Appending to the tail and cutting
+// it leave those alone.
+pub type Rope {
+  body: Frozen<Body>,
+  start: Size,
+  pub readonly shared_size: Size,
+  tail: Short<tail_capacity>,
+}
+  claim @start + @shared_size <= @body.content().size and @shared_size + @tail.size() <= max_size
   claim @body.content().is_boundary(@start) and @body.content().is_boundary(@start + @shared_size)
 
   // No rope keeps more than four times its own text alive.
-  claim @body.held() <= 4 * @shared_size
+  claim @body.size_with_waste() <= 4 * @shared_size
 
 pub spec fn Rope.content(self) -> [u8] {
-  claim result.size == @shared_size + @tail.length() and is_utf8(result)
+  claim result.size == @shared_size + @tail.size() and is_utf8(result)
 
   @body.content()[@start..@start + @shared_size] + @tail.bytes()
 }
@@ -101,11 +107,8 @@ pub spec fn Rope.nodes(self) -> Int {
   @body.tree.nodes()
 }
 
-// The size of the part that's in the body, which appending and cutting the tail leave alone.
-pub spec fn Rope.settled_size(self) -> Int { @shared_size }
-
 inline fn Rope.new(take body: Body, take tail: Short<tail_capacity>) -> Rope {
-  proved require body.content().size + tail.length() <= max_size
+  proved require body.content().size + tail.size() <= max_size
   claim result.content() == body.content() + tail.bytes()
 
   Rope { start: 0, shared_size: body.size(), body: Frozen.of(body), tail }
@@ -127,7 +130,7 @@ pub fn Rope.of(take part: View) -> Rope {
   )
 }
 
-pub fn Rope.size(self) -> Size { @shared_size + @tail.length() }
+pub fn Rope.size(self) -> Size { @shared_size + @tail.size() }
 
 inline fn Rope.parts(self) -> Parts { @body.parts(@start, @start + @shared_size) }
 
@@ -136,18 +139,18 @@ pub inline fn Rope.append_block(edit self, piece: Block, limit: Size) -> Bool {
   proved require limit <= max_size
   claim @content() == (old self).content() + if result { piece.bytes() } else { [] }
   claim if result { @content().size <= limit }
-  claim @settled_size() == (old self).settled_size()
+  claim @shared_size == old @shared_size
 
   @shared_size <= limit - tail_capacity and @tail.append_block(piece)
 }
 
 pub inline fn Rope.append_short<other>(edit self, piece: Short<other>) {
-  proved require @content().size + piece.length() <= max_size
+  proved require @content().size + piece.size() <= max_size
   claim @content() == (old self).content() + piece.bytes()
-  claim @settled_size() >= (old self).settled_size()
+  claim @shared_size >= old @shared_size
 
-  if piece.length() > tail_capacity { return @settle(piece.str()) }
-  if @tail.length() + max(piece.length(), block_size) > tail_capacity { @settle("") }
+  if piece.size() > tail_capacity { return @settle(piece.str()) }
+  if @tail.size() + max(piece.size(), block_size) > tail_capacity { @settle("") }
   if piece.block() is some(text) and @tail.append_block(text) { return }
   @tail.append(piece)
 }
@@ -165,7 +168,7 @@ pub fn Rope.append(edit self, piece: Str) {
 fn Rope.settle(edit self, piece: Str) {
   require piece.size <= piece_capacity
   proved require @content().size + piece.size <= max_size
-  claim @content() == (old self).content() + piece.bytes and @tail.length() == 0
+  claim @content() == (old self).content() + piece.bytes and @tail.size() == 0
 
   if @start > 0 or @shared_size < @body.recent_start { self = @without_slack() }
   kept = @shared_size - @body.recent_start
@@ -178,11 +181,11 @@ fn Rope.settle(edit self, piece: Str) {
 inline fn Body.append(edit self, kept: Size, tail: Short<tail_capacity>, piece: Str) {
   require kept <= @recent_size and not @splits_recent_at(@recent_start + kept)
   require piece.size <= piece_capacity
-  proved require @recent_start + kept + tail.length() + piece.size <= max_size
+  proved require @recent_start + kept + tail.size() + piece.size <= max_size
   claim @content() == (old self).content()[..old @recent_start + kept] + tail.bytes() + piece.bytes
 
   var at = kept
-  more = tail.length() + piece.size
+  more = tail.size() + piece.size
   if kept + more > recent_capacity {
     @tree = tree.extend(@tree, as_text(@room[..kept]))
     @recent_start = @head.size + @tree.size()
@@ -196,8 +199,8 @@ inline fn Body.append(edit self, kept: Size, tail: Short<tail_capacity>, piece: 
     @room.grow_to(size, 0)
   }
 
-  @room[at..at + tail.length()].copy_from(tail.bytes())
-  if not piece.is_empty() { @room[at + tail.length()..at + more].copy_from(piece.bytes) }
+  @room[at..at + tail.size()].copy_from(tail.bytes())
+  if not piece.is_empty() { @room[at + tail.size()..at + more].copy_from(piece.bytes) }
   @recent_size = at + more
 }
 
@@ -244,7 +247,7 @@ inline fn Body.is_costly_to_cut(self, start: Size, end: Size) -> Bool {
 fn Body.cut(self, start: Size, end: Size, take tail: Short<tail_capacity>) -> Rope {
   require start <= end <= @size() and not @splits_recent_at(start) and not @splits_recent_at(end)
   proved require @content().is_boundary(start) and @content().is_boundary(end)
-  proved require end - start + tail.length() <= max_size
+  proved require end - start + tail.size() <= max_size
   claim result.content() == @content()[start..end] + tail.bytes()
   claim result.shared_size == result.body.size() == end - start and identical(result.tail, tail)
 
@@ -309,7 +312,7 @@ pub inline fn Rope.run_at(self, at: Size) -> [u8] {
   require at < @size()
   claim 0 < result.size <= @size() - at and result == @content()[at..at + result.size]
   claim @content().is_boundary(at + result.size)
-  claim result.size <= tail_capacity or at + result.size <= @settled_size()
+  claim result.size <= tail_capacity or at + result.size <= @shared_size
 
   if at >= @shared_size { return @tail.bytes()[at - @shared_size..] }
   @body.run_at(@start + at).first_items(@shared_size - at)
@@ -468,7 +471,7 @@ pub inline fn Rope.slice(self, start: Size, end: Size) -> Rope {
   tail.truncate(max(end - @shared_size, 0))
   shared_size = min(end, @shared_size) - start
   (first, last) = (@start + start, @start + start + shared_size)
-  if shared_size * max_waste < @body.held() or @body.is_costly_to_cut(first, last) {
+  if shared_size * max_waste < @body.size_with_waste() or @body.is_costly_to_cut(first, last) {
     return @body.cut(first, last, tail)
   }
 
@@ -485,14 +488,16 @@ pub inline fn Rope.can_end_in_tail(self, end: Int) -> Bool {
 pub inline fn Rope.end_in_tail(edit self, end: Int) {
   require @can_end_in_tail(end)
   claim @content() == (old self).content()[..end]
-  claim @settled_size() == (old self).settled_size()
+  claim @shared_size == old @shared_size
 
   @tail.truncate(end - @shared_size)
 }
 
-// Returns the buffer that the rope starts with, and how many of its bytes the rope has. It's none
-// unless those are at least half of the rope, and nearly all of the buffer.
-pub fn Rope.leading_buffer(self) -> (Frozen<Buffer>, Size)? {
+// Returns the buffer that the rope starts with, and how many of its bytes the rope has, if it's
+// worth flattening the rope into it. Those bytes have to be nearly all of the buffer, and at least
+// half of the rope. The rest is copied twice, out of the rope and then into the buffer, so with
+// under half it's quicker to copy the whole rope once.
+pub fn Rope.reusable_buffer(self) -> (Frozen<Buffer>, Size)? {
   claim if result is some((buffer, kept)) {
     kept <= @size()
       and buffer.text.is_boundary(kept)
@@ -502,7 +507,7 @@ pub fn Rope.leading_buffer(self) -> (Frozen<Buffer>, Size)? {
 
   if @start > 0 or not @body.head.is_empty() { return none }
   part = try @body.tree.leading_view()
-  buffer = try part.leading_buffer()
+  buffer = try part.buffer_if_prefix()
   kept = min(part.size(), @shared_size)
   if 2 * kept >= @size() and buffer.can_keep(kept) { (buffer, kept) } else { none }
 }

@@ -122,11 +122,11 @@ proof fn digits_read_back(ones: u64, zeros: Int, text: [u8]) {
   }
 }
 
-// The bytes after the first `size` mean nothing, and are often what a block copy left there.
-pub type Short<capacity> { buffer: [u8; capacity], size: u8 } where size <= capacity
-  claim is_utf8(@buffer[..@size])
+// The bytes after the first `used` mean nothing, and are often what a block copy left there.
+pub type Short<capacity> { buffer: [u8; capacity], used: u8 } where used <= capacity
+  claim is_utf8(@buffer[..@used])
 
-pub fn Short.empty() -> Short<capacity> { Short { buffer: [u8(0); capacity], size: 0 } }
+pub fn Short.empty() -> Short<capacity> { Short { buffer: [u8(0); capacity], used: 0 } }
 
 pub inline fn Short.of(text: Str) -> Short<capacity> {
   require text.size <= capacity
@@ -143,7 +143,7 @@ pub inline fn Short.of(text: Str) -> Short<capacity> {
     buffer[..text.size].copy_from(text.bytes)
   }
 
-  Short { size: u8(text.size), buffer }
+  Short { used: u8(text.size), buffer }
 }
 
 // Returns the first `size` bytes of `text`, or none if a character doesn't start there. It's only
@@ -154,34 +154,34 @@ pub inline fn Short.start_of(text: Str, size: Size) -> Short<capacity>? {
   claim if result is some(part) { part.bytes() == text.bytes[..size] }
 
   if is_continuation(text.bytes[size]) { return none }
-  Short { buffer: copy text.bytes[..capacity], size: u8(size) }
+  Short { buffer: copy text.bytes[..capacity], used: u8(size) }
 }
 
-pub fn Short.length(self) -> Size { @size }
+pub fn Short.size(self) -> Size { @used }
 
-pub fn Short.bytes(self) -> [u8] { @buffer[..@size] }
+pub fn Short.bytes(self) -> [u8] { @buffer[..@used] }
 
 pub fn Short.str(self) -> Str {
   @bytes().utf8() else panic("a Short is made of whole strings")
 }
 
 pub inline fn Short.append<capacity, other>(edit self, piece: Short<other>) {
-  require @size + piece.size <= capacity
+  require @used + piece.used <= capacity
   claim @bytes() == (old self).bytes() + piece.bytes()
 
-  @buffer[@size..@size + piece.size].copy_from(piece.bytes())
-  @size += piece.size
+  @buffer[@used..@used + piece.used].copy_from(piece.bytes())
+  @used += piece.used
 }
 
 // Appends `piece`, if there's room for a whole block. Returns whether it did.
 pub inline fn Short.append_block(edit self, piece: Block) -> Bool {
   claim @bytes() == (old self).bytes() + if result { piece.bytes() } else { [] }
 
-  at = Int(@size)
+  at = Int(@used)
   if at > capacity - block_size { return false }
   @buffer.store_le64(at, piece.low)
   @buffer.store_le64(at + 8, piece.high)
-  @size = u8(at + piece.size)
+  @used = u8(at + piece.size)
   true
 }
 
@@ -190,15 +190,15 @@ pub inline fn Short.set(edit self, text: Block) {
 
   @buffer.store_le64(0, text.low)
   @buffer.store_le64(8, text.high)
-  @size = u8(text.size)
+  @used = u8(text.size)
 }
 
 // Returns the whole string, if it fits in a block.
 pub inline fn Short.block(self) -> Block? {
   claim if result is some(text) { text.bytes() == @bytes() }
 
-  if @size > block_size { return none }
-  Block { low: @buffer.load_le64(0), high: @buffer.load_le64(8), size: @size }
+  if @used > block_size { return none }
+  Block { low: @buffer.load_le64(0), high: @buffer.load_le64(8), size: @used }
 }
 
 // Returns the part from `start` up to `end`. It's none if that isn't a range of whole characters,
@@ -206,9 +206,9 @@ pub inline fn Short.block(self) -> Block? {
 pub inline fn Short.block_slice(self, start: Int, end: Int) -> Block? {
   claim if result is some(part) { part.bytes() == @bytes()[start..end] }
 
-  if not (0 <= start <= end <= @size and end - start <= block_size) { return none }
+  if not (0 <= start <= end <= @used and end - start <= block_size) { return none }
   if start >= capacity - block_size or is_continuation(@buffer[start]) { return none }
-  if is_continuation(@buffer[end]) and end < @size { return none }
+  if is_continuation(@buffer[end]) and end < @used { return none }
   Block { low: @buffer.load_le64(start), high: @buffer.load_le64(start + 8), size: end - start }
 }
 
@@ -216,14 +216,14 @@ pub inline fn Short.truncate(edit self, end: Int) {
   require @is_boundary(end)
   claim @bytes() == (old self).bytes()[..end]
 
-  @size = u8(end)
+  @used = u8(end)
 }
 
 pub inline fn Short.is_boundary(self, at: Int) -> Bool {
   claim result == @bytes().is_boundary(at)
 
-  if not 0 <= at <= @size { return false }
-  at == capacity or not is_continuation(@buffer[at]) or at == @size
+  if not 0 <= at <= @used { return false }
+  at == capacity or not is_continuation(@buffer[at]) or at == @used
 }
 
 // Returns the part from `start` up to `end`, or none if that isn't a range of whole characters.
@@ -232,7 +232,7 @@ pub inline fn Short.slice(self, start: Int, end: Int) -> Short<capacity>? {
   claim if result is some(part) { part.bytes() == @bytes()[start..end] }
 
   if not (start <= end and @is_boundary(start) and @is_boundary(end)) { return none }
-  var part = Short { buffer: [u8(0); capacity], size: u8(end - start) }
+  var part = Short { buffer: [u8(0); capacity], used: u8(end - start) }
   if end - start <= 2 * block_size and start <= capacity - 2 * block_size {
     part.buffer[..2 * block_size].copy_from(@buffer[start..start + 2 * block_size])
   } else {
@@ -244,7 +244,7 @@ pub inline fn Short.slice(self, start: Int, end: Int) -> Short<capacity>? {
 
 // Returns the first offset, from `start` on, that holds `byte`.
 pub inline fn Short.find(self, byte: u8, start: Size) -> Size? {
-  require start <= @size
+  require start <= @used
   claim result == @bytes()[start..].find(byte).map(offset => start + offset)
 
   var at = start
@@ -253,7 +253,7 @@ pub inline fn Short.find(self, byte: u8, start: Size) -> Size? {
     window = min(at, capacity - 32)
     matches = masks.bitmask_x32(lane => @buffer[window + lane] == byte)
     at = min(at + (u64(matches) >> (at - window)).trailing_zeros(), window + 32)
-    if at >= @size { return none }
+    if at >= @used { return none }
     if at < window + 32 { return at }
   }
 }
@@ -262,9 +262,9 @@ pub inline fn Short.find(self, byte: u8, start: Size) -> Size? {
 pub inline fn Short.quick_hash(self, seed: u64) -> u64? {
   claim if result is some(hashed) { hashed == xxh.xxh64_spec(@bytes(), seed) }
 
-  if @size >= 16 { return none }
-  proof hash.is_xxh64(@buffer, @size, seed)
-  hash.of_words(@buffer.load_le64(0), @buffer.load_le64(8), @size, seed)
+  if @used >= 16 { return none }
+  proof hash.is_xxh64(@buffer, @used, seed)
+  hash.of_words(@buffer.load_le64(0), @buffer.load_le64(8), @used, seed)
 }
 
 // Returns how many of their first eight bytes agree, counting those that mean nothing.
@@ -276,7 +276,7 @@ pub inline fn Short.equals(self, other: Short<capacity>) -> Bool {
   claim result == (@bytes() == other.bytes())
 
   agreement = @agreement(other)
-  if agreement < 8 { return (@size == other.size) & (agreement >= @size) }
+  if agreement < 8 { return (@used == other.used) & (agreement >= @used) }
   @bytes() == other.bytes()
 }
 
@@ -286,7 +286,7 @@ pub inline fn Short.compare(self, other: Short<capacity>) -> Int {
   claim result == 0 or result == if @bytes().less(other.bytes()) { -1 } else { 1 }
 
   if @quick_compare(other) is some(order) { return order }
-  shared_size = Int(min(@size, other.size))
+  shared_size = Int(min(@used, other.used))
   var same = 0
   while same < shared_size {
     // The buffers agree up to `same`, which may be past the end of either string.
@@ -300,14 +300,14 @@ pub inline fn Short.compare(self, other: Short<capacity>) -> Int {
   }
 
   proof less_past(@bytes(), other.bytes(), min(same, shared_size))
-  if same >= shared_size { return (Int(@size) - Int(other.size)).sign() }
+  if same >= shared_size { return (Int(@used) - Int(other.used)).sign() }
   2 * Int(@buffer[same] > other.buffer[same]) - 1
 }
 
 // Like `compare`, but returns none unless the first bytes differ.
 pub inline fn Short.quick_compare(self, other: Short<capacity>) -> Int? {
   (ours, theirs) = (@buffer[0], other.buffer[0])
-  if ours == theirs or @size == 0 or other.size == 0 { return none }
+  if ours == theirs or @used == 0 or other.used == 0 { return none }
   2 * Int(ours > theirs) - 1
 }
 

@@ -9,12 +9,12 @@ pub const max_waste = 4
 pub type View { buffer: Frozen<Buffer>, start: Size, end: Size }
   where start <= end <= buffer.text.size
   // No view keeps more than four times its own text alive, or has half of a character.
-  claim @buffer.held <= 4 * (@end - @start)
+  claim @buffer.peak_size <= 4 * (@end - @start)
   claim @buffer.text.is_boundary(@start) and @buffer.text.is_boundary(@end)
 
 pub spec fn View.content(self) -> [u8] { @buffer.text.bytes[@start..@end] }
 
-pub spec fn View.kept_alive(self) -> Int { @buffer.held }
+pub spec fn View.kept_alive(self) -> Int { @buffer.peak_size }
 
 // Returns a view of all of `buffer`.
 pub fn View.of(take buffer: Frozen<Buffer>) -> View {
@@ -46,7 +46,7 @@ pub fn View.char_start(self, index: Size) -> Size {
 pub fn View.waste(self) -> Size {
   claim result == @kept_alive() - @content().size
 
-  @buffer.held - @size()
+  @buffer.peak_size - @size()
 }
 
 // Returns the buffer, if the view covers all of it.
@@ -55,13 +55,13 @@ pub fn View.whole_buffer(self) -> Frozen<Buffer>? {
 }
 
 // Returns the buffer, if the view starts where that does.
-pub fn View.leading_buffer(self) -> Frozen<Buffer>? {
+pub fn View.buffer_if_prefix(self) -> Frozen<Buffer>? {
   if @start == 0 { @buffer } else { none }
 }
 
 // Whether a part of this size is too small to borrow. It's measured against the buffer and not
 // against this view, or a chain of slices could shrink to nothing and still hold it.
-pub fn View.is_tiny(self, size: Size) -> Bool { size * max_waste < @buffer.held }
+pub fn View.is_tiny(self, size: Size) -> Bool { size * max_waste < @buffer.peak_size }
 
 // Borrows a large part of the buffer, and copies a tiny one.
 pub fn View.slice(self, start: Size, end: Size) -> View {

@@ -40,7 +40,7 @@ fn Strand.append_any(edit self, piece: Strand) fails Refusal {
   @check_room(piece)
   if piece.storage is :inline(small) {
     if edit @storage is :rope(joined) { return joined.append_short(small) }
-    if edit @storage is :inline(own) and own.length() + small.length() <= inline_capacity {
+    if edit @storage is :inline(own) and own.size() + small.size() <= inline_capacity {
       return own.append(small)
     }
   }

@@ -10,7 +10,7 @@ internal spec fn Strand.settled(self) -> [u8] {
 
   match @storage {
     :inline(_) => []
-    :rope(joined) => joined.content()[..joined.settled_size()]
+    :rope(joined) => joined.content()[..joined.shared_size]
     else => @content()
   }
 }
@@ -82,7 +82,7 @@ internal inline fn Strand.append_to_rope(edit self, piece: Strand, limit: Size) 
   claim @keeps_settled(old self)
 
   :inline(small) = piece.storage else return false
-  if edit @storage is :rope(joined) and joined.size() + small.length() <= limit {
+  if edit @storage is :rope(joined) and joined.size() + small.size() <= limit {
     joined.append_short(small)
     return true
   }

@@ -106,7 +106,7 @@ pub spec fn Strand.kept_alive(self) -> Int {
 
   match @storage {
     :inline(_) => 0
-    :flat(buffer) => buffer.held
+    :flat(buffer) => buffer.peak_size
     :slice(part) => part.kept_alive()
     :rope(joined) => joined.kept_alive()
   }
