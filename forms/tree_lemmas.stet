@@ -1,4 +1,4 @@
-// Lemmas for the proofs in tree.stet. None of this is compiled.
+// Lemmas for the proofs about trees. None of this is compiled.
 
 part of tree
 
