@@ -133,16 +133,6 @@ proof fn splits_at(children: [Child], count: Int) {
       + children[count..].flat_map(child => copy child.tree.content())
 }
 
-// The text of the back's children from this index on starts with that child's.
-proof fn rest_goes_on(seam: Seam, index: Int) {
-  require seam.back.value is :branch(branch) and 0 < index < branch.children.size
-  claim seam.back.value is :branch(branch)
-    and seam.back.content()[seam.rest_start(index)..]
-      == branch.children[index].tree.content() + seam.back.content()[seam.rest_start(index + 1)..]
-
-  holds_child(seam.back, index)
-}
-
 // A tree's nodes go by its size, and not by how many splices made it.
 pub proof fn nodes_go_by_size(tree: Tree) {
   require tree.is_balanced()

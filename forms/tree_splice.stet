@@ -1,4 +1,7 @@
-// Cutting and joining trees. Every change is a splice.
+// Cutting and joining trees. Every change is a splice, which goes down the seam between a front and
+// a back, and then builds one row for each level on the way up. A row has the front's children that
+// come before the seam, the trees that the level below made, and the back's children that come
+// after the seam. Only those in the middle are new.
 
 part of tree
 
@@ -93,21 +96,6 @@ spec fn Seam.content(self) -> [u8] {
   @front.content()[..@end] + @middle.bytes + @back.content()[@start..]
 }
 
-// Where the text of the back's children from this index on starts. Index 0 stands for none of them.
-spec fn Seam.rest_start(self, index: Int) -> Int {
-  claim 0 <= result <= @back.size() by {
-    if @back.value is :branch(branch) and 0 < index <= branch.children.size {
-      holds_child(@back, index - 1)
-    }
-  }
-
-  if @back.value is :branch(branch) and 0 < index <= branch.children.size {
-    branch.children[index - 1].end
-  } else {
-    @back.size()
-  }
-}
-
 fn Seam.between(front: Frozen<Tree>, back: Frozen<Tree>) -> Seam {
   claim result.content() == front.content() + back.content()
   claim result.front_height() == front.height() and result.back_height() == back.height()
@@ -155,7 +143,57 @@ fn build(seam: Seam, width: Width) -> Frozen<Tree> {
   root
 }
 
+// The back's children that come after the seam, and have yet to be added to their row. They're
+// those of `parent` from index `next` on. There's no parent at a level that's above the back.
+type Remainder { parent: read Branch? = none, next: Size = 0 }
+  claim if @parent is some(branch) { 0 < @next <= branch.children.size }
+
+spec fn Remainder.content(self) -> [u8] {
+  branch = @parent else return []
+  Tree.branch(branch).content()[end_of(branch.children, @next)..]
+}
+
+spec fn Remainder.has_height(self, height: Int) -> Bool {
+  if @parent is some(branch) { branch.height == height + 1 } else { true }
+}
+
+inline fn Remainder.count(self) -> Size {
+  if @parent is some(branch) { branch.children.size - @next } else { 0 }
+}
+
+inline fn Remainder.first(self) -> read Child? { (try @parent).children.get(@next) }
+
+inline fn Remainder.drop_first(edit self) {
+  proved require @count() > 0
+  claim (old self).first() is some(child)
+    and (old self).content() == child.tree.content() + @content()
+  claim if @has_height(0) and (old self).first() is some(child) and @first() is some(next) {
+    child.tree.size() + next.tree.size() > leaf_capacity
+  }
+
+  if @parent is some(branch) {
+    proof holds_child(Tree.branch(branch), @next)
+  }
+
+  @next += 1
+}
+
+inline fn Row.add_remainder(edit self, remainder: Remainder) {
+  proved require @size + remainder.content().size <= max_size
+
+  spec would_merge = remainder.first() is some(child) and (old self).has_room_for(child.tree.size())
+  claim if (old self).has_packed_leaves() and remainder.has_height(0) and not would_merge {
+    @has_packed_leaves()
+  }
+
+  if remainder.parent is some(branch) { @share(branch, remainder.next, branch.children.size) }
+}
+
 // Adds the seam's text as branches of this height. If it adds only one, that may be lone.
+//
+// This calls `finish_branches` one level down. That calls `absorb_lone`, and both call this again,
+// all at that lower height. So each `decreases` is the height and then a rank, which falls with
+// each call at the same height.
 // allow(deep-input): each call goes down one level of a balanced tree
 fn Row.add_seam(edit self, seam: Seam, height: Height, width: Width) {
   proved require 0 < height == max(seam.front_height(), seam.back_height())
@@ -163,48 +201,48 @@ fn Row.add_seam(edit self, seam: Seam, height: Height, width: Width) {
   claim @has_added(old self, seam.content()) and are_siblings(@children, old @children.size, height)
   claim if seam.content().size > 0 { @children.size > old @children.size }
   claim terminates
-  decreases 3 * height
+  decreases (height, 0)
 
   // Each side that's as high as this has children to keep, and one that the seam goes on through.
-  var inner = seam, before = 0, after = 0, after_end = 0
+  var inner = seam, front_count = 0, remainder = Remainder {}
   if seam.front_height() == height and seam.front.value is :branch(branch) {
-    before = branch.index_at(seam.end - 1)
-    proof holds_child(seam.front, before)
-    inner.front = branch.children[before].tree
-    inner.end = seam.end - branch.children[before].start
+    front_count = branch.index_at(seam.end - 1)
+    proof holds_child(seam.front, front_count)
+    inner.front = branch.children[front_count].tree
+    inner.end = seam.end - branch.children[front_count].start
   }
 
   // The front's text is that of the children that it keeps, and then the inner seam's.
-  spec kept = seam.front.content()[..seam.end - inner.end]
-  prove kept + inner.front.content()[..inner.end] == seam.front.content()[..seam.end]
+  spec front_text = seam.front.content()[..seam.end - inner.end]
+  prove front_text + inner.front.content()[..inner.end] == seam.front.content()[..seam.end]
 
   if seam.back_height() == height and seam.back.value is :branch(branch) {
     index = branch.index_at(seam.start)
     proof holds_child(seam.back, index)
-    (after, after_end) = (index + 1, branch.children.size)
+    remainder = Remainder { parent: branch, next: index + 1 }
     inner.back = branch.children[index].tree
     inner.start = seam.start - branch.children[index].start
   }
 
-  // The back's is the inner seam's, and then that of the children that it keeps.
-  spec rest = seam.back.content()[seam.rest_start(after)..]
-  prove inner.back.content()[inner.start..] + rest == seam.back.content()[seam.start..]
+  // The back's is the inner seam's, and then the remainder's.
+  prove inner.back.content()[inner.start..] + remainder.content()
+    == seam.back.content()[seam.start..]
 
   // So the inner seam is one level down, between those children, and there's some text to add.
   prove height - 1 == max(inner.front_height(), inner.back_height())
-    and kept + inner.content() + rest == seam.content()
+    and front_text + inner.content() + remainder.content() == seam.content()
     and seam.content().size > 0
 
   var row = Row {}
-  row.children.reserve_exact(before + 2 + after_end - after)
-  if seam.front.value is :branch(branch) { row.share(branch, 0, before) }
+  row.children.reserve_exact(front_count + 2 + remainder.count())
+  if seam.front.value is :branch(branch) { row.share(branch, 0, front_count) }
 
   // So far the row has just the front's kept children.
-  prove row.content() == kept and row.children.size == before
+  prove row.content() == front_text and row.children.size == front_count
   if height == 1 {
-    row.finish_leaves(seam, inner, after, after_end)
+    row.finish_leaves(inner, remainder)
   } else {
-    row.finish_branches(seam, inner, after, after_end, height - 1, width)
+    row.finish_branches(inner, remainder, height - 1, width)
   }
 
   if row.children.size <= width.most_children {
@@ -214,38 +252,22 @@ fn Row.add_seam(edit self, seam: Seam, height: Height, width: Width) {
   }
 }
 
-// Whether the back's children from index `next` up to `last` are all that the seam has left, after
-// `text`. They have this height.
-spec fn Seam.goes_on_with(self, text: [u8], next: Size, last: Size, height: Int) -> Bool {
-  next <= last
-    and (last == 0
-      or (@back.value is :branch(back)
-        and last == back.children.size
-        and back.height == height + 1
-        and next > 0))
-    and text + @back.content()[@rest_start(next)..] == @content()
-    and @content().size <= max_size
-}
+// Adds `seam` and then `remainder` to a row of leaves. Only the first leaf of the remainder can
+// need merging, since they were neighbors already.
+fn Row.finish_leaves(edit self, seam: Seam, take remainder: Remainder) {
+  spec whole = (old self).content() + seam.content() + (old remainder).content()
 
-// Adds the rest of `seam` to a row of leaves: `inner`, and then the back's children from `next` on.
-// Only the first of those can need merging, since they were neighbors already.
-fn Row.finish_leaves(edit self, seam: Seam, inner: Seam, next: Size, after_end: Size) {
-  proved require @has_packed_leaves() and inner.front_height() == 0 and inner.back_height() == 0
-  proved require seam.goes_on_with(@content() + inner.content(), next, after_end, 0)
-  claim @content() == seam.content() and @has_packed_leaves()
+  proved require @has_packed_leaves() and seam.front_height() == 0 and seam.back_height() == 0
+  proved require remainder.has_height(0) and whole.size <= max_size
+  claim @content() == whole and @has_packed_leaves()
 
-  @add_leaves(inner)
-  if next < after_end and seam.back.value is :branch(branch) {
-    var after = next
-    child = branch.children[next]
-    proof rest_goes_on(seam, next)
-    if @has_room_for(child.end - child.start) {
-      @add_leaf(child.tree)
-      after += 1
-    }
-
-    @share(branch, after, after_end)
+  @add_leaves(seam)
+  if remainder.first() is some(child) and @has_room_for(child.end - child.start) {
+    remainder.drop_first()
+    @add_leaf(child.tree)
   }
+
+  @add_remainder(remainder)
 }
 
 // Adds up to three leaves. A large part of either side stays a leaf, and the rest is copied into
@@ -256,108 +278,106 @@ fn Row.add_leaves(edit self, seam: Seam) {
   claim @has_packed_leaves() and @content() == (old self).content() + seam.content()
 
   back_size = seam.back.size()
-  var before = if seam.end == 0 { "" } else { seam.front.leaf_text()[..seam.end] }
-  var after = if seam.start == back_size { "" } else { seam.back.leaf_text()[seam.start..] }
-  fits = before.size + seam.middle.size + after.size <= leaf_capacity
-  keeps_after = not fits and after.size >= leaf_capacity / 2
-  if keeps_after { after = "" }
-  if not fits and before.size >= leaf_capacity / 2 {
+  var front_text = if seam.end == 0 { "" } else { seam.front.leaf_text()[..seam.end] }
+  var back_text = if seam.start == back_size { "" } else { seam.back.leaf_text()[seam.start..] }
+  fits = front_text.size + seam.middle.size + back_text.size <= leaf_capacity
+  keeps_back = not fits and back_text.size >= leaf_capacity / 2
+  if keeps_back { back_text = "" }
+  if not fits and front_text.size >= leaf_capacity / 2 {
     @add_leaf(slice_leaf(seam.front, 0, seam.end))
-    before = ""
+    front_text = ""
   }
 
   var text = ""
-  text.reserve(before.size + seam.middle.size + after.size)
-  text.add(before)
+  text.reserve(front_text.size + seam.middle.size + back_text.size)
+  text.add(front_text)
   text.add(seam.middle)
-  text.add(after)
+  text.add(back_text)
   if not text.is_empty() { @add_leaf(Frozen.of(Tree.owned(text))) }
-  if keeps_after { @add_leaf(slice_leaf(seam.back, seam.start, back_size)) }
+  if keeps_back { @add_leaf(slice_leaf(seam.back, seam.start, back_size)) }
 }
 
-// Adds the rest of `seam` to a row of branches of this height.
+// Adds `seam` and then `remainder` to a row of branches of this height.
 // allow(deep-input): each call goes down one level of a balanced tree
 fn Row.finish_branches(
   edit self,
   seam: Seam,
-  inner: Seam,
-  next: Size,
-  after_end: Size,
+  take remainder: Remainder,
   height: Height,
   width: Width,
 ) {
-  proved require 0 < height == max(inner.front_height(), inner.back_height())
-  proved require seam.goes_on_with(@content() + inner.content(), next, after_end, height)
+  spec whole = (old self).content() + seam.content() + (old remainder).content()
+
+  proved require 0 < height == max(seam.front_height(), seam.back_height())
+  proved require remainder.has_height(height) and whole.size <= max_size
   proved require every child in @children {
     child.tree.height() == height and not child.tree.is_lone()
   }
 
-  claim @content() == seam.content() and are_siblings(@children, 0, height)
+  claim @content() == whole and are_siblings(@children, 0, height)
   claim terminates
-  decreases 3 * height + 2
+  decreases (height, 2)
 
-  kept = @children.size
-  @add_seam(inner, height, width)
-  after = @absorb_lone(seam, kept, next, after_end, height, width)
-  if seam.back.value is :branch(branch) { @share(branch, after, after_end) }
+  front_count = @children.size
+  @add_seam(seam, height, width)
+  @absorb_lone(front_count, edit remainder, height, width)
+  @add_remainder(remainder)
 }
 
-// If only one tree follows the first `kept`, and it's lone, splices it onto a neighbor: a kept one,
-// or else the back's child at index `next`. If it has none, its parent is lone too, and the level
-// above does it. Returns the index of the back's first child that's still to be added.
+// If only one tree follows the front's `front_count` children, and it's lone, splices it onto a
+// neighbor: the last of those, or else the first of the remainder. If it has none, its parent is
+// lone too, and the level above does it.
 // allow(deep-input): each call goes down one level of a balanced tree
 inline fn Row.absorb_lone(
   edit self,
-  seam: Seam,
-  kept: Size,
-  next: Size,
-  after_end: Size,
+  front_count: Size,
+  edit remainder: Remainder,
   height: Height,
   width: Width,
-) -> Size {
-  proved require kept < @children.size and height > 0
-  proved require seam.goes_on_with(@content(), next, after_end, height)
-  proved require every index in 0..kept {
+) {
+  spec whole = (old self).content() + (old remainder).content()
+
+  proved require front_count < @children.size and height > 0
+  proved require remainder.has_height(height) and whole.size <= max_size
+  proved require every index in 0..front_count {
     @children[index].tree.height() == height and not @children[index].tree.is_lone()
   }
 
-  proved require are_siblings(@children, kept, height)
-  claim next <= result <= after_end
-  claim @content() + seam.back.content()[seam.rest_start(result)..] == seam.content()
+  proved require are_siblings(@children, front_count, height)
+  claim remainder.has_height(height) and remainder.count() <= (old remainder).count()
+  claim @content() + remainder.content() == whole
   claim @children.size > 0 and are_siblings(@children, 0, height)
-  claim result == after_end or not @children[0].tree.is_lone()
+  claim remainder.count() == 0 or not @children[0].tree.is_lone()
   claim terminates
-  decreases 3 * height + 1
+  decreases (height, 1)
 
-  var before: Int = kept, after: Int = next
-  while @children.size == before + 1 and @children[before].tree.has_one_child() {
-    invariant 0 <= before < @children.size and next <= after <= after_end
-    invariant @content() + seam.back.content()[seam.rest_start(after)..] == seam.content()
-    invariant every index in 0..before {
+  var first_new: Int = front_count
+  while @children.size == first_new + 1 and @children[first_new].tree.has_one_child() {
+    invariant 0 <= first_new < @children.size
+    invariant remainder.has_height(height) and remainder.count() <= (old remainder).count()
+    invariant @content() + remainder.content() == whole
+    invariant every index in 0..first_new {
       @children[index].tree.height() == height and not @children[index].tree.is_lone()
     }
 
-    invariant are_siblings(@children, before, height)
-    decreases before + after_end - after
+    invariant are_siblings(@children, first_new, height)
+    decreases first_new + remainder.count()
 
     spec text = @content()
-    if before > 0 {
+    if first_new > 0 {
       (lone, neighbor) = (@pop(), @pop())
-      before -= 1
+      first_new -= 1
       @add_seam(Seam.between(neighbor, lone), height, width)
       prove @content() == text
-    } else if after < after_end and seam.back.value is :branch(branch) {
+    } else if remainder.first() is some(neighbor) {
       lone = @pop()
-      proof rest_goes_on(seam, after)
-      @add_seam(Seam.between(lone, branch.children[after].tree), height, width)
-      prove @content() == text + branch.children[after].tree.content()
-      after += 1
+      remainder.drop_first()
+      @add_seam(Seam.between(lone, neighbor.tree), height, width)
+      prove @content() == text + neighbor.tree.content()
     } else {
       break
     }
   }
-
-  after
 }
 
 inline fn Tree.has_one_child(self) -> Bool { self is :branch(branch) and branch.children.size == 1 }
