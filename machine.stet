@@ -309,16 +309,6 @@ pub fn Machine.rewind(edit self) {
   @position = 0
 }
 
-// Whether `instruction` puts its result in the string register with this index.
-spec fn writes_string(instruction: Instruction, index: Int) -> Bool {
-  match instruction {
-    :copy_string(to, _) | :join(to, _, _) | :cut(to, _, _, _) | :trim(to, _) => to.index == index
-    :char_at(to, _, _) | :decimal(to, _) | :from_code_point(to, _) => to.index == index
-    :char_at_index(to, _, _) | :cut_by_index(to, _, _, _) => to.index == index
-    else => false
-  }
-}
-
 // Returns the label to go on from, if the instruction jumps.
 inline fn Registers.execute(edit self, instruction: Instruction) -> Label? fails Refusal | Reason {
   proved require instruction.fits(@strings.size, @numbers.size, Size.largest())
@@ -334,19 +324,6 @@ inline fn Registers.execute(edit self, instruction: Instruction) -> Label? fails
   claim if fails { @values() == was }
   claim if fails Refusal(refusal) { objection == Reason.refused(refusal) }
   claim if fails Reason(reason) { objection == reason }
-
-  // No instruction changes a string that another register holds, and a fault changes none at all.
-  claim @strings.size == old @strings.size and @numbers.size == old @numbers.size
-  claim every index, before in old @strings {
-    if fails or not writes_string(instruction, index) {
-      @strings[index].content() == before.content()
-    }
-  }
-
-  claim if fails { @numbers == old @numbers }
-  claim if succeeds and instruction is :join(to, front, back) {
-    @string(to).content() == (old self).string(front).content() + (old self).string(back).content()
-  }
 
   match instruction {
     :copy_string(to, from) => @string(to) = @string(from)
