@@ -169,6 +169,30 @@ fn single(instruction: Instruction, labels: [Size?]) -> Op? {
   }
 }
 
+// Whether the fast loop can take over at `start`: the ops stand for the run's program, which names
+// only these registers, and the run has got to there.
+spec fn can_run(ops: [Op], start: Int, strings: [Strand], numbers: [Int], progress: Run) -> Bool {
+  program = progress.program
+  stand_for(ops, program.code, program.label_positions)
+    and is_closed(program.code, program.label_positions, strings.size, numbers.size)
+    and is_run_at(progress, progress, strings, numbers, start)
+}
+
+// Whether `progress` is the same run as `before`, and has got to these values and this position.
+spec fn is_run_at(progress: Run, before: Run, strings: [Strand], numbers: [Int], at: Int) -> Bool {
+  progress.program == before.program
+    and progress.start == before.start
+    and 0 <= at <= progress.program.code.size
+    and progress.is_at(State { values: values_of(strings, numbers), position: at })
+}
+
+// Whether at most the registers' values have changed.
+spec fn has_same_shape(registers: Registers, before: Registers) -> Bool {
+  registers.strings.size == before.strings.size
+    and registers.numbers.size == before.numbers.size
+    and registers.max_size == before.max_size
+}
+
 // Runs from `start` on, and returns the position of the first instruction that it didn't run.
 pub fn run(
   ops: [Op],
@@ -176,28 +200,10 @@ pub fn run(
   edit registers: Registers,
   edit progress: ProofOnly<Run>,
 ) -> Size {
-  proved require stand_for(ops, progress.program.code, progress.program.label_positions)
+  proved require can_run(ops, start, registers.strings, registers.numbers, progress)
   proved require progress.program.max_size == registers.max_size
-  proved require is_closed(
-    progress.program.code, progress.program.label_positions, registers.strings.size,
-    registers.numbers.size,
-  )
-  proved require start <= ops.size
-  proved require progress.is_at(State {
-    values: values_of(registers.strings, registers.numbers),
-    position: start,
-  })
-
-  claim result <= ops.size
-  claim progress.program == (old progress).program and progress.start == (old progress).start
-  claim progress.is_at(State {
-    values: values_of(registers.strings, registers.numbers),
-    position: result,
-  })
-
-  claim registers.strings.size == old registers.strings.size
-    and registers.numbers.size == old registers.numbers.size
-  claim registers.max_size == old registers.max_size
+  claim is_run_at(progress, old progress, registers.strings, registers.numbers, result)
+  claim has_same_shape(registers, old registers)
 
   var steps = 0
   run_ops(
@@ -220,28 +226,10 @@ pub fn run_for(
   edit steps: Int,
   edit progress: ProofOnly<Run>,
 ) -> Size {
-  proved require stand_for(ops, progress.program.code, progress.program.label_positions)
+  proved require can_run(ops, start, registers.strings, registers.numbers, progress)
   proved require progress.program.max_size == registers.max_size
-  proved require is_closed(
-    progress.program.code, progress.program.label_positions, registers.strings.size,
-    registers.numbers.size,
-  )
-  proved require start <= ops.size
-  proved require progress.is_at(State {
-    values: values_of(registers.strings, registers.numbers),
-    position: start,
-  })
-
-  claim result <= ops.size
-  claim progress.program == (old progress).program and progress.start == (old progress).start
-  claim progress.is_at(State {
-    values: values_of(registers.strings, registers.numbers),
-    position: result,
-  })
-
-  claim registers.strings.size == old registers.strings.size
-    and registers.numbers.size == old registers.numbers.size
-  claim registers.max_size == old registers.max_size
+  claim is_run_at(progress, old progress, registers.strings, registers.numbers, result)
+  claim has_same_shape(registers, old registers)
   claim steps + progress.steps == old steps + (old progress).steps
     and min(old steps, 0) <= steps <= old steps
 
@@ -257,6 +245,7 @@ pub fn run_for(
   )
 }
 
+// `run` and `run_for` each get their own copy of this, so `run` spends nothing on counting steps.
 inline fn run_ops(
   ops: [Op],
   start: Size,
@@ -267,24 +256,16 @@ inline fn run_ops(
   counts_steps: Bool,
   edit progress: ProofOnly<Run>,
 ) -> Size {
-  proved require stand_for(ops, progress.program.code, progress.program.label_positions)
+  proved require can_run(ops, start, strings, numbers, progress)
   proved require limit == min(progress.program.max_size, strand.max_size)
-  proved require is_closed(
-    progress.program.code, progress.program.label_positions, strings.size, numbers.size,
-  )
-  proved require start <= ops.size
-  proved require progress.is_at(State { values: values_of(strings, numbers), position: start })
-  claim result <= ops.size
-  claim progress.program == (old progress).program and progress.start == (old progress).start
-  claim progress.is_at(State { values: values_of(strings, numbers), position: result })
+  claim is_run_at(progress, old progress, strings, numbers, result)
   claim strings.size == old strings.size and numbers.size == old numbers.size
   claim if counts_steps { steps + progress.steps == old steps + (old progress).steps }
   claim min(old steps, 0) <= steps <= old steps
 
   var at: Int = start, cursor = Cursor {}
   while ops.get(at) is some(op) {
-    invariant progress.program == (old progress).program and progress.start == (old progress).start
-    invariant progress.is_at(State { values: values_of(strings, numbers), position: at })
+    invariant is_run_at(progress, old progress, strings, numbers, at)
     invariant strings.size == old strings.size and numbers.size == old numbers.size
     invariant if counts_steps { steps + progress.steps == old steps + (old progress).steps }
     invariant min(old steps, 0) <= steps <= old steps
@@ -375,29 +356,41 @@ proof fn goes_on(progress: Run, op: Op, before: State, after: State) {
   claim Run { ..progress, steps: progress.steps + op.steps() }.is_at(after)
 }
 
+// Whether the string at index `back` has been appended to the one at `to`, within `limit`, if
+// `is_done`. Nothing else has changed since `before`.
+spec fn is_append(
+  is_done: Bool,
+  strings: [Strand],
+  before: [Strand],
+  to: Size,
+  back: Size,
+  limit: Size,
+) -> Bool {
+  max(to, back) < strings.size
+    and strings.size == before.size
+    and strings[to].content()
+      == before[to].content() + (if is_done { before[back].content() } else { [] })
+    and (not is_done or strings[to].content().size <= limit)
+    and strings[to].keeps_settled(before[to])
+    and every index, string in strings { index == to or identical(string, before[index]) }
+}
+
 // Returns false, and changes nothing, unless the piece is inline and the result is well under
 // `limit`.
 inline fn append(edit strings: [Strand], to: u32, back: u32, limit: Size) -> Bool {
   require to < strings.size and back < strings.size
   proved require limit <= strand.max_size
-  claim strings.size == old strings.size and strings[to].keeps_settled((old strings)[to])
-  claim every index, string in strings { index == to or identical(string, (old strings)[index]) }
-  claim strings[to].content()
-    == (old strings)[to].content() + if result { (old strings)[back].content() } else { [] }
-  claim if result { strings[to].content().size <= limit }
+  claim is_append(result, strings, old strings, to, back, limit)
 
   if strings[back].block() is some(piece) and strings[to].append_block(piece, limit) { return true }
   append_short(edit strings, to, back, limit)
 }
 
+// The rarer case, which may allocate. It isn't inline, so that the fast loop stays small.
 fn append_short(edit strings: [Strand], to: u32, back: u32, limit: Size) -> Bool {
   require to < strings.size and back < strings.size
   proved require limit <= strand.max_size
-  claim strings.size == old strings.size and strings[to].keeps_settled((old strings)[to])
-  claim every index, string in strings { index == to or identical(string, (old strings)[index]) }
-  claim strings[to].content()
-    == (old strings)[to].content() + if result { (old strings)[back].content() } else { [] }
-  claim if result { strings[to].content().size <= limit }
+  claim is_append(result, strings, old strings, to, back, limit)
 
   to != back and strings.edit_two(to, back, (string, piece) => string.append_to_rope(piece, limit))
 }
