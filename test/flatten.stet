@@ -1,21 +1,13 @@
 // Times loops that append, flatten and cut the end, in a built program. It goes by the processor's
 // time, so that other work on the machine doesn't count.
-import unix { Process }
-
 import ../machine { Machine }
 import ../strand { Strand }
+import ./support/measure { Failed, time_used }
 
 // Each round appends the piece, and its cut leaves the part that stays.
 table Cut   | piece: Str | stays: Str {
   last_byte | "é1,"      | "é1"
   trim      | "ab \n"    | "ab"
-}
-
-data Failed { why: Text }
-
-fn time_used() -> Duration {
-  :ok(user, system, _) = Process.resource_usage() else fail Failed { why: "no measure of time" }
-  1us * (user + system)
 }
 
 fn by_calls(cut: Cut, rounds: Int) -> Strand {

@@ -1,13 +1,12 @@
 // Measures what an undo history costs, so that README.md's figures stay true. Each is the peak
 // memory, with the string itself, divided by the number of versions.
 import random
-import unix { Process }
 
 import ../strand { Refusal, Strand }
+import ./support/measure { Failed, peak_memory }
+import ./support/strings { appended }
 
 const versions = 100_000
-
-data Failed { why: Text }
 
 // A figure has to be right to within a fifth.
 fn check(name: Str, figure: Int, take string: Strand, change: fn(edit Strand) fails Refusal) {
@@ -18,8 +17,7 @@ fn check(name: Str, figure: Int, take string: Strand, change: fn(edit Strand) fa
     history.push(string)
   }
 
-  :ok(_, _, peak) = Process.resource_usage() else fail Failed { why: "no measure of memory" }
-  each_version = peak / history.size
+  each_version = peak_memory() / history.size
   Console.print("{name}: {each_version} bytes for each version")
   if (each_version - figure).abs() > figure / 5 {
     fail Failed { why: "{name}: README.md says {figure} bytes, but it's {each_version}" }
@@ -39,19 +37,14 @@ fn check_insertions(name: Str, take original: Strand, figure: Int) {
   })
 }
 
-fn appended(size: Int) -> Strand {
-  piece = Strand("-".repeat(100))
-  var string = Strand()
-  while string.size() < size { string.append(piece) }
-  string
-}
-
 // The peak never falls, so these go from the least to the most.
 fn main() {
   check_appends(100, 1900)
   check_appends(513, 3900)
-  check_insertions("1 MB", appended(1_000_000), 4100)
-  check_insertions("10 MB", appended(10_000_000), 4900)
-  check_insertions("100 MB", appended(100_000_000), 7800)
+
+  piece = "-".repeat(100)
+  check_insertions("1 MB", appended(piece, times: 10_000), 4100)
+  check_insertions("10 MB", appended(piece, times: 100_000), 4900)
+  check_insertions("100 MB", appended(piece, times: 1_000_000), 7800)
   check_insertions("100 MB that was made directly", Strand("-".repeat(100_000_000)), 11_000)
 }

@@ -1,9 +1,8 @@
-// Checks strings that are far larger than memory. A test would try to work out their bytes for each
-// tested claim, so these run in a built program.
+// Checks strings that are far larger than memory, up to the largest that's allowed, in a built
+// program. They're made by doubling, so their parts are shared.
 import ../machine { Machine, Reason }
 import ../strand { Refusal, Strand, max_size }
-
-data Failed { why: Text }
+import ./support/measure { Failed }
 
 fn check(is_true: Bool, what: Str) {
   if not is_true { fail Failed { why: "it isn't so that {what}" } }

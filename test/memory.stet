@@ -1,11 +1,12 @@
-// Measures what tiny slices keep alive, including any spare room, which no claim can see. Each case
-// keeps a few slices of each of many large strings, and those strings would fill the limit three
-// times over.
+// Measures what small strings keep alive of the large ones that they came from, including any
+// counts and spare room, which no claim can see. They're made by slicing, by cutting at indexes, by
+// trimming, and by halving and flattening. In each case, the large strings together would be far
+// over the limit.
 import tasks
-import unix { Process }
 
 import ../machine { Machine }
 import ../strand { Refusal, Strand }
+import ./support/measure { Failed, check_peak }
 
 const parent_size = 4 << 20
 const parents = 48
@@ -13,13 +14,6 @@ const memory_limit = 64 << 20
 
 // These are inline, flat, the largest that's copied from a rope, and ropes of one leaf or several.
 const slice_sizes = [10, 95, 1024, 1025, 5000]
-
-data Failed { why: Text }
-
-fn peak_memory() -> Int {
-  :ok(_, _, bytes) = Process.resource_usage() else fail Failed { why: "no measure of memory" }
-  bytes
-}
 
 fn filler(size: Int) -> Strand { Strand("x".repeat(size)) }
 
@@ -52,7 +46,8 @@ fn by_machine(parent: Strand, start: Int, size: Int) -> Strand {
   machine.string(part)
 }
 
-fn check(name: Str, make_parent: fn() -> Strand fails Refusal) {
+// Keeps a few tiny slices of each of many parents, which would fill the limit three times over.
+fn check_slices(name: Str, make_parent: fn() -> Strand fails Refusal) {
   var kept = List<Strand>()
   for _ in 0..parents {
     parent = make_parent()
@@ -65,10 +60,7 @@ fn check(name: Str, make_parent: fn() -> Strand fails Refusal) {
     }
   }
 
-  if peak_memory() > memory_limit {
-    fail Failed { why: "{name}: {kept.size} tiny slices took {peak_memory() >> 20} MiB" }
-  }
-
+  check_peak("{name}, with {kept.size} tiny slices", memory_limit)
   if kept.any(part => part != filler(part.size())) { fail Failed { why: "{name}: wrong text" } }
 }
 
@@ -98,10 +90,7 @@ fn check_trimmed() {
     kept.push(flat.join(Strand("\n")).trim())
   }
 
-  if peak_memory() > memory_limit {
-    fail Failed { why: "{kept.size} trimmed strings took {peak_memory() >> 20} MiB" }
-  }
-
+  check_peak("{kept.size} trimmed strings", memory_limit)
   if kept.any(part => part != filler(part.size())) { fail Failed { why: "trimmed: wrong text" } }
 }
 
@@ -119,10 +108,7 @@ fn check_halved() {
     kept.push(string)
   }
 
-  if peak_memory() >= 60_000_000 {
-    fail Failed { why: "{kept.size} halved strings took {peak_memory() >> 20} MiB" }
-  }
-
+  check_peak("{kept.size} halved strings", 60_000_000)
   if kept.any(part => part.text() != "{filler(1954)}y") {
     fail Failed { why: "halved: wrong text" }
   }
@@ -131,13 +117,13 @@ fn check_halved() {
 fn main() {
   // The peak never falls, and this has the lowest limit.
   check_halved()
-  check("flat", () => filler(parent_size))
-  check("slice", () => filler(parent_size).slice(1, parent_size - 1))
-  check("two large halves", () => filler(parent_size / 2).join(filler(parent_size / 2)))
-  check("appended", () => by_pieces(300, (string, piece) => string.append(piece)))
-  check("prepended", () => by_pieces(300, (string, piece) => string.prepend(piece)))
-  check("joined", () => by_pieces(3000, (string, piece) => string.append(piece)))
-  check("flattened, with spare room", () => by_pieces(50_000, (string, piece) => {
+  check_slices("flat", () => filler(parent_size))
+  check_slices("slice", () => filler(parent_size).slice(1, parent_size - 1))
+  check_slices("two large halves", () => filler(parent_size / 2).join(filler(parent_size / 2)))
+  check_slices("appended", () => by_pieces(300, (string, piece) => string.append(piece)))
+  check_slices("prepended", () => by_pieces(300, (string, piece) => string.prepend(piece)))
+  check_slices("joined", () => by_pieces(3000, (string, piece) => string.append(piece)))
+  check_slices("flattened, with spare room", () => by_pieces(50_000, (string, piece) => {
     string.append(piece)
     string.flatten()
   }))

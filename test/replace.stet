@@ -1,34 +1,12 @@
 // Replaces every match in a large string that was made directly from one text, and measures the
 // time and the memory. Scripts aren't optimized, so each time is held to that of the same work on a
-// string that was built by appends. It's the processor's time, so other work doesn't count.
-import unix { Process }
-
+// string that was built by appends.
 import ../machine { Machine }
 import ../strand { Strand }
+import ./support/measure { Failed, check_peak, time_used }
+import ./support/strings { appended }
 
 const words = "the quick brown fox "
-
-data Failed { why: Text }
-
-fn time_used() -> Duration {
-  :ok(user, system, _) = Process.resource_usage() else fail Failed { why: "no measure of time" }
-  1us * (user + system)
-}
-
-// The peak never falls, so the cases with the lowest limits go first.
-fn check_peak(name: Str, limit: Int) {
-  :ok(_, _, bytes) = Process.resource_usage() else fail Failed { why: "no measure of memory" }
-  if bytes >= limit {
-    fail Failed { why: "{name}: the peak is {bytes / 1_000_000} MB" }
-  }
-}
-
-fn appended(text: Str, times: Int) -> Strand {
-  piece = Strand(text)
-  var string = Strand()
-  for _ in 0..times { string.append(piece) }
-  string
-}
 
 fn replaced(string: Strand, at: Int, size: Int, piece: Strand) -> Strand {
   string.slice(0, at).join(piece).join(string.slice(at + size, string.size()))
@@ -145,6 +123,7 @@ fn check_from_the_start<E>(name: Str, replace_all: fn(Strand) -> Strand fails E)
   if times[0] > times[1] * 3 { fail Failed { why: "{name}: it's slow" } }
 }
 
+// The peak never falls, so the cases with the lowest limits go first.
 fn main() {
   check_commas()
   check_spaces()

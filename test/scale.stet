@@ -6,12 +6,11 @@ import xxh
 
 import ../machine { Machine }
 import ../strand { Refusal, Strand }
+import ./support/measure { Failed }
 
 const steps = 1_000_000
 const word = "héllo, "
 const time_limit = 20s
-
-data Failed { why: Text }
 
 fn repeat(name: Str, is_right: fn(Int) -> Bool fails Refusal) {
   start = Clock.monotonic()

@@ -1,16 +1,8 @@
 // Times trimming in a built program. It goes by the processor's time, so that other work on the
 // machine doesn't count.
-import unix { Process }
-
 import ../machine { Machine }
 import ../strand { Strand }
-
-data Failed { why: Text }
-
-fn time_used() -> Duration {
-  :ok(user, system, _) = Process.resource_usage() else fail Failed { why: "no measure of time" }
-  1us * (user + system)
-}
+import ./support/measure { Failed, time_used }
 
 fn check_large(name: Str, original: Strand, kept: Strand) {
   result = original.trim()
