@@ -186,10 +186,10 @@ meaning.stet says what each instruction does to plain lists of bytes: its result
 
 ## What's only tested
 - That the time is roughly linear. test/scale.stet runs each kind of append a million times, tests/cost.tests checks that no join of random strings copies over 64 KB, and test/huge.stet checks strings of up to 2^48 bytes.
-- That appending, flattening and cutting the end is linear. test/flatten.stet times a million rounds, by calls and on the machine, and tests/cost.tests limits what they copy in random orders.
+- That appending, flattening and cutting the end is linear. test/append_and_cut.stet times a million rounds, by calls and on the machine, and tests/cost.tests limits what they copy in random orders.
 - The time and memory that an edited string really takes. test/replace.stet replaces every match in up to 10 MB, and checks the peak, and that searching takes at most three times as long as in an appended string.
 - That looking up an index takes logarithmic time. Those two scripts make a million lookups in each large form, and after fresh cuts and joins, and a few in the largest string.
-- That trimming takes no longer for a large string. test/trim.stet trims 8 MB 100,000 times in each large form, and checks that appending and trimming is linear, by calls and on the machine.
+- That trimming takes no longer for a large string. test/trim.stet trims 8 MB 100,000 times in each large form, and test/append_and_cut.stet checks that appending and trimming is linear, by calls and on the machine.
 - The memory that tiny slices really hold, with branches, counts and spare capacity. test/memory.stet measures it for each kind of parent.
 - What an undo history costs. test/history.stet measures each row of the table under Speed.
 - That another program can add the package, be proved and be released. `slow/importer.sh` takes those steps for several new programs, each with an empty build cache, and one of them uses every call and instruction. It takes about 12 minutes, so the usual tests leave it out. Run it after changing a proof or the code that it's about. test/no_saved_proofs.sh checks that no proof took a search so long that stet saved it, since importers have to repeat the search.
