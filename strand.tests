@@ -2,6 +2,22 @@ import random
 import sim
 import xxh
 
+import ./tests/samples { counting, edge_sizes, in_every_form, white_space }
+
+// This has characters of every size.
+const mixed = "aé日😀b"
+
+// How many separate runs of memory have to be visited to read the whole string.
+fn runs_in(string: Strand) -> Int {
+  var at = 0, runs = 0
+  while at < string.size() {
+    at += string.run_at(at).size
+    runs += 1
+  }
+
+  runs
+}
+
 test "a string gives back the text that it was made from" (text: Text, times: u8) {
   repeated = text.repeat(times)
   string = Strand(repeated)
@@ -103,22 +119,6 @@ test "a chain of slices lets go of the first parent" {
   expect quarter.slice(1, 1000).form() == :flat
 }
 
-// These sizes are on both sides of each one at which the form changes.
-const edge_sizes = [
-  0, 1, 15, 16, 17, 29, 30, 31, 63, 64, 94, 95, 482, 511, 512, 513, 1024, 1025, 3000,
-]
-
-// Returns text that doesn't repeat, so that a misplaced part shows.
-fn counting(size: Int, from: Int = 0) -> Text {
-  var text = "", number = from
-  while text.size < size {
-    text.add("{number},")
-    number += 1
-  }
-
-  text[..size]
-}
-
 test "a join of any two sizes has both texts, and leaves its parts alone" {
   front_text = counting(each(edge_sizes))
   back_text = counting(each(edge_sizes), from: 7000)
@@ -205,27 +205,6 @@ test "a copy keeps the end that's cut off the string, as that goes on growing" {
 
   expect string.size() == 6000 and string.text() == "é1".repeat(2000)
   expect kept.size() == 3001 and kept.length() == 2001 and kept.text() == "é1".repeat(1000) + ","
-}
-
-// Returns the same text in each form that it can take, and in ropes with different seams.
-fn in_every_form(text: Str) -> List<Strand> {
-  padded = Strand("<<{text}>>").slice(2, text.size + 2)
-  front = text.first_bytes(text.size / 3)
-  var appended = Strand(), prepended = Strand()
-  for character in text.chars { appended.append(Strand("{character}")) }
-  for character in reverse text.char_list() { prepended.prepend(Strand("{character}")) }
-  [Strand(text), padded, Strand(front).join(Strand(text[front.size..])), appended, prepended]
-}
-
-// How many separate runs of memory have to be visited to read the whole string.
-fn runs_in(string: Strand) -> Int {
-  var at = 0, runs = 0
-  while at < string.size() {
-    at += string.run_at(at).size
-    runs += 1
-  }
-
-  runs
 }
 
 test "a string stays in long runs, however it was made and in whatever order it's edited" (
@@ -346,8 +325,6 @@ test "one byte is found from any start, however far away it is" {
   }
 }
 
-const mixed = "aé日😀b"
-
 test "indexes count characters, from the end if they're negative" {
   string = Strand(mixed)
   expect string.length() == 5 and string.size() == 11
@@ -419,8 +396,6 @@ test "a search starts at an index, and its answer never counts from the end" {
   expect string.find_by_index(Strand(), -1) == 9 and string.find_by_index(Strand(), 10) == 10
   expect string.find_by_index(Strand(each("", "b", "😀b")), 11) fails :index_out_of_range(11)
 }
-
-const white_space = " \t\n\u{b}\u{c}\r"
 
 test "trimming removes the white space at both ends, and leaves the original alone" {
   original = Strand(" \t Grüße, world\r\n")

@@ -3,9 +3,9 @@ import random
 import xxh
 
 import ../machine { Fault, Instruction, Label, Machine, NumberRegister, Reason, StringRegister }
-import ../strand { Refusal }
+import ./samples
 
-const white_space = ascii_set(" \t\n\u{b}\u{c}\r")
+const white_space = ascii_set(samples.white_space)
 
 data Plain {
   strings: List<Text>,

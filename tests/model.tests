@@ -4,6 +4,7 @@ import tasks
 import xxh
 
 import ../strand { Strand }
+import ./samples
 
 // Each variable has a string and the text that it should hold.
 data Variable { string: Strand, text: Text }
@@ -17,11 +18,11 @@ fn random_text(edit rng: random.Rng) -> Text {
   text_of_size(edit rng, sizes[rng.below(sizes.size)] + rng.below(10))
 }
 
-const white_space = ascii_set(" \t\n\u{b}\u{c}\r")
+const white_space = ascii_set(samples.white_space)
 
 fn random_white_space(edit rng: random.Rng) -> Text {
-  character = [" ", "\t", "\n", "\u{b}", "\u{c}", "\r"][rng.below(6)]
-  character.repeat(sizes[rng.below(sizes.size)] + rng.below(3))
+  character = Char(samples.white_space.bytes[rng.below(samples.white_space.size)])
+  "{character}".repeat(sizes[rng.below(sizes.size)] + rng.below(3))
 }
 
 // Returns at least `size` bytes, and up to three more.
