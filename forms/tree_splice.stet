@@ -207,6 +207,8 @@ fn Row.add_seam(edit self, seam: Seam, height: Height, width: Width) {
   var inner = seam, front_count = 0, remainder = Remainder {}
   if seam.front_height() == height and seam.front.value is :branch(branch) {
     front_count = branch.index_at(seam.end - 1)
+
+    // That child's range is where its text lies in the front's.
     proof holds_child(seam.front, front_count)
     inner.front = branch.children[front_count].tree
     inner.end = seam.end - branch.children[front_count].start
@@ -353,6 +355,7 @@ inline fn Row.absorb_lone(
 
   var first_new: Int = front_count
   while @children.size == first_new + 1 and @children[first_new].tree.has_one_child() {
+    // The row always ends with at least one new tree.
     invariant 0 <= first_new < @children.size
     invariant remainder.has_height(height) and remainder.count() <= (old remainder).count()
     invariant @content() + remainder.content() == whole
