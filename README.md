@@ -1,24 +1,23 @@
 # strand
 
-String values for scripts, and a small machine that joins, cuts, searches and compares them. A string switches among four forms, so that building one a piece at a time stays cheap. Its form never affects an answer.
+This package gives a scripting language its strings. Scripts build text one piece at a time, and a runtime that copies the whole string at every step soon gets slow. A `Strand` is a string that's cheap to append to, cut and copy, so a million appends take roughly linear time. Changing one never changes its copies, and no cut splits a character.
 
-| Form | What it is |
-|-|-|
-| inline | Up to 94 bytes, inside the value, which takes 96 |
-| flat | One buffer, which copies of the string share, with a running count of characters for each 512 bytes |
-| slice | At least a quarter of another string's buffer. Anything smaller is copied |
-| rope | A join of over 512 bytes: a range of a wide, balanced tree that copies share, and up to 63 more bytes inside the value |
+You can call a Strand's methods directly, or have the package's small `Machine` run them as the instructions of a script. It's proved that both give the right answers. How long they take is only tested, and there are a few [loops to avoid](#loops-to-avoid).
 
 ## Using it
-Add this folder to your program, with `stet add DIR local/strand`. That takes about a minute and a half on four cores, since it checks the package. Proving and releasing your program need no other files and no options.
-
-A program's first release takes about half a minute after that, or a minute on a machine whose build cache is empty, since it proves the package's claims that the program relies on. Claims of your own about the package's calls can add a minute. Later releases reuse those proofs. To prove all of the package's claims in your program, run `stet prove deps`, which takes about two minutes.
+Add this folder to your program with `stet add DIR local/strand`. Then put this in src/main.stet, and run it with `stet run src/main.stet`. The comments show what it prints.
 
 ```stet
 import local/strand { Strand }
 import local/strand/machine { Machine }
 
 fn main() {
+  // Build a long text, one piece at a time.
+  var report = Strand()
+  for row in 0..1_000_000 { report.append(Strand("row {row};")) }
+  Console.print("{report.size()} {report.slice(0, 12)}")  // 10888890 row 0;row 1;
+
+  // A copy stays as it was. Offsets count bytes, and indexes count characters.
   var line = Strand("Grüße")
   before = copy line
   line.append(Strand(", world"))
@@ -26,7 +25,7 @@ fn main() {
   Console.print("{line.slice(0, 4)} {line.find(Strand("world")) else -1}")  // Grü 9
   Console.print("{line.length()} {line.char_at_index(3)} {line.slice_by_index(2, -7)}")  // 12 ß üße
 
-  // do { text = text + "ab" } while size(text) < 10
+  // The machine runs this script: do { text = text + "ab" } while size(text) < 10
   var machine = Machine.new(max_size: 1_000_000)
   (text, piece) = (machine.new_string(), machine.new_string("ab"))
   (size, limit) = (machine.new_number(), machine.new_number(10))
@@ -42,6 +41,8 @@ fn main() {
 
 demo/main.stet is a longer example. Build and run it with `stet build demo/main.stet -o tmp/demo && tmp/demo`.
 
+Adding the package takes about a minute and a half on four cores, since that checks it. Proving and releasing your program need no other files and no options. A program's first release takes about half a minute after that, or a minute on a machine whose build cache is empty, since it proves the package's claims that the program relies on. Claims of your own about the package's calls can add a minute. Later releases reuse those proofs. To prove all of the package's claims in your program, run `stet prove deps`, which takes about two minutes.
+
 ### Strings
 Sizes and offsets count bytes of UTF-8. An offset that's outside the string or inside a character fails with a `Refusal`, as does a join of over 2^48 bytes.
 
@@ -56,7 +57,7 @@ Sizes and offsets count bytes of UTF-8. An offset that's outside the string or i
 | `find(needle, start = 0)` | The first match, or none. It searches a rope where it lies | By how far it goes, plus the needle's size |
 | `compare(other)`, `==` | -1, 0 or 1, in the order of code points | By how far they agree |
 | `hash(seed = 0)` | The XXH64 of the bytes, which an attacker can make collide | Linear |
-| `flatten()`, `flat_text()` | Turn a rope into flat bytes, and borrow those as a Str | See Speed |
+| `flatten()`, `flat_text()` | Turn a rope into flat bytes, and borrow those as a Str | See [Loops to avoid](#loops-to-avoid) |
 
 White space is just space, tab, line feed, vertical tab, form feed and carriage return (code points 32, and 9 to 13). The no-break space and the other Unicode spaces stay.
 
@@ -73,6 +74,16 @@ A length or an *index* counts characters, which are code points. Nothing is norm
 Those times hold for indexes in any order, and for the first call after a join or a cut.
 
 A Strand can't be a Map's key, since Stet only allows keys that compare field by field. Use its `text()`, or build your own table on `hash()` and `==`.
+
+### The four forms
+A string switches among four forms by itself, as it's joined and cut. Its form affects what a call costs, and never its answer. No call asks you to flatten a string first, apart from `flat_text`.
+
+| Form | What it is |
+|-|-|
+| inline | Up to 94 bytes, inside the value, which takes 96 |
+| flat | One buffer, which copies of the string share, with a running count of characters for each 512 bytes |
+| slice | At least a quarter of another string's buffer. Anything smaller is copied |
+| rope | A join of over 512 bytes: a range of a wide, balanced tree that copies share, and up to 63 more bytes inside the value |
 
 ### The machine
 Ask for registers with `new_string` and `new_number`, and for labels with `new_label`. `emit` adds an instruction, and `place` puts a label before the next one. `string(register)` and `number(register)` read or assign a register, and `rewind()` goes back to the start.
@@ -95,7 +106,21 @@ Ask for registers with `new_string` and `new_number`, and for labels with `new_l
 
 `run()` runs to the end of the program, or fails with a `Fault` that names the instruction. For a script that you don't trust, use `run_for(steps)` and set `max_size`. Otherwise it can loop forever, or double a string until one step exhausts memory or takes hours. One step may read all of its strings.
 
-## Speed
+## Loops to avoid
+These two loops take quadratic time.
+
+1. **Don't slice the rest of a large string for each token.** A slice is copied if it's under a quarter of its buffer, even if it's megabytes long. So `source.slice(at, source.size())` for each token is quadratic in the last quarter of `source`. Read by offsets instead, or cut each rest from the one before.
+2. **Don't flatten at every step where `flatten` has to copy the whole string.** Flatten once at the end instead. It has to copy in these cases:
+   - You've prepended to the string, or cut its start.
+   - A copy or a slice still holds its buffer. On the machine, a temporary register that still holds the string is such a copy.
+   - The code runs in a server's request or a pool task, where Stet always copies the buffer.
+
+Outside those cases, appending, flattening and cutting the end takes linear time, in any order.
+
+Keeping every version of a string, as an undo history does, isn't quadratic, but it takes [several kilobytes for each version](#keeping-earlier-versions).
+
+## Speed and memory
+### Measured times
 These times are from a noisy machine, so take them as rough.
 
 bench/load.stet does the string work of a busy script, once by direct calls and once on the machine. A round of both takes about 1.2 s, and peaks at about 80 MB.
@@ -109,7 +134,7 @@ bench/load.stet does the string work of a busy script, once by direct calls and 
 | Make 100,000 edits in a megabyte | 160 ms | 165 ms |
 | Flatten and hash the results | 30 ms | 25 ms |
 
-bench/main.stet prints these, for pieces of 8 bytes.
+bench/main.stet prints the next table, for pieces of 8 bytes.
 
 | A million times | Total |
 |-|-|
@@ -124,22 +149,15 @@ bench/main.stet prints these, for pieces of 8 bytes.
 | Trim the same string of 8 MB | 55 ms |
 | Read a random index of 8 MB | 250 ms if it's flat, and 500 to 750 ms in a rope |
 
-Characters are counted as text goes into a buffer or a tree, whether or not anyone asks for an index. A buffer's counts add a 64th to its size, and a tree's add 8 bytes for each leaf or branch. That costs bench/load.stet, which uses no index, about 10% in time and 1% in memory. A lookup searches those counts and scans at most a few kilobytes, so it's slower than one by offset. It's two to five times slower still in a development build, such as `stet run`'s.
+### What each kind of call costs
+- **Joining.** Small pieces are the quickest to add. Joining two strings of over 512 bytes each copies a path of the tree and up to 2 KB of text, and takes about a microsecond on a long rope.
+- **Editing.** An edit merges neighboring leaves that fit in 2 KB together, so a string's memory and the time to read it go by its size, however it was made and edited. Making 10 MB from one text and replacing each of its 2,000,000 spaces takes about 3 s and peaks at 21 MB. A search through the result takes about 1.5 ms, as it does in a string that was built by appends. Edits that leave the smallest leaves make that about twice as long.
+- **Flattening.** `flatten` reuses the buffer that the rope grew from, even if its end has been cut or trimmed. Once an eighth of the buffer has been cut off, it copies what's left and lets the buffer go. Extending a buffer that's held elsewhere may copy it twice, and leaves as much again in spare capacity.
+- **Trimming.** `trim` reads the white space that it removes, at under a nanosecond a byte, and then borrows or copies just as `slice` does. So it copies a long result only if that's under a quarter of its buffer, and at an end of a rope, only a piece that's left under a quarter of its own. Such a copy is smaller than the white space, unless the buffer had been sliced already: trimming one space from a slice of exactly a quarter copies all the rest.
+- **Searching.** `find` makes a flat copy of a needle that's a rope, and may copy twice the needle's size from a rope that it searches. So a needle has to fit in memory, and a search may need room for three times its size.
+- **Indexes.** Characters are counted as text goes into a buffer or a tree, whether or not anyone asks for an index. A buffer's counts add a 64th to its size, and a tree's add 8 bytes for each leaf or branch. That costs bench/load.stet, which uses no index, about 10% in time and 1% in memory. A lookup searches those counts and scans at most a few kilobytes, so it's slower than one by offset. It's two to five times slower still in a development build, such as `stet run`'s.
 
-Small pieces are the quickest to add. Joining two strings of over 512 bytes each copies a path of the tree and up to 2 KB of text, and takes about a microsecond on a long rope.
-
-An edit merges neighboring leaves that fit in 2 KB together, so a string's memory and the time to read it go by its size, however it was made and edited. Making 10 MB from one text and replacing each of its 2,000,000 spaces takes about 3 s and peaks at 21 MB. A search through the result takes about 1.5 ms, as it does in a string that was built by appends. Edits that leave the smallest leaves make that about twice as long.
-
-`flatten` reuses the buffer that the rope grew from, even if its end has been cut or trimmed. Once an eighth of the buffer has been cut off, it copies what's left and lets the buffer go. So appending, flattening and cutting the end takes linear time, in any order.
-
-`flatten` has to copy the whole string after a prepend or a cut at the start, or if a copy or a slice still holds that buffer, and Stet always copies it in a server's request or a pool task. So a loop that flattens at every step is quadratic in those cases. On the machine, a temporary register that still holds the string is such a copy. Extending a buffer that's held elsewhere may copy it twice, and leaves as much again in spare capacity.
-
-A slice is copied if it's under a quarter of its buffer, even if it's megabytes long. So `source.slice(at, source.size())` for each token is quadratic in the last quarter of `source`. Read by offsets instead, or cut each rest from the one before.
-
-`trim` reads the white space that it removes, at under a nanosecond a byte, and then borrows or copies just as `slice` does. So it copies a long result only if that's under a quarter of its buffer, and at an end of a rope, only a piece that's left under a quarter of its own. Such a copy is smaller than the white space, unless the buffer had been sliced already: trimming one space from a slice of exactly a quarter copies all the rest.
-
-`find` makes a flat copy of a needle that's a rope, and may copy twice the needle's size from a rope that it searches. So it may need memory for three times the needle. No call asks you to flatten a string first, apart from `flat_text`.
-
+### Keeping earlier versions
 Each earlier version of a rope that you keep, as in an undo history, holds its own copy of the leaves that changed and of the branches above them. That's several kilobytes, and it grows with the string, since a larger tree has more levels. These figures are the peak memory for 100,000 versions, divided among them.
 
 | Each version follows | Memory for each |
@@ -154,6 +172,8 @@ Each earlier version of a rope that you keep, as in an undo history, holds its o
 A string that was made directly costs more, because scattered edits copy its pieces as they become tiny, and the history keeps every copy. Those came to three times the string at 100 MB, and five times at 1 GB.
 
 ## What's proved
+The compiler proves these for every input.
+
 ### Strings
 - `Strand(text)`, `text`, `flat_text`, `size`, `append`, `prepend`, `join`, `slice`, `flatten`, `is_boundary` and `char_at` give exactly the right bytes or answer, in every form. No string holds half of a character.
 - Indexes and offsets agree in every form. `length` is the number of code points, the text before the offset of index n has exactly n of them, and an offset's index gives that offset back. `char_at_index`, `slice_by_index` and `find_by_index` give the character, the text and the first match that their indexes' offsets would.
@@ -185,15 +205,26 @@ meaning.stet says what each instruction does to plain lists of bytes: its result
 - `stet add` still counts some unproved guards and loops, since it doesn't read claims. Apart from those checks and the loop in `run`, which a script can keep going forever, the claims above rule them out.
 
 ## What's only tested
-- That the time is roughly linear. test/scale.stet runs each kind of append a million times, tests/cost.tests checks that no join of random strings copies over 64 KB, and test/huge.stet checks strings of up to 2^48 bytes.
-- That appending, flattening and cutting the end is linear. test/append_and_cut.stet times a million rounds, by calls and on the machine, and tests/cost.tests limits what they copy in random orders.
-- The time and memory that an edited string really takes. test/replace.stet replaces every match in up to 10 MB, and checks the peak, and that searching takes at most three times as long as in an appended string.
-- That looking up an index takes logarithmic time. Those two scripts make a million lookups in each large form, and after fresh cuts and joins, and a few in the largest string.
-- That trimming takes no longer for a large string. test/trim.stet trims 8 MB 100,000 times in each large form, and test/append_and_cut.stet checks that appending and trimming is linear, by calls and on the machine.
-- The memory that tiny slices really hold, with branches, counts and spare capacity. test/memory.stet measures it for each kind of parent.
-- What an undo history costs. test/history.stet measures each row of the table under Speed.
-- That another program can add the package, be proved and be released. `slow/importer.sh` takes those steps for several new programs, each with an empty build cache, and one of them uses every call and instruction. It takes about 12 minutes, so the usual tests leave it out. Run it after changing a proof or the code that it's about. test/no_saved_proofs.sh checks that no proof took a search so long that stet saved it, since importers have to repeat the search.
-- Which form a string takes, and which calls allocate nothing.
-- That `emit` accepts the machine's own registers and labels, that `string` and `number` reach the right register, and how a string, a `Refusal` or a `Fault` is printed.
+- Tests check that appending takes roughly linear time. test/scale.stet runs each kind of append a million times, tests/cost.tests checks that no join of random strings copies over 64 KB, and test/huge.stet checks strings of up to 2^48 bytes.
+- test/append_and_cut.stet checks that appending, flattening and cutting the end is linear, and that appending and trimming is too. It times a million rounds, by calls and on the machine. tests/cost.tests limits what those steps copy in random orders.
+- test/replace.stet measures the time and memory that an edited string really takes. It replaces every match in up to 10 MB, and checks the peak, and that searching takes at most three times as long as in an appended string.
+- test/scale.stet checks that looking up an index stays quick, as logarithmic time would. It makes a million lookups in each large form, and after fresh cuts and joins. test/huge.stet makes a few in the largest string.
+- test/trim.stet checks that trimming takes no longer for a large string. It trims 8 MB 100,000 times in each large form.
+- test/memory.stet measures the memory that tiny slices really hold, with branches, counts and spare capacity, for each kind of parent.
+- test/history.stet measures what an undo history costs, for each row of the table under Keeping earlier versions.
+- `slow/importer.sh` checks that another program can add the package, be proved and be released. It takes those steps for several new programs, each with an empty build cache. One of them is the example above, and one uses every call and instruction. It takes about 12 minutes, so the usual tests leave it out. Run it after changing a proof or the code that it's about. test/no_saved_proofs.sh checks that no proof took a search so long that stet saved it, since importers have to repeat the search.
+- Only tests check which form a string takes, and which calls allocate nothing.
+- Only tests check that `emit` accepts the machine's own registers and labels, that `string` and `number` reach the right register, and how a string, a `Refusal` or a `Fault` is printed.
 
 The tests also run long series of random operations beside plain Texts, and random programs beside a plain machine, which was written apart from meaning.stet.
+
+## Where things are
+| Path | What's there |
+|-|-|
+| strand.stet | Every call on a string, with its claims |
+| strand/ | The terms and lemmas of those claims, and the code behind the calls |
+| forms/ | The four forms, and a rope's tree |
+| machine.stet, meaning.stet, quick.stet | The machine, what its instructions mean, and its fast loop |
+| tests/ | Random tests beside plain models, and the samples that the tests share |
+| test/, slow/ | Scripts that check time and memory, and one that takes an importer's steps |
+| bench/, demo/ | The benchmarks, and the longer example |

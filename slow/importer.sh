@@ -51,7 +51,8 @@ paste_example() {
 case_example() {
   add
   paste_example
-  release_prints 'Grüße, world / Grüße
+  release_prints '10888890 row 0;row 1;
+Grüße, world / Grüße
 Grü 9
 12 ß üße
 ababababab'
